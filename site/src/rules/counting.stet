@@ -1,0 +1,71 @@
+// The ways of giving a label to each frame of a day.
+import ./label { Label }
+
+// `base` is how many labels a second has. Drop-frame counting leaves out the first `skips` labels
+// of each minute, apart from every tenth minute. It never leaves out a frame.
+pub table Counting | base: Int | skips: Int {
+  by_24            | 24        | 0
+  by_25            | 25        | 0
+  by_30            | 30        | 0
+  by_30_drop       | 30        | 2
+  by_50            | 50        | 0
+  by_60            | 60        | 0
+  by_60_drop       | 60        | 4
+}
+
+pub fn Counting.is_drop_frame(self) -> Bool { @skips > 0 }
+
+pub fn Counting.frames_per_day(self) -> Int { 144 * @frames_per_ten_minutes() }
+
+fn Counting.frames_per_ten_minutes(self) -> Int { 600 * @base - 9 * @skips }
+
+pub fn Counting.is_skipped(self, label: Label) -> Bool {
+  label.minutes % 10 != 0 and label.seconds == 0 and label.frames < @skips
+}
+
+// Whether some frame has this label.
+pub fn Counting.has(self, label: Label) -> Bool { label.frames < @base and not @is_skipped(label) }
+
+// How many of the minutes that have begun by this label are ones in which drop-frame skips.
+pub fn skipping_minutes(label: Label) -> Int { label.whole_minutes() - label.whole_minutes() / 10 }
+
+// Returns the number of the frame that has this label, counting from 0 at midnight.
+pub fn Counting.frame_of(self, label: Label) -> Int? {
+  claim (result is not none) == @has(label)
+  claim if result is some(frame) { 0 <= frame < @frames_per_day() }
+
+  if not @has(label) { return none }
+  label.whole_seconds() * @base + label.frames - @skips * skipping_minutes(label)
+}
+
+pub fn Counting.label_of(self, frame: Int) -> Label {
+  require 0 <= frame < @frames_per_day()
+  claim @frame_of(result) == frame
+
+  (tens, rest) = (frame / @frames_per_ten_minutes(), frame % @frames_per_ten_minutes())
+
+  // The first minute of each ten is longer than the other nine, by the labels that they skip.
+  short_minutes = max(rest - @skips, 0) / (60 * @base - @skips)
+  position = frame + @skips * (9 * tens + short_minutes)
+  Label.in_second(position / @base, position % @base)
+}
+
+pub fn Counting.write(self, label: Label) -> Text { label.write(@is_drop_frame()) }
+
+pub proof fn label_comes_back_unchanged(counting: Counting, label: Label) {
+  claim if counting.frame_of(label) is some(frame) { counting.label_of(frame) == label }
+}
+
+pub proof fn later_label_is_later_frame(counting: Counting, a: Label, b: Label) {
+  claim if counting.frame_of(a) is some(first) and counting.frame_of(b) is some(second) {
+    (first < second) == ((a.whole_seconds(), a.frames) < (b.whole_seconds(), b.frames))
+  }
+}
+
+// This spells out the standard's rule, so that it shares no helper with the code.
+pub proof fn skipped_labels_are_refused(label: Label) {
+  spec starts_short_minute = label.seconds == 0 and label.minutes is not 0 | 10 | 20 | 30 | 40 | 50
+  claim (Counting.by_30_drop.frame_of(label) is none)
+    == (label.frames >= 30 or (starts_short_minute and label.frames <= 1))
+  claim (Counting.by_60_drop.frame_of(label) is none) == (starts_short_minute and label.frames <= 3)
+}
