@@ -50,6 +50,23 @@ pub fn Counting.label_of(self, frame: Int) -> Label {
   Label.in_second(position / @base, position % @base)
 }
 
+// Timecode starts again at midnight, so a count beyond either end of the day goes round.
+pub fn Counting.wrap(self, count: Int) -> Int {
+  claim 0 <= result < @frames_per_day()
+  claim if 0 <= count < @frames_per_day() { result == count }
+
+  count.floor_mod(@frames_per_day())
+}
+
+// Returns how far on `to` is from `from`, by the shorter way round the clock.
+pub fn Counting.distance(self, from: Int, to: Int) -> Int {
+  claim result.abs() <= @frames_per_day() / 2
+  claim if from == to { result == 0 }
+
+  forward = @wrap(to - from)
+  if forward > @frames_per_day() / 2 { forward - @frames_per_day() } else { forward }
+}
+
 pub fn Counting.write(self, label: Label) -> Text { label.write(@is_drop_frame()) }
 
 pub proof fn label_comes_back_unchanged(counting: Counting, label: Label) {
