@@ -11,6 +11,18 @@ pub type Transfer =
 
 pub data Explanation { file: Rate, picture: Rate, transfer: Transfer }
 
+pub fn all_explanations() -> List<Explanation> {
+  claim every explanation: Explanation { result.has(explanation) }
+
+  Rate.all.flat_map(file => {
+    Rate.all.flat_map(picture => Transfer.all.map(transfer => Explanation {
+      file,
+      picture,
+      transfer,
+    }))
+  })
+}
+
 // All that an explanation does to labels. No cue can tell apart two that have the same scaling.
 pub data Scaling { from: Counting, to: Counting, ratio: Fraction }
 

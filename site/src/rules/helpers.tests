@@ -1,3 +1,5 @@
+import ./evidence { Clues, Evidence }
+import ./rate { Rate }
 import ./correction { Meeting }
 import ./label { Label }
 
@@ -5,4 +7,16 @@ pub fn at(text: Str) -> Label { Label.parse(text) else panic("not a label") }
 
 pub fn meeting(file: Str, picture: Str) -> Meeting {
   Meeting { file: at(file), picture: at(picture) }
+}
+
+// `labels` are the early cue in the file and in the picture, and then the late one.
+pub fn seen(labels: Str, picture_rate: Rate?) -> Evidence {
+  words = labels.split(' ').list()
+  Evidence {
+    early: meeting(words[0], words[1]),
+    late: meeting(words[2], words[3]),
+    file: Clues { has_semicolon: words[0].has(';') },
+    picture: Clues { rate: picture_rate, has_semicolon: words[1].has(';') },
+    tolerance: 2,
+  }
 }

@@ -1,0 +1,55 @@
+// What the captioner has seen and knows, and what an explanation has to assume beyond that.
+import ./correction { Meeting }
+import ./explanation { Explanation }
+import ./label { Label, seconds_per_day }
+import ./rate { Rate }
+
+// What's known about one side: its rate, if that was given, and how its labels were punctuated.
+pub data Clues { rate: Rate? = none, has_semicolon: Bool = false }
+
+// `tolerance` is how many of the picture's frames an explanation may miss by, and still fit.
+pub data Evidence { early: Meeting, late: Meeting, file: Clues, picture: Clues, tolerance: u8 }
+
+// Timecode goes round at midnight, so "after" means by less than twelve hours.
+pub fn is_after(late: Label, early: Label) -> Bool {
+  gap = seconds_between(early, late)
+  if gap == 0 { late.frames > early.frames } else { gap < seconds_per_day / 2 }
+}
+
+pub fn seconds_between(early: Label, late: Label) -> Int {
+  (late.whole_seconds() - early.whole_seconds()).floor_mod(seconds_per_day)
+}
+
+// How far apart the two cues are, in seconds of the file's timecode.
+pub fn Evidence.span(self) -> Int { seconds_between(@early.file, @late.file) }
+
+pub fn Evidence.allows(self, explanation: Explanation) -> Bool {
+  (@file.rate is none or @file.rate == explanation.file)
+    and (@picture.rate is none or @picture.rate == explanation.picture)
+}
+
+pub table Assumption  | words: Str {
+  new_rate            | "a change of rate"
+  new_speed           | "a change of speed"
+  rare_file_rate      | "a rare rate for the file"
+  rare_picture_rate   | "a rare rate for the picture"
+  file_punctuation    | "misleading punctuation in the file"
+  picture_punctuation | "misleading punctuation in the picture"
+}
+
+pub fn Evidence.assumptions(self, explanation: Explanation) -> List<Assumption> {
+  (file, picture) = (explanation.file, explanation.picture)
+  Assumption.all.filter(assumption => match assumption {
+    :new_rate => file.per_second() != picture.per_second()
+    :new_speed => explanation.transfer == :new_speed
+    :rare_file_rate => @file.rate is none and not file.is_common
+    :rare_picture_rate => @picture.rate is none and not picture.is_common
+    :file_punctuation => @file.speak_against(file)
+    :picture_punctuation => @picture.speak_against(picture)
+  })
+}
+
+// Tools often write the wrong mark, so punctuation counts against a rate but never rules it out.
+fn Clues.speak_against(self, rate: Rate) -> Bool {
+  @rate is none and @has_semicolon != rate.counting.is_drop_frame()
+}

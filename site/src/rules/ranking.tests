@@ -1,0 +1,68 @@
+import ./correction { Meeting }
+import ./evidence { Clues }
+import ./helpers { seen }
+
+fn fitting(evidence: Evidence) -> List<Text> {
+  gather(rank(evidence)).filter(finding => finding.trial.fits).map(finding => {
+    rates = [finding.trial.explanation] + finding.twins
+    "{rates.map(it => it.file.title).join(" or ")}: {finding.trial.miss}"
+  })
+}
+
+test "a file that's 108 frames early after an hour ran at a non-drop NTSC rate" {
+  evidence = seen("01:00:00:00 01:00:00;00 02:00:00:00 02:00:03;18", :fps_29_97_df)
+  expect fitting(evidence) == ["29.97 NDF or 30: 0", "23.976 or 24: 0", "59.94 NDF or 60: 0"]
+}
+
+test "a high frame number rules out rates that the drift alone doesn't" {
+  evidence = seen("01:00:00:00 01:00:00;00 02:00:00:27 02:00:04;15", :fps_29_97_df)
+  expect fitting(evidence) == ["29.97 NDF or 30: 0"]
+}
+
+test "a miss of just the tolerance fits, and one more doesn't" {
+  late = "01:00:00:00 01:00:00;00 02:00:00:27 02:00:04"
+  expect fitting(seen("{late};17", :fps_29_97_df)) == ["29.97 NDF or 30: -2"]
+  expect fitting(seen("{late};13", :fps_29_97_df)) == ["29.97 NDF or 30: 2"]
+  expect fitting(seen("{late};18", :fps_29_97_df)).is_empty()
+  expect fitting(seen("{late};12", :fps_29_97_df)).is_empty()
+}
+
+test "cues a second apart rule nothing out, and the plain offset leads" {
+  trials = rank(seen("10:00:00:00 10:00:02:00 10:00:01:00 10:00:03:00", :fps_25))
+  expect trials.size == 18 and trials.all(trial => trial.fits)
+  expect trials[0].explanation
+    == Explanation { file: :fps_25, picture: :fps_25, transfer: :same_speed }
+}
+
+// This plays a broadcast in floating-point seconds, with the picture any part of a frame out of
+// step.
+test "the true explanation is never ruled out" (
+  truth: Explanation,
+  start: u32,
+  gap: u32,
+  delay: u32,
+) {
+  if truth.is_redundant() { return }
+  (file, picture, speed) = (truth.file, truth.picture, truth.speed())
+  first = Int(start) % 3_000_000
+  meetings = [first, first + Int(gap) % 900_000].map(frame => {
+    seconds = F64(frame * file.seconds) / F64(file.frames) * F64(speed.bottom) / F64(speed.top)
+    shown = (seconds + F64(delay) / 997.0 + 0.000_1) * F64(picture.frames) / F64(picture.seconds)
+    Meeting {
+      file: file.counting.label_of(file.counting.wrap(frame)),
+      picture: picture.counting.label_of(
+        picture.counting.wrap(shown.to_int() else panic("too large"))
+      ),
+    }
+  })
+
+  evidence = Evidence {
+    early: meetings[0],
+    late: meetings[1],
+    file: Clues {},
+    picture: Clues {},
+    tolerance: 1,
+  }
+
+  expect gather(rank(evidence)).any(finding => finding.trial.fits and finding.covers(truth))
+}
