@@ -7,6 +7,7 @@ pub type Refusal =
   | blank
   | misshapen
   | too_large
+  | out_of_order
   | no_such_frame(Rate)
   | skipped(label: Label, counting: Counting, is_guessed: Bool)
 
@@ -59,6 +60,7 @@ pub fn Refusal.message(self) -> Text {
     :blank => "Enter a timecode."
     :misshapen => "Write it as HH:MM:SS:FF, or as eight digits."
     :too_large => "Hours stop at 23, and no other part goes past 59."
+    :out_of_order => "The late cue has to come after the early one, by less than 12 hours."
     :no_such_frame(rate) =>
       "At {rate.title}, the frames of a second run from 00 to {rate.counting.base - 1}."
     :skipped(label, counting, is_guessed) => {

@@ -1,0 +1,16 @@
+.side-fields { display: grid; grid-template-columns: 1fr 1fr; gap: 0.6rem; min-width: 0 }
+
+legend {
+  margin-bottom: 0.4rem;
+  color: var(--side);
+  font: 700 0.8rem var(--mono);
+  letter-spacing: 0.08em;
+  text-transform: uppercase;
+}
+
+.rate, .complaint { grid-column: 1 / -1 }
+
+/* The form stays in view only where all of it fits. */
+@media (min-width: 62.01rem) and (min-height: 44rem) {
+  .cue-form { position: sticky; top: 1rem }
+}

@@ -1,0 +1,47 @@
+import test_tabs { css, open_tab }
+import ../helpers { enter }
+
+with test_tabs
+
+const non_drop_file = "01:00:00:00 01:00:00;00 02:00:00:27 02:00:04;15"
+
+test "a skipped label is refused, and no old answer is left showing" {
+  tab = open_tab("/")
+  enter(tab, non_drop_file, "29.97 DF")
+  expect tab.count(css(".headline")) == 1
+
+  tab.type("Late cue in the picture", "02:01:00:01")
+  expect tab.texts(css(".complaint"))
+    == ["Drop-frame skips this label: 02:00:59;29 is followed by 02:01:00;02."]
+  expect tab.attribute("Late cue in the picture", "aria-invalid") == "true"
+  expect tab.is_visible("Please stand by") and tab.count(css(".headline")) == 0
+
+  tab.type("Frame rate of the picture", "29.97 NDF")
+  expect tab.count(css(".complaint")) == 0 and not tab.is_visible("Please stand by")
+}
+
+test "choosing a rate checks the labels that are already there" {
+  tab = open_tab("/")
+  enter(tab, non_drop_file, "29.97 DF")
+  tab.type("Frame rate of the file", "25")
+  expect tab.texts(css(".complaint")) == ["At 25, the frames of a second run from 00 to 24."]
+  tab.type("Frame rate of the file", "Not sure: try them all")
+  expect tab.count(css(".complaint")) == 0
+}
+
+test "cues in the wrong order are refused" {
+  tab = open_tab("/")
+  enter(tab, "02:00:00:00 01:00:00:00 01:00:00:00 02:00:00:00", "25")
+  expect tab.texts(css(".complaint"))
+    == ["The late cue has to come after the early one, by less than 12 hours."]
+  expect tab.is_visible("Please stand by")
+}
+
+test "a half-typed label stays in its field, and a blank one gets no complaint" {
+  tab = open_tab("/")
+  tab.type("Early cue in the file", "01:00:0")
+  expect tab.value("Early cue in the file") == "01:00:0"
+  expect tab.texts(css(".complaint")) == ["Write it as HH:MM:SS:FF, or as eight digits."]
+  tab.type("Early cue in the file", "")
+  expect tab.count(css(".complaint")) == 0 and tab.is_visible("Please stand by")
+}
