@@ -1,5 +1,6 @@
 import ./desk
 import ./views/cue_form { CueForm }
+import ./views/ranking_table { RankingTable }
 
 view Page() {
   <div class="page dark">
@@ -7,8 +8,9 @@ view Page() {
     <main>
       <CueForm/>
       <div class="results">
-        if desk.evidence is not none {
+        if desk.evidence is some(evidence) and desk.chosen is some(chosen) {
           <h2 class="headline">"{desk.fitting.size} of {desk.findings.size} explanations fit"</h2>
+          <RankingTable evidence={evidence} chosen={chosen}/>
         } else {
           <StandBy/>
         }

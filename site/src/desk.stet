@@ -1,8 +1,10 @@
 // The page's state. Only what the captioner has typed or chosen is kept, and the rest follows.
+import ./rules/explanation { Explanation }
 import ./rules/ranking { Finding, gather, rank }
 import ./rules/sheet { Sheet }
 
 pub var sheet = Sheet {}
+var picked: Explanation? = none
 
 pub live evidence = @sheet.evidence()
 
@@ -14,4 +16,13 @@ pub live findings: List<Finding> = if @evidence is some(evidence) {
 
 pub live fitting = @findings.filter(finding => finding.trial.fits)
 
-pub fn fill_in(changed: Sheet) { @sheet = changed }
+// The explanation that the page works with is the best one, unless the captioner picks another.
+pub live chosen = @findings.get(@findings.find_where(it => it.trial.explanation == @picked) else 0)
+
+// A choice that was made on the old evidence mustn't hide what the new evidence says.
+pub fn fill_in(changed: Sheet) {
+  @sheet = changed
+  @picked = none
+}
+
+pub fn pick(explanation: Explanation) { @picked = explanation }

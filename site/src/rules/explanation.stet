@@ -23,6 +23,14 @@ pub fn all_explanations() -> List<Explanation> {
   })
 }
 
+pub type Mismatch = offset_only | counting | rate | speed
+
+pub fn Explanation.mismatch(self) -> Mismatch {
+  if @transfer == :new_speed { return :speed }
+  if @file == @picture { return :offset_only }
+  if @file.per_second() == @picture.per_second() { :counting } else { :rate }
+}
+
 // All that an explanation does to labels. No cue can tell apart two that have the same scaling.
 pub data Scaling { from: Counting, to: Counting, ratio: Fraction }
 

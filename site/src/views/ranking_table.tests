@@ -1,0 +1,63 @@
+import test_tabs { css, open_tab }
+import ../helpers { enter }
+
+with test_tabs
+
+const mix_up = "01:00:48;02 01:00:48:02 01:58:10;27 01:58:07:11"
+
+test "the ranking says where each explanation puts the late cue" {
+  tab = open_tab("/")
+  enter(tab, mix_up, "29.97 NDF")
+  expect tab.texts(css(".name")) == [
+    "1. 29.97 DF → 29.97 NDF, drop-frame mix-up",
+    "2. 30 → 29.97 NDF, same speed",
+    "3. 50 → 29.97 NDF, same speed",
+    "4. 60 → 29.97 NDF, same speed",
+  ]
+  expect tab.texts(css(".predicted"))
+    == ["01:58:07:11", "01:58:07:14", "01:58:07:04", "01:58:07:01"]
+  expect tab.texts(css(".miss")) == ["exact", "3 frames late", "7 frames early", "10 frames early"]
+  expect tab.texts(css(".ranking .badge")) == ["Fits", "Ruled out", "Ruled out", "Ruled out"]
+  expect tab.texts(css(".assumed"))[0]
+    == "Assumes a change of rate, a rare rate for the file, misleading punctuation in the file."
+  expect tab.texts(css(".untried")) == [
+    "The file has a label that doesn't exist at these rates, so they weren't tried: 23.976, 24, 25.",
+  ]
+
+  tab.type("Allow a miss of", "6 frames: scrubbed by ear")
+  expect tab.count(css(".ranking .success")) == 2
+}
+
+test "every explanation that fits is listed, however many there are" {
+  tab = open_tab("/")
+  enter(tab, "01:00:00:00 01:00:00:00 01:00:01:00 01:00:01:00", "Not sure: try them all")
+  tab.type("Allow a miss of", "15 frames: paused by hand")
+
+  // Each of the 100 pairs of rates has two, but for the 25 + 9 + 4 pairs that share a speed.
+  written = tab.texts(css(".name")) + tab.texts(css(".twins"))
+  expect written.sum(text => text.split_text("→").size - 1) == 162
+  expect tab.count(css(".ranking .success")) == tab.count(css(".name"))
+}
+
+test "giving both rates leaves only their explanations" {
+  tab = open_tab("/")
+  enter(tab, "01:00:00:00 10:00:00:00 02:40:00:00 11:36:00:00", "25")
+  tab.type("Frame rate of the file", "24")
+  expect tab.texts(css(".name")) == ["1. 24 → 25, sped up 4.2%", "2. 24 → 25, same speed"]
+  expect not tab.is_visible("Show all that were ruled out")
+}
+
+test "a choice stays in sight, until the cues change" {
+  offset = "29.97 NDF → 29.97 NDF, a plain offset"
+  tab = open_tab("/")
+  enter(tab, mix_up, "29.97 NDF")
+  tab.click("Show all that were ruled out")
+  expect tab.count(css(".name")) == 8
+
+  tab.click(offset)
+  tab.click("Show only the nearest misses")
+  expect tab.count(css(".name")) == 5 and tab.is_checked(offset)
+
+  tab.type("Late cue in the picture", "01:58:07:10")
+  expect tab.count(css(".name")) == 4 and tab.is_checked("29.97 DF → 29.97 NDF, drop-frame mix-up")
+}
