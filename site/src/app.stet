@@ -1,6 +1,7 @@
 import ./desk
 import ./views/cue_form { CueForm }
 import ./views/ranking_table { RankingTable }
+import ./views/verdict { Figures, Verdict }
 
 view Page() {
   <div class="page dark">
@@ -9,7 +10,10 @@ view Page() {
       <CueForm/>
       <div class="results">
         if desk.evidence is some(evidence) and desk.chosen is some(chosen) {
-          <h2 class="headline">"{desk.fitting.size} of {desk.findings.size} explanations fit"</h2>
+          <section class="panel" aria-label="Diagnosis">
+            <Verdict evidence={evidence}/>
+            <Figures evidence={evidence} trial={chosen.trial}/>
+          </section>
           <RankingTable evidence={evidence} chosen={chosen}/>
         } else {
           <StandBy/>

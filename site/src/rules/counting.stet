@@ -38,6 +38,14 @@ pub fn Counting.frame_of(self, label: Label) -> Int? {
   label.whole_seconds() * @base + label.frames - @skips * skipping_minutes(label)
 }
 
+// Returns the frame that has this label, or the one after the gap if the label is skipped.
+pub fn Counting.frame_from(self, label: Label) -> Int {
+  require label.frames < @base
+
+  reached = if @is_skipped(label) { Label { ..label, frames: @skips } } else { label }
+  @frame_of(reached) else never
+}
+
 pub fn Counting.label_of(self, frame: Int) -> Label {
   require 0 <= frame < @frames_per_day()
   claim @frame_of(result) == frame

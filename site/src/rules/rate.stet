@@ -19,6 +19,9 @@ pub table Rate  | title: Str  | frames: Term | seconds: Term | counting: Countin
 
 pub fn Rate.per_second(self) -> Fraction { Fraction { top: @frames, bottom: @seconds } }
 
+// At these rates, a second of labels lasts 1.001 seconds, and nothing is skipped to make up for it.
+pub fn Rate.labels_run_slow(self) -> Bool { @seconds != 1 and not @counting.is_drop_frame() }
+
 // How long so many frames last, to the nearest thousandth of a second. This is only for showing.
 pub fn Rate.milliseconds(self, count: Int) -> Int {
   length = (2000 * count.abs() * @seconds + @frames) / (2 * @frames)

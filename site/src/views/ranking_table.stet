@@ -89,9 +89,7 @@ view Choice(place: Int, finding: Finding, evidence: Evidence, is_chosen: Bool) {
       </span>
       if not @assumed.is_empty() { <small class="assumed">"Assumes {@assumed}."</small> }
       if not finding.twins.is_empty() {
-        <small class="twins">
-          "Same correction as {finding.twins.map(it => explanations.name(it)).join("; ")}."
-        </small>
+        <small class="twins">{explanations.twins(finding.twins)}</small>
       }
     </span>
   </label>

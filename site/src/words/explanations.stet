@@ -20,6 +20,43 @@ pub fn cause(explanation: Explanation) -> Text {
 
 pub fn name(explanation: Explanation) -> Text { "{rates(explanation)}, {cause(explanation)}" }
 
+pub fn headline(explanation: Explanation) -> Text {
+  (file, picture) = (explanation.file, explanation.picture)
+  match explanation.mismatch() {
+    :offset_only => "Both run at {file.title}, so nothing drifts."
+    :counting if file.counting.is_drop_frame() =>
+      "The file counts in drop-frame, and the picture doesn't."
+    :counting => "The picture counts in drop-frame, and the file doesn't."
+    :rate => "The file was timed at {file.title}, and the picture runs at {picture.title}."
+    :speed => "The program was {speed_change(explanation.speed())} on its way from {file.title} to {picture.title}."
+  }
+}
+
+pub fn story(explanation: Explanation) -> Text {
+  file = explanation.file.per_second().write()
+  picture = explanation.picture.per_second().write()
+  both = "The file runs at exactly {file} frames a second, and the picture at {picture}."
+  skips = max(explanation.file.counting.skips, explanation.picture.counting.skips)
+  match explanation.mismatch() {
+    :offset_only => "Both show exactly {file} frames a second, and count them alike. Any offset is the same for every cue."
+    :counting => "Both show exactly {file} frames a second. To keep pace with the clock, drop-frame skips {skips} labels in nine minutes of every ten. The frames are the same, but their names slide apart."
+    :rate => "{both} {compare_clocks(explanation)}"
+    :speed => "{both} The same images now go by at {explanation.speed().write()} of the speed that the captions were timed to."
+  }
+}
+
+fn compare_clocks(explanation: Explanation) -> Str {
+  match (explanation.file.labels_run_slow(), explanation.picture.labels_run_slow()) {
+    (true, false) => "The picture's timecode keeps up with the clock, and the file's is 0.1% slow."
+    (false, true) => "The file's timecode keeps up with the clock, and the picture's is 0.1% slow."
+    else => "Their timecodes keep pace, but the frames within each second have to be renumbered."
+  }
+}
+
+pub fn twins(others: [Explanation]) -> Text {
+  "Same correction as {others.map(other => name(other)).join("; ")}."
+}
+
 fn speed_change(speed: Fraction) -> Text {
   percent = 100.0 * F64((speed.top - speed.bottom).abs()) / F64(speed.bottom)
   direction = if speed.top > speed.bottom { "sped up" } else { "slowed down" }

@@ -1,0 +1,99 @@
+// The answer, in a sentence and in figures.
+import ../desk
+import ../rules/drift { drift_per_hour, lateness }
+import ../rules/evidence { Evidence }
+import ../rules/ranking { Finding, Trial }
+import ../words/amounts
+import ../words/explanations
+
+pub view Verdict(evidence: Evidence) {
+  <div class="verdict" role="status">
+    match desk.fitting {
+      [] => <NothingFits/>
+      [only] => <OneFits finding={only}/>
+      else => <SeveralFit evidence={evidence}/>
+    }
+  </div>
+}
+
+view OneFits(finding: Finding) {
+  <p class="status success">"One correction fits"</p>
+  <h2 class="headline">{explanations.headline(finding.trial.explanation)}</h2>
+  <p class="story">
+    {explanations.story(finding.trial.explanation)}
+    if not finding.twins.is_empty() { " {explanations.twins(finding.twins)}" }
+  </p>
+}
+
+view SeveralFit(evidence: Evidence) {
+  <p class="status warning">"Too close to call"</p>
+  <h2 class="headline">"{desk.fitting.size} explanations fit these two cues."</h2>
+  <p class="story">
+    "The cues are {amounts.seconds(evidence.span())} apart. All that fit are ranked below."
+  </p>
+}
+
+view NothingFits() {
+  <p class="status danger">"Nothing fits"</p>
+  <h2 class="headline">"None of the rates that were tried explains this."</h2>
+  <p class="story">
+    "Check the four timecodes and the rates, or allow a larger miss. If they're right, the program may have been cut between the cues, as for a commercial break. Try two cues from the same segment."
+  </p>
+}
+
+pub view Figures(evidence: Evidence, trial: Trial) {
+  live correction = trial.correction
+  live rate = trial.explanation.picture
+  live offset = lateness(@correction.scaling, evidence.early)
+  live hourly = drift_per_hour(@correction.scaling)
+  live at_end = lateness(@correction.scaling, evidence.late)
+
+  <Caveat trial={trial}/>
+  <dl class="figures">
+    <Figure title="Offset at the early cue" frames={@offset}>
+      {amounts.lateness(@offset, @rate)}
+    </Figure>
+    <Figure title="Mismatch, each hour" frames={@hourly}>{amounts.drift(@hourly, @rate)}</Figure>
+    <Figure title="Seen at the late cue" frames={@at_end}>
+      {amounts.lateness(@at_end, @rate)}
+    </Figure>
+    <div class="correction">
+      <dt>"Correction"</dt>
+      <dd class="formula timecode">
+        <span class="timecode of-picture">"picture frame"</span>
+        " = ("
+        <span class="timecode of-file">"file frame"</span>
+        " − {@correction.file_anchor.with_commas()}) × {@correction.scaling.ratio.write()}"
+        " + {@correction.picture_anchor.with_commas()}"
+      </dd>
+      if evidence.late.file.whole_seconds() < evidence.early.file.whole_seconds() {
+        <dd class="midnight muted">
+          "After midnight, first add {@correction.scaling.from.frames_per_day().with_commas()} to the file frame."
+        </dd>
+      }
+    </div>
+  </dl>
+}
+
+view Figure(title: Str, frames: Int, children: view()) {
+  <div>
+    <dt>{title}</dt>
+    <dd class="figure">children()</dd>
+    <dd class="in-frames muted">{amounts.frames(frames.abs())}</dd>
+  </div>
+}
+
+// Goes above anything that's worked out from an explanation, unless that's the only one that fits.
+pub view Caveat(trial: Trial) {
+  live name = explanations.name(trial.explanation)
+
+  if not trial.fits {
+    <p class="caveat alert danger">
+      "Using {@name}, which is ruled out. It puts the late cue {amounts.miss(trial.miss)}."
+    </p>
+  } else if desk.fitting.size > 1 {
+    <p class="caveat alert warning">
+      "Using {@name}, which is one of {desk.fitting.size} that fit."
+    </p>
+  }
+}

@@ -1,0 +1,67 @@
+import test_tabs { css, open_tab }
+import ../helpers { enter }
+
+with test_tabs
+
+test "a drop-frame file on a non-drop picture starts on time and ends late" {
+  tab = open_tab("/")
+  enter(tab, "01:00:48;02 01:00:48:02 01:58:10;27 01:58:07:11", "29.97 NDF")
+  expect tab.texts(css(".headline")) == ["The file counts in drop-frame, and the picture doesn't."]
+  expect tab.texts(css(".figure")) == ["on time", "3.604 s later", "3.537 s late"]
+  expect tab.texts(css(".in-frames")) == ["0 frames", "108 frames", "106 frames"]
+  expect tab.texts(css(".formula")) == ["picture frame = (file frame − 109,334) × 1 + 109,442"]
+  expect tab.count(css(".caveat")) == 0
+
+  tab.click("50 → 29.97 NDF, same speed")
+  expect tab.texts(css(".formula"))
+    == ["picture frame = (file frame − 182,402) × 600/1001 + 109,442"]
+  expect tab.texts(css(".caveat"))[0]
+    == "Using 50 → 29.97 NDF, same speed, which is ruled out. It puts the late cue 7 frames early."
+  expect tab.texts(css(".headline")) == ["The file counts in drop-frame, and the picture doesn't."]
+}
+
+test "the other way round, and across midnight, the captions run early" {
+  tab = open_tab("/")
+  enter(tab, "23:30:00:00 23:29:59;00 00:30:00:27 00:30:03;15", "29.97 DF")
+  expect tab.texts(css(".headline")) == ["The picture counts in drop-frame, and the file doesn't."]
+  expect tab.texts(css(".figure")) == ["1.001 s late", "3.604 s earlier", "2.603 s early"]
+  expect tab.texts(css(".midnight")) == ["After midnight, first add 2,592,000 to the file frame."]
+}
+
+test "a change of rate says whose timecode is slow" {
+  tab = open_tab("/")
+  enter(tab, "01:00:00:00 10:00:00:00 02:40:00:00 11:40:06:00", "25")
+  tab.type("Frame rate of the file", "23.976")
+  expect tab.texts(css(".headline"))
+    == ["The file was timed at 23.976, and the picture runs at 25."]
+  expect tab.has_text(css(".story"), "exactly 24000/1001 frames a second, and the picture at 25.")
+  expect tab.has_text(css(".story"), "the file's is 0.1% slow")
+}
+
+test "a film that was sped up is named, with the twin that no cue could tell from it" {
+  tab = open_tab("/")
+  enter(tab, "01:00:31:04 10:00:29:23 02:41:17:20 11:37:14:18", "25")
+  expect tab.texts(css(".headline"))
+    == ["The program was sped up 4.3% on its way from 23.976 to 25."]
+  expect tab.has_text(css(".story"), "go by at 1001/960 of the speed")
+  expect tab.has_text(css(".story"), "Same correction as 24 → 25, sped up 4.2%.")
+  expect tab.texts(css(".figure"))
+    == ["8 h 59 min 59 s early", "2 min 24 s later", "8 h 55 min 57 s early"]
+}
+
+test "when nothing fits, the nearest miss isn't passed off as the answer" {
+  tab = open_tab("/")
+  enter(tab, "01:00:20;05 01:00:20;05 01:43:12;18 01:43:24;18", "29.97 DF")
+  expect tab.is_visible("Nothing fits")
+  expect tab.texts(css(".caveat"))[0]
+    == "Using 23.976 → 29.97 DF, same speed, which is ruled out. It puts the late cue 279 frames early."
+}
+
+test "when the cues are too close, no one explanation is passed off as the answer" {
+  tab = open_tab("/")
+  enter(tab, "01:00:05:10 01:00:06:22 01:00:35:12 01:00:36:24", "29.97 NDF")
+  expect tab.texts(css(".headline")) == ["10 explanations fit these two cues."]
+  expect tab.count(css(".ranking .success")) == 10
+  expect tab.texts(css(".caveat"))[0]
+    == "Using 29.97 NDF → 29.97 NDF, a plain offset, which is one of 10 that fit."
+}
