@@ -1,4 +1,5 @@
 import ./desk
+import ./views/converter { Converter }
 import ./views/cue_form { CueForm }
 import ./views/ranking_table { RankingTable }
 import ./views/verdict { Figures, Verdict }
@@ -15,6 +16,7 @@ view Page() {
             <Figures evidence={evidence} trial={chosen.trial}/>
           </section>
           <RankingTable evidence={evidence} chosen={chosen}/>
+          <Converter trial={chosen.trial}/>
         } else {
           <StandBy/>
         }

@@ -1,0 +1,85 @@
+// Converts any other cue, and shows the working.
+import icons { Icon }
+import ../desk
+import ../rules/answers { answers_for }
+import ../rules/correction { Conversion }
+import ../rules/label { Label }
+import ../rules/ranking { Trial }
+import ../words/working
+import ./cue_form { Complaint, LabelField }
+import ./verdict { Caveat }
+
+pub view Converter(trial: Trial) {
+  live picture = trial.explanation.picture
+  live answer = desk.conversion.map(moved => @picture.counting.write(moved.label))
+
+  <section class="converter panel">
+    <h2>"Convert any cue"</h2>
+    <Caveat trial={trial}/>
+    <div class="readouts">
+      <label class="of-file">
+        "In the file, at {trial.explanation.file.title}"
+        <LabelField
+          name="cue"
+          aria-label="Cue to convert"
+          text={desk.cue}
+          entry={desk.cue_entry}
+          on.type={desk.type_cue(value)}
+        />
+      </label>
+      <div class="jog">
+        <button
+          class="icon"
+          aria-label="Previous frame"
+          disabled={@answer is none}
+          on.click={desk.step_cue(-1)}
+        >
+          <Icon name={icons.step_back}/>
+        </button>
+        <button
+          class="icon"
+          aria-label="Next frame"
+          disabled={@answer is none}
+          on.click={desk.step_cue(1)}
+        >
+          <Icon name={icons.step_forward}/>
+        </button>
+      </div>
+      <label class="of-picture">
+        "In the picture, at {@picture.title}"
+        <output class="timecode">{@answer else "--:--:--:--"}</output>
+      </label>
+    </div>
+    <Complaint name="cue" entry={desk.cue_entry}/>
+    if desk.conversion is some(moved) {
+      <Working trial={trial} moved={moved}/>
+      if desk.fitting.size > 1 { <AllAnswers cue={moved.cue}/> }
+    }
+  </section>
+}
+
+view Working(trial: Trial, moved: Conversion) {
+  <ol class="working" aria-label="Working">
+    for i, step in working.steps(trial.explanation, trial.correction, moved) key i {
+      <li>
+        <span class="step">{step.title}</span>
+        <div>
+          for j, line in step.lines key j { <p class="timecode">{line}</p> }
+        </div>
+      </li>
+    }
+  </ol>
+}
+
+view AllAnswers(cue: Label) {
+  <h3>"Where each explanation that fits would put it"</h3>
+  <ul class="answers">
+    for i, answer in answers_for(cue, desk.fitting) key i {
+      <li>
+        <span class="timecode of-picture">{answer.label else "no such cue"}</span>
+        " "
+        <small class="muted">"No. {answer.places.map(place => "{place}").join(", ")}"</small>
+      </li>
+    }
+  </ul>
+}

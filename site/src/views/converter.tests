@@ -1,0 +1,70 @@
+import test_tabs { css, open_tab }
+import ../helpers { enter }
+
+with test_tabs
+
+const mix_up = "01:00:48;02 01:00:48:02 01:58:10;27 01:58:07:11"
+
+test "the working for a drop-frame cue takes off the skipped labels" {
+  tab = open_tab("/")
+  enter(tab, mix_up, "29.97 NDF")
+  tab.type("Cue to convert", "01:31:00;02")
+  expect tab.texts(css("output")) == ["01:30:58:06"]
+  expect tab.texts(css(".working p")) == [
+    "01:31:00;02 is 5,460 s × 30 + 2 = 163,802",
+    "less 2 skipped labels × 82 short minutes = 163,638",
+    "163,638 − 109,334 = 54,304",
+    "30000/1001 fps ÷ 30000/1001 fps = 1",
+    "54,304 × 1 = 54,304",
+    "54,304 + 109,442 = 163,746",
+    "163,746 = 5,458 s × 30 + 6, which is 01:30:58:06",
+  ]
+}
+
+test "the working shows an exact fraction, a cue before the early one, and midnight" {
+  tab = open_tab("/")
+  enter(tab, "10:00:00:00 00:00:00;00 11:00:00:00 01:00:00;00", "29.97 DF")
+  tab.type("Frame rate of the file", "25")
+  tab.type("Cue to convert", "09:59:50:00")
+  expect tab.texts(css(".working p")) == [
+    "09:59:50:00 is 35,990 s × 25 + 0 = 899,750",
+    "899,750 − 900,000 = −250",
+    "30000/1001 fps ÷ 25 fps = 1200/1001",
+    "−250 × 1200/1001 = −299 701/1001, which rounds to −300",
+    "−300 + 0 = −300",
+    "plus a day of 2,589,408, across midnight = 2,589,108",
+    "2,589,108 + 2 skipped labels × 1,296 short minutes = 2,591,700",
+    "2,591,700 = 86,390 s × 30 + 0, which is 23:59:50;00",
+  ]
+}
+
+test "a skipped label can't be typed, or stepped onto" {
+  tab = open_tab("/")
+  enter(tab, mix_up, "29.97 NDF")
+  tab.type("Cue to convert", "01:31:00:01")
+  expect tab.texts(css(".complaint"))
+    == ["Drop-frame skips this label: 01:30:59;29 is followed by 01:31:00;02."]
+  expect tab.texts(css("output")) == ["--:--:--:--"]
+  expect tab.count(css(".working")) == 0 and tab.is_disabled("Next frame")
+
+  tab.type("Cue to convert", "01305929")
+  tab.click("Next frame")
+  expect tab.value("Cue to convert") == "01:31:00;02"
+  tab.click("Previous frame")
+  expect tab.value("Cue to convert") == "01:30:59;29"
+  expect tab.texts(css("output")) == ["01:30:58:05"]
+}
+
+test "when several explanations fit, the answer of each is given" {
+  tab = open_tab("/")
+  enter(tab, "01:00:00:00 01:00:00;00 02:00:00:00 02:00:03;18", "29.97 DF")
+  tab.type("Cue to convert", "01:00:10:20")
+  expect tab.texts(css(".answers li"))
+    == ["01:00:10;20 No. 1", "01:00:10;25 No. 2", "01:00:10;10 No. 3"]
+  tab.click("23.976 → 29.97 DF, same speed")
+  expect tab.texts(css("output")) == ["01:00:10;25"]
+
+  tab.click("59.94 NDF → 29.97 DF, same speed")
+  tab.type("Cue to convert", "01:00:10:40")
+  expect tab.texts(css(".answers li")) == ["no such cue No. 1, 2", "01:00:10;20 No. 3"]
+}

@@ -1,0 +1,97 @@
+// Writes out the working of a conversion, so that it can be checked with a pencil.
+import ../rules/correction { Conversion, Correction }
+import ../rules/counting { Counting, skipping_minutes }
+import ../rules/explanation { Explanation }
+import ../rules/label { Label }
+
+pub data Step { title: Text, lines: List<Text> }
+
+pub fn steps(explanation: Explanation, correction: Correction, moved: Conversion) -> List<Step> {
+  (from, to) = (correction.scaling.from, correction.scaling.to)
+  [
+    Step { title: "Count the file's frames", lines: counted(from, moved.cue, moved.file_frame) },
+    Step { title: "Measure from the early cue", lines: measured(correction, moved) },
+    Step {
+      title: "Scale to the picture",
+      lines: [ratio_source(explanation), scaled(correction, moved)],
+    },
+    Step { title: "Add the picture's early cue", lines: placed(correction, moved) },
+    Step { title: "Label that frame", lines: labeled(to, moved.picture_frame, moved.label) },
+  ]
+}
+
+fn counted(counting: Counting, label: Label, frame: Int) -> List<Text> {
+  first =
+    "{counting.write(label)} is {in_seconds(counting, label)} = {number(position(counting, label))}"
+  if not counting.is_drop_frame() { return [first] }
+  [first, "less {skipped_labels(counting, label)} = {number(frame)}"]
+}
+
+fn measured(correction: Correction, moved: Conversion) -> List<Text> {
+  sum = "{number(moved.file_frame)} − {number(correction.file_anchor)}"
+  round_midnight(sum, moved.file_frame - correction.file_anchor, moved.file_distance)
+}
+
+fn ratio_source(explanation: Explanation) -> Text {
+  (file, picture) = (explanation.file.per_second(), explanation.picture.per_second())
+  ratio = explanation.ratio()
+  match explanation.transfer {
+    :same_speed => "{picture.write()} fps ÷ {file.write()} fps = {ratio.write()}"
+    :new_speed if ratio.is_one() => "each frame is shown once, at the new speed"
+    :new_speed => "the picture has {ratio.top} for every {ratio.bottom} of the file's frames"
+  }
+}
+
+fn scaled(correction: Correction, moved: Conversion) -> Text {
+  ratio = correction.scaling.ratio
+  (sum, answer) =
+    ("{number(moved.file_distance)} × {ratio.write()}", number(moved.picture_distance))
+  product = moved.file_distance.abs() * ratio.top
+  if product % ratio.bottom == 0 { return "{sum} = {answer}" }
+
+  exact = "{number(product / ratio.bottom)} {product % ratio.bottom}/{ratio.bottom}"
+  "{sum} = {sign(moved.file_distance)}{exact}, which rounds to {answer}"
+}
+
+fn placed(correction: Correction, moved: Conversion) -> List<Text> {
+  sum = "{number(moved.picture_distance)} + {number(correction.picture_anchor)}"
+  round_midnight(sum, moved.picture_distance + correction.picture_anchor, moved.picture_frame)
+}
+
+fn labeled(counting: Counting, frame: Int, label: Label) -> List<Text> {
+  last = "{number(position(counting, label))} = {in_seconds(counting, label)}, which is {counting.write(label)}"
+  if not counting.is_drop_frame() { return [last] }
+  [
+    "{number(frame)} + {skipped_labels(counting, label)} = {number(position(counting, label))}",
+    last,
+  ]
+}
+
+fn round_midnight(sum: Str, plain: Int, wrapped: Int) -> List<Text> {
+  first = "{sum} = {number(plain)}"
+  if plain == wrapped { return [first] }
+  change = if wrapped > plain { "plus" } else { "less" }
+  [
+    first,
+    "{change} a day of {number((wrapped - plain).abs())}, across midnight = {number(wrapped)}",
+  ]
+}
+
+// Where the label would come if none were skipped.
+fn position(counting: Counting, label: Label) -> Int {
+  label.whole_seconds() * counting.base + label.frames
+}
+
+fn in_seconds(counting: Counting, label: Label) -> Text {
+  "{number(label.whole_seconds())} s × {counting.base} + {label.frames}"
+}
+
+fn skipped_labels(counting: Counting, label: Label) -> Text {
+  "{counting.skips} skipped labels × {number(skipping_minutes(label))} short minutes"
+}
+
+fn number(count: Int) -> Text { "{sign(count)}{count.abs().with_commas()}" }
+
+fn sign(count: Int) -> Str {
+  if count < 0 { "−" } else { "" }
+}
