@@ -1,6 +1,7 @@
 import ./desk
 import ./views/converter { Converter }
 import ./views/cue_form { CueForm }
+import ./views/graph { Graph }
 import ./views/ranking_table { RankingTable }
 import ./views/verdict { Figures, Verdict }
 
@@ -14,6 +15,7 @@ view Page() {
           <section class="panel" aria-label="Diagnosis">
             <Verdict evidence={evidence}/>
             <Figures evidence={evidence} trial={chosen.trial}/>
+            <Graph evidence={evidence} trial={chosen.trial}/>
           </section>
           <RankingTable evidence={evidence} chosen={chosen}/>
           <Converter trial={chosen.trial}/>

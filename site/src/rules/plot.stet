@@ -1,0 +1,144 @@
+// What goes on the graph of drift, and where.
+import ./correction { Conversion, Meeting }
+import ./drift { drift_between, drift_per_hour }
+import ./evidence { Evidence, seconds_between }
+import ./label { Label, seconds_per_day }
+import ./ranking { Finding, Trial }
+
+// With this many, the step that drop-frame makes each minute shows on a graph of an hour or two.
+const samples = 240
+
+// `seconds` is the file's time since the early cue, and `drift` is in milliseconds.
+pub data Point { seconds: Int, drift: Int }
+
+pub type Standing = chosen | fitting | ruled_out
+
+// `place` is the explanation's place in the ranking, counting from 1.
+pub data Curve { key place: Int, standing: Standing, points: List<Point> }
+
+pub data Axis { low: Int, high: Int, step: Int }
+
+pub data Plot { time: Axis, drift: Axis, curves: List<Curve>, seen: Point }
+
+pub fn Plot.new(evidence: Evidence, findings: [Finding], chosen: Trial) -> Plot {
+  time = time_axis(evidence.span())
+  curves = curves_for(evidence, findings, chosen, time.high)
+  seen = point_of(evidence.late, evidence, chosen)
+
+  // A curve that's ruled out may leave the graph, or it would flatten the ones that matter.
+  kept = curves.filter(curve => curve.standing != :ruled_out).flat_map(curve => curve.points)
+  Plot { time, drift: drift_axis(kept.map(point => point.drift) + [seen.drift]), curves, seen }
+}
+
+// Many explanations drift at the same pace, so one that's ruled out is only drawn if its pace is
+// new.
+fn curves_for(evidence: Evidence, findings: [Finding], chosen: Trial, width: Int) -> List<Curve> {
+  var curves = List<Curve>(), paces = Set.of([pace(chosen)])
+  for i, finding in findings {
+    trial = finding.trial
+    standing: Standing = if trial == chosen {
+      :chosen
+    } else if trial.fits {
+      :fitting
+    } else {
+      :ruled_out
+    }
+
+    if standing == :ruled_out and paces.has(pace(trial)) { continue }
+
+    paces.add(pace(trial))
+    points = List.filled_by(samples + 1, n => sample(evidence, trial, width * n / samples))
+    curves.push(Curve { place: i + 1, standing, points })
+  }
+
+  curves
+}
+
+// This is in whole seconds an hour.
+fn pace(trial: Trial) -> Int {
+  hourly = trial.explanation.picture.milliseconds(drift_per_hour(trial.correction.scaling))
+  (hourly + 500).floor_div(1000)
+}
+
+fn sample(evidence: Evidence, trial: Trial, seconds: Int) -> Point {
+  moved = trial.correction.convert(cue_after(seconds, evidence, trial)) else never
+  converted_point(moved, evidence, trial)
+}
+
+// Returns the file's label so many seconds after the early cue, or the next that isn't skipped.
+pub fn cue_after(seconds: Int, evidence: Evidence, trial: Trial) -> Label {
+  (early, counting) = (evidence.early.file, trial.correction.scaling.from)
+  label = Label.in_second((early.whole_seconds() + seconds) % seconds_per_day, early.frames)
+  counting.label_of(counting.frame_from(label))
+}
+
+pub fn converted_point(moved: Conversion, evidence: Evidence, trial: Trial) -> Point {
+  point_of(Meeting { file: moved.cue, picture: moved.label }, evidence, trial)
+}
+
+fn point_of(meeting: Meeting, evidence: Evidence, trial: Trial) -> Point {
+  frames = drift_between(trial.correction.scaling, evidence.early, meeting)
+  Point {
+    seconds: seconds_between(evidence.early.file, meeting.file),
+    drift: trial.explanation.picture.milliseconds(frames),
+  }
+}
+
+// Cues that are close together get an hour, to show where their explanations part.
+fn time_axis(span: Int) -> Axis {
+  wanted = max(span + 1, 3600)
+  step = [600, 1200, 1800, 3600].first_where(it => 6 * it >= wanted) else 7200
+  Axis { low: 0, high: wanted.ceil_div(step) * step, step }
+}
+
+// There's always some room on both sides of zero, so that a frame of rounding doesn't look like
+// drift.
+fn drift_axis(drifts: [Int]) -> Axis {
+  (least, most) = (drifts.min() else 0, drifts.max() else 0)
+  margin = max((most - least) / 8, 250)
+  Axis {
+    low: least - margin,
+    high: most + margin,
+    step: round_step((most - least + 2 * margin) / 6),
+  }
+}
+
+// Returns the first of 100, 200, 500, 1000 and so on that's large enough.
+fn round_step(least: Int) -> Int {
+  var unit = 100
+  while 5 * unit < least { unit *= 10 }
+  [unit, 2 * unit].first_where(step => step >= least) else (5 * unit)
+}
+
+pub fn Axis.ticks(self) -> List<Int> {
+  first = @low.ceil_div(@step)
+  List.filled_by(@high.floor_div(@step) - first + 1, i => (first + i) * @step)
+}
+
+pub fn Axis.has(self, value: Int) -> Bool { @low <= value <= @high }
+
+fn Axis.percent(self, value: Int) -> F64 { 100.0 * F64(value - @low) / F64(@high - @low) }
+
+// These two are percentages, from the left and from the top.
+pub fn Plot.x(self, seconds: Int) -> F64 { @time.percent(seconds) }
+
+pub fn Plot.y(self, drift: Int) -> F64 { 100.0 - @drift.percent(drift) }
+
+// Names the curve that ends at `y`, and counts the `others` that end too near to be named.
+pub data Tag { key place: Int, others: Int, y: F64 }
+
+const tag_height = 7.0
+
+pub fn Plot.tags(self) -> List<Tag> {
+  var tags = List<Tag>()
+  for curve in @curves.sorted_by(curve => Int(curve.standing)) {
+    drift = curve.points[samples].drift
+    if not @drift.has(drift) { continue }
+    match tags.find_where(tag => (tag.y - @y(drift)).abs() < tag_height) {
+      some(at) => tags[at].others += 1
+      none => tags.push(Tag { place: curve.place, others: 0, y: @y(drift) })
+    }
+  }
+
+  tags
+}

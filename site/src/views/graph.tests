@@ -1,0 +1,59 @@
+import test_tabs { BrowserTab, css, open_tab }
+import ../helpers { enter }
+
+with test_tabs
+
+const sped_up = "01:00:00:00 10:00:00:00 02:40:00:00 11:36:00:00"
+
+fn chosen_line(tab: BrowserTab) -> List<Text> {
+  points = tab.attribute(css("polyline.chosen"), "points") else panic("there's no line")
+  points.split(' ').list().map(point => "{point}")
+}
+
+// Captions timed at 24 lose 144 s an hour at 25. The axis leaves 36 s spare at each end.
+test "the line runs through both cues, without the offset" {
+  tab = open_tab("/")
+  enter(tab, sped_up, "25")
+  tab.type("Frame rate of the file", "24")
+  expect tab.texts(css(".minute")) == ["0", "20", "40", "60", "80", "100", "120"]
+  expect tab.texts(css(".level")) == ["0", "+100 s", "+200 s", "+300 s"]
+  line = chosen_line(tab)
+  expect [line[0], line[200], line[240]] == ["0.00,90.00", "83.33,23.33", "100.00,10.00"]
+
+  dot = tab.attribute(css(".late-cue"), "style") else ""
+  expect dot.contains("left: 83.33") and dot.contains("top: 23.33")
+  expect tab.texts(css(".tag")) == ["No. 1", "No. 2"]
+
+  tab.click("24 → 25, same speed")
+  expect chosen_line(tab)[240] == "100.00,90.00"
+  expect tab.attribute(css(".late-cue"), "style") == dot
+}
+
+test "every explanation that fits has a line" {
+  tab = open_tab("/")
+  enter(tab, "01:00:05:10 01:00:06:22 01:00:35:12 01:00:36:24", "29.97 NDF")
+  expect tab.count(css("polyline.chosen")) == 1 and tab.count(css("polyline.fitting")) == 9
+}
+
+test "captions that run early are drawn below zero" {
+  tab = open_tab("/")
+  enter(tab, "01:00:00:00 01:00:00;00 01:50:00:27 01:50:03;27", "29.97 DF")
+  expect tab.texts(css(".level")) == ["−4 s", "−3 s", "−2 s", "−1 s", "0"]
+}
+
+test "a drag moves the cue, and stops at the edge and when it's let go" {
+  tab = open_tab("/")
+  enter(tab, sped_up, "25")
+  tab.point_at(css(".plot"), 100.0, 50.0)
+  tab.pointer_down()
+  tab.point_at(css(".plot"), -20.0, 50.0)
+  tab.pointer_up()
+  tab.point_at(css(".plot"), 200.0, 50.0)
+  expect tab.value("Cue to convert") == "01:00:00:00"
+  expect tab.texts(css(".readout")) == ["01:00:00:00 → 10:00:00:00"]
+
+  tab.type("Cue to convert", "01:30:00:00")
+  expect tab.attribute(css(".playhead"), "style") == "left: 25%;"
+  tab.type("Cue to convert", "00:59:00:00")
+  expect tab.count(css(".playhead")) == 0
+}
