@@ -1,8 +1,9 @@
 // What goes on the graph of drift, and where.
 import ./correction { Conversion, Meeting }
-import ./drift { drift_between, drift_per_hour }
+import ./drift { drift_between }
 import ./evidence { Evidence, seconds_between }
 import ./label { Label, seconds_per_day }
+import ./pace { is_same_pace }
 import ./ranking { Finding, Trial }
 
 // With this many, the step that drop-frame makes each minute shows on a graph of an hour or two.
@@ -33,7 +34,7 @@ pub fn Plot.new(evidence: Evidence, findings: [Finding], chosen: Trial) -> Plot 
 // Many explanations drift at the same pace, so one that's ruled out is only drawn if its pace is
 // new.
 fn curves_for(evidence: Evidence, findings: [Finding], chosen: Trial, width: Int) -> List<Curve> {
-  var curves = List<Curve>(), paces = Set.of([pace(chosen)])
+  var curves = List<Curve>(), drawn: List<Trial> = [chosen]
   for i, finding in findings {
     trial = finding.trial
     standing: Standing = if trial == chosen {
@@ -44,20 +45,14 @@ fn curves_for(evidence: Evidence, findings: [Finding], chosen: Trial, width: Int
       :ruled_out
     }
 
-    if standing == :ruled_out and paces.has(pace(trial)) { continue }
+    if standing == :ruled_out and drawn.any(it => is_same_pace(it, trial)) { continue }
 
-    paces.add(pace(trial))
+    drawn.push(trial)
     points = List.filled_by(samples + 1, n => sample(evidence, trial, width * n / samples))
     curves.push(Curve { place: i + 1, standing, points })
   }
 
   curves
-}
-
-// This is in whole seconds an hour.
-fn pace(trial: Trial) -> Int {
-  hourly = trial.explanation.picture.milliseconds(drift_per_hour(trial.correction.scaling))
-  (hourly + 500).floor_div(1000)
 }
 
 fn sample(evidence: Evidence, trial: Trial, seconds: Int) -> Point {

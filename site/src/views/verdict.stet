@@ -29,7 +29,8 @@ view SeveralFit(evidence: Evidence) {
   <p class="status warning">"Too close to call"</p>
   <h2 class="headline">"{desk.fitting.size} explanations fit these two cues."</h2>
   <p class="story">
-    "The cues are {amounts.seconds(evidence.span())} apart. All that fit are ranked below."
+    {explanations.advice(desk.fitting.map(it => it.trial), evidence)}
+    " All that fit are ranked below."
   </p>
 }
 

@@ -3,7 +3,10 @@ import ../rules/evidence { Evidence }
 import ../rules/explanation { Explanation }
 import ../rules/fraction { Fraction }
 import ../rules/label { Label }
+import ../rules/pace { any_share_a_pace, minutes_to_separate }
+import ../rules/ranking { Trial }
 import ../rules/rate { Rate }
+import ./amounts
 
 pub fn rates(explanation: Explanation) -> Text {
   "{explanation.file.title} → {explanation.picture.title}"
@@ -61,6 +64,22 @@ fn speed_change(speed: Fraction) -> Text {
   percent = 100.0 * F64((speed.top - speed.bottom).abs()) / F64(speed.bottom)
   direction = if speed.top > speed.bottom { "sped up" } else { "slowed down" }
   "{direction} {percent.to_fixed(1)}%"
+}
+
+// Says what would help to choose among several explanations that fit.
+pub fn advice(fitting: [Trial], evidence: Evidence) -> Text {
+  minutes = minutes_to_separate(fitting, evidence)
+    else return "They all drift at the same pace, so more distance won't help. Find out both frame rates, or try cues whose last two digits are far apart."
+
+  apart = "The cues are only {amounts.seconds(evidence.span())} apart."
+  needed = "Cues {minutes} min or more apart would show how fast the captions really drift."
+  rest = if any_share_a_pace(fitting) {
+    " Knowing both frame rates would settle the rest."
+  } else {
+    ""
+  }
+
+  "{apart} {needed}{rest}"
 }
 
 // Says which rates couldn't be tried, since they lack one of the labels.
