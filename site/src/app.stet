@@ -1,6 +1,8 @@
+import widgets/toasts
 import ./desk
 import ./views/converter { Converter }
 import ./views/cue_form { CueForm }
+import ./views/example_bar { ExampleBar }
 import ./views/graph { Graph }
 import ./views/ranking_table { RankingTable }
 import ./views/verdict { Figures, Verdict }
@@ -9,6 +11,7 @@ view Page() {
   <div class="page dark">
     <Masthead/>
     <main>
+      <ExampleBar/>
       <CueForm/>
       <div class="results">
         if desk.evidence is some(evidence) and desk.chosen is some(chosen) {
@@ -24,6 +27,7 @@ view Page() {
         }
       </div>
     </main>
+    <toasts.ToastList/>
   </div>
 }
 

@@ -1,12 +1,14 @@
 // The page's state. Only what the captioner has typed or chosen is kept, and the rest follows.
+import widgets/toasts
+import ./examples { Example }
 import ./rules/correction { Conversion }
 import ./rules/entry { read_entry }
 import ./rules/explanation { Explanation }
 import ./rules/ranking { Finding, gather, rank }
 import ./rules/sheet { Sheet }
 
-pub var sheet = Sheet {}
-pub var cue = ""
+pub var sheet = Example.news.sheet()
+pub var cue: Text = Example.news.cue
 var picked: Explanation? = none
 
 pub live evidence = @sheet.evidence()
@@ -33,6 +35,20 @@ fn convert_cue() -> Conversion? {
 pub fn fill_in(changed: Sheet) {
   @sheet = changed
   @picked = none
+}
+
+pub action start_over(new_sheet: Sheet, new_cue: Text) {
+  overlap if running
+
+  (old_sheet, old_cue) = (@sheet, @cue)
+  fill_in(new_sheet)
+  type_cue(new_cue)
+
+  was_typed = old_sheet != Sheet {} and Example.all.all(example => example.sheet() != old_sheet)
+  if was_typed and await toasts.show_with_button("Your cues were replaced.", "Undo") {
+    fill_in(old_sheet)
+    type_cue(old_cue)
+  }
 }
 
 pub fn pick(explanation: Explanation) { @picked = explanation }
