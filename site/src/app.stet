@@ -1,3 +1,4 @@
+import site
 import widgets/toasts
 import ./desk
 import ./views/converter { Converter }
@@ -6,6 +7,9 @@ import ./views/example_bar { ExampleBar }
 import ./views/graph { Graph }
 import ./views/ranking_table { RankingTable }
 import ./views/verdict { Figures, Verdict }
+
+// The page can be served from any folder.
+const config = site.Config { base: "./" }
 
 view Page() {
   <div class="page dark">

@@ -1,16 +1,23 @@
 // The page's state. Only what the captioner has typed or chosen is kept, and the rest follows.
+import router
 import widgets/toasts
 import ./examples { Example }
+import ./job { Job }
 import ./rules/correction { Conversion }
 import ./rules/entry { read_entry }
-import ./rules/explanation { Explanation }
 import ./rules/ranking { Finding, gather, rank }
 import ./rules/sheet { Sheet }
 
-pub var sheet = Example.news.sheet()
-pub var cue: Text = Example.news.cue
-var picked: Explanation? = none
+var state = Job.read(router.url)
 
+task keep_address {
+  restart on @state
+
+  if Job.read(router.url) != @state { router.replace(@state.address()) }
+}
+
+pub live sheet = @state.sheet
+pub live cue = @state.cue
 pub live evidence = @sheet.evidence()
 
 pub live findings: List<Finding> = if @evidence is some(evidence) {
@@ -22,7 +29,8 @@ pub live findings: List<Finding> = if @evidence is some(evidence) {
 pub live fitting = @findings.filter(finding => finding.trial.fits)
 
 // The explanation that the page works with is the best one, unless the captioner picks another.
-pub live chosen = @findings.get(@findings.find_where(it => it.trial.explanation == @picked) else 0)
+pub live chosen =
+  @findings.get(if 1 <= @state.place <= @findings.size { @state.place - 1 } else { 0 })
 
 pub live cue_entry = read_entry(@cue, @chosen?.trial.explanation.file)
 pub live conversion = convert_cue()
@@ -33,31 +41,28 @@ fn convert_cue() -> Conversion? {
 
 // A choice that was made on the old evidence mustn't hide what the new evidence says.
 pub fn fill_in(changed: Sheet) {
-  @sheet = changed
-  @picked = none
+  @state.sheet = changed
+  @state.place = 1
 }
 
 pub action start_over(new_sheet: Sheet, new_cue: Text) {
   overlap if running
 
-  (old_sheet, old_cue) = (@sheet, @cue)
-  fill_in(new_sheet)
-  type_cue(new_cue)
-
-  was_typed = old_sheet != Sheet {} and Example.all.all(example => example.sheet() != old_sheet)
+  before = replace(edit @state, Job { sheet: new_sheet, cue: new_cue, place: 1 })
+  was_typed =
+    before.sheet != Sheet {} and Example.all.all(example => example.sheet() != before.sheet)
   if was_typed and await toasts.show_with_button("Your cues were replaced.", "Undo") {
-    fill_in(old_sheet)
-    type_cue(old_cue)
+    @state = before
   }
 }
 
-pub fn pick(explanation: Explanation) { @picked = explanation }
+pub fn pick(place: Int) { @state.place = place }
 
-pub fn type_cue(text: Str) { @cue = text }
+pub fn type_cue(text: Str) { @state.cue = text }
 
 pub fn step_cue(frames: Int) {
   if @chosen is some(chosen) and @conversion is some(conversion) {
     counting = chosen.trial.explanation.file.counting
-    @cue = counting.write(counting.label_of(counting.wrap(conversion.file_frame + frames)))
+    @state.cue = counting.write(counting.label_of(counting.wrap(conversion.file_frame + frames)))
   }
 }

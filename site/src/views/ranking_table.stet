@@ -81,7 +81,7 @@ view Choice(place: Int, finding: Finding, evidence: Evidence, is_chosen: Bool) {
       name="explanation"
       aria-label={explanations.name(@explanation)}
       checked={is_chosen}
-      on.change={desk.pick(@explanation)}
+      on.change={desk.pick(place)}
     />
     <span>
       <span class="name">
