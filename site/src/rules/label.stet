@@ -55,7 +55,7 @@ pub fn Label.parse(text: [u8]) -> Label? {
   }
 }
 
-fn is_mark(byte: u8) -> Bool { byte is ':' | ';' }
+pub fn is_mark(byte: u8) -> Bool { byte is ':' | ';' }
 
 fn is_pair(text: [u8], at: Int) -> Bool { text[at].is_digit() and text[at + 1].is_digit() }
 

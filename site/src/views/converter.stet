@@ -1,5 +1,6 @@
 // Converts any other cue, and shows the working.
 import icons { Icon }
+import widgets/tabs
 import ../desk
 import ../rules/answers { answers_for }
 import ../rules/correction { Conversion }
@@ -8,14 +9,41 @@ import ../rules/ranking { Trial }
 import ../words/working
 import ./cue_form { Complaint, LabelField }
 import ./verdict { Caveat }
+import ./whole_file { WholeFile }
+
+type Mode = one_cue | whole_file
+
+var mode = Mode.one_cue
 
 pub view Converter(trial: Trial) {
+  <section class="converter panel">
+    <h2>"Apply the correction"</h2>
+    <tabs.Tabs
+      id="modes"
+      aria-label="What to convert"
+      items={Mode.all}
+      selected={@mode}
+      on.select={@mode = value}
+    >
+      view label(tab) {
+        if tab == :one_cue { "To any cue" } else { "To a whole file" }
+      }
+    </tabs.Tabs>
+    <Caveat trial={trial}/>
+    <tabs.Panel id="modes">
+      match @mode {
+        :one_cue => <OneCue trial={trial}/>
+        :whole_file => <WholeFile trial={trial}/>
+      }
+    </tabs.Panel>
+  </section>
+}
+
+view OneCue(trial: Trial) {
   live picture = trial.explanation.picture
   live answer = desk.conversion.map(moved => @picture.counting.write(moved.label))
 
-  <section class="converter panel">
-    <h2>"Convert any cue"</h2>
-    <Caveat trial={trial}/>
+  <div class="stack">
     <div class="readouts">
       <label class="of-file">
         "In the file, at {trial.explanation.file.title}"
@@ -55,7 +83,7 @@ pub view Converter(trial: Trial) {
       <Working trial={trial} moved={moved}/>
       if desk.fitting.size > 1 { <AllAnswers cue={moved.cue}/> }
     }
-  </section>
+  </div>
 }
 
 view Working(trial: Trial, moved: Conversion) {

@@ -1,0 +1,93 @@
+// Applies the correction to a whole caption file.
+import browser
+import icons { Icon }
+import uploads { DropZone, FileButton }
+import extra/code_view { Code, CodeField, Mark }
+import widgets/toasts
+import ../rules/ranking { Trial }
+import ../rules/retime { Problem, Retimed, retime }
+
+// No caption file is this large, but the video that's dropped by mistake is.
+const max_megabytes = 20
+const max_problems_listed = 5
+
+// These aren't in the view, which goes away whenever one of the two cues is half typed.
+var captions = ""
+var file_name = "captions.txt"
+
+action open(file: File) {
+  restart if running
+
+  name = Files.name(file)
+  if Files.size(file) > max_megabytes * 1_000_000 {
+    toasts.show("{name} is over {max_megabytes} MB, so it wasn't opened.", kind: :error)
+  } else if await Files.read_text(file) is some(text) {
+    (@captions, @file_name) = (text, name)
+  } else {
+    toasts.show("{name} isn't UTF-8 text, so it wasn't opened.", kind: :error)
+  }
+}
+
+fn open_first(files: [File]) {
+  if files.first() is some(file) { open(file) }
+}
+
+pub view WholeFile(trial: Trial) {
+  live retimed = retime(@captions, trial)
+
+  <DropZone class="whole-file stack" on.files={open_first(value)}>
+    <header>
+      <p class="muted">
+        "Paste or drop any text with HH:MM:SS:FF timecodes, such as an SCC file or a cue list. Only the timecodes change, and nothing leaves your browser."
+      </p>
+      <FileButton multiple={false} on.files={open_first(value)}>
+        <Icon name={icons.folder_open}/>"Open a file"
+      </FileButton>
+    </header>
+    <CodeField
+      aria-label="Caption file"
+      placeholder="01:10:00:00  Good evening."
+      value={edit @captions}
+      marks={marks(@retimed)}
+    />
+    match @retimed {
+      :corrected(text, count) => <Corrected text={text} count={count} trial={trial}/>
+      :refused(problems) => <Problems problems={problems}/>
+      :no_timecodes => if not @captions.is_blank() {
+        <p class="alert warning" role="alert">
+          "There are no HH:MM:SS:FF timecodes here. Times in thousandths, as in SRT and WebVTT, aren't converted."
+        </p>
+      }
+    }
+  </DropZone>
+}
+
+fn marks(retimed: Retimed) -> List<Mark> {
+  :refused(problems) = retimed else return []
+  problems.map(it => Mark { line: it.line, start: it.start, end: it.start + it.written.size })
+}
+
+view Corrected(text: Str, count: Int, trial: Trial) {
+  live name = "corrected-{@file_name}"
+
+  <Code text={text} title={@name}/>
+  <div class="row">
+    <button class="primary" on.click={Files.download(File([text], @name))}>
+      <Icon name={icons.download}/>"Download"
+    </button>
+    <span class="tally muted">
+      "{count.with_noun("timecode", "timecodes")}, now at {trial.explanation.picture.title}. If a header names the rate, change that by hand."
+    </span>
+  </div>
+}
+
+view Problems(problems: [Problem]) {
+  <div role="alert">
+    <p class="tally">
+      "Nothing was corrected. Mend {problems.size.with_noun("timecode", "timecodes")} first."
+    </p>
+    for i, problem in problems[..min(problems.size, max_problems_listed)] key i {
+      <p class="complaint">"Line {problem.line}, {problem.written}. {problem.refusal.message()}"</p>
+    }
+  </div>
+}

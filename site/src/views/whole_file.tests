@@ -1,0 +1,51 @@
+import test_tabs { css, open_tab }
+
+with test_tabs
+
+test "a dropped file is downloaded with its timecodes corrected" {
+  tab = open_tab("/")
+  tab.click("To a whole file")
+  tab.add_file("news.scc", "text/plain", "01:00:48;02\t9420\r\n\r\n01:58:10;27\t942c\r\n".bytes)
+  tab.drop_files(css(".whole-file"), ["news.scc"])
+  expect tab.has_text(css(".tally"), "2 timecodes, now at 29.97 NDF.")
+
+  tab.click("Download")
+  expect tab.downloads()[0].name == "corrected-news.scc"
+  expect tab.downloads()[0].text() == "01:00:48:02\t9420\r\n\r\n01:58:07:11\t942c\r\n"
+}
+
+test "the file outlasts a half-typed cue, and follows the explanation in use" {
+  tab = open_tab("/")
+  tab.click("To a whole file")
+  tab.type("Caption file", "01:58:10;27 Good night.")
+  tab.type("Late cue in the picture", "01:58:07:1")
+  tab.type("Late cue in the picture", "01:58:07:12")
+  tab.click("30 → 29.97 NDF, same speed")
+  expect tab.count(css(".converter .caveat")) == 1
+  tab.click("Download")
+  expect tab.downloads()[0].text() == "01:58:07:14 Good night."
+}
+
+test "a file with a skipped label can't be downloaded until that's mended" {
+  tab = open_tab("/")
+  tab.click("To a whole file")
+  tab.type("Caption file", "01:10:00;00 One\n01:11:00;00 Two")
+  expect tab.texts(css(".complaint"))
+    == ["Line 2, 01:11:00;00. Drop-frame skips this label: 01:10:59;29 is followed by 01:11:00;02."]
+  expect not tab.is_visible("Download")
+
+  tab.type("Caption file", "01:10:00;00 One\n01:11:00;02 Two")
+  expect tab.is_visible("Download")
+}
+
+test "a file of the wrong kind is turned away with a reason" {
+  tab = open_tab("/")
+  tab.click("To a whole file")
+  tab.type("Caption file", "00:00:01,500 --> 00:00:03,000")
+  expect tab.has_text(css(".whole-file"), "There are no HH:MM:SS:FF timecodes here.")
+
+  tab.add_file("film.stl", "application/octet-stream", [0xff, 0xfe, 0x80])
+  tab.drop_files(css(".whole-file"), ["film.stl"])
+  expect tab.is_visible("film.stl isn't UTF-8 text, so it wasn't opened.")
+  expect tab.value("Caption file") == "00:00:01,500 --> 00:00:03,000"
+}
