@@ -10,6 +10,8 @@
   text-align: center;
 }
 
+.film-strip.of-picture { grid-column: 3 }
+
 .jog { display: flex; gap: 0.25rem; align-items: center; height: 3.6rem }
 
 .working, .answers { margin: 0; padding: 0; list-style: none }
@@ -33,5 +35,7 @@
 
 @media (max-width: 40rem) {
   .readouts { grid-template-columns: 1fr auto }
+  .readouts > .film-strip, .readouts > .of-picture { grid-column: 1 / -1 }
+  .readouts > .of-picture { order: 1 }
   .working li { grid-template-columns: minmax(0, 1fr) }
 }

@@ -8,6 +8,7 @@ import ../rules/label { Label }
 import ../rules/ranking { Trial }
 import ../words/working
 import ./cue_form { Complaint, LabelField }
+import ./film_strip { FilmStrip }
 import ./verdict { Caveat }
 import ./whole_file { WholeFile }
 
@@ -77,6 +78,20 @@ view OneCue(trial: Trial) {
         "In the picture, at {@picture.title}"
         <output class="timecode">{@answer else "--:--:--:--"}</output>
       </label>
+      if desk.conversion is some(moved) {
+        <FilmStrip
+          class="of-file"
+          aria-label="Nearby frames of the file"
+          frame={moved.file_frame}
+          counting={trial.explanation.file.counting}
+        />
+        <FilmStrip
+          class="of-picture"
+          aria-label="Nearby frames of the picture"
+          frame={moved.picture_frame}
+          counting={@picture.counting}
+        />
+      }
     </div>
     <Complaint name="cue" entry={desk.cue_entry}/>
     if desk.conversion is some(moved) {

@@ -68,3 +68,15 @@ test "when several explanations fit, the answer of each is given" {
   tab.type("Cue to convert", "01:00:10:40")
   expect tab.texts(css(".answers li")) == ["no such cue No. 1, 2", "01:00:10;20 No. 3"]
 }
+
+test "the film strips show a skip only where there is one" {
+  tab = open_tab("/")
+  tab.type("Cue to convert", "01:31:00;02")
+  expect tab.texts(css(".of-file li"))
+    == ["59;28", "59;29", "00–01 skipped", "00;02", "00;03", "00;04"]
+  expect tab.texts(css(".of-picture li")) == ["58:04", "58:05", "58:06", "58:07", "58:08"]
+  expect tab.texts(css(".middle")) == ["00;02", "58:06"]
+
+  tab.type("Cue to convert", "00:00:00;00")
+  expect tab.texts(css(".of-file li")) == ["59;28", "59;29", "00;00", "00;01", "00;02"]
+}
