@@ -40,6 +40,9 @@ main { display: grid; grid-template-columns: 21.5rem minmax(0, 1fr); gap: 1.25re
   background: var(--card);
 }
 
+.panel :is(h2, h3, p) { margin-block: 0 }
+.panel hgroup { display: grid; gap: 0.25rem }
+
 .of-file { --side: var(--file) }
 .of-picture { --side: var(--picture) }
 

@@ -12,7 +12,7 @@ test "the working for a drop-frame cue takes off the skipped labels" {
   expect tab.texts(css("output")) == ["01:30:58:06"]
   expect tab.texts(css(".working p")) == [
     "01:31:00;02 is 5,460 s × 30 + 2 = 163,802",
-    "less 2 skipped labels × 82 short minutes = 163,638",
+    "less 2 labels skipped in each of 82 minutes = 163,638",
     "163,638 − 109,334 = 54,304",
     "30000/1001 fps ÷ 30000/1001 fps = 1",
     "54,304 × 1 = 54,304",
@@ -33,7 +33,7 @@ test "the working shows an exact fraction, a cue before the early one, and midni
     "−250 × 1200/1001 = −299 701/1001, which rounds to −300",
     "−300 + 0 = −300",
     "plus a day of 2,589,408, across midnight = 2,589,108",
-    "2,589,108 + 2 skipped labels × 1,296 short minutes = 2,591,700",
+    "2,589,108 + 2 labels skipped in each of 1,296 minutes = 2,591,700",
     "2,591,700 = 86,390 s × 30 + 0, which is 23:59:50;00",
   ]
 }

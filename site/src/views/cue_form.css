@@ -1,4 +1,4 @@
-.side-fields { display: grid; grid-template-columns: 1fr 1fr; gap: 0.6rem; min-width: 0 }
+.side-fields { display: grid; grid-template-columns: 1fr 1fr; gap: 0.6rem; min-width: 0; margin-block: 0.25rem }
 
 legend {
   margin-bottom: 0.4rem;

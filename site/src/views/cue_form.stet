@@ -30,6 +30,9 @@ pub view CueForm() {
         }
       </select>
     </label>
+    <small class="muted">
+      "DF is drop-frame counting, usually written with a semicolon. NDF is non-drop."
+    </small>
   </section>
 }
 

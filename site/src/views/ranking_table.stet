@@ -85,7 +85,9 @@ view Choice(place: Int, finding: Finding, evidence: Evidence, is_chosen: Bool) {
     />
     <span>
       <span class="name">
-        <b>"{place}. {explanations.rates(@explanation)}"</b>", {explanations.cause(@explanation)}"
+        <span class="place muted">"No. {place} "</span>
+        <b>"{explanations.rates(@explanation)}"</b>
+        ", {explanations.cause(@explanation)}"
       </span>
       if not @assumed.is_empty() { <small class="assumed">"Assumes {@assumed}."</small> }
       if not finding.twins.is_empty() {

@@ -9,10 +9,10 @@ test "the ranking says where each explanation puts the late cue" {
   tab = open_tab("/")
   enter(tab, mix_up, "29.97 NDF")
   expect tab.texts(css(".name")) == [
-    "1. 29.97 DF → 29.97 NDF, drop-frame mix-up",
-    "2. 30 → 29.97 NDF, same speed",
-    "3. 50 → 29.97 NDF, same speed",
-    "4. 60 → 29.97 NDF, same speed",
+    "No. 1 29.97 DF → 29.97 NDF, drop-frame mix-up",
+    "No. 2 30 → 29.97 NDF, same speed",
+    "No. 3 50 → 29.97 NDF, same speed",
+    "No. 4 60 → 29.97 NDF, same speed",
   ]
   expect tab.texts(css(".predicted"))
     == ["01:58:07:11", "01:58:07:14", "01:58:07:04", "01:58:07:01"]
@@ -43,7 +43,7 @@ test "giving both rates leaves only their explanations" {
   tab = open_tab("/")
   enter(tab, "01:00:00:00 10:00:00:00 02:40:00:00 11:36:00:00", "25")
   tab.type("Frame rate of the file", "24")
-  expect tab.texts(css(".name")) == ["1. 24 → 25, sped up 4.2%", "2. 24 → 25, same speed"]
+  expect tab.texts(css(".name")) == ["No. 1 24 → 25, sped up 4.2%", "No. 2 24 → 25, same speed"]
   expect not tab.is_visible("Show all that were ruled out")
 }
 

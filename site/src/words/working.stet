@@ -87,7 +87,7 @@ fn in_seconds(counting: Counting, label: Label) -> Text {
 }
 
 fn skipped_labels(counting: Counting, label: Label) -> Text {
-  "{counting.skips} skipped labels × {number(skipping_minutes(label))} short minutes"
+  "{counting.skips} labels skipped in each of {number(skipping_minutes(label))} minutes"
 }
 
 fn number(count: Int) -> Text { "{sign(count)}{count.abs().with_commas()}" }
