@@ -23,36 +23,33 @@ pub data Plot { time: Axis, drift: Axis, curves: List<Curve>, seen: Point }
 
 pub fn Plot.new(evidence: Evidence, findings: [Finding], chosen: Trial) -> Plot {
   time = time_axis(evidence.span())
-  curves = curves_for(evidence, findings, chosen, time.high)
   seen = point_of(evidence.late, evidence, chosen)
+  curves = places_to_draw(findings, chosen).map(place => {
+    trial = findings[place - 1].trial
+    points = List.filled_by(samples + 1, n => sample(evidence, trial, time.high * n / samples))
+    Curve { place, standing: standing_of(trial, chosen), points }
+  })
 
   // A curve that's ruled out may leave the graph, or it would flatten the ones that matter.
   kept = curves.filter(curve => curve.standing != :ruled_out).flat_map(curve => curve.points)
   Plot { time, drift: drift_axis(kept.map(point => point.drift) + [seen.drift]), curves, seen }
 }
 
-// Many explanations drift at the same pace, so one that's ruled out is only drawn if its pace is
-// new.
-fn curves_for(evidence: Evidence, findings: [Finding], chosen: Trial, width: Int) -> List<Curve> {
-  var curves = List<Curve>(), drawn: List<Trial> = [chosen]
+// Returns the places in the ranking of the explanations to draw. Many drift at the same pace, so
+// one that's ruled out is only drawn if its pace is new.
+pub fn places_to_draw(findings: [Finding], chosen: Trial) -> List<Int> {
+  var places = List<Int>()
   for i, finding in findings {
     trial = finding.trial
-    standing: Standing = if trial == chosen {
-      :chosen
-    } else if trial.fits {
-      :fitting
-    } else {
-      :ruled_out
-    }
-
-    if standing == :ruled_out and drawn.any(it => is_same_pace(it, trial)) { continue }
-
-    drawn.push(trial)
-    points = List.filled_by(samples + 1, n => sample(evidence, trial, width * n / samples))
-    curves.push(Curve { place: i + 1, standing, points })
+    is_new_pace = not findings[..i].any(above => is_same_pace(above.trial, trial))
+    if trial.fits or trial == chosen or is_new_pace { places.push(i + 1) }
   }
 
-  curves
+  places
+}
+
+fn standing_of(trial: Trial, chosen: Trial) -> Standing {
+  if trial == chosen { :chosen } else if trial.fits { :fitting } else { :ruled_out }
 }
 
 fn sample(evidence: Evidence, trial: Trial, seconds: Int) -> Point {
@@ -122,7 +119,7 @@ pub fn Plot.y(self, drift: Int) -> F64 { 100.0 - @drift.percent(drift) }
 // Names the curve that ends at `y`, and counts the `others` that end too near to be named.
 pub data Tag { key place: Int, others: Int, y: F64 }
 
-const tag_height = 7.0
+const tag_height = 12.0
 
 pub fn Plot.tags(self) -> List<Tag> {
   var tags = List<Tag>()

@@ -15,7 +15,7 @@ figcaption b { margin-right: auto; color: var(--foreground); font-size: 0.95rem 
 .plot {
   position: relative;
   height: 17rem;
-  margin: 2.4rem 4rem 1.7rem 3.4rem;
+  margin: 2.4rem 4.25rem 1.7rem 3.4rem;
   background: #000;
   color: var(--muted-foreground);
   cursor: crosshair;
@@ -38,10 +38,11 @@ polyline {
 .level.zero { border-color: #ffffff30 }
 .level span { position: absolute; right: calc(100% + 0.6rem); translate: 0 -50% }
 .minute { top: calc(100% + 0.25rem); translate: -50% }
-.tag { left: calc(100% + 0.6rem); translate: 0 -50% }
+.tag { left: calc(100% + 0.6rem); line-height: 1.2; translate: 0 -50% }
+.tag small { display: block; font-size: 0.7rem }
 
 .dot { width: 14px; height: 14px; border: 2px solid #000; border-radius: 50%; background: #fff; translate: -50% -50% }
-.dot span { position: absolute; left: 0.7rem; padding-inline: 0.25rem; background: #000c; color: #fff }
+.dot span { position: absolute; left: 0.7rem; padding-inline: 0.25rem; color: #fff; text-shadow: 0 0 3px #000 }
 .early-cue span { top: 0.7rem }
 .late-cue span { bottom: 0.7rem }
 .on-right span { left: auto; right: 0.7rem }

@@ -44,7 +44,7 @@ pub view Graph(evidence: Evidence, trial: Trial) {
       }
       for tag in @plot.tags() {
         <span class="tag" style.top="{tag.y}%">
-          "No. {tag.place}" if tag.others > 0 { " +{tag.others}" }
+          "No. {tag.place}" if tag.others > 0 { <small>" and {tag.others} more"</small> }
         </span>
       }
     </div>

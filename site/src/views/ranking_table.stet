@@ -3,11 +3,13 @@ import fields
 import extra/data_table { Query, column }
 import ../desk
 import ../rules/evidence { Evidence }
+import ../rules/plot { places_to_draw }
 import ../rules/ranking { Finding }
 import ../words/amounts
 import ../words/explanations
 
-// Everything that fits is always listed, and so are this many of the nearest misses.
+// Everything that fits or is on the graph is always listed, and so are this many of the nearest
+// misses.
 const near_misses = 3
 
 // A row of the table stands for the finding in this place of the ranking, counting from 1.
@@ -17,12 +19,11 @@ Row is fields.Fields
 pub view RankingTable(evidence: Evidence, chosen: Finding) {
   var shows_all = false
 
-  live short_count = desk.fitting.size + near_misses
-  live rows = List
-    .filled_by(desk.findings.size, i => Row { place: i + 1 })
-    .filter(
-      row => @shows_all or row.place <= @short_count or desk.findings[row.place - 1] == chosen
-    )
+  live drawn = places_to_draw(desk.findings, chosen.trial)
+  live all_rows = List.filled_by(desk.findings.size, i => Row { place: i + 1 })
+  live main_rows =
+    @all_rows.filter(row => row.place <= desk.fitting.size + near_misses or @drawn.has(row.place))
+  live rows = if @shows_all { @all_rows } else { @main_rows }
 
   live columns = [
     column("explanation", "Explanation (file → picture)", cell_class: "wrap", has_data: false),
@@ -62,9 +63,9 @@ pub view RankingTable(evidence: Evidence, chosen: Finding) {
         }
       }
     </data_table.Table>
-    if desk.findings.size > @short_count {
+    if @all_rows.size > @main_rows.size {
       <button class="small" aria-expanded={@shows_all} on.click={@shows_all = not @shows_all}>
-        if @shows_all { "Show only the nearest misses" } else { "Show all that were ruled out" }
+        if @shows_all { "Show fewer" } else { "Show all that were ruled out" }
       </button>
     }
     for sentence in explanations.untried(evidence) { <p class="untried muted">{sentence}</p> }

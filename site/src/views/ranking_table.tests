@@ -13,11 +13,17 @@ test "the ranking says where each explanation puts the late cue" {
     "No. 2 30 → 29.97 NDF, same speed",
     "No. 3 50 → 29.97 NDF, same speed",
     "No. 4 60 → 29.97 NDF, same speed",
+    "No. 6 59.94 NDF → 29.97 NDF, same speed",
+    "No. 8 50 → 29.97 NDF, slowed down 4.1%",
   ]
   expect tab.texts(css(".predicted"))
-    == ["01:58:07:11", "01:58:07:14", "01:58:07:04", "01:58:07:01"]
-  expect tab.texts(css(".miss")) == ["exact", "3 frames late", "7 frames early", "10 frames early"]
-  expect tab.texts(css(".ranking .badge")) == ["Fits", "Ruled out", "Ruled out", "Ruled out"]
+    == ["01:58:07:11", "01:58:07:14", "01:58:07:04", "01:58:07:01", "01:58:10:15", "02:00:34:00"]
+  expect tab.texts(css(".miss")) == [
+    "exact", "3 frames late", "7 frames early", "10 frames early", "94 frames late",
+    "4,399 frames late",
+  ]
+  expect tab.texts(css(".ranking .badge"))
+    == ["Fits", "Ruled out", "Ruled out", "Ruled out", "Ruled out", "Ruled out"]
   expect tab.texts(css(".assumed"))[0]
     == "Assumes a change of rate, a rare rate for the file, misleading punctuation in the file."
   expect tab.texts(css(".untried")) == [
@@ -55,9 +61,9 @@ test "a choice stays in sight, until the cues change" {
   expect tab.count(css(".name")) == 8
 
   tab.click(offset)
-  tab.click("Show only the nearest misses")
-  expect tab.count(css(".name")) == 5 and tab.is_checked(offset)
+  tab.click("Show fewer")
+  expect tab.count(css(".name")) == 7 and tab.is_checked(offset)
 
   tab.type("Late cue in the picture", "01:58:07:10")
-  expect tab.count(css(".name")) == 4 and tab.is_checked("29.97 DF → 29.97 NDF, drop-frame mix-up")
+  expect tab.count(css(".name")) == 6 and tab.is_checked("29.97 DF → 29.97 NDF, drop-frame mix-up")
 }
