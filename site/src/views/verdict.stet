@@ -17,11 +17,18 @@ pub view Verdict(evidence: Evidence) {
 }
 
 view OneFits(finding: Finding) {
+  live rivals = desk.findings.filter(it => not it.trial.fits)
+
   <p class="status success">"One correction fits"</p>
   <h2 class="headline">{explanations.headline(finding.trial.explanation)}</h2>
   <p class="story">
     {explanations.story(finding.trial.explanation)}
     if not finding.twins.is_empty() { " {explanations.twins(finding.twins)}" }
+
+    // A narrow win is only as good as the captioner's eye, so they're told how narrow it was.
+    if @rivals.map(it => it.trial.miss.abs()).min() is some(miss) {
+      " The nearest rival misses by {amounts.frames(miss)}."
+    }
   </p>
 }
 

@@ -10,6 +10,7 @@ test "a drop-frame file on a non-drop picture starts on time and ends late" {
   expect tab.texts(css(".figure")) == ["on time", "3.604 s later", "3.537 s late"]
   expect tab.texts(css(".in-frames")) == ["0 frames", "108 frames", "106 frames"]
   expect tab.texts(css(".formula")) == ["picture frame = (file frame − 109,334) × 1 + 109,442"]
+  expect tab.has_text(css(".story"), "The nearest rival misses by 3 frames.")
   expect tab.count(css(".caveat")) == 0
 
   tab.click("50 → 29.97 NDF, same speed")
