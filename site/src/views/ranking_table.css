@@ -8,3 +8,8 @@
 .ranking :global(tr:has(:checked)) { --row-background: color-mix(in srgb, var(--file) 9%, var(--card)) }
 .ranking > button { justify-self: start }
 .untried { font-size: 0.8rem }
+
+/* On a phone the rows become cards, and the chosen one's color needs room round its text. */
+@media (max-width: 36rem) {
+  .ranking :global(tbody tr) { padding-inline: 0.6rem }
+}
