@@ -5,7 +5,7 @@ import ./examples { Example }
 import ./job { Job }
 import ./rules/correction { Conversion }
 import ./rules/entry { read_entry }
-import ./rules/ranking { Finding, gather, rank }
+import ./rules/ranking { Finding, diagnose }
 import ./rules/sheet { Sheet }
 
 var state = Job.read(router.url)
@@ -20,11 +20,7 @@ pub live sheet = @state.sheet
 pub live cue = @state.cue
 pub live evidence = @sheet.evidence()
 
-pub live findings: List<Finding> = if @evidence is some(evidence) {
-  gather(rank(evidence))
-} else {
-  []
-}
+pub live findings: List<Finding> = if @evidence is some(evidence) { diagnose(evidence) } else { [] }
 
 pub live fitting = @findings.filter(finding => finding.trial.fits)
 

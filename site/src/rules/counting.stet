@@ -61,6 +61,7 @@ pub fn Counting.label_of(self, frame: Int) -> Label {
 // Timecode starts again at midnight, so a count beyond either end of the day goes round.
 pub fn Counting.wrap(self, count: Int) -> Int {
   claim 0 <= result < @frames_per_day()
+  claim (count - result) % @frames_per_day() == 0
   claim if 0 <= count < @frames_per_day() { result == count }
 
   count.floor_mod(@frames_per_day())
@@ -69,6 +70,7 @@ pub fn Counting.wrap(self, count: Int) -> Int {
 // Returns how far on `to` is from `from`, by the shorter way round the clock.
 pub fn Counting.distance(self, from: Int, to: Int) -> Int {
   claim result.abs() <= @frames_per_day() / 2
+  claim (from + result - to) % @frames_per_day() == 0
   claim if from == to { result == 0 }
 
   forward = @wrap(to - from)

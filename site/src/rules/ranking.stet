@@ -1,5 +1,5 @@
 // Tries every explanation against the evidence, and puts them in order.
-import ./correction { Correction }
+import ./correction { Correction, Meeting }
 import ./evidence { Evidence }
 import ./explanation { Explanation, all_explanations }
 import ./label { Label }
@@ -27,6 +27,11 @@ pub fn trial_of(explanation: Explanation, evidence: Evidence) -> Trial? {
     trial.explanation == explanation and trial.fits == (trial.miss.abs() <= evidence.tolerance)
   }
 
+  claim if result is some(trial) {
+    Correction.pinned(explanation.scaling(), evidence.early) == trial.correction
+      and miss_at(evidence.late, trial.correction) == trial.miss
+  }
+
   picture = explanation.picture.counting
   correction = try Correction.pinned(explanation.scaling(), evidence.early)
   moved = try correction.convert(evidence.late.file)
@@ -34,6 +39,12 @@ pub fn trial_of(explanation: Explanation, evidence: Evidence) -> Trial? {
   fits = miss.abs() <= evidence.tolerance
   assumed = evidence.assumptions(explanation).size
   Trial { explanation, correction, predicted: moved.label, miss, fits, assumed }
+}
+
+spec fn miss_at(meeting: Meeting, correction: Correction) -> Int? {
+  picture = correction.scaling.to
+  predicted = (try correction.convert(meeting.file)).label
+  picture.distance(try picture.frame_of(meeting.picture), try picture.frame_of(predicted))
 }
 
 // A miss of one frame may be a slip of the eye, so an assumption counts for as much.
@@ -47,6 +58,11 @@ pub fn rank(evidence: Evidence) -> List<Trial> {
         and trial_of(explanation, evidence) is some(trial) {
       result.has(trial)
     }
+  }
+
+  claim every trial in result {
+    miss_at(evidence.late, trial.correction) == trial.miss
+      and trial.fits == (trial.miss.abs() <= evidence.tolerance)
   }
 
   // Those that fit come first, and then those with lower scores.
@@ -68,13 +84,30 @@ pub fn Finding.covers(self, explanation: Explanation) -> Bool {
   @trial.explanation == explanation or @twins.has(explanation)
 }
 
+// Returns the rows of the ranking.
+pub fn diagnose(evidence: Evidence) -> List<Finding> {
+  // However many explanations fit, each is named in a row that's marked as fitting.
+  claim every explanation: Explanation {
+    if evidence.allows(explanation)
+        and not explanation.is_redundant()
+        and trial_of(explanation, evidence) is some(trial)
+        and trial.fits {
+      any finding in result { finding.covers(explanation) and finding.trial.fits }
+    }
+  }
+
+  gather(rank(evidence))
+}
+
 // Gathers each set of twins under the one that ranks highest.
-pub fn gather(trials: [Trial]) -> List<Finding> {
+fn gather(trials: [Trial]) -> List<Finding> {
   claim every trial in trials {
     any finding in result {
       finding.covers(trial.explanation) and finding.trial.correction == trial.correction
     }
   }
+
+  claim every finding in result { trials.has(finding.trial) }
 
   var findings = List<Finding>()
   for trial in trials {

@@ -1,9 +1,8 @@
-import ./correction { Meeting }
 import ./evidence { Clues }
 import ./helpers { seen }
 
 fn fitting(evidence: Evidence) -> List<Text> {
-  gather(rank(evidence)).filter(finding => finding.trial.fits).map(finding => {
+  diagnose(evidence).filter(finding => finding.trial.fits).map(finding => {
     rates = [finding.trial.explanation] + finding.twins
     "{rates.map(it => it.file.title).join(" or ")}: {finding.trial.miss}"
   })
@@ -64,5 +63,5 @@ test "the true explanation is never ruled out" (
     tolerance: 1,
   }
 
-  expect gather(rank(evidence)).any(finding => finding.trial.fits and finding.covers(truth))
+  expect diagnose(evidence).any(finding => finding.trial.fits and finding.covers(truth))
 }
