@@ -3,7 +3,6 @@ import ./correction { Correction, Meeting }
 import ./evidence { Evidence }
 import ./explanation { Explanation, all_explanations }
 import ./label { Label }
-import ./rate { Rate }
 
 // An explanation that has been pinned at the early cue. `predicted` is where it then puts the late
 // cue, and `miss` is how many frames that is after the place where the cue was seen.

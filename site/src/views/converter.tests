@@ -80,3 +80,16 @@ test "the film strips show a skip only where there is one" {
   tab.type("Cue to convert", "00:00:00;00")
   expect tab.texts(css(".of-file li")) == ["59;28", "59;29", "00;00", "00;01", "00;02"]
 }
+
+test "the working shows pulldown, and a picture that passes midnight" {
+  tab = open_tab("/")
+  enter(tab, "10:00:00:00 23:30:00:00 10:48:00:00 00:20:00:00", "29.97 NDF")
+  tab.type("Cue to convert", "10:48:00:00")
+  expect tab.texts(css(".working p"))[2..] == [
+    "the picture has 5 for every 4 of the file's frames",
+    "72,000 × 5/4 = 90,000",
+    "90,000 + 2,538,000 = 2,628,000",
+    "less a day of 2,592,000, across midnight = 36,000",
+    "36,000 = 1,200 s × 30 + 0, which is 00:20:00:00",
+  ]
+}

@@ -17,6 +17,8 @@ test "the line runs through both cues, without the offset" {
   tab.type("Frame rate of the file", "24")
   expect tab.texts(css(".minute")) == ["0", "20", "40", "60", "80", "100", "120"]
   expect tab.texts(css(".level")) == ["0", "+100 s", "+200 s", "+300 s"]
+  expect tab.attribute(css(".level.zero"), "style") == "top: 90%;"
+
   line = chosen_line(tab)
   expect [line[0], line[200], line[240]] == ["0.00,90.00", "83.33,23.33", "100.00,10.00"]
 
@@ -33,6 +35,7 @@ test "every explanation that fits has a line" {
   tab = open_tab("/")
   enter(tab, "01:00:05:10 01:00:06:22 01:00:35:12 01:00:36:24", "29.97 NDF")
   expect tab.count(css("polyline.chosen")) == 1 and tab.count(css("polyline.fitting")) == 9
+  expect tab.texts(css(".tag")) == ["No. 1 and 2 more", "No. 2 and 6 more"]
 }
 
 test "captions that run early are drawn below zero" {
