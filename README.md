@@ -59,6 +59,8 @@ These hold for every input. The claims are in site/src/rules.
 
 - That the table of rates is right, and that each explanation has the right ratio. Generated
   broadcasts check that the true explanation is never ruled out.
+- Which explanations are left untried: those that disagree with a rate that you gave, and those
+  whose "new" speed is the old one.
 - That every valid label can be typed, which assumptions go into a score, and that the rows keep the
   sorted order.
 - The offset and drift figures, the graph, the written working, the advice on how far apart the cues

@@ -38,7 +38,7 @@ pub view WholeFile(trial: Trial) {
   <DropZone class="whole-file stack" on.files={open_first(value)}>
     <header>
       <p class="muted">
-        "Paste or drop any text with HH:MM:SS:FF timecodes, such as an SCC file or a cue list. Only the timecodes change, and nothing leaves your browser."
+        "Paste or drop any text with HH:MM:SS:FF timecodes, such as an SCC file or a cue list. Only the timecodes change, and the file never leaves your browser."
       </p>
       <FileButton multiple={false} on.files={open_first(value)}>
         <Icon name={icons.folder_open}/>"Open a file"
