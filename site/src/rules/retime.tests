@@ -18,6 +18,81 @@ test "one bad label refuses the whole file" {
   ])
 }
 
+test "a mistyped timecode refuses the whole file, wherever in its line it is" {
+  written = each(
+    "01:30:10.00",
+    "01:30:1000",
+    "0130:10:00",
+    "01.30:10;00",
+    "1:30:10.00",
+    "01:30::10:00",
+    "01:3O:10:00",
+    "01:30:l0:00",
+    "01:30:10,500",
+  )
+  before = each("", "é ", "01:20:00:00,", "OUT:")
+  expect to_drop_frame("01:00:10:00 One\n{before}{written}{each("", ", 01:40:00:00 Two")}")
+    == :refused([Problem { line: 2, start: before.size, written, refusal: :misshapen }])
+}
+
+test "what's in doubt is a cue at the start of a line, and is left alone elsewhere" {
+  written = each("01:30:10", "1:30:10", "01301000", "01.30.10.00", "10:30-11:45", "01:30:10 00")
+  expect to_drop_frame("01:00:00:00\n\t{written} Two")
+    == :refused([Problem { line: 2, start: 1, written, refusal: :misshapen }])
+  expect to_drop_frame("01:00:00:00 {written}\nAt {written}")
+    == :corrected("01:00:00;00 {written}\nAt {written}", 1)
+}
+
+test "every mistyped timecode in a line is listed" {
+  expect to_drop_frame("01:00:10:00\n01:30:10.00 01:30:1200") == :refused([
+    Problem { line: 2, start: 0, written: "01:30:10.00", refusal: :misshapen },
+    Problem { line: 2, start: 12, written: "01:30:1200", refusal: :misshapen },
+  ])
+}
+
+// Each way to drop a character, swap two, or type a wrong or an extra one.
+fn slips_of(label: Str) -> List<Text> {
+  var slips = List<Text>()
+  for at in 0..label.size {
+    (before, here, after) = (label[..at], label[at..at + 1], label[at + 1..])
+    slips.push("{before}{after}")
+    if not after.is_empty() { slips.push("{before}{after[..1]}{here}{after[1..]}") }
+    for code in 32..127 {
+      typed = Char(u8(code))
+      slips.append(["{before}{typed}{after}", "{before}{typed}{here}{after}"])
+    }
+  }
+
+  slips
+}
+
+test "no one slip gets a cue that starts its line passed over" {
+  for slip in slips_of(each("01:30:10:00", "10:59:07;29")) {
+    // Some slips leave a valid label, which is then corrected like any other.
+    expect (slip, to_drop_frame("01:00:10:00\n{slip}\tTwo")) is (_, :refused(_) | :corrected(_, 2))
+  }
+}
+
+test "dialogue and headers aren't taken for mistyped timecodes" {
+  words = each(
+    "3:00, 4:00, whenever.",
+    "10:30, 11:45 or noon",
+    "10,000,000 people",
+    "192.168.1.1",
+    "08.01.2027",
+    "1:1,000,000",
+    "::::::::::::",
+    "Creation Time=12:30:15",
+    "2027-01-08 12:30:15",
+    "2027-01-08T12:30:15+01:00",
+    `{"id":1234567,"x":100,"y":200}`,
+    "9420 9420 9470 9470",
+  )
+  expect to_drop_frame("{words}\n01:00:00:00\t{words}")
+    == :corrected("{words}\n01:00:00;00\t{words}", 1)
+}
+
+expect to_drop_frame("WEBVTT\n\n00:00:01.500 --> 00:00:03.000\nHello") == :no_timecodes
 expect to_drop_frame("1\n00:00:01,500 --> 00:00:03,000\nHello") == :no_timecodes
 
 test "a correction that does nothing leaves any file as it was" (cues: List<(Label, Text)>) {

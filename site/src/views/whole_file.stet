@@ -87,7 +87,7 @@ view Problems(problems: [Problem]) {
       "Nothing was corrected. Mend {problems.size.with_noun("timecode", "timecodes")} first."
     </p>
     for i, problem in problems[..min(problems.size, max_problems_listed)] key i {
-      <p class="complaint">"Line {problem.line}, {problem.written}. {problem.refusal.message()}"</p>
+      <p class="complaint">"Line {problem.line}, {problem.written}. {problem.message()}"</p>
     }
   </div>
 }

@@ -38,6 +38,17 @@ test "a file with a skipped label can't be downloaded until that's mended" {
   expect tab.is_visible("Download")
 }
 
+test "a file with a mistyped timecode can't be downloaded, and the advice suits a file" {
+  tab = open_tab("/")
+  tab.click("To a whole file")
+  tab.type("Caption file", "01:00:10:00 One\n01:30:10.00 Two\n01:30:1000 Three")
+  expect tab.texts(css(".tally")) == ["Nothing was corrected. Mend 2 timecodes first."]
+  expect tab.texts(css(".complaint")) == [
+    "Line 2, 01:30:10.00. Write it as HH:MM:SS:FF.", "Line 3, 01:30:1000. Write it as HH:MM:SS:FF.",
+  ]
+  expect not tab.is_visible("Download")
+}
+
 test "a file of the wrong kind is turned away with a reason" {
   tab = open_tab("/")
   tab.click("To a whole file")
