@@ -1,5 +1,5 @@
 // Reads a label that someone has typed, or says why it's refused.
-import ./counting { Counting }
+import ./counting { Counting, label_comes_back_unchanged }
 import ./label { Label, has_label_shape }
 import ./rate { Rate }
 
@@ -23,6 +23,11 @@ pub fn has_semicolon(text: Str) -> Bool { text.has(';') }
 // If the rate isn't known, a semicolon is taken at its word, and the label has to be one that
 // drop-frame counting uses.
 pub fn read_entry(text: Str, rate: Rate?) -> Entry {
+  // It accepts the label that was typed and no other, and only refuses one that it has to.
+  claim every label: Label {
+    (result == :accepted(label)) == (spells(text.trim(), label) and is_usable(label, text, rate))
+  }
+
   claim if result is :accepted(label) {
     if rate is some(known) {
       known.counting.has(label)
@@ -44,6 +49,36 @@ pub fn read_entry(text: Str, rate: Rate?) -> Entry {
   }
 
   :accepted(label)
+}
+
+// The ways to type a label: 01004802, 1:00:48:02 and 01:00:48:02, with a semicolon for any colon.
+pub spec fn spells(text: [u8], label: Label) -> Bool {
+  if text.size == 8 {
+    return has_pair(text, 0, label.hours)
+      and has_pair(text, 2, label.minutes)
+      and has_pair(text, 4, label.seconds)
+      and has_pair(text, 6, label.frames)
+  }
+
+  has_hours = (text.size == 10 and label.hours < 10 and text[0] == '0' + label.hours)
+    or (text.size == 11 and has_pair(text, 0, label.hours))
+  has_hours
+    and has_marked_pair(text, text.size - 9, label.minutes)
+    and has_marked_pair(text, text.size - 6, label.seconds)
+    and has_marked_pair(text, text.size - 3, label.frames)
+}
+
+spec fn has_pair(text: [u8], at: Int, number: Int) -> Bool {
+  0 <= at < text.size - 1 and text[at] == '0' + number / 10 and text[at + 1] == '0' + number % 10
+}
+
+spec fn has_marked_pair(text: [u8], at: Int, number: Int) -> Bool {
+  0 <= at < text.size and text[at] is ':' | ';' and has_pair(text, at + 1, number)
+}
+
+spec fn is_usable(label: Label, text: [u8], rate: Rate?) -> Bool {
+  if rate is some(known) { return known.counting.has(label) }
+  not (text.has(';') and Counting.by_30_drop.is_skipped(label))
 }
 
 // People leave out the first zero, or type eight bare digits as they would on an editing keypad.
@@ -74,4 +109,25 @@ fn describe_skip(skipped: Label, counting: Counting) -> Text {
   before = Label.in_second(skipped.whole_seconds() - 1, counting.base - 1)
   after = Label { ..skipped, frames: counting.skips }
   "{counting.write(before)} is followed by {counting.write(after)}"
+}
+
+// From the text that's typed, to a frame, and back to text that reads as the same label.
+pub proof fn typed_label_comes_back_unchanged(text: Str, label: Label, rate: Rate) {
+  spec counting = rate.counting
+  claim if spells(text.trim(), label) and counting.has(label) {
+    read_entry(text, rate) is :accepted(typed)
+      and counting.frame_of(typed) is some(frame)
+      and read_entry(counting.write(counting.label_of(frame)), rate) == :accepted(label)
+  }
+
+  label_comes_back_unchanged(counting, label)
+  if counting.has(label) { written_label_is_accepted(label, rate) }
+}
+
+// Any label that the page writes can be typed in again, whether or not its rate is given.
+pub proof fn written_label_is_accepted(label: Label, rate: Rate) {
+  require rate.counting.has(label)
+  claim spells(rate.counting.write(label), label)
+  claim read_entry(rate.counting.write(label), rate) == :accepted(label)
+  claim read_entry(rate.counting.write(label), none) == :accepted(label)
 }

@@ -15,6 +15,17 @@ test "a label that's half typed, or is a time in decimals, isn't guessed at" {
   expect read_entry(text, none) == :refused(:misshapen)
 }
 
+test "a label that's accepted is the one that was typed, in any of its forms" (label: Label) {
+  written = label.write(false)
+  text = each(
+    written,
+    written.replace(":", ""),
+    written.replace(":", ";"),
+    "\t{written.strip_prefix("0") else written} ",
+  )
+  expect read_entry(text, :fps_60) == :accepted(label)
+}
+
 expect read_entry("  ", none) == :refused(:blank)
 expect read_entry("24:00:00:00", none) == :refused(:too_large)
 expect complaint("00:00:00:25", :fps_25) == "At 25, the frames of a second run from 00 to 24."

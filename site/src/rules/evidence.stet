@@ -12,6 +12,12 @@ pub data Evidence { early: Meeting, late: Meeting, file: Clues, picture: Clues, 
 
 // Timecode goes round at midnight, so "after" means by less than twelve hours.
 pub fn is_after(late: Label, early: Label) -> Bool {
+  spec seconds = late.whole_seconds() - early.whole_seconds()
+  claim result
+    == (0 < seconds < 12 * 3600
+      or seconds < -12 * 3600
+      or (seconds == 0 and late.frames > early.frames))
+
   gap = seconds_between(early, late)
   if gap == 0 { late.frames > early.frames } else { gap < seconds_per_day / 2 }
 }

@@ -2,6 +2,7 @@
 import ./correction { Meeting }
 import ./entry { Entry, has_semicolon, read_entry }
 import ./evidence { Clues, Evidence, is_after }
+import ./label { Label }
 import ./rate { Rate }
 
 // Rounding alone can put the true explanation one frame out, so there's no tolerance of 0.
@@ -26,6 +27,13 @@ pub fn Side.late_entry(self) -> Entry {
   entry
 }
 
+// The early and the late cue, if both are accepted and they're in order.
+spec fn Side.cues(self) -> (Label, Label)? {
+  :accepted(early) = read_entry(@early, @rate) else return none
+  :accepted(late) = read_entry(@late, @rate) else return none
+  if is_after(late, early) { (early, late) } else { none }
+}
+
 fn Side.clues(self) -> Clues {
   Clues { rate: @rate, has_semicolon: has_semicolon(@early) or has_semicolon(@late) }
 }
@@ -33,6 +41,16 @@ fn Side.clues(self) -> Clues {
 pub data Sheet { file: Side = Side {}, picture: Side = Side {}, tolerance: Tolerance = :close }
 
 pub fn Sheet.evidence(self) -> Evidence? {
+  // Each label and rate gets to its own place, and nothing is worked out from a refused label.
+  claim (result is not none) == (@file.cues() is not none and @picture.cues() is not none)
+  claim if result is some(evidence) {
+    @file.cues() == some((evidence.early.file, evidence.late.file))
+      and @picture.cues() == some((evidence.early.picture, evidence.late.picture))
+      and evidence.file.rate == @file.rate
+      and evidence.picture.rate == @picture.rate
+      and evidence.tolerance == @tolerance.frames
+  }
+
   Evidence {
     early: try meeting_of(@file.early_entry(), @picture.early_entry()),
     late: try meeting_of(@file.late_entry(), @picture.late_entry()),

@@ -44,7 +44,8 @@ test "a file with a mistyped timecode can't be downloaded, and the advice suits 
   tab.type("Caption file", "01:00:10:00 One\n01:30:10.00 Two\n01:30:1000 Three")
   expect tab.texts(css(".tally")) == ["Nothing was corrected. Mend 2 timecodes first."]
   expect tab.texts(css(".complaint")) == [
-    "Line 2, 01:30:10.00. Write it as HH:MM:SS:FF.", "Line 3, 01:30:1000. Write it as HH:MM:SS:FF.",
+    "Line 2, 01:30:10.00. Write it as HH:MM:SS:FF.",
+    "Line 3, 01:30:1000. Write it as HH:MM:SS:FF.",
   ]
   expect not tab.is_visible("Download")
 }
