@@ -1,4 +1,6 @@
 import ./helpers { at }
+import ./model
+import ./rate { Rate }
 
 expect Counting.by_25.frame_of(at("10:00:00:00")) == 900_000
 expect Counting.by_30.frame_of(at("01:00:00:00")) == 108_000
@@ -22,4 +24,8 @@ test "the sums agree with counting the labels one at a time" {
       frame += 1
     }
   }
+}
+
+test "the sums agree with the model at any time of day" (rate: Rate, count: u32) {
+  expect rate.counting.label_of(rate.counting.wrap(count)) == model.label_of(count, rate)
 }

@@ -1,7 +1,8 @@
 // An explanation is a guess at the file's rate, the picture's rate, and how one became the other.
 import ./counting { Counting }
-import ./fraction { Fraction }
+import ./fraction { Fraction, equal_values_chain, equal_values_reduce_alike }
 import ./rate { Rate }
+import ./standard { film_in_1001s, frames_in_1001s }
 
 pub type Transfer =
   // The program runs for as long as it did, so a second of the file is a second of the picture.
@@ -26,6 +27,15 @@ pub fn all_explanations() -> List<Explanation> {
 pub type Mismatch = offset_only | counting | rate | speed
 
 pub fn Explanation.mismatch(self) -> Mismatch {
+  spec is_same_rate = frames_in_1001s(@file) == frames_in_1001s(@picture)
+  claim (result == :speed) == (@transfer == :new_speed)
+  claim if result == :rate { not is_same_rate }
+  claim if result == :counting {
+    is_same_rate and @file.counting.is_drop_frame() != @picture.counting.is_drop_frame()
+  }
+
+  claim if result == :offset_only { @file == @picture }
+
   if @transfer == :new_speed { return :speed }
   if @file == @picture { return :offset_only }
   if @file.per_second() == @picture.per_second() { :counting } else { :rate }
@@ -40,6 +50,14 @@ pub fn Explanation.scaling(self) -> Scaling {
 
 // How many of the picture's frames go by for each of the file's.
 pub fn Explanation.ratio(self) -> Fraction {
+  // So many frames of each side last for the same time, or else carry the same images.
+  spec picture_time = result.top * frames_in_1001s(@file)
+  spec file_time = result.bottom * frames_in_1001s(@picture)
+  claim match @transfer {
+    :same_speed => picture_time == file_time
+    :new_speed => picture_time * film_in_1001s(@picture) == file_time * film_in_1001s(@file)
+  }
+
   match @transfer {
     :same_speed => ratio_of_rates(@file, @picture)
     :new_speed => Fraction.reduced(cadence(@picture.counting), cadence(@file.counting))
@@ -48,12 +66,35 @@ pub fn Explanation.ratio(self) -> Fraction {
 
 // How fast the picture plays, compared with the version that the file was timed to.
 pub fn Explanation.speed(self) -> Fraction {
+  claim match @transfer {
+    :same_speed => result.top == result.bottom
+    :new_speed => result.top * film_in_1001s(@file) == result.bottom * film_in_1001s(@picture)
+  }
+
   (unchanged, actual) = (ratio_of_rates(@file, @picture), @ratio())
-  Fraction.reduced(unchanged.top * actual.bottom, unchanged.bottom * actual.top)
+  (top, bottom) = (unchanged.top * actual.bottom, unchanged.bottom * actual.top)
+  prove if @transfer == :new_speed {
+    top * film_in_1001s(@file) == bottom * film_in_1001s(@picture)
+  } by {
+    cases @file
+    cases @picture
+  }
+
+  speed = Fraction.reduced(top, bottom)
+  prove if @transfer == :new_speed {
+    speed.equals(film_in_1001s(@picture), film_in_1001s(@file))
+  } by {
+    equal_values_chain(speed, top, bottom, film_in_1001s(@picture), film_in_1001s(@file))
+  }
+
+  speed
 }
 
 // Between some rates, such as 25 and 50, the "new" speed would be the old one.
 pub fn Explanation.is_redundant(self) -> Bool {
+  claim result == (@transfer == :new_speed and film_in_1001s(@file) == film_in_1001s(@picture))
+
+  proof equal_ratios_are_identical(self, Explanation { ..self, transfer: :same_speed })
   @transfer == :new_speed and @ratio() == ratio_of_rates(@file, @picture)
 }
 
@@ -70,4 +111,29 @@ table cadence(counting: Counting) -> Int {
   :by_30 or :by_30_drop => 5
   :by_50                => 8
   :by_60 or :by_60_drop => 10
+}
+
+// So comparing two corrections with `==` finds all that are the same.
+pub proof fn equal_ratios_are_identical(a: Explanation, b: Explanation) {
+  claim if a.ratio().equals(b.ratio().top, b.ratio().bottom) { a.ratio() == b.ratio() }
+
+  (first, second) = (unreduced(a), unreduced(b))
+  prove a.ratio() == Fraction.reduced(first.top, first.bottom)
+  prove b.ratio() == Fraction.reduced(second.top, second.bottom)
+  if a.ratio().equals(b.ratio().top, b.ratio().bottom) {
+    equal_values_chain(first, a.ratio().top, a.ratio().bottom, b.ratio().top, b.ratio().bottom)
+    equal_values_chain(first, b.ratio().top, b.ratio().bottom, second.top, second.bottom)
+    equal_values_reduce_alike(first.top, first.bottom, second.top, second.bottom)
+  }
+}
+
+spec fn unreduced(explanation: Explanation) -> Fraction {
+  (file, picture) = (explanation.file, explanation.picture)
+  match explanation.transfer {
+    :same_speed => Fraction {
+      top: picture.frames * file.seconds,
+      bottom: picture.seconds * file.frames,
+    }
+    :new_speed => Fraction { top: cadence(picture.counting), bottom: cadence(file.counting) }
+  }
 }

@@ -1,5 +1,6 @@
 import ./evidence { Clues }
 import ./helpers { seen }
+import ./model
 
 fn fitting(evidence: Evidence) -> List<Text> {
   diagnose(evidence).filter(finding => finding.trial.fits).map(finding => {
@@ -35,23 +36,14 @@ test "cues a second apart rule nothing out, and the plain offset leads" {
 
 // This plays a broadcast in floating-point seconds, with the picture any part of a frame out of
 // step.
-test "the true explanation is never ruled out" (
-  truth: Explanation,
-  start: u32,
-  gap: u32,
-  delay: u32,
-) {
-  if truth.is_redundant() { return }
-  (file, picture, speed) = (truth.file, truth.picture, truth.speed())
+fn survives_broadcast(truth: Explanation, start: u32, gap: u32, delay: u32) -> Bool {
   first = Int(start) % 3_000_000
   meetings = [first, first + Int(gap) % 900_000].map(frame => {
-    seconds = F64(frame * file.seconds) / F64(file.frames) * F64(speed.bottom) / F64(speed.top)
-    shown = (seconds + F64(delay) / 997.0 + 0.000_1) * F64(picture.frames) / F64(picture.seconds)
+    seconds = model.seconds_on_air(frame, truth) + F64(delay) / 997.0 + 0.000_1
+    shown = (seconds * model.fps(truth.picture)).to_int() else panic("too large")
     Meeting {
-      file: file.counting.label_of(file.counting.wrap(frame)),
-      picture: picture.counting.label_of(
-        picture.counting.wrap(shown.to_int() else panic("too large"))
-      ),
+      file: model.label_of(frame, truth.file),
+      picture: model.label_of(shown, truth.picture),
     }
   })
 
@@ -63,5 +55,20 @@ test "the true explanation is never ruled out" (
     tolerance: 1,
   }
 
-  expect diagnose(evidence).any(finding => finding.trial.fits and finding.covers(truth))
+  // A "new" speed that's the old one is listed as the same speed.
+  listed = if truth.is_redundant() { Explanation { ..truth, transfer: :same_speed } } else { truth }
+  diagnose(evidence).any(finding => finding.trial.fits and finding.covers(listed))
+}
+
+test "the true explanation is never ruled out" (
+  truth: Explanation,
+  start: u32,
+  gap: u32,
+  delay: u32,
+) {
+  expect survives_broadcast(truth, start, gap, delay)
+}
+
+test "each explanation is found in a long broadcast that it's true of" {
+  expect survives_broadcast(each(all_explanations()), 2_000_003, 876_543, 12_345)
 }

@@ -1,0 +1,66 @@
+// A slow, plain model of timecode, for other tests to compare with. It takes no number and no sum
+// from the code, so that a slip there can't move both sides.
+import ./explanation { Explanation }
+import ./label { Label }
+import ./rate { Rate }
+
+// `film` is how many images of a film are shown each second, before any slowing for NTSC.
+data Facts { labels: Int, skips: Int, is_ntsc: Bool, film: Int }
+
+table facts(rate: Rate) -> Facts {
+  :fps_23_976    => Facts { labels: 24, skips: 0, is_ntsc: true, film: 24 }
+  :fps_24        => Facts { labels: 24, skips: 0, is_ntsc: false, film: 24 }
+  :fps_25        => Facts { labels: 25, skips: 0, is_ntsc: false, film: 25 }
+  :fps_29_97_df  => Facts { labels: 30, skips: 2, is_ntsc: true, film: 24 }
+  :fps_29_97_ndf => Facts { labels: 30, skips: 0, is_ntsc: true, film: 24 }
+  :fps_30        => Facts { labels: 30, skips: 0, is_ntsc: false, film: 24 }
+  :fps_50        => Facts { labels: 50, skips: 0, is_ntsc: false, film: 25 }
+  :fps_59_94_df  => Facts { labels: 60, skips: 4, is_ntsc: true, film: 24 }
+  :fps_59_94_ndf => Facts { labels: 60, skips: 0, is_ntsc: true, film: 24 }
+  :fps_60        => Facts { labels: 60, skips: 0, is_ntsc: false, film: 24 }
+}
+
+fn slowing(rate: Rate) -> F64 {
+  if facts(rate).is_ntsc { 1.001 } else { 1.0 }
+}
+
+pub fn fps(rate: Rate) -> F64 { F64(facts(rate).labels) / slowing(rate) }
+
+fn film_fps(rate: Rate) -> F64 { F64(facts(rate).film) / slowing(rate) }
+
+// How many seconds it takes to broadcast what so many of the file's frames were timed to.
+pub fn seconds_on_air(frames: Int, truth: Explanation) -> F64 {
+  seconds = F64(frames) / fps(truth.file)
+  if truth.transfer == :same_speed { return seconds }
+  seconds * film_fps(truth.file) / film_fps(truth.picture)
+}
+
+fn skips_in(minute: Int, rate: Rate) -> Int {
+  if minute % 10 == 0 { 0 } else { facts(rate).skips }
+}
+
+fn frames_in(minute: Int, rate: Rate) -> Int { 60 * facts(rate).labels - skips_in(minute, rate) }
+
+// How many frames the first so many minutes of the day have.
+pub fn frames_before(minutes: Int, rate: Rate) -> Int {
+  var frames = 0
+  for minute in 0..minutes { frames += frames_in(minute, rate) }
+  frames
+}
+
+// This takes any count of frames, and goes round at midnight.
+pub fn label_of(frame: Int, rate: Rate) -> Label {
+  var left = frame.floor_mod(frames_before(24 * 60, rate)), minute = 0
+  while left >= frames_in(minute, rate) {
+    left -= frames_in(minute, rate)
+    minute += 1
+  }
+
+  (place, labels) = (left + skips_in(minute, rate), facts(rate).labels)
+  Label {
+    hours: minute / 60,
+    minutes: minute % 60,
+    seconds: place / labels,
+    frames: place % labels,
+  }
+}
