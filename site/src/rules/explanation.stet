@@ -14,6 +14,7 @@ pub data Explanation { file: Rate, picture: Rate, transfer: Transfer }
 
 pub fn all_explanations() -> List<Explanation> {
   claim every explanation: Explanation { result.has(explanation) }
+  claim result.all_distinct(explanation => explanation)
 
   Rate.all.flat_map(file => {
     Rate.all.flat_map(picture => Transfer.all.map(transfer => Explanation {

@@ -1,5 +1,6 @@
 // A slow, plain model of timecode, for other tests to compare with. It takes no number and no sum
 // from the code, so that a slip there can't move both sides.
+import ./correction { Meeting }
 import ./explanation { Explanation }
 import ./label { Label }
 import ./rate { Rate }
@@ -63,4 +64,28 @@ pub fn label_of(frame: Int, rate: Rate) -> Label {
     seconds: place / labels,
     frames: place % labels,
   }
+}
+
+pub fn frame_of(label: Label, rate: Rate) -> Int? {
+  minute = label.hours * 60 + label.minutes
+  place = label.seconds * facts(rate).labels + label.frames - skips_in(minute, rate)
+  if label.frames >= facts(rate).labels or place < 0 { return none }
+  frames_before(minute, rate) + place
+}
+
+// This goes the shorter way round the clock, and forward if both are as long.
+pub fn frames_between(from: Label, to: Label, rate: Rate) -> Int? {
+  (gap, day) = ((try frame_of(to, rate)) - (try frame_of(from, rate)), frames_before(24 * 60, rate))
+  [gap + day, gap, gap - day].min_by(way => way.abs())
+}
+
+// How many of the picture's frames go by in so many of the file's. A half goes up.
+pub fn frames_on_air(frames: Int, truth: Explanation) -> Int {
+  exact = seconds_on_air(frames, truth) * fps(truth.picture)
+  (exact + 0.500_001).floor().to_int() else panic("too large")
+}
+
+pub fn convert(cue: Label, truth: Explanation, pin: Meeting) -> Label? {
+  distance = frames_on_air(try frames_between(pin.file, cue, truth.file), truth)
+  label_of((try frame_of(pin.picture, truth.picture)) + distance, truth.picture)
 }

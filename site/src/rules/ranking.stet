@@ -31,6 +31,17 @@ pub fn trial_of(explanation: Explanation, evidence: Evidence) -> Trial? {
       and miss_at(evidence.late, trial.correction) == trial.miss
   }
 
+  claim if result is some(trial) {
+    trial.correction.convert(evidence.late.file)?.label == trial.predicted
+      and trial.assumed == evidence.assumptions(explanation).size
+  }
+
+  claim if result?.correction.scaling is some(scaling) {
+    scaling.from == explanation.file.counting
+      and scaling.to == explanation.picture.counting
+      and scaling.ratio == explanation.ratio()
+  }
+
   picture = explanation.picture.counting
   correction = try Correction.pinned(explanation.scaling(), evidence.early)
   moved = try correction.convert(evidence.late.file)
@@ -48,6 +59,22 @@ spec fn miss_at(meeting: Meeting, correction: Correction) -> Int? {
 
 // A miss of one frame may be a slip of the eye, so an assumption counts for as much.
 pub fn Trial.score(self) -> Int { @miss.abs() + @assumed }
+
+// Those that fit come first, then those with lower scores, and then those that assume less.
+spec fn may_precede(above: Trial, below: Trial) -> Bool {
+  if above.fits != below.fits { return above.fits }
+  (upper, lower) = (above.miss.abs() + above.assumed, below.miss.abs() + below.assumed)
+  upper < lower or (upper == lower and above.assumed <= below.assumed)
+}
+
+// Whether the trial is its explanation's own, and that explanation is one to try.
+spec fn is_genuine(trial: Trial, evidence: Evidence) -> Bool {
+  explanation = trial.explanation
+  trial_of(explanation, evidence) == trial
+    and (evidence.file.rate else explanation.file) == explanation.file
+    and (evidence.picture.rate else explanation.picture) == explanation.picture
+    and not explanation.is_redundant()
+}
 
 pub fn rank(evidence: Evidence) -> List<Trial> {
   // Nothing that could be tried is left out.
@@ -70,10 +97,32 @@ pub fn rank(evidence: Evidence) -> List<Trial> {
     if above.fits == below.fits { above.score() <= below.score() } else { above.fits }
   }
 
+  claim every j, below in result {
+    every above in result[..j] { may_precede(above, below) }
+  }
+
+  claim every trial in result { is_genuine(trial, evidence) }
+  claim result.all_distinct(trial => trial.explanation)
+
   candidates = all_explanations().filter(it => evidence.allows(it) and not it.is_redundant())
   var trials = candidates.filter_map(explanation => trial_of(explanation, evidence))
+  prove candidates.all_distinct(explanation => explanation)
+  proof trials_are_distinct(candidates, evidence)
+  prove trials.all_distinct(trial => trial.explanation)
   trials.sort_by(trial => (not trial.fits, trial.score(), trial.assumed))
   trials
+}
+
+proof fn trials_are_distinct(candidates: [Explanation], evidence: Evidence) {
+  require candidates.all_distinct(explanation => explanation)
+
+  spec trials = candidates.filter_map(explanation => trial_of(explanation, evidence))
+  claim every trial in trials { candidates.has(trial.explanation) }
+  claim trials.all_distinct(trial => trial.explanation)
+
+  if candidates.size > 0 {
+    trials_are_distinct(candidates[..candidates.size - 1], evidence)
+  }
 }
 
 // One row of the ranking. `twins` are the explanations that call for the very same correction.
@@ -81,6 +130,20 @@ pub data Finding { trial: Trial, twins: List<Explanation> }
 
 pub fn Finding.covers(self, explanation: Explanation) -> Bool {
   @trial.explanation == explanation or @twins.has(explanation)
+}
+
+spec fn Finding.has_no_repeats(self) -> Bool {
+  not @twins.has(@trial.explanation) and @twins.all_distinct(twin => twin)
+}
+
+spec fn is_twin(explanation: Explanation, first: Trial, evidence: Evidence) -> Bool {
+  trial = trial_of(explanation, evidence) else return false
+  is_genuine(trial, evidence)
+    and trial.correction == first.correction
+    and trial.predicted == first.predicted
+    and trial.miss == first.miss
+    and trial.fits == first.fits
+    and may_precede(first, trial)
 }
 
 // Returns the rows of the ranking.
@@ -95,11 +158,44 @@ pub fn diagnose(evidence: Evidence) -> List<Finding> {
     }
   }
 
+  // Those that are ruled out are listed too.
+  claim every trial: Trial {
+    if is_genuine(trial, evidence) {
+      any finding in result { finding.covers(trial.explanation) }
+    }
+  }
+
+  // A row shows its first explanation's trial, which holds for each of its twins too.
+  claim every finding in result {
+    is_genuine(finding.trial, evidence)
+      and every twin in finding.twins { is_twin(twin, finding.trial, evidence) }
+  }
+
+  // Nothing is listed twice, in one row or in two.
+  claim every finding in result { finding.has_no_repeats() }
+  claim every j, below in result {
+    every above in result[..j] {
+      above.trial.correction != below.trial.correction and every explanation: Explanation {
+        not (above.covers(explanation) and below.covers(explanation))
+      }
+    }
+  }
+
+  // The rows are in order.
+  claim every j, below in result {
+    every above in result[..j] { may_precede(above.trial, below.trial) }
+  }
+
   gather(rank(evidence))
 }
 
 // Gathers each set of twins under the one that ranks highest.
 fn gather(trials: [Trial]) -> List<Finding> {
+  proved require trials.all_distinct(trial => trial.explanation)
+  proved require every j, below in trials {
+    every above in trials[..j] { may_precede(above, below) }
+  }
+
   claim every trial in trials {
     any finding in result {
       finding.covers(trial.explanation) and finding.trial.correction == trial.correction
@@ -107,9 +203,18 @@ fn gather(trials: [Trial]) -> List<Finding> {
   }
 
   claim every finding in result { trials.has(finding.trial) }
+  claim every finding in result { finding.has_no_repeats() and finding.has_twins_from(trials) }
+  claim result.all_distinct(finding => finding.trial.correction)
+  claim every j, below in result {
+    every above in result[..j] { may_precede(above.trial, below.trial) }
+  }
 
   var findings = List<Finding>()
-  for trial in trials {
+  for done, trial in trials {
+    invariant every finding in findings { trials[..done].has(finding.trial) }
+    invariant every finding in findings { finding.has_twins_from(trials[..done]) }
+    invariant every finding in findings { finding.has_no_repeats() }
+
     match findings.find_where(finding => finding.trial.correction == trial.correction) {
       some(at) => findings[at].twins.push(trial.explanation)
       none => findings.push(Finding { trial, twins: [] })
@@ -117,4 +222,14 @@ fn gather(trials: [Trial]) -> List<Finding> {
   }
 
   findings
+}
+
+spec fn Finding.has_twins_from(self, trials: [Trial]) -> Bool {
+  every twin in @twins {
+    any trial in trials {
+      trial.explanation == twin
+        and trial.correction == @trial.correction
+        and may_precede(@trial, trial)
+    }
+  }
 }

@@ -72,3 +72,46 @@ test "the true explanation is never ruled out" (
 test "each explanation is found in a long broadcast that it's true of" {
   expect survives_broadcast(each(all_explanations()), 2_000_003, 876_543, 12_345)
 }
+
+// The late cue is near where some explanation puts it, so that some rows fit and some only just
+// miss.
+test "the rows agree with the model on every explanation" (
+  truth: Explanation,
+  frames: (u32, u32, u16),
+  slip: i8,
+  tolerance: u8,
+  given: (Bool, Bool),
+) {
+  (first, gap) = (Int(frames.0), Int(frames.2) * 13)
+  seen_at = Int(frames.1) + model.frames_on_air(gap, truth) + slip
+  evidence = Evidence {
+    early: Meeting {
+      file: model.label_of(first, truth.file),
+      picture: model.label_of(frames.1, truth.picture),
+    },
+    late: Meeting {
+      file: model.label_of(first + gap, truth.file),
+      picture: model.label_of(seen_at, truth.picture),
+    },
+    file: Clues { rate: if given.0 { truth.file } else { none } },
+    picture: Clues { rate: if given.1 { truth.picture } else { none } },
+    tolerance,
+  }
+
+  rows = diagnose(evidence)
+  for explanation in all_explanations() {
+    shown = rows.filter(row => row.covers(explanation)).map(row => row.trial)
+    is_tried = (not given.0 or explanation.file == truth.file)
+      and (not given.1 or explanation.picture == truth.picture)
+      and not explanation.is_redundant()
+    if is_tried
+        and model.convert(evidence.late.file, explanation, evidence.early) is some(predicted)
+        and model.frames_between(evidence.late.picture, predicted, explanation.picture)
+          is some(miss) {
+      expect shown.map(it => (it.predicted, it.miss, it.fits))
+        == [(predicted, miss, miss.abs() <= tolerance)]
+    } else {
+      expect shown.is_empty()
+    }
+  }
+}
