@@ -1,5 +1,9 @@
+import ./correction { Meeting }
+import ./evidence { Clues, Evidence }
+import ./explanation { Explanation }
 import ./helpers { seen }
-import ./ranking { rank }
+import ./model
+import ./ranking { rank, trial_of }
 
 fn to_drop_frame(file: Str) -> Retimed {
   retime(file, rank(seen("01:00:00:00 01:00:00;00 02:00:00:27 02:00:04;15", :fps_29_97_df))[0])
@@ -102,4 +106,70 @@ test "a correction that does nothing leaves any file as it was" (cues: List<(Lab
   )
   file = "00:00:00:00\n{lines.join("\n")}"
   expect retime(file, unchanged) == :corrected(file, cues.size + 1)
+}
+
+// What may come after a cue in a generated file.
+table Filler | text: Str {
+  space      | " "
+  comma      | ","
+  arrow      | " --> "
+  new_line   | "\n"
+  scc        | "\t9420 94ae\r\n\r\n"
+  song       | ": ♪ é at 12:30:15 ♪\n"
+}
+
+data Cue { frame: u32, has_semicolon: Bool, is_short: Bool, filler: Filler }
+
+fn Cue.written(self, truth: Explanation) -> Text {
+  full = model.label_of(@frame, truth.file).write(@has_semicolon)
+  "{if @is_short { full.strip_prefix("0") else full } else { full }}{@filler.text}"
+}
+
+fn pin_at(frames: (u32, u32), truth: Explanation) -> Meeting {
+  Meeting {
+    file: model.label_of(frames.0, truth.file),
+    picture: model.label_of(frames.1, truth.picture),
+  }
+}
+
+fn retime_by(file: Str, truth: Explanation, pin: Meeting) -> Retimed {
+  evidence = Evidence { early: pin, late: pin, file: Clues {}, picture: Clues {}, tolerance: 1 }
+  retime(file, trial_of(truth, evidence) else panic("the pin is valid"))
+}
+
+test "every cue of a file moves to where the model puts it" (
+  truth: Explanation,
+  frames: (u32, u32),
+  cues: List<Cue>,
+) {
+  pin = pin_at(frames, truth)
+  moved = cues.map(cue => {
+    label = model.convert(model.label_of(cue.frame, truth.file), truth, pin)
+      else panic("the cue is valid")
+    "{label.write(truth.picture.title.ends_with(" DF"))}{cue.filler.text}"
+  })
+
+  expected: Retimed = if cues.is_empty() {
+    :no_timecodes
+  } else {
+    :corrected(moved.join(""), cues.size)
+  }
+
+  expect retime_by(cues.map(cue => cue.written(truth)).join(""), truth, pin) == expected
+}
+
+test "one bad cue among any good ones refuses the file, and is pointed out" (
+  truth: Explanation,
+  earlier: List<Cue>,
+  later: List<Cue>,
+) {
+  written = each("01:30:10.00", "01:30:1000", "01:30:10:0", "01:30:10:00:00", "24:00:00:00")
+  before = "00:00:00:00\n{earlier.map(cue => cue.written(truth)).join("")}"
+  file = "{before}{written} {later.map(cue => cue.written(truth)).join("")}"
+  :refused([problem]) =
+    retime_by(file, truth, pin_at((0, 100), truth)) else panic("it should have just one problem")
+
+  lines = before.split('\n').list()
+  expect (problem.line, problem.start) == (lines.size, lines[lines.size - 1].size)
+  expect problem.written == written
 }
