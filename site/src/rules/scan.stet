@@ -6,11 +6,32 @@ pub data Span { start: Size, end: Size }
 // Finds each run of four or more numbers that are joined by colons or semicolons, whether or not
 // it's a valid label.
 pub fn timecode_spans(line: [u8]) -> List<Span> {
+  claim every span in result { is_timecode(line, span) }
+  claim every i in 1..result.size { result[i - 1].end < result[i].start }
+
+  // No label is passed over, whatever is on either side of it.
+  claim every place in 0..line.size {
+    if has_label_at(line, place) { covers(result, place) }
+  }
+
   var spans = List<Span>(), at = 0
   while at < line.size {
+    invariant every span in spans { is_timecode(line, span) and span.end < at }
+    invariant every place in 0..at {
+      if has_label_at(line, place) { covers(spans, place) }
+    }
+
     start = at
     while at < line.size and (line[at].is_digit() or (at > start and joins_digits(line, at))) {
+      invariant every i in start..at { line[i] is '0'..='9' | ':' | ';' }
+
       at += 1
+    }
+
+    prove every place in start..=at {
+      if has_label_at(line, place) { place + 10 <= at and marks_in(line[start..at]) >= 3 }
+    } by {
+      label_has_three_marks(line, start, place, at)
     }
 
     if marks_in(line[start..at]) >= 3 { spans.push(Span { start, end: at }) }
@@ -18,6 +39,45 @@ pub fn timecode_spans(line: [u8]) -> List<Span> {
   }
 
   spans
+}
+
+pub spec fn is_timecode(line: [u8], span: Span) -> Bool {
+  span.start < span.end <= line.size
+    and (every i in span.start..span.end { line[i] is '0'..='9' | ':' | ';' })
+    and line[span.start..span.end].count(byte => byte is ':' | ';') >= 3
+}
+
+// Whether H:MM:SS:FF starts here. Any label ends with that.
+pub spec fn has_label_at(line: [u8], at: Int) -> Bool {
+  0 <= at <= line.size - 10
+    and line[at] is '0'..='9'
+    and has_part_at(line, at + 1)
+    and has_part_at(line, at + 4)
+    and has_part_at(line, at + 7)
+}
+
+spec fn has_part_at(line: [u8], at: Int) -> Bool {
+  0 <= at <= line.size - 3
+    and line[at] is ':' | ';'
+    and line[at + 1] is '0'..='9'
+    and line[at + 2] is '0'..='9'
+}
+
+spec fn covers(spans: [Span], label_start: Int) -> Bool {
+  any span in spans { span.start <= label_start and label_start + 10 <= span.end }
+}
+
+proof fn label_has_three_marks(line: [u8], start: Int, place: Int, end: Int) {
+  require 0 <= start <= place and end <= line.size
+  claim if has_label_at(line, place) and place + 10 <= end {
+    line[start..end].count(byte => is_mark(byte)) >= 3
+  }
+
+  if has_label_at(line, place) and place + 10 <= end {
+    prove line[start..place + 2].count(byte => is_mark(byte)) >= 1
+    prove line[start..place + 5].count(byte => is_mark(byte)) >= 2
+    prove line[start..place + 8].count(byte => is_mark(byte)) >= 3
+  }
 }
 
 fn joins_digits(line: [u8], at: Int) -> Bool {
@@ -30,16 +90,53 @@ const blank = ascii_set(" \t")
 
 // Finds the mistyped timecodes in a gap between a line's real ones.
 pub fn mistyped_spans(line: [u8], gap: Span) -> List<Span> {
+  require gap.start <= gap.end <= line.size
+  claim if result.is_empty() { has_no_near_miss(line, gap.start, gap.end) }
+
+  // Away from the start of a line, nothing else is suspected.
+  claim if has_no_near_miss(line, gap.start, gap.end) and gap.start > 0 { result.is_empty() }
+
   text = line[..gap.end]
   var spans = List<Span>(), at = gap.start
   while at < text.size {
+    invariant if spans.is_empty() {
+      every from in gap.start..at {
+        every to in from..=gap.end { not is_near_miss(line, from, to) }
+      }
+    } else {
+      not has_no_near_miss(line, gap.start, gap.end)
+    }
+
     end = text.skip(at, label_like)
+    prove is_more_than_a_time(text[at..end]) == is_near_miss(line, at, end)
+    prove every from in at..=end {
+      every to in from..=gap.end {
+        if is_near_miss(line, from, to) { to <= end and is_near_miss(line, at, end) }
+      }
+    }
+
     if is_more_than_a_time(text[at..end]) { spans.push(digits_within(text, at, end)) }
     at = end + 1
   }
 
   if spans.is_empty() and gap.start == 0 and mistyped_opening(text) is some(span) { return [span] }
   spans
+}
+
+pub spec fn has_no_near_miss(line: [u8], start: Int, end: Int) -> Bool {
+  every from in start..end {
+    every to in from..=end { not is_near_miss(line, from, to) }
+  }
+}
+
+// Seven or more digits, with two or more marks and any commas, full stops or look-alike letters.
+spec fn is_near_miss(line: [u8], from: Int, to: Int) -> Bool {
+  0 <= from <= to <= line.size
+    and (every i in from..to {
+      line[i] is '0'..='9' | ':' | ';' | '.' | ',' | 'O' | 'o' | 'I' | 'l'
+    })
+    and line[from..to].count(byte => byte is '0'..='9') >= 7
+    and line[from..to].count(byte => byte is ':' | ';') >= 2
 }
 
 // A time of day, such as 12:30:15, may be something that's said.
