@@ -84,6 +84,9 @@ test "dialogue and headers aren't taken for mistyped timecodes" {
     "10,000,000 people",
     "192.168.1.1",
     "08.01.2027",
+    "68547758",
+    "23456789: ; ",
+    "68.54.77.58",
     "1:1,000,000",
     "::::::::::::",
     "Creation Time=12:30:15",
@@ -99,11 +102,19 @@ test "dialogue and headers aren't taken for mistyped timecodes" {
 expect to_drop_frame("WEBVTT\n\n00:00:01.500 --> 00:00:03.000\nHello") == :no_timecodes
 expect to_drop_frame("1\n00:00:01,500 --> 00:00:03,000\nHello") == :no_timecodes
 
+// Breaks up any timecode in the words, and keeps one that has no marks off the start of a line.
+fn without_cues(words: Str) -> Text {
+  lines = words.replace(":", ": ").replace(";", "; ").split('\n').list().map(line => {
+    opening = line.trim().replace(".", "").first_bytes(8)
+    if read_entry(opening, none) is :accepted(_) { "- {line}" } else { "{line}" }
+  })
+
+  lines.join("\n")
+}
+
 test "a correction that does nothing leaves any file as it was" (cues: List<(Label, Text)>) {
   unchanged = rank(seen("01:00:00:00 01:00:00:00 02:00:00:59 02:00:00:59", :fps_60))[0]
-  lines = cues.map(
-    ((label, words)) => "{label.write(false)} {words.replace(":", ": ").replace(";", "; ")}"
-  )
+  lines = cues.map(((label, words)) => "{label.write(false)} {without_cues(words)}")
   file = "00:00:00:00\n{lines.join("\n")}"
   expect retime(file, unchanged) == :corrected(file, cues.size + 1)
 }
@@ -173,3 +184,34 @@ test "one bad cue among any good ones refuses the file, and is pointed out" (
   expect (problem.line, problem.start) == (lines.size, lines[lines.size - 1].size)
   expect problem.written == written
 }
+
+// These run together into labels, near misses and other things.
+table Scrap | text: Str {
+  label     | "01:30:10:00"
+  time      | "01:30:10"
+  part      | ":15"
+  digit     | "7"
+  mark      | ";"
+  stop      | "."
+  letter    | "O"
+  space     | " "
+  wide      | "♪"
+  new_line  | "\n"
+}
+
+test "any jumble is either corrected or has its problems pointed out" (scraps: List<Scrap>) {
+  file = scraps.map(scrap => scrap.text).join("")
+  match to_drop_frame(file) {
+    :no_timecodes => expect not file.contains("01:30:10:00")
+    :corrected(text, _) => {
+      expect not text.contains("01:30:10:00")
+      expect without_labels(text) == without_labels(file)
+    }
+    :refused(problems) => for problem in problems {
+      line = file.split('\n').list()[problem.line - 1]
+      expect not problem.written.is_empty() and line[problem.start..].starts_with(problem.written)
+    }
+  }
+}
+
+fn without_labels(text: [u8]) -> List<u8> { text.filter(byte => byte is not '0'..='9' | ':' | ';') }

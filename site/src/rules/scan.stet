@@ -1,5 +1,6 @@
 // Finds the timecodes in a line of a caption file, and what was probably meant to be one.
-import ./label { has_label_shape, is_mark, written_size }
+import ./entry { read_entry }
+import ./label { is_mark, written_size }
 
 pub data Span { start: Size, end: Size }
 
@@ -148,14 +149,20 @@ fn mistyped_opening(text: [u8]) -> Span? {
   end = min(start + written_size, text.size)
   opening = text[start..end]
   has_one_slip = marks_in(opening) + digits_in(opening) >= written_size - 1
-  if has_one_slip and is_more_than_a_time(opening) { return digits_within(text, start, end) }
+  if has_one_slip and digits_in(opening) > 0 {
+    span = digits_within(text, start, end)
+    if is_more_than_a_time(text[span.start..span.end]) { return span }
+  }
 
   word = text[start..text.skip(start, label_like)]
   lacks_frames = marks_in(word) >= 2 and digits_in(word) >= 5
-  lacks_marks = word.size == 8 and digits_in(word) == 8
-  has_full_stops = word.size == written_size and has_label_shape(word.replace(".", ":"))
-  if not (lacks_frames or lacks_marks or has_full_stops) { return none }
+  if not (lacks_frames or is_label_without_marks(word)) { return none }
   digits_within(text, start, start + word.size)
+}
+
+// That's 01301000 or 01.30.10.00, but not a number such as 68547758, which no label could be.
+fn is_label_without_marks(word: [u8]) -> Bool {
+  digits_in(word) == 8 and read_entry(word.utf8_lossy().replace(".", ":"), none) is :accepted(_)
 }
 
 // Narrows a part of the text to run from its first digit to its last.
