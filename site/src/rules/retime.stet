@@ -2,7 +2,8 @@
 import ./entry { Refusal, read_entry }
 import ./label { Label }
 import ./ranking { Trial }
-import ./scan { Span, mistyped_spans, timecode_spans }
+import ./scan { Span, has_label_at, has_no_near_miss, mistyped_spans, timecode_spans }
+import ./rate { Rate }
 
 // A refused label. Lines count from 1, and `start` is where in its line the label begins.
 pub data Problem { line: Size, start: Size, written: Text, refusal: Refusal }
@@ -16,6 +17,17 @@ pub fn Problem.message(self) -> Text {
 pub type Retimed = corrected(text: Text, count: Int) | refused(List<Problem>) | no_timecodes
 
 pub fn retime(file: Str, trial: Trial) -> Retimed {
+  spec originals = file.split('\n').list()
+  spec found = originals.sum(line => timecode_spans(line).size)
+  spec is_all_sound = every line in originals { is_sound(line, trial.explanation.file) }
+  claim (result is :no_timecodes) == (found == 0)
+  claim (result is :corrected(_, _)) == (found > 0 and is_all_sound)
+  claim if result is :corrected(text, tally) {
+    text == originals.map(line => rewritten(line, trial)).join("\n") and tally == found
+  }
+
+  claim if result is :refused(listed) { not listed.is_empty() }
+
   lines = file.split('\n').list().map(line => retime_line(line, trial))
   count = lines.sum(line => line.count)
 
@@ -34,14 +46,65 @@ pub fn retime(file: Str, trial: Trial) -> Retimed {
   :corrected(lines.map(line => line.text).join("\n"), count)
 }
 
+// Whether each of the line's timecodes is accepted, and there's no mistyped one round them.
+spec fn is_sound(line: Str, rate: Rate) -> Bool {
+  spans = timecode_spans(line)
+  (every span in spans { read_entry(line[span.start..span.end], rate) is :accepted(_) })
+    and every i in 0..=spans.size { mistyped_spans(line, gap_before(i, spans, line)).is_empty() }
+}
+
+// The line with each timecode converted, and all that's round them kept.
+spec fn rewritten(line: Str, trial: Trial) -> [u8] {
+  spans = timecode_spans(line)
+  rewritten_through(spans.size, spans, line, trial)
+    + line.bytes[gap_before(spans.size, spans, line).start..]
+}
+
+spec fn rewritten_through(count: Int, spans: [Span], line: Str, trial: Trial) -> [u8] {
+  require 0 <= count <= spans.size and spans == timecode_spans(line)
+
+  if count == 0 { return "" }
+  (gap, span) = (gap_before(count - 1, spans, line), spans[count - 1])
+  rewritten_through(count - 1, spans, line, trial)
+    + line.bytes[gap.start..gap.end]
+    + (converted(line[span.start..span.end], trial) else "")
+}
+
+spec fn converted(written: Str, trial: Trial) -> Text? {
+  cue = try read_entry(written, trial.explanation.file).label()
+  trial.explanation.picture.counting.write((try trial.correction.convert(cue)).label)
+}
+
+// The last gap comes before the end of the line.
+spec fn gap_before(i: Int, spans: [Span], line: Str) -> Span {
+  require 0 <= i <= spans.size
+
+  Span {
+    start: if i == 0 { 0 } else { spans[i - 1].end },
+    end: if i == spans.size { line.size } else { spans[i].start },
+  }
+}
+
 // `text` is only of use if there are no faults.
 data RetimedLine { text: Text, count: Size, faults: List<Fault> }
 data Fault { start: Size, written: Text, refusal: Refusal }
 
 fn retime_line(line: Str, trial: Trial) -> RetimedLine {
+  claim result.count == timecode_spans(line).size
+  claim result.faults.is_empty() == is_sound(line, trial.explanation.file)
+  claim if result.faults.is_empty() { result.text == rewritten(line, trial) }
+
   spans = timecode_spans(line)
   var text = "", faults = List<Fault>(), copied = 0
-  for span in spans {
+  for done, span in spans {
+    invariant copied == gap_before(done, spans, line).start
+    invariant faults.is_empty() == every i in 0..done {
+      read_entry(line[spans[i].start..spans[i].end], trial.explanation.file) is :accepted(_)
+        and mistyped_spans(line, gap_before(i, spans, line)).is_empty()
+    }
+
+    invariant if faults.is_empty() { text == rewritten_through(done, spans, line, trial) }
+
     faults.append(mistyped(line, Span { start: copied, end: span.start }))
     text.add(line[copied..span.start])
     written = line[span.start..span.end]
@@ -67,4 +130,16 @@ fn corrected(cue: Label, trial: Trial) -> Text {
   moved =
     trial.correction.convert(cue) else panic("the file's rate has every label that it accepts")
   trial.explanation.picture.counting.write(moved.label)
+}
+
+// In a file that comes back as corrected, no label is left as it was, and nor is a near miss.
+pub proof fn no_cue_is_left_behind(line: Str, rate: Rate) {
+  spec spans = timecode_spans(line)
+  claim every i in 0..=spans.size {
+    gap = gap_before(i, spans, line)
+    if is_sound(line, rate) and mistyped_spans(line, gap) returns _ {
+      has_no_near_miss(line, gap.start, gap.end)
+        and every at in gap.start..gap.end { not has_label_at(line, at) }
+    }
+  }
 }
