@@ -1,5 +1,6 @@
-import ./explanation { Explanation, Transfer }
+import ./explanation { Transfer, all_explanations }
 import ./helpers { meeting }
+import ./model
 import ./rate { Rate }
 
 fn scaling(file: Rate, picture: Rate, transfer: Transfer = :same_speed) -> Scaling {
@@ -24,4 +25,37 @@ test "drift leaves out the offset, even one that passes twelve hours" {
   early = meeting("12:59:00:00", "01:00:00:00")
   late = meeting("14:39:00:00", "02:36:00:00")
   expect drift_between(scaling(:fps_24, :fps_25, :new_speed), early, late) == 4 * 60 * 25
+}
+
+test "each explanation's hourly drift is the model's" {
+  truth = each(all_explanations())
+  on_air = model.frames_on_air(model.frames_before(60, truth.file), truth)
+  expect drift_per_hour(truth.scaling()) == model.frames_before(60, truth.picture) - on_air
+}
+
+test "a caption that's put so many frames late is that late" (
+  rate: Rate,
+  belongs: u32,
+  delay: i16,
+) {
+  frames = Int(delay) * each(1, 31)
+  cue = Meeting {
+    file: model.label_of(Int(belongs) + frames, rate),
+    picture: model.label_of(belongs, rate),
+  }
+
+  expect lateness(scaling(rate, rate), cue) == frames
+}
+
+test "between any two rates, a caption is as late as the model finds it" (
+  truth: Explanation,
+  frames: (u32, u32),
+) {
+  cue = Meeting {
+    file: model.label_of(frames.0, truth.file),
+    picture: model.label_of(frames.1, truth.picture),
+  }
+
+  shown = model.shown_at(cue.file, truth)
+  expect lateness(truth.scaling(), cue) == model.frames_between(cue.picture, shown, truth.picture)
 }

@@ -89,3 +89,14 @@ pub fn convert(cue: Label, truth: Explanation, pin: Meeting) -> Label? {
   distance = frames_on_air(try frames_between(pin.file, cue, truth.file), truth)
   label_of((try frame_of(pin.picture, truth.picture)) + distance, truth.picture)
 }
+
+// Plays the picture through the cue's second, and stops at the frame that an uncorrected cue falls
+// in.
+pub fn shown_at(cue: Label, truth: Explanation) -> Label {
+  (file, picture) = (facts(truth.file), facts(truth.picture))
+  labels = List
+    .filled_by(picture.labels, frames => Label { ..cue, frames })
+    .filter(label => frame_of(label, truth.picture) is not none)
+  labels.last_where(label => label.frames * file.labels <= cue.frames * picture.labels)
+    else labels[0]
+}

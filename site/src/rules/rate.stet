@@ -24,6 +24,8 @@ pub fn Rate.labels_run_slow(self) -> Bool { @seconds != 1 and not @counting.is_d
 
 // How long so many frames last, to the nearest thousandth of a second. This is only for showing.
 pub fn Rate.milliseconds(self, count: Int) -> Int {
+  claim -@frames <= 2 * (result * @frames - 1000 * count * @seconds) <= @frames
+
   length = (2000 * count.abs() * @seconds + @frames) / (2 * @frames)
   if count < 0 { -length } else { length }
 }

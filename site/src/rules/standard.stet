@@ -26,6 +26,19 @@ pub spec fn film_in_1001s(rate: Rate) -> Int {
   }
 }
 
+// How many frames an hour of timecode has, whether or not it keeps pace with the clock.
+pub spec fn frames_in_an_hour(rate: Rate) -> Int {
+  match rate {
+    :fps_23_976 | :fps_24 => 86_400
+    :fps_25 => 90_000
+    :fps_29_97_df => 107_892
+    :fps_29_97_ndf | :fps_30 => 108_000
+    :fps_50 => 180_000
+    :fps_59_94_df => 215_784
+    :fps_59_94_ndf | :fps_60 => 216_000
+  }
+}
+
 pub spec fn has_label(rate: Rate, label: Label) -> Bool {
   starts_short_minute = label.seconds == 0 and label.minutes is not 0 | 10 | 20 | 30 | 40 | 50
   match rate {
@@ -42,4 +55,5 @@ pub spec fn has_label(rate: Rate, label: Label) -> Bool {
 pub proof fn rate_follows_its_standard(rate: Rate, label: Label) {
   claim rate.per_second().top * 1001 == frames_in_1001s(rate) * rate.per_second().bottom
   claim rate.counting.has(label) == has_label(rate, label)
+  claim rate.counting.frames_per_day() == 24 * frames_in_an_hour(rate)
 }
