@@ -1,6 +1,6 @@
 // An explanation is a guess at the file's rate, the picture's rate, and how one became the other.
 import ./counting { Counting }
-import ./fraction { Fraction, equal_values_chain, equal_values_reduce_alike }
+import ./fraction { Fraction, Frames, equal_values_chain, equal_values_reduce_alike }
 import ./rate { Rate }
 import ./standard { film_in_1001s, frames_in_1001s }
 
@@ -137,4 +137,20 @@ spec fn unreduced(explanation: Explanation) -> Fraction {
     }
     :new_speed => Fraction { top: cadence(picture.counting), bottom: cadence(file.counting) }
   }
+}
+
+// So a converted cue passes midnight once at most.
+pub proof fn half_a_day_scales_to_under_a_day(explanation: Explanation, count: Frames) {
+  require count.abs() <= explanation.file.counting.frames_per_day() / 2
+  claim explanation.ratio().scale(count).abs() < explanation.picture.counting.frames_per_day()
+
+  (ratio, half) = (explanation.ratio(), explanation.file.counting.frames_per_day() / 2)
+  day = explanation.picture.counting.frames_per_day()
+  prove -day < ratio.scale(-half) and ratio.scale(half) < day by {
+    cases explanation.file
+    cases explanation.picture
+  }
+
+  fraction.scaling_keeps_order(ratio, -half, count)
+  fraction.scaling_keeps_order(ratio, count, half)
 }

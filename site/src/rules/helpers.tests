@@ -1,7 +1,10 @@
 import ./evidence { Clues, Evidence }
 import ./rate { Rate }
 import ./correction { Meeting }
+import ./explanation { Explanation }
 import ./label { Label }
+import ./model
+import ./ranking { Trial, trial_of }
 
 pub fn at(text: Str) -> Label { Label.parse(text) else panic("not a label") }
 
@@ -19,4 +22,16 @@ pub fn seen(labels: Str, picture_rate: Rate?) -> Evidence {
     picture: Clues { rate: picture_rate, has_semicolon: words[1].has(';') },
     tolerance: 2,
   }
+}
+
+pub fn pin_at(frames: (u32, u32), truth: Explanation) -> Meeting {
+  Meeting {
+    file: model.label_of(frames.0, truth.file),
+    picture: model.label_of(frames.1, truth.picture),
+  }
+}
+
+pub fn trial_at(pin: Meeting, truth: Explanation) -> Trial {
+  evidence = Evidence { early: pin, late: pin, file: Clues {}, picture: Clues {}, tolerance: 1 }
+  trial_of(truth, evidence) else panic("the pin isn't valid")
 }

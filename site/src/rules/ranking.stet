@@ -6,14 +6,17 @@ import ./label { Label }
 
 // An explanation that has been pinned at the early cue. `predicted` is where it then puts the late
 // cue, and `miss` is how many frames that is after the place where the cue was seen.
-pub data Trial {
-  explanation: Explanation,
-  correction: Correction,
-  predicted: Label,
-  miss: Int,
-  fits: Bool,
-  assumed: Size,
+pub type Trial {
+  pub readonly explanation: Explanation,
+  pub readonly correction: Correction,
+  pub readonly predicted: Label,
+  pub readonly miss: Int,
+  pub readonly fits: Bool,
+  pub readonly assumed: Size,
 }
+  claim @correction.scaling == @explanation.scaling()
+  claim 0 <= @correction.file_anchor < @correction.scaling.from.frames_per_day()
+  claim 0 <= @correction.picture_anchor < @correction.scaling.to.frames_per_day()
 
 // Returns none if one of the four labels doesn't exist at the explanation's rates.
 pub fn trial_of(explanation: Explanation, evidence: Evidence) -> Trial? {

@@ -1,7 +1,5 @@
-import ./correction { Meeting }
-import ./evidence { Clues, Evidence }
 import ./explanation { Explanation }
-import ./helpers { seen }
+import ./helpers { pin_at, seen, trial_at }
 import ./model
 import ./ranking { rank, trial_of }
 
@@ -136,18 +134,6 @@ fn Cue.written(self, truth: Explanation) -> Text {
   "{if @is_short { full.strip_prefix("0") else full } else { full }}{@filler.text}"
 }
 
-fn pin_at(frames: (u32, u32), truth: Explanation) -> Meeting {
-  Meeting {
-    file: model.label_of(frames.0, truth.file),
-    picture: model.label_of(frames.1, truth.picture),
-  }
-}
-
-fn retime_by(file: Str, truth: Explanation, pin: Meeting) -> Retimed {
-  evidence = Evidence { early: pin, late: pin, file: Clues {}, picture: Clues {}, tolerance: 1 }
-  retime(file, trial_of(truth, evidence) else panic("the pin is valid"))
-}
-
 test "every cue of a file moves to where the model puts it" (
   truth: Explanation,
   frames: (u32, u32),
@@ -166,7 +152,7 @@ test "every cue of a file moves to where the model puts it" (
     :corrected(moved.join(""), cues.size)
   }
 
-  expect retime_by(cues.map(cue => cue.written(truth)).join(""), truth, pin) == expected
+  expect retime(cues.map(cue => cue.written(truth)).join(""), trial_at(pin, truth)) == expected
 }
 
 test "one bad cue among any good ones refuses the file, and is pointed out" (
@@ -177,8 +163,8 @@ test "one bad cue among any good ones refuses the file, and is pointed out" (
   written = each("01:30:10.00", "01:30:1000", "01:30:10:0", "01:30:10:00:00", "24:00:00:00")
   before = "00:00:00:00\n{earlier.map(cue => cue.written(truth)).join("")}"
   file = "{before}{written} {later.map(cue => cue.written(truth)).join("")}"
-  :refused([problem]) =
-    retime_by(file, truth, pin_at((0, 100), truth)) else panic("it should have just one problem")
+  :refused([problem]) = retime(file, trial_at(pin_at((0, 100), truth), truth))
+    else panic("it should have just one problem")
 
   lines = before.split('\n').list()
   expect (problem.line, problem.start) == (lines.size, lines[lines.size - 1].size)

@@ -103,7 +103,7 @@ view OneCue(trial: Trial) {
 
 view Working(trial: Trial, moved: Conversion) {
   <ol class="working" aria-label="Working">
-    for i, step in working.steps(trial.explanation, trial.correction, moved) key i {
+    for i, step in working.steps(trial, moved.cue) key i {
       <li>
         <span class="step">{step.title}</span>
         <div>

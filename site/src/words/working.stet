@@ -1,12 +1,21 @@
-// Writes out the working of a conversion, so that it can be checked with a pencil.
+// Writes out the working of a conversion, so that it can be checked with a pencil. Each
+// `proved require` is the sum that its function writes, so no sum can be given numbers that belie
+// it.
 import ../rules/correction { Conversion, Correction }
 import ../rules/counting { Counting, skipping_minutes }
-import ../rules/explanation { Explanation }
+import ../rules/explanation { Explanation, half_a_day_scales_to_under_a_day }
+import ../rules/fraction { Fraction }
 import ../rules/label { Label }
+import ../rules/ranking { Trial }
 
 pub data Step { title: Text, lines: List<Text> }
 
-pub fn steps(explanation: Explanation, correction: Correction, moved: Conversion) -> List<Step> {
+pub fn steps(trial: Trial, cue: Label) -> List<Step> {
+  claim result.is_empty() == not trial.explanation.file.counting.has(cue)
+
+  (explanation, correction) = (trial.explanation, trial.correction)
+  moved = correction.convert(cue) else return []
+  proof half_a_day_scales_to_under_a_day(explanation, moved.file_distance)
   (from, to) = (correction.scaling.from, correction.scaling.to)
   [
     Step { title: "Count the file's frames", lines: counted(from, moved.cue, moved.file_frame) },
@@ -21,6 +30,8 @@ pub fn steps(explanation: Explanation, correction: Correction, moved: Conversion
 }
 
 fn counted(counting: Counting, label: Label, frame: Int) -> List<Text> {
+  proved require position(counting, label) - counting.skips * skipping_minutes(label) == frame
+
   first =
     "{counting.write(label)} is {in_seconds(counting, label)} = {number(position(counting, label))}"
   if not counting.is_drop_frame() { return [first] }
@@ -28,6 +39,12 @@ fn counted(counting: Counting, label: Label, frame: Int) -> List<Text> {
 }
 
 fn measured(correction: Correction, moved: Conversion) -> List<Text> {
+  proved require is_same_or_a_day_off(
+    moved.file_frame - correction.file_anchor,
+    moved.file_distance,
+    correction.scaling.from,
+  )
+
   sum = "{number(moved.file_frame)} − {number(correction.file_anchor)}"
   round_midnight(sum, moved.file_frame - correction.file_anchor, moved.file_distance)
 }
@@ -43,6 +60,8 @@ fn ratio_source(explanation: Explanation) -> Text {
 }
 
 fn scaled(correction: Correction, moved: Conversion) -> Text {
+  proved require rounds_to(moved.file_distance, correction.scaling.ratio, moved.picture_distance)
+
   ratio = correction.scaling.ratio
   (sum, answer) =
     ("{number(moved.file_distance)} × {ratio.write()}", number(moved.picture_distance))
@@ -53,18 +72,36 @@ fn scaled(correction: Correction, moved: Conversion) -> Text {
   "{sum} = {sign(moved.file_distance)}{exact}, which rounds to {answer}"
 }
 
+// The answer is the nearest whole number, and is the product itself if that's whole.
+spec fn rounds_to(count: Int, ratio: Fraction, answer: Int) -> Bool {
+  error = answer * ratio.bottom - count * ratio.top
+  2 * error.abs() <= ratio.bottom and if count.abs() * ratio.top % ratio.bottom == 0 { error == 0 }
+}
+
 fn placed(correction: Correction, moved: Conversion) -> List<Text> {
+  proved require is_same_or_a_day_off(
+    moved.picture_distance + correction.picture_anchor,
+    moved.picture_frame,
+    correction.scaling.to,
+  )
+
   sum = "{number(moved.picture_distance)} + {number(correction.picture_anchor)}"
   round_midnight(sum, moved.picture_distance + correction.picture_anchor, moved.picture_frame)
 }
 
 fn labeled(counting: Counting, frame: Int, label: Label) -> List<Text> {
+  proved require frame + counting.skips * skipping_minutes(label) == position(counting, label)
+
   last = "{number(position(counting, label))} = {in_seconds(counting, label)}, which is {counting.write(label)}"
   if not counting.is_drop_frame() { return [last] }
   [
     "{number(frame)} + {skipped_labels(counting, label)} = {number(position(counting, label))}",
     last,
   ]
+}
+
+spec fn is_same_or_a_day_off(plain: Int, wrapped: Int, counting: Counting) -> Bool {
+  wrapped == plain or (wrapped - plain).abs() == counting.frames_per_day()
 }
 
 fn round_midnight(sum: Str, plain: Int, wrapped: Int) -> List<Text> {
