@@ -1,7 +1,7 @@
 // How far out the captions are if the file is played as it is. Every count here is in the picture's
 // frames, and is negative for a caption that's early.
 import ./correction { Correction, Meeting }
-import ./counting { Counting, label_comes_back_unchanged, skipping_minutes }
+import ./counting { Counting, label_comes_back_unchanged }
 import ./explanation { Explanation, Scaling }
 import ./fraction { Frames }
 import ./label { Label }
@@ -27,8 +27,6 @@ pub fn lateness(scaling: Scaling, meeting: Meeting) -> Int {
   }
 
   proof label_comes_back_unchanged(scaling.to, same_instant)
-  proof label_comes_back_unchanged(scaling.to, Label { ..same_instant, frames: scaling.to.skips })
-  proof label_comes_back_unchanged(scaling.to, meeting.picture)
   scaling.to.distance(scaling.to.frame_from(meeting.picture), scaling.to.frame_from(same_instant))
 }
 
@@ -86,10 +84,8 @@ pub proof fn hourly_drift_is_what_an_hour_does(explanation: Explanation, early: 
   correction = Correction.pinned(scaling, early) else return
   moved = correction.convert(cue) else return
   an_hour_is_always_as_long(from, early.file)
-  prove moved.file_distance == from.frames_per_day() / 24
   hourly_drift_is_small(explanation)
   instant = Label { ..early.file, frames: early.file.frames * to.base / from.base }
-  prove instant.frames < to.base
   an_hour_is_always_as_long(to, instant)
   (shown, shown_later) = (to.frame_from(instant), to.frame_from(an_hour_after(instant)))
   prove lateness(scaling, early) == to.distance(correction.picture_anchor, shown)
@@ -110,13 +106,6 @@ proof fn an_hour_is_always_as_long(counting: Counting, label: Label) {
   require label.frames < counting.base
   claim counting.distance(counting.frame_from(label), counting.frame_from(an_hour_after(label)))
     == counting.frames_per_day() / 24
-
-  later = an_hour_after(label)
-  prove skipping_minutes(later) - skipping_minutes(label) == 54 * (later.hours - label.hours)
-  prove counting.frame_from(later) - counting.frame_from(label)
-      == (later.hours - label.hours) * (counting.frames_per_day() / 24) by {
-    cases counting
-  }
 }
 
 proof fn distances_add_up(

@@ -76,9 +76,6 @@ pub fn Explanation.speed(self) -> Fraction {
   (top, bottom) = (unchanged.top * actual.bottom, unchanged.bottom * actual.top)
   prove if @transfer == :new_speed {
     top * film_in_1001s(@file) == bottom * film_in_1001s(@picture)
-  } by {
-    cases @file
-    cases @picture
   }
 
   speed = Fraction.reduced(top, bottom)
@@ -122,7 +119,6 @@ pub proof fn equal_ratios_are_identical(a: Explanation, b: Explanation) {
   prove a.ratio() == Fraction.reduced(first.top, first.bottom)
   prove b.ratio() == Fraction.reduced(second.top, second.bottom)
   if a.ratio().equals(b.ratio().top, b.ratio().bottom) {
-    equal_values_chain(first, a.ratio().top, a.ratio().bottom, b.ratio().top, b.ratio().bottom)
     equal_values_chain(first, b.ratio().top, b.ratio().bottom, second.top, second.bottom)
     equal_values_reduce_alike(first.top, first.bottom, second.top, second.bottom)
   }
@@ -146,11 +142,9 @@ pub proof fn half_a_day_scales_to_under_a_day(explanation: Explanation, count: F
 
   (ratio, half) = (explanation.ratio(), explanation.file.counting.frames_per_day() / 2)
   day = explanation.picture.counting.frames_per_day()
-  prove -day < ratio.scale(-half) and ratio.scale(half) < day by {
-    cases explanation.file
-    cases explanation.picture
-  }
+  prove -day < ratio.scale(-half) and ratio.scale(half) < day
 
+  // Any other count lands between those two.
   fraction.scaling_keeps_order(ratio, -half, count)
   fraction.scaling_keeps_order(ratio, count, half)
 }

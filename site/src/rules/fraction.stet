@@ -39,9 +39,6 @@ pub spec fn Fraction.equals(self, top: Int, bottom: Int) -> Bool { @top * bottom
 pub proof fn equal_values_chain(fraction: Fraction, a: Int, b: Int, c: Int, d: Int) {
   require b > 0 and fraction.equals(a, b) and a * d == c * b
   claim fraction.equals(c, d)
-
-  prove fraction.top * d * b == a * d * fraction.bottom
-  prove fraction.top * d * b == c * fraction.bottom * b
 }
 
 // A fraction has only one form in its lowest terms.
@@ -54,7 +51,6 @@ pub proof fn equal_values_reduce_alike(a: Term, b: Term, c: Term, d: Term) {
   (g, h) = (a.gcd(b), c.gcd(d))
   prove g * d == h * b
   prove b == b / g * g and d == d / h * h
-  prove b / g * (g * h) == d / h * (g * h)
   prove b / g == d / h
   (first, second) = (Fraction.reduced(a, b), Fraction.reduced(c, d))
   equal_values_chain(first, a, b, c, d)
@@ -65,19 +61,13 @@ proof fn common_factor_scales(a: Term, b: Term, times: Term) {
   claim (a * times).gcd(b * times) == a.gcd(b) * times
 
   (small, large) = (a.gcd(b), (a * times).gcd(b * times))
-  divides_when_scaled(a, small, times)
-  divides_when_scaled(b, small, times)
-  prove large % (small * times) == 0
   factor = large / (small * times) * small
   prove large == factor * times and factor >= small
   divides_when_scaled(a, factor, times)
   divides_when_scaled(b, factor, times)
-  prove small % factor == 0
 }
 
 proof fn divides_when_scaled(number: Int, factor: Int, times: Int) {
   require number > 0 and factor > 0 and times > 0
   claim (number * times % (factor * times) == 0) == (number % factor == 0)
-
-  index_splits(number / factor, number % factor * times, factor * times)
 }

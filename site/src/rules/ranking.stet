@@ -109,7 +109,6 @@ pub fn rank(evidence: Evidence) -> List<Trial> {
 
   candidates = all_explanations().filter(it => evidence.allows(it) and not it.is_redundant())
   var trials = candidates.filter_map(explanation => trial_of(explanation, evidence))
-  prove candidates.all_distinct(explanation => explanation)
   proof trials_are_distinct(candidates, evidence)
   prove trials.all_distinct(trial => trial.explanation)
   trials.sort_by(trial => (not trial.fits, trial.score(), trial.assumed))
@@ -189,7 +188,18 @@ pub fn diagnose(evidence: Evidence) -> List<Finding> {
     every above in result[..j] { may_precede(above.trial, below.trial) }
   }
 
-  gather(rank(evidence))
+  findings = gather(rank(evidence))
+
+  // An explanation has just one correction, so it can't be in two rows.
+  prove every finding in findings {
+    every explanation: Explanation {
+      if finding.covers(explanation) {
+        trial_of(explanation, evidence)?.correction == finding.trial.correction
+      }
+    }
+  }
+
+  findings
 }
 
 // Gathers each set of twins under the one that ranks highest.
@@ -216,6 +226,8 @@ fn gather(trials: [Trial]) -> List<Finding> {
   for done, trial in trials {
     invariant every finding in findings { trials[..done].has(finding.trial) }
     invariant every finding in findings { finding.has_twins_from(trials[..done]) }
+
+    // The rows only name earlier trials, so this one is in none of them yet.
     invariant every finding in findings { finding.has_no_repeats() }
 
     match findings.find_where(finding => finding.trial.correction == trial.correction) {

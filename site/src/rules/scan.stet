@@ -18,6 +18,8 @@ pub fn timecode_spans(line: [u8]) -> List<Span> {
   var spans = List<Span>(), at = 0
   while at < line.size {
     invariant every span in spans { is_timecode(line, span) and span.end < at }
+
+    // Each label that starts in the part that's been searched is in a span.
     invariant every place in 0..at {
       if has_label_at(line, place) { covers(spans, place) }
     }
@@ -74,6 +76,7 @@ proof fn label_has_three_marks(line: [u8], start: Int, place: Int, end: Int) {
     line[start..end].count(byte => is_mark(byte)) >= 3
   }
 
+  // Count them one at a time.
   if has_label_at(line, place) and place + 10 <= end {
     prove line[start..place + 2].count(byte => is_mark(byte)) >= 1
     prove line[start..place + 5].count(byte => is_mark(byte)) >= 2
