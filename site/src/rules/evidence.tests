@@ -1,4 +1,6 @@
+import ./explanation { all_explanations }
 import ./helpers { at, seen }
+import ./model
 
 expect is_after(at("01:00:00:01"), at("01:00:00:00"))
 expect is_after(at("00:20:00:00"), at("23:30:00:00"))
@@ -17,4 +19,17 @@ test "a rate that was given is never an assumption" {
   }
 
   expect given.assumptions(odd) == [Assumption.new_rate, Assumption.new_speed]
+}
+
+test "each assumption is about its own side, and is made just when it's needed" {
+  explanation = each(all_explanations())
+  (file, picture) = (explanation.file, explanation.picture)
+  common = ["23.976", "24", "25", "29.97 DF", "29.97 NDF"]
+  made = seen("01:00:00;00 01:00:00:00 02:00:00;00 02:00:00:00", none).assumptions(explanation)
+  expect made.has(:new_rate) == (model.fps(file) != model.fps(picture))
+  expect made.has(:new_speed) == (explanation.transfer == :new_speed)
+  expect made.has(:rare_file_rate) != common.has(file.title)
+  expect made.has(:rare_picture_rate) != common.has(picture.title)
+  expect made.has(:file_punctuation) != file.title.ends_with(" DF")
+  expect made.has(:picture_punctuation) == picture.title.ends_with(" DF")
 }

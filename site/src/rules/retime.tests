@@ -39,7 +39,7 @@ test "a mistyped timecode refuses the whole file, wherever in its line it is" {
 
 test "what's in doubt is a cue at the start of a line, and is left alone elsewhere" {
   written = each("01:30:10", "1:30:10", "01301000", "01.30.10.00", "10:30-11:45", "01:30:10 00")
-  expect to_drop_frame("01:00:00:00\n\t{written} Two")
+  expect to_drop_frame("01:00:00:00\n{each(" ", "\t")}{written} Two")
     == :refused([Problem { line: 2, start: 1, written, refusal: :misshapen }])
   expect to_drop_frame("01:00:00:00 {written}\nAt {written}")
     == :corrected("01:00:00;00 {written}\nAt {written}", 1)
