@@ -38,35 +38,61 @@ kept, and never leaves the browser.
 - **A file is corrected whole or not at all.** Only its HH:MM:SS:FF timecodes change, though a
   byte-order mark is dropped. SRT and WebVTT times aren't converted. Where the picture has fewer
   frames than the file, neighboring frames can land on the same one.
+- **A mistyped timecode refuses its file.** Anywhere in a line, that's four or more numbers joined
+  by marks (colons or semicolons) that aren't a valid label. It's also a *near miss*: seven or more
+  digits with two or more marks, run together with any of `. , O o I l`, such as `01:30:10.00`,
+  `01:30:1000` or an SRT time among timecodes.
+- **What's in doubt is taken for a cue only at the start of a line.** There `01:30:10`, `01301000`,
+  `01.30.10.00` and a label that one keystroke has spoiled, even `10:30-11:45`, refuse the file.
+  Further along they may be dialogue, and are left as they are.
 
 ## What's proved
 
-These hold for every input. The claims are in site/src/rules.
+These hold for every input, on any call that returns. The claims are in site/src/rules and
+words/working.stet. No claim says what a view passes to these rules, or what it draws.
 
-- Under each way of counting, a valid label becomes a frame and comes back unchanged, and so does
-  each frame of the day. A later label is a later frame. A label that's written out reads back.
-- Drop-frame has no frame for the labels that the standard skips, and has one for every other. The
-  reader of typed labels never accepts one that its rate lacks.
-- A converted cue gets a label that the picture really has, within half a frame of where the
-  correction's exact ratio puts it. The early cue lands exactly. Measured from the early cue, two
-  cues never swap places.
-- Every explanation that fits, and agrees with the rates that you gave, is in a row of the ranking
-  that's marked as fitting. An explanation is marked as fitting just when its miss is within the
-  tolerance.
-- Explanations are sorted with those that fit first, and then by score.
+- **Labels.** Under each way of counting, a valid label becomes a frame and comes back unchanged,
+  and so does each frame of the day. A later label is a later frame. Drop-frame has no frame for the
+  labels that the standard skips, and has one for every other.
+- **Typing.** Text is accepted just when it spells a label that the rules above allow, and it's read
+  as that label. It goes to a frame and back to text that reads the same. The form hands on each
+  label and rate as it was entered, just when all four labels are accepted and in order. Which
+  reason a refusal gives is only tested.
+- **Rates and ratios.** Each rate, and each explanation's ratio and speed, are those that follow
+  from standard.stet. That file writes the standards out a second time, and is taken on trust.
+- **Converting.** A converted cue gets a label that the picture really has, within half a frame of
+  where the exact ratio puts it. The early cue lands exactly. Measured from the early cue, two cues
+  never swap places.
+- **The ranking.** An explanation is listed just if it agrees with the rates that you gave, its
+  rates have all four labels, and any "new" speed is really new. It's listed once. A row's
+  prediction is where its correction puts the late cue, and it fits just when the miss is within the
+  tolerance. All in a row share its correction, prediction, miss and result, and no two rows share a
+  correction. Rows that fit come first, and then they go by score. Which assumptions go into a score
+  is only tested.
+- **The figures.** The offset is the number of frames from where a caption belongs to where it would
+  be shown. The mismatch each hour is right to the nearest frame, and is just how far the correction
+  says that a cue an hour after the early one has drifted. Frames become time to the nearest
+  millisecond. Putting these into words is only tested.
+- **The working.** Each of its five steps is given numbers that make its sum true. The text that it
+  makes of them, and the line that says where the ratio comes from, are only tested.
+- **A whole file.** It's corrected just when it has a timecode, all its timecodes are accepted, and
+  no mistyped one is found. Each timecode is then converted, and every other byte is kept. No label
+  and no near miss is left among what's kept. The stricter search at the start of a line, and where
+  a complaint points, are only tested.
 
 ## What's only tested
 
-- That the table of rates is right, and that each explanation has the right ratio. Generated
-  broadcasts check that the true explanation is never ruled out.
-- Which explanations are left untried: those that disagree with a rate that you gave, and those
-  whose "new" speed is the old one.
-- That every valid label can be typed, which assumptions go into a score, and that the rows keep the
-  sorted order.
-- The offset and drift figures, the graph, the written working, the advice on how far apart the cues
-  should be, correcting a whole file, and the address.
+Beside those named above:
+
+- The graph, the advice on how far apart the cues should be, the list of where each explanation
+  would put a cue, and the address.
 - All that's drawn, including that the table lists every row that fits. Page tests read the figures
   back, and compare them with answers that were worked out separately.
+- That nothing panics. An index, a sum or a `require` that isn't proved is checked at run time.
+
+rules/model.tests is a slow model that shares no numbers with the code. Generated broadcasts,
+rankings, figures and files are compared with it, and a test follows the written working, line by
+line, to its answer. Another tries every slip of one ASCII keystroke in two cues that start a line.
 
 ## The code
 
