@@ -101,7 +101,10 @@ pub fn mistyped_spans(line: [u8], gap: Span) -> List<Span> {
   claim if has_no_near_miss(line, gap.start, gap.end) and gap.start > 0 { result.is_empty() }
 
   text = line[..gap.end]
-  var spans = List<Span>(), at = gap.start
+
+  // Most gaps have no mark at all, and needn't be read word by word.
+  has_mark = text[gap.start..].any(byte => is_mark(byte))
+  var spans = List<Span>(), at = if has_mark { gap.start } else { gap.end }
   while at < text.size {
     invariant if spans.is_empty() {
       every from in gap.start..at {
