@@ -201,3 +201,7 @@ test "any jumble is either corrected or has its problems pointed out" (scraps: L
 }
 
 fn without_labels(text: [u8]) -> List<u8> { text.filter(byte => byte is not '0'..='9' | ':' | ';') }
+
+test "a file that runs on for more than 12 hours from the early cue isn't corrected" {
+  expect to_drop_frame("12:59:59:00 One\n13:00:01:00 Two") is not :corrected(_, _)
+}
