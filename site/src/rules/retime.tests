@@ -205,3 +205,26 @@ fn without_labels(text: [u8]) -> List<u8> { text.filter(byte => byte is not '0'.
 test "a file that runs on for more than 12 hours from the early cue isn't corrected" {
   expect to_drop_frame("12:59:59:00 One\n13:00:01:00 Two") is not :corrected(_, _)
 }
+
+// This counts the frames as they're played, and never by the shorter way round the clock.
+test "however long a broadcast is, each cue lands where it's played, or the file is refused" (
+  truth: Explanation,
+  frames: (u32, u32),
+  minutes_before: u16,
+  minutes_after: u16,
+) {
+  minute = model.frames_before(1, truth.file)
+  (first, last) = (-(Int(minutes_before) % 900) * minute, Int(minutes_after) % 900 * minute)
+  steps = List.filled_by(31, i => first + (last - first) * i / 30)
+  cues = steps.map(step => model.label_of(Int(frames.0) + step, truth.file).write(false))
+  retimed = retime(cues.join("\n"), trial_at(pin_at(frames, truth), truth))
+
+  if retimed is :corrected(text, _) {
+    for i, line in text.lines() {
+      played = Int(frames.1) + model.frames_on_air(steps[i], truth)
+      expect Label.parse(line) == model.label_of(played, truth.picture)
+    }
+  } else {
+    expect max(-first, last) >= model.frames_before(12 * 60, truth.file)
+  }
+}
