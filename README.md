@@ -34,7 +34,8 @@ kept, and never leaves the browser.
   the very same correction share a row, since no cue could tell them apart.
 - **Those that fit rank first.** After that, each frame missed and each assumption counts one
   against an explanation. That weighting is a judgment, so each row lists its assumptions.
-- **Timecode goes round at midnight.** Every cue is taken to be within 12 hours of the early one.
+- **Timecode goes round at midnight.** Every cue is taken to be within 12 hours of the early one. A
+  file that runs past that point, from one cue to the next, is refused unless nothing drifts.
 - **A file is corrected whole or not at all.** Only its HH:MM:SS:FF timecodes change, though a
   byte-order mark is dropped. SRT and WebVTT times aren't converted. Where the picture has fewer
   frames than the file, neighboring frames can land on the same one.
@@ -76,9 +77,10 @@ words/working.stet. No claim says what a view passes to these rules, or what it 
 - **The working.** Each of its five steps is given numbers that make its sum true. The text that it
   makes of them, and the line that says where the ratio comes from, are only tested.
 - **A whole file.** It's corrected just when it has a timecode, all its timecodes are accepted, and
-  no mistyped one is found. Each timecode is then converted, and every other byte is kept. No label
-  and no near miss is left among what's kept. The stricter search at the start of a line, and where
-  a complaint points, are only tested.
+  it isn't found to have a mistyped one or to run past 12 hours. Each timecode is then converted,
+  and every other byte is kept. No label and no near miss is left among what's kept. The stricter
+  search at the start of a line, finding that it runs past 12 hours, and where a complaint points
+  are only tested.
 
 ## What's only tested
 

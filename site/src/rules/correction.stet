@@ -44,6 +44,14 @@ pub fn Correction.convert(self, cue: Label) -> Conversion? {
   Conversion { cue, file_frame, file_distance, picture_distance, picture_frame, label }
 }
 
+// Twelve hours after the pin is also twelve hours before it, so the correction jumps there by a
+// whole day's drift. This says whether that's on the shorter way from one cue to the other.
+pub fn Correction.jumps_between(self, a: Conversion, b: Conversion) -> Bool {
+  (day, ratio) = (@scaling.from.frames_per_day(), @scaling.ratio)
+  drifts = day * ratio.top != @scaling.to.frames_per_day() * ratio.bottom
+  drifts and (b.file_distance - a.file_distance).abs() > day / 2
+}
+
 pub proof fn pinned_cue_lands_exactly(scaling: Scaling, at: Meeting) {
   claim if Correction.pinned(scaling, at) is some(correction) {
     correction.convert(at.file)?.label == at.picture

@@ -1,4 +1,5 @@
 // Corrects every timecode in a caption file, and leaves the rest of its text as it is.
+import ./correction { Conversion }
 import ./entry { Refusal, read_entry }
 import ./label { Label }
 import ./ranking { Trial }
@@ -14,14 +15,20 @@ pub fn Problem.message(self) -> Text {
 }
 
 // A file that was only partly corrected could go to air unnoticed, so it's all or nothing.
-pub type Retimed = corrected(text: Text, count: Int) | refused(List<Problem>) | no_timecodes
+pub type Retimed =
+  | corrected(text: Text, count: Int)
+  | refused(List<Problem>)
+  | no_timecodes
+  // Between these two cues, the file passes the point that's 12 hours from the early cue.
+  | out_of_reach(before: Label, after: Label)
 
 pub fn retime(file: Str, trial: Trial) -> Retimed {
   spec originals = file.split('\n').list()
   spec found = originals.sum(line => timecode_spans(line).size)
   spec is_all_sound = every line in originals { is_sound(line, trial.explanation.file) }
   claim (result is :no_timecodes) == (found == 0)
-  claim (result is :corrected(_, _)) == (found > 0 and is_all_sound)
+  claim (result is :corrected(_, _))
+    == (found > 0 and is_all_sound and first_jump(file, trial) is none)
   claim if result is :corrected(text, tally) {
     text == originals.map(line => rewritten(line, trial)).join("\n") and tally == found
   }
@@ -43,7 +50,23 @@ pub fn retime(file: Str, trial: Trial) -> Retimed {
   }
 
   if not problems.is_empty() { return :refused(problems) }
+  if first_jump(file, trial) is some((before, after)) { return :out_of_reach(before, after) }
   :corrected(lines.map(line => line.text).join("\n"), count)
+}
+
+// Returns the first two neighboring cues that the correction would tear apart.
+fn first_jump(file: Str, trial: Trial) -> (Label, Label)? {
+  moves = timecode_spans(file).filter_map(span => conversion(file[span.start..span.end], trial))
+  for i in 1..moves.size {
+    (before, after) = (moves[i - 1], moves[i])
+    if trial.correction.jumps_between(before, after) { return (before.cue, after.cue) }
+  }
+
+  none
+}
+
+fn conversion(written: Str, trial: Trial) -> Conversion? {
+  trial.correction.convert(try read_entry(written, trial.explanation.file).label())
 }
 
 // Whether each of the line's timecodes is accepted, and there's no mistyped one round them.

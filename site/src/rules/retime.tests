@@ -1,5 +1,5 @@
 import ./explanation { Explanation }
-import ./helpers { pin_at, seen, trial_at }
+import ./helpers { at, pin_at, seen, trial_at }
 import ./model
 import ./ranking { rank, trial_of }
 
@@ -140,19 +140,23 @@ test "every cue of a file moves to where the model puts it" (
   cues: List<Cue>,
 ) {
   pin = pin_at(frames, truth)
+  is_drop_frame = truth.picture.title.ends_with(" DF")
+
+  // Each cue follows the early one, so that no two neighbors are more than 12 hours apart.
+  written = cues.map(cue => "{pin.file.write(false)} {cue.written(truth)}")
   moved = cues.map(cue => {
     label = model.convert(model.label_of(cue.frame, truth.file), truth, pin)
       else panic("the cue is valid")
-    "{label.write(truth.picture.title.ends_with(" DF"))}{cue.filler.text}"
+    "{pin.picture.write(is_drop_frame)} {label.write(is_drop_frame)}{cue.filler.text}"
   })
 
   expected: Retimed = if cues.is_empty() {
     :no_timecodes
   } else {
-    :corrected(moved.join(""), cues.size)
+    :corrected(moved.join(""), 2 * cues.size)
   }
 
-  expect retime(cues.map(cue => cue.written(truth)).join(""), trial_at(pin, truth)) == expected
+  expect retime(written.join(""), trial_at(pin, truth)) == expected
 }
 
 test "one bad cue among any good ones refuses the file, and is pointed out" (
@@ -188,6 +192,7 @@ table Scrap | text: Str {
 test "any jumble is either corrected or has its problems pointed out" (scraps: List<Scrap>) {
   file = scraps.map(scrap => scrap.text).join("")
   match to_drop_frame(file) {
+    :out_of_reach(_, _) => panic("these labels are all within seven hours")
     :no_timecodes => expect not file.contains("01:30:10:00")
     :corrected(text, _) => {
       expect not text.contains("01:30:10:00")
@@ -203,7 +208,8 @@ test "any jumble is either corrected or has its problems pointed out" (scraps: L
 fn without_labels(text: [u8]) -> List<u8> { text.filter(byte => byte is not '0'..='9' | ':' | ';') }
 
 test "a file that runs on for more than 12 hours from the early cue isn't corrected" {
-  expect to_drop_frame("12:59:59:00 One\n13:00:01:00 Two") is not :corrected(_, _)
+  expect to_drop_frame("12:59:59:00 One\n13:00:01:00 Two")
+    == :out_of_reach(at("12:59:59:00"), at("13:00:01:00"))
 }
 
 // This counts the frames as they're played, and never by the shorter way round the clock.
@@ -227,4 +233,9 @@ test "however long a broadcast is, each cue lands where it's played, or the file
   } else {
     expect max(-first, last) >= model.frames_before(12 * 60, truth.file)
   }
+}
+
+test "a correction with no drift reaches all round the clock" {
+  offset = rank(seen("01:00:00:00 01:00:02:00 02:00:00:24 02:00:02:24", :fps_25))[0]
+  expect retime("12:59:59:00 13:00:01:00", offset) == :corrected("13:00:01:00 13:00:03:00", 2)
 }

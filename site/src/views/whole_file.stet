@@ -4,6 +4,7 @@ import icons { Icon }
 import uploads { DropZone, FileButton }
 import extra/code_view { Code, CodeField, Mark }
 import widgets/toasts
+import ../rules/label { Label }
 import ../rules/ranking { Trial }
 import ../rules/retime { Problem, Retimed, retime }
 
@@ -53,6 +54,7 @@ pub view WholeFile(trial: Trial) {
     match @retimed {
       :corrected(text, count) => <Corrected text={text} count={count} trial={trial}/>
       :refused(problems) => <Problems problems={problems}/>
+      :out_of_reach(before, after) => <OutOfReach before={before} after={after} trial={trial}/>
       :no_timecodes => if not @captions.is_blank() {
         <p class="alert warning" role="alert">
           "There are no HH:MM:SS:FF timecodes here. Times in thousandths, as in SRT and WebVTT, aren't converted."
@@ -90,4 +92,12 @@ view Problems(problems: [Problem]) {
       <p class="complaint">"Line {problem.line}, {problem.written}. {problem.message()}"</p>
     }
   </div>
+}
+
+view OutOfReach(before: Label, after: Label, trial: Trial) {
+  live counting = trial.explanation.file.counting
+
+  <p class="alert warning" role="alert">
+    "Nothing was corrected. A correction reaches 12 hours each way from the early cue, and that runs out between {@counting.write(before)} and {@counting.write(after)}. Choose an early cue nearer the middle of the file."
+  </p>
 }

@@ -1,4 +1,5 @@
 import test_tabs { css, open_tab }
+import ../helpers { enter }
 
 with test_tabs
 
@@ -60,4 +61,16 @@ test "a file of the wrong kind is turned away with a reason" {
   tab.drop_files(css(".whole-file"), ["film.stl"])
   expect tab.is_visible("film.stl isn't UTF-8 text, so it wasn't opened.")
   expect tab.value("Caption file") == "00:00:01,500 --> 00:00:03,000"
+}
+
+test "a file that's out of the early cue's reach is corrected once the advice is followed" {
+  tab = open_tab("/")
+  tab.click("To a whole file")
+  tab.type("Caption file", "01:00:48;02\n13:00:47;00\n13:00:49;00")
+  expect tab.has_text(css(".whole-file .alert"), "runs out between 13:00:47;00 and 13:00:49;00.")
+  expect not tab.is_visible("Download")
+
+  enter(tab, "01:58:10;27 01:58:07:11 02:58:10;27 02:58:03:23", "29.97 NDF")
+  tab.click("Download")
+  expect tab.downloads()[0].text() == "01:00:48:02\n13:00:03:24\n13:00:05:24"
 }
