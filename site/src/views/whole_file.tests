@@ -74,3 +74,13 @@ test "a file that's out of the early cue's reach is corrected once the advice is
   tab.click("Download")
   expect tab.downloads()[0].text() == "01:00:48:02\n13:00:03:24\n13:00:05:24"
 }
+
+test "a mistyped out-cue isn't left behind without a word" {
+  tab = open_tab("/")
+  tab.click("To a whole file")
+  tab.type("Caption file", "01:30:10:00 01:30:12 One\n01:30:20:00 01:30L22:00 Two")
+  expect tab.texts(css(".doubt")) == ["Line 1, 01:30:12", "Line 2, 01:30L22:00"]
+
+  tab.type("Caption file", "01:30:10:00 01:30:12:00 One")
+  expect tab.count(css(".whole-file .alert")) == 0
+}
