@@ -35,3 +35,19 @@ pub fn trial_at(pin: Meeting, truth: Explanation) -> Trial {
   evidence = Evidence { early: pin, late: pin, file: Clues {}, picture: Clues {}, tolerance: 1 }
   trial_of(truth, evidence) else panic("the pin isn't valid")
 }
+
+// Each way to drop a character, swap two, or type a wrong or an extra one.
+pub fn slips_of(label: Str) -> List<Text> {
+  var slips = List<Text>()
+  for at in 0..label.size {
+    (before, here, after) = (label[..at], label[at..at + 1], label[at + 1..])
+    slips.push("{before}{after}")
+    if not after.is_empty() { slips.push("{before}{after[..1]}{here}{after[1..]}") }
+    for code in 32..127 {
+      typed = Char(u8(code))
+      slips.append(["{before}{typed}{after}", "{before}{typed}{here}{after}"])
+    }
+  }
+
+  slips
+}

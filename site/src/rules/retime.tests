@@ -1,5 +1,5 @@
 import ./explanation { Explanation }
-import ./helpers { at, pin_at, seen, trial_at }
+import ./helpers { at, pin_at, seen, slips_of, trial_at }
 import ./model
 import ./ranking { rank, trial_of }
 
@@ -50,22 +50,6 @@ test "every mistyped timecode in a line is listed" {
     Problem { line: 2, start: 0, written: "01:30:10.00", refusal: :misshapen },
     Problem { line: 2, start: 12, written: "01:30:1200", refusal: :misshapen },
   ])
-}
-
-// Each way to drop a character, swap two, or type a wrong or an extra one.
-fn slips_of(label: Str) -> List<Text> {
-  var slips = List<Text>()
-  for at in 0..label.size {
-    (before, here, after) = (label[..at], label[at..at + 1], label[at + 1..])
-    slips.push("{before}{after}")
-    if not after.is_empty() { slips.push("{before}{after[..1]}{here}{after[1..]}") }
-    for code in 32..127 {
-      typed = Char(u8(code))
-      slips.append(["{before}{typed}{after}", "{before}{typed}{here}{after}"])
-    }
-  }
-
-  slips
 }
 
 test "no one slip gets a cue that starts its line passed over" {

@@ -1,5 +1,7 @@
 import test_tabs { css, open_tab }
 import ../helpers { enter }
+import ../rules/helpers as rule_helpers { seen, slips_of }
+import ../rules/ranking { rank }
 
 with test_tabs
 
@@ -83,4 +85,24 @@ test "a mistyped out-cue isn't left behind without a word" {
 
   tab.type("Caption file", "01:30:10:00 01:30:12:00 One")
   expect tab.count(css(".whole-file .alert")) == 0
+}
+
+test "wherever a spoiled cue is in its line, it refuses the file or is pointed out" {
+  news = rank(seen("01:00:48;02 01:00:48:02 01:58:10;27 01:58:07:11", :fps_29_97_ndf))[0]
+  layout = each(
+    "01:30:10:00 CUE One",
+    "7,01:30:10:00,CUE,One",
+    "CUE,01:30:10:00,One",
+    "IN:01:30:10:00 OUT:CUE",
+    `<p begin="CUE" end="01:30:10:00">♪</p>`,
+  )
+  spoiled = slips_of("01:30:12:00") + ["01:30:12", "1:30:12", "01301200", "01.30.12.00"]
+  lines = spoiled.map(cue => layout.replace("CUE", cue))
+  passed_over = lines.filter(line => retime(line, news) is :corrected(_, 1))
+
+  tab = open_tab("/")
+  tab.click("To a whole file")
+  tab.add_file("cues.txt", "text/plain", passed_over.join("\n").bytes)
+  tab.drop_files(css(".whole-file"), ["cues.txt"])
+  expect tab.has_text(css(".whole-file"), "Check {passed_over.size.with_commas()} times that")
 }
