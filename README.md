@@ -45,7 +45,7 @@ kept, and never leaves the browser.
   `01:30:1000` or an SRT time among timecodes.
 - **What's in doubt is taken for a cue only at the start of a line.** There `01:30:10`, `01301000`,
   `01.30.10.00` and a label that one keystroke has spoiled, even `10:30-11:45`, refuse the file.
-  Further along they may be dialogue, and are left as they are.
+  Further along they may be dialogue, so they're left as they are, and marked under a warning.
 
 ## What's proved
 

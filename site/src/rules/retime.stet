@@ -3,7 +3,7 @@ import ./correction { Conversion }
 import ./entry { Refusal, read_entry }
 import ./label { Label }
 import ./ranking { Trial }
-import ./scan { Span, has_label_at, has_no_near_miss, mistyped_spans, timecode_spans }
+import ./scan { Span, doubtful_spans, has_label_at, has_no_near_miss, mistyped_spans, timecode_spans }
 import ./rate { Rate }
 
 // A refused label. Lines count from 1, and `start` is where in its line the label begins.
@@ -67,6 +67,19 @@ fn first_jump(file: Str, trial: Trial) -> (Label, Label)? {
 
 fn conversion(written: Str, trial: Trial) -> Conversion? {
   trial.correction.convert(try read_entry(written, trial.explanation.file).label())
+}
+
+// Finds what's left as it is, since it may be dialogue, though it may also be a mistyped cue.
+pub fn doubts_in(file: Str) -> List<Problem> {
+  var doubts = List<Problem>()
+  for i, line in file.split('\n').list() {
+    for span in doubtful_spans(line) {
+      written = line[span.start..span.end]
+      doubts.push(Problem { line: i + 1, start: span.start, written, refusal: :misshapen })
+    }
+  }
+
+  doubts
 }
 
 // Whether each of the line's timecodes is accepted, and there's no mistyped one round them.

@@ -37,12 +37,14 @@ test "a mistyped timecode refuses the whole file, wherever in its line it is" {
     == :refused([Problem { line: 2, start: before.size, written, refusal: :misshapen }])
 }
 
-test "what's in doubt is a cue at the start of a line, and is left alone elsewhere" {
+test "what's in doubt is a cue at the start of a line, and is only pointed out elsewhere" {
   written = each("01:30:10", "1:30:10", "01301000", "01.30.10.00", "10:30-11:45", "01:30:10 00")
-  expect to_drop_frame("01:00:00:00\n{each(" ", "\t")}{written} Two")
+  expect to_drop_frame("01:00:00:00\n{each(" ", "\t")}{written}{each(" ", ",")}Two")
     == :refused([Problem { line: 2, start: 1, written, refusal: :misshapen }])
   expect to_drop_frame("01:00:00:00 {written}\nAt {written}")
     == :corrected("01:00:00;00 {written}\nAt {written}", 1)
+  expect doubts_in("01:00:00:00\né {written}, or so")
+    == [Problem { line: 2, start: 3, written, refusal: :misshapen }]
 }
 
 test "every mistyped timecode in a line is listed" {
@@ -81,6 +83,7 @@ test "dialogue and headers aren't taken for mistyped timecodes" {
     == :corrected("{words}\n01:00:00;00\t{words}", 1)
 }
 
+expect doubts_in("01:00:00:00\t9420 9470 T52S52F01301200Z at 3:00, 4:00 or 10:30").is_empty()
 expect to_drop_frame("WEBVTT\n\n00:00:01.500 --> 00:00:03.000\nHello") == :no_timecodes
 expect to_drop_frame("1\n00:00:01,500 --> 00:00:03,000\nHello") == :no_timecodes
 
@@ -181,12 +184,15 @@ test "any jumble is either corrected or has its problems pointed out" (scraps: L
     :corrected(text, _) => {
       expect not text.contains("01:30:10:00")
       expect without_labels(text) == without_labels(file)
+      expect doubts_in(file).all(doubt => points_into(file, doubt))
     }
-    :refused(problems) => for problem in problems {
-      line = file.split('\n').list()[problem.line - 1]
-      expect not problem.written.is_empty() and line[problem.start..].starts_with(problem.written)
-    }
+    :refused(problems) => expect problems.all(problem => points_into(file, problem))
   }
+}
+
+fn points_into(file: Str, problem: Problem) -> Bool {
+  line = file.split('\n').list()[problem.line - 1]
+  not problem.written.is_empty() and line[problem.start..].starts_with(problem.written)
 }
 
 fn without_labels(text: [u8]) -> List<u8> { text.filter(byte => byte is not '0'..='9' | ':' | ';') }

@@ -149,6 +149,32 @@ spec fn is_near_miss(line: [u8], from: Int, to: Int) -> Bool {
 // A time of day, such as 12:30:15, may be something that's said.
 fn is_more_than_a_time(word: [u8]) -> Bool { marks_in(word) >= 2 and digits_in(word) >= 7 }
 
+// Finds what would be taken for a mistyped timecode at the start of a line, wherever it is.
+pub fn doubtful_spans(line: [u8]) -> List<Span> {
+  var spans = List<Span>(), at = 0
+  for next in timecode_spans(line) + [Span { start: line.size, end: line.size }] {
+    while at < next.start {
+      // This only looks a little way ahead, or a long row of numbers would be read over and over.
+      ahead = line[at..min(at + 2 * written_size, next.start)]
+      if starts_number(line, at) and mistyped_opening(ahead) is some(span) {
+        spans.push(Span { start: at + span.start, end: at + span.end })
+        at += span.end
+      } else {
+        at += 1
+      }
+    }
+
+    at = next.end
+  }
+
+  spans
+}
+
+// Digits that follow a letter don't count, since caption data is often written in hexadecimal.
+fn starts_number(line: [u8], at: Int) -> Bool {
+  line[at].is_digit() and (at == 0 or line[at - 1] is not '0'..='9' | 'a'..='z' | 'A'..='Z')
+}
+
 // The start of a line is where a cue belongs, so it takes less to be suspected there.
 fn mistyped_opening(text: [u8]) -> Span? {
   start = text.skip(0, blank)
@@ -162,8 +188,10 @@ fn mistyped_opening(text: [u8]) -> Span? {
 
   word = text[start..text.skip(start, label_like)]
   lacks_frames = marks_in(word) >= 2 and digits_in(word) >= 5
-  if not (lacks_frames or is_label_without_marks(word)) { return none }
-  digits_within(text, start, start + word.size)
+  if lacks_frames { return digits_within(text, start, start + word.size) }
+
+  column = word.cut(',').0
+  if is_label_without_marks(column) { digits_within(text, start, start + column.size) } else { none }
 }
 
 // That's 01301000 or 01.30.10.00, but not a number such as 68547758, which no label could be.

@@ -6,7 +6,7 @@ import extra/code_view { Code, CodeField, Mark }
 import widgets/toasts
 import ../rules/label { Label }
 import ../rules/ranking { Trial }
-import ../rules/retime { Problem, Retimed, retime }
+import ../rules/retime { Problem, doubts_in, retime }
 
 // No caption file is this large, but the video that's dropped by mistake is.
 const max_megabytes = 20
@@ -35,6 +35,11 @@ fn open_first(files: [File]) {
 
 pub view WholeFile(trial: Trial) {
   live retimed = retime(@captions, trial)
+  live flagged: List<Problem> = match @retimed {
+    :refused(problems) => problems
+    :corrected(_, _) => doubts_in(@captions)
+    else => []
+  }
 
   <DropZone class="whole-file stack" on.files={open_first(value)}>
     <header>
@@ -49,10 +54,13 @@ pub view WholeFile(trial: Trial) {
       aria-label="Caption file"
       placeholder="01:10:00:00  Good evening."
       value={edit @captions}
-      marks={marks(@retimed)}
+      marks={marks(@flagged)}
     />
     match @retimed {
-      :corrected(text, count) => <Corrected text={text} count={count} trial={trial}/>
+      :corrected(text, count) => {
+        if not @flagged.is_empty() { <Doubts doubts={@flagged}/> }
+        <Corrected text={text} count={count} trial={trial}/>
+      }
       :refused(problems) => <Problems problems={problems}/>
       :out_of_reach(before, after) => <OutOfReach before={before} after={after} trial={trial}/>
       :no_timecodes => if not @captions.is_blank() {
@@ -64,8 +72,7 @@ pub view WholeFile(trial: Trial) {
   </DropZone>
 }
 
-fn marks(retimed: Retimed) -> List<Mark> {
-  :refused(problems) = retimed else return []
+fn marks(problems: [Problem]) -> List<Mark> {
   problems.map(it => Mark { line: it.line, start: it.start, end: it.start + it.written.size })
 }
 
@@ -90,6 +97,17 @@ view Problems(problems: [Problem]) {
     </p>
     for i, problem in problems[..min(problems.size, max_problems_listed)] key i {
       <p class="complaint">"Line {problem.line}, {problem.written}. {problem.message()}"</p>
+    }
+  </div>
+}
+
+view Doubts(doubts: [Problem]) {
+  <div class="alert warning" role="alert">
+    <p>
+      "Check {doubts.size.with_noun("time", "times")} that went uncorrected. If one is a cue and not dialogue, write it as HH:MM:SS:FF."
+    </p>
+    for i, doubt in doubts[..min(doubts.size, max_problems_listed)] key i {
+      <p class="doubt">"Line {doubt.line}, {doubt.written}"</p>
     }
   </div>
 }

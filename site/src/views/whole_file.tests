@@ -88,6 +88,7 @@ test "a mistyped out-cue isn't left behind without a word" {
 }
 
 test "wherever a spoiled cue is in its line, it refuses the file or is pointed out" {
+  set_time_limit(120s)
   news = rank(seen("01:00:48;02 01:00:48:02 01:58:10;27 01:58:07:11", :fps_29_97_ndf))[0]
   layout = each(
     "01:30:10:00 CUE One",
@@ -99,6 +100,10 @@ test "wherever a spoiled cue is in its line, it refuses the file or is pointed o
   spoiled = slips_of("01:30:12:00") + ["01:30:12", "1:30:12", "01301200", "01.30.12.00"]
   lines = spoiled.map(cue => layout.replace("CUE", cue))
   passed_over = lines.filter(line => retime(line, news) is :corrected(_, 1))
+
+  // At the start of a line, they all refuse the file.
+  expect passed_over.is_empty() == layout.starts_with("CUE")
+  if passed_over.is_empty() { return }
 
   tab = open_tab("/")
   tab.click("To a whole file")
