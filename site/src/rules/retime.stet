@@ -3,7 +3,9 @@ import ./correction { Conversion }
 import ./entry { Refusal, read_entry }
 import ./label { Label }
 import ./ranking { Trial }
-import ./scan { Span, doubtful_spans, has_label_at, has_no_near_miss, mistyped_spans, timecode_spans }
+import ./scan {
+  Span, doubtful_spans, has_label_at, has_no_near_miss, mistyped_spans, timecode_spans,
+}
 import ./rate { Rate }
 
 // A refused label. Lines count from 1, and `start` is where in its line the label begins.

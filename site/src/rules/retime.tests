@@ -229,3 +229,8 @@ test "a correction with no drift reaches all round the clock" {
   offset = rank(seen("01:00:00:00 01:00:02:00 02:00:00:24 02:00:02:24", :fps_25))[0]
   expect retime("12:59:59:00 13:00:01:00", offset) == :corrected("13:00:01:00 13:00:03:00", 2)
 }
+
+test "a letter that's typed for the first digit doesn't leave a shorter label" {
+  expect to_drop_frame("l0:30:10:00 One")
+    == :refused([Problem { line: 1, start: 0, written: "l0:30:10:00", refusal: :misshapen }])
+}

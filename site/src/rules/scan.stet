@@ -191,7 +191,11 @@ fn mistyped_opening(text: [u8]) -> Span? {
   if lacks_frames { return digits_within(text, start, start + word.size) }
 
   column = word.cut(',').0
-  if is_label_without_marks(column) { digits_within(text, start, start + column.size) } else { none }
+  if is_label_without_marks(column) {
+    digits_within(text, start, start + column.size)
+  } else {
+    none
+  }
 }
 
 // That's 01301000 or 01.30.10.00, but not a number such as 68547758, which no label could be.
