@@ -3,9 +3,11 @@ import ./helpers { at, pin_at, seen, slips_of, trial_at }
 import ./model
 import ./ranking { rank, trial_of }
 
-fn to_drop_frame(file: Str) -> Retimed {
-  retime(file, rank(seen("01:00:00:00 01:00:00;00 02:00:00:27 02:00:04;15", :fps_29_97_df))[0])
+fn non_drop_file() -> Trial {
+  rank(seen("01:00:00:00 01:00:00;00 02:00:00:27 02:00:04;15", :fps_29_97_df))[0]
 }
+
+fn to_drop_frame(file: Str) -> Retimed { retime(file, non_drop_file()) }
 
 test "only the timecodes change" {
   before = "Scenarist_SCC V1.0\r\n\r\n01:01:00:00\t9420 94ae\r\nIN:1:00:10:00,02:00:00:00: ♪ at 12:30:15 ♪\n"
@@ -233,4 +235,14 @@ test "a correction with no drift reaches all round the clock" {
 test "a letter that's typed for the first digit doesn't leave a shorter label" {
   expect to_drop_frame("l0:30:10:00 One")
     == :refused([Problem { line: 1, start: 0, written: "l0:30:10:00", refusal: :misshapen }])
+}
+
+test "no letter that's typed into a cue gets it read as another cue" {
+  (label, before) = (each("10:59:07:29", "23:00:00:00"), each("", "01:20:00:00,"))
+  meant = corrected(at(label), non_drop_file())
+  for slip in slips_of(label).filter(it => it.lower_ascii() != it.upper_ascii()) {
+    if to_drop_frame("{before}{slip} Two") is :corrected(text, _) {
+      expect text.contains(meant) or not doubts_in(text).is_empty()
+    }
+  }
 }
