@@ -42,7 +42,8 @@ kept, and never leaves the browser.
 - **A mistyped timecode refuses its file.** Anywhere in a line, that's four or more numbers joined
   by marks (colons or semicolons) that aren't a valid label. It's also a *near miss*: seven or more
   digits with two or more marks, run together with any of `. , O o I l`, such as `01:30:10.00`,
-  `01:30:1000` or an SRT time among timecodes.
+  `01:30:1000` or an SRT time among timecodes. A letter for the first digit, as in `l0:30:10:00`,
+  refuses it too. Any other character there can't be told from a separator before `0:30:10:00`.
 - **What's in doubt is taken for a cue only at the start of a line.** There `01:30:10`, `01301000`,
   `01.30.10.00` and a label that one keystroke has spoiled, even `10:30-11:45`, refuse the file.
   Further along they may be dialogue, so they're left as they are, and marked under a warning.

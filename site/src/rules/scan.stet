@@ -1,6 +1,6 @@
 // Finds the timecodes in a line of a caption file, and what was probably meant to be one.
 import ./entry { read_entry }
-import ./label { is_mark, written_size }
+import ./label { has_label_shape, is_mark, written_size }
 
 pub data Span { start: Size, end: Size }
 
@@ -97,8 +97,10 @@ pub fn mistyped_spans(line: [u8], gap: Span) -> List<Span> {
   require gap.start <= gap.end <= line.size
   claim if result.is_empty() { has_no_near_miss(line, gap.start, gap.end) }
 
-  // Away from the start of a line, nothing else is suspected.
-  claim if has_no_near_miss(line, gap.start, gap.end) and gap.start > 0 { result.is_empty() }
+  // Away from the start of a line, just one other thing is suspected.
+  claim if has_no_near_miss(line, gap.start, gap.end) and gap.start > 0 {
+    result.is_empty() == (lettered_label(line, gap) is none)
+  }
 
   text = line[..gap.end]
 
@@ -126,6 +128,7 @@ pub fn mistyped_spans(line: [u8], gap: Span) -> List<Span> {
     at = end + 1
   }
 
+  if lettered_label(line, gap) is some(span) { spans.push(span) }
   if spans.is_empty() and gap.start == 0 and mistyped_opening(text) is some(span) { return [span] }
   spans
 }
@@ -144,6 +147,14 @@ spec fn is_near_miss(line: [u8], from: Int, to: Int) -> Bool {
     })
     and line[from..to].count(byte => byte is '0'..='9') >= 7
     and line[from..to].count(byte => byte is ':' | ';') >= 2
+}
+
+// Finds a label whose first digit is a letter at the gap's end. The rest of l0:30:10:00 is a valid
+// label, but not the one that was meant.
+fn lettered_label(line: [u8], gap: Span) -> Span? {
+  end = gap.end + written_size - 1
+  if gap.start == gap.end or end > line.size or not is_letter(line[gap.end - 1]) { return none }
+  if has_label_shape(concat(["0", line[gap.end..end]])) { Span { start: gap.end - 1, end } } else { none }
 }
 
 // A time of day, such as 12:30:15, may be something that's said.
@@ -172,7 +183,7 @@ pub fn doubtful_spans(line: [u8]) -> List<Span> {
 
 // Digits that follow a letter don't count, since caption data is often written in hexadecimal.
 fn starts_number(line: [u8], at: Int) -> Bool {
-  line[at].is_digit() and (at == 0 or line[at - 1] is not '0'..='9' | 'a'..='z' | 'A'..='Z')
+  line[at].is_digit() and (at == 0 or not (line[at - 1].is_digit() or is_letter(line[at - 1])))
 }
 
 // The start of a line is where a cue belongs, so it takes less to be suspected there.
@@ -209,6 +220,8 @@ fn digits_within(text: [u8], start: Size, end: Size) -> Span {
   last = text[start..end].find_last_where(byte => byte.is_digit()) else never
   Span { start: start + first, end: start + last + 1 }
 }
+
+fn is_letter(byte: u8) -> Bool { byte is 'a'..='z' | 'A'..='Z' }
 
 fn marks_in(text: [u8]) -> Int { text.count(byte => is_mark(byte)) }
 
