@@ -154,7 +154,11 @@ spec fn is_near_miss(line: [u8], from: Int, to: Int) -> Bool {
 fn lettered_label(line: [u8], gap: Span) -> Span? {
   end = gap.end + written_size - 1
   if gap.start == gap.end or end > line.size or not is_letter(line[gap.end - 1]) { return none }
-  if has_label_shape(concat(["0", line[gap.end..end]])) { Span { start: gap.end - 1, end } } else { none }
+  if has_label_shape(concat(["0", line[gap.end..end]])) {
+    Span { start: gap.end - 1, end }
+  } else {
+    none
+  }
 }
 
 // A time of day, such as 12:30:15, may be something that's said.

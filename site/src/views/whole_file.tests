@@ -1,4 +1,4 @@
-import test_tabs { css, open_tab }
+import test_tabs { BrowserTab, css, open_tab }
 import ../helpers { enter }
 import ../rules/helpers as rule_helpers { seen, slips_of }
 import ../rules/ranking { rank }
@@ -110,4 +110,19 @@ test "wherever a spoiled cue is in its line, it refuses the file or is pointed o
   tab.add_file("cues.txt", "text/plain", passed_over.join("\n").bytes)
   tab.drop_files(css(".whole-file"), ["cues.txt"])
   expect tab.has_text(css(".whole-file"), "Check {passed_over.size.with_commas()} times that")
+}
+
+fn with_file(contents: Str) -> BrowserTab {
+  tab = open_tab("/")
+  tab.click("To a whole file")
+  tab.add_file("news.scc", "text/plain", contents.bytes)
+  tab.drop_files(css(".whole-file"), ["news.scc"])
+  tab
+}
+
+test "a Windows file that's mended in the page is still a Windows file" {
+  tab = with_file("\u{feff}01:00:48;02 Café\r\n01:58:10;2 Two\r\n")
+  tab.type("Caption file", "01:00:48;02 Café\n01:58:10;27 Two\n")
+  tab.click("Download")
+  expect tab.downloads()[0].body == "\u{feff}01:00:48:02 Café\r\n01:58:07:11 Two\r\n".bytes
 }
