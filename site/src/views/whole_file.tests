@@ -126,3 +126,15 @@ test "a Windows file that's mended in the page is still a Windows file" {
   tab.click("Download")
   expect tab.downloads()[0].body == "\u{feff}01:00:48:02 Café\r\n01:58:07:11 Two\r\n".bytes
 }
+
+test "however a file is saved, its slips are found by line, and only its timecodes change" {
+  (mark, line_end) = (each("", "\u{feff}"), each("\n", "\r\n", "\r"))
+  tab = with_file("{mark}01:00:48 é\n\n01:58:10 ♪\n01:00:48;02".replace("\n", line_end))
+  expect tab.texts(css(".complaint")).map(it => "{it.cut('.').0}")
+    == ["Line 1, 01:00:48", "Line 3, 01:58:10"]
+
+  tab.type("Caption file", "01:00:48;02 é\n\n01:58:10;27 ♪\n01:00:48;02")
+  tab.click("Download")
+  expected = "{mark}01:00:48:02 é\n\n01:58:07:11 ♪\n01:00:48:02".replace("\n", line_end)
+  expect tab.downloads()[0].body == expected.bytes
+}
