@@ -36,9 +36,10 @@ kept, and never leaves the browser.
   against an explanation. That weighting is a judgment, so each row lists its assumptions.
 - **Timecode goes round at midnight.** Every cue is taken to be within 12 hours of the early one. A
   file that runs past that point, from one cue to the next, is refused unless nothing drifts.
-- **A file is corrected whole or not at all.** Only its HH:MM:SS:FF timecodes change, though a
-  byte-order mark is dropped. SRT and WebVTT times aren't converted. Where the picture has fewer
-  frames than the file, neighboring frames can land on the same one.
+- **A file is corrected whole or not at all.** Only its HH:MM:SS:FF timecodes change. The download
+  has the line endings and any byte-order mark of the last file that was opened, though mixed
+  endings become LF if you edit it. SRT and WebVTT times aren't converted. Where the picture has
+  fewer frames than the file, neighboring frames can land on the same one.
 - **A mistyped timecode refuses its file.** Anywhere in a line, that's four or more numbers joined
   by marks (colons or semicolons) that aren't a valid label. It's also a *near miss*: seven or more
   digits with two or more marks, run together with any of `. , O o I l`, such as `01:30:10.00`,

@@ -5,6 +5,7 @@ import uploads { DropZone, FileButton }
 import extra/code_view { Code, CodeField, Mark }
 import widgets/toasts
 import ../rules/label { Label }
+import ../rules/packing { Packing, unpack }
 import ../rules/ranking { Trial }
 import ../rules/retime { Problem, doubts_in, retime }
 
@@ -15,6 +16,7 @@ const max_problems_listed = 5
 // These aren't in the view, which goes away whenever one of the two cues is half typed.
 var captions = ""
 var file_name = "captions.txt"
+var file_packing = Packing.plain()
 
 action open(file: File) {
   restart if running
@@ -22,8 +24,9 @@ action open(file: File) {
   name = Files.name(file)
   if Files.size(file) > max_megabytes * 1_000_000 {
     toasts.show("{name} is over {max_megabytes} MB, so it wasn't opened.", kind: :error)
-  } else if await Files.read_text(file) is some(text) {
-    (@captions, @file_name) = (text, name)
+  } else if await Files.read_bytes(file) is some(bytes) and bytes.utf8() is some(text) {
+    (@captions, @file_packing) = unpack(text)
+    @file_name = name
   } else {
     toasts.show("{name} isn't UTF-8 text, so it wasn't opened.", kind: :error)
   }
@@ -81,7 +84,7 @@ view Corrected(text: Str, count: Int, trial: Trial) {
 
   <Code text={text} title={@name}/>
   <div class="row">
-    <button class="primary" on.click={Files.download(File([text], @name))}>
+    <button class="primary" on.click={Files.download(File([@file_packing.pack(text)], @name))}>
       <Icon name={icons.download}/>"Download"
     </button>
     <span class="tally muted">

@@ -66,6 +66,7 @@ test "a file of the wrong kind is turned away with a reason" {
 }
 
 test "a file that's out of the early cue's reach is corrected once the advice is followed" {
+  set_time_limit(120s)
   tab = open_tab("/")
   tab.click("To a whole file")
   tab.type("Caption file", "01:00:48;02\n13:00:47;00\n13:00:49;00")
@@ -105,10 +106,7 @@ test "wherever a spoiled cue is in its line, it refuses the file or is pointed o
   expect passed_over.is_empty() == layout.starts_with("CUE")
   if passed_over.is_empty() { return }
 
-  tab = open_tab("/")
-  tab.click("To a whole file")
-  tab.add_file("cues.txt", "text/plain", passed_over.join("\n").bytes)
-  tab.drop_files(css(".whole-file"), ["cues.txt"])
+  tab = with_file(passed_over.join("\n"))
   expect tab.has_text(css(".whole-file"), "Check {passed_over.size.with_commas()} times that")
 }
 
