@@ -136,3 +136,14 @@ test "however a file is saved, its slips are found by line, and only its timecod
   expected = "{mark}01:00:48:02 é\n\n01:58:07:11 ♪\n01:00:48:02".replace("\n", line_end)
   expect tab.downloads()[0].body == expected.bytes
 }
+
+test "captions that were typed can be brought back after a file replaces them" {
+  tab = with_file("01:00:48;02 One\r\n")
+  tab.type("Caption file", "01:00:48;02 Mended\n")
+  tab.add_file("other.txt", "text/plain", "01:58:10;27 Other\n".bytes)
+  tab.drop_files(css(".whole-file"), ["other.txt"])
+  tab.click("Undo")
+  tab.click("Download")
+  expect tab.downloads()[0].name == "corrected-news.scc"
+  expect tab.downloads()[0].text() == "01:00:48:02 Mended\r\n"
+}
