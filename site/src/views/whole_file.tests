@@ -147,3 +147,27 @@ test "captions that were typed can be brought back after a file replaces them" {
   expect tab.downloads()[0].name == "corrected-news.scc"
   expect tab.downloads()[0].text() == "01:00:48:02 Mended\r\n"
 }
+
+type Stage = opened | edited | downloaded | edited_again | emptied
+type Loss = reload | leave | drop
+
+test "each way of losing the captions is guarded, just when they have work that's nowhere else" {
+  set_time_limit(120s)
+  (stage, loss) = (each(Stage.all), each(Loss.all))
+  tab = with_file("01:00:48;02 One\r\n")
+  if stage != :opened { tab.type("Caption file", "01:00:48;02 Two") }
+  if stage is :downloaded | :edited_again { tab.click("Download") }
+  if stage == :edited_again { tab.type("Caption file", "01:00:48;02 Three") }
+  if stage == :emptied { tab.type("Caption file", "") }
+
+  // The captions are still there to lose while they're out of sight.
+  if loss != :drop { tab.click("To any cue") }
+  match loss {
+    :reload => tab.reload()
+    :leave => tab.visit("/?use=2")
+    :drop => tab.drop_files(css(".whole-file"), ["news.scc"])
+  }
+
+  is_guarded = tab.browser_messages() == ["Leave site?"] or tab.is_visible("Undo")
+  expect is_guarded == (stage is :edited | :edited_again)
+}
