@@ -13,7 +13,8 @@ It's written in Stet, whose pages are experimental. It has only been tried in Ch
 3. Convert another cue, with the working shown, or correct a whole SCC file or cue list.
 
 The cues are kept in the page's address, so you can reload it or send it on. A caption file isn't
-kept, and never leaves the browser.
+kept, and never leaves the browser. If you've edited it and not downloaded it, the page asks before
+you leave, and offers Undo when another file replaces it.
 
     stet run --watch    # serves the page, and needs Node 22.15 or later
     stet test           # some of the tests need Chromium

@@ -1,6 +1,7 @@
 // Applies the correction to a whole caption file.
 import browser
 import icons { Icon }
+import router
 import uploads { DropZone, FileButton }
 import extra/code_view { Code, CodeField, Mark }
 import widgets/toasts
@@ -13,10 +14,18 @@ import ../rules/retime { Problem, doubts_in, retime }
 const max_megabytes = 20
 const max_problems_listed = 5
 
-// These aren't in the view, which goes away whenever one of the two cues is half typed.
-var captions = ""
-var file_name = "captions.txt"
-var file_packing = Packing.plain()
+// `on_disk` is the text as it was last opened or downloaded.
+data Captions { name: Text, packing: Packing, text: Text = "", on_disk: Text = "" }
+
+// This isn't in the view, which goes away whenever one of the two cues is half typed.
+var captions = Captions { name: "captions.txt", packing: Packing.plain() }
+live has_unsaved_work = @captions.text != @captions.on_disk and not @captions.text.is_blank()
+
+task guard_unsaved_work {
+  run while @has_unsaved_work
+
+  await router.ask_before_leaving("Leave without downloading your captions?")
+}
 
 action open(file: File) {
   restart if running
@@ -25,11 +34,26 @@ action open(file: File) {
   if Files.size(file) > max_megabytes * 1_000_000 {
     toasts.show("{name} is over {max_megabytes} MB, so it wasn't opened.", kind: :error)
   } else if await Files.read_bytes(file) is some(bytes) and bytes.utf8() is some(text) {
-    (@captions, @file_packing) = unpack(text)
-    @file_name = name
+    replace_captions(text, name)
   } else {
     toasts.show("{name} isn't UTF-8 text, so it wasn't opened.", kind: :error)
   }
+}
+
+action replace_captions(file: Text, name: Text) {
+  overlap if running
+
+  (text, packed_as) = unpack(file)
+  was_unsaved = @has_unsaved_work
+  before = replace(edit @captions, Captions { name, packing: packed_as, text, on_disk: text })
+  if was_unsaved and await toasts.show_with_button("Your captions were replaced.", "Undo") {
+    @captions = before
+  }
+}
+
+fn download(corrected: Str, name: Str) {
+  Files.download(File([@captions.packing.pack(corrected)], name))
+  @captions.on_disk = @captions.text
 }
 
 fn open_first(files: [File]) {
@@ -37,10 +61,10 @@ fn open_first(files: [File]) {
 }
 
 pub view WholeFile(trial: Trial) {
-  live retimed = retime(@captions, trial)
+  live retimed = retime(@captions.text, trial)
   live flagged: List<Problem> = match @retimed {
     :refused(problems) => problems
-    :corrected(_, _) => doubts_in(@captions)
+    :corrected(_, _) => doubts_in(@captions.text)
     else => []
   }
 
@@ -56,7 +80,7 @@ pub view WholeFile(trial: Trial) {
     <CodeField
       aria-label="Caption file"
       placeholder="01:10:00:00  Good evening."
-      value={edit @captions}
+      value={edit @captions.text}
       marks={marks(@flagged)}
     />
     match @retimed {
@@ -66,7 +90,7 @@ pub view WholeFile(trial: Trial) {
       }
       :refused(problems) => <Problems problems={problems}/>
       :out_of_reach(before, after) => <OutOfReach before={before} after={after} trial={trial}/>
-      :no_timecodes => if not @captions.is_blank() {
+      :no_timecodes => if not @captions.text.is_blank() {
         <p class="alert warning" role="alert">
           "There are no HH:MM:SS:FF timecodes here. Times in thousandths, as in SRT and WebVTT, aren't converted."
         </p>
@@ -80,11 +104,11 @@ fn marks(problems: [Problem]) -> List<Mark> {
 }
 
 view Corrected(text: Str, count: Int, trial: Trial) {
-  live name = "corrected-{@file_name}"
+  live name = "corrected-{@captions.name}"
 
   <Code text={text} title={@name}/>
   <div class="row">
-    <button class="primary" on.click={Files.download(File([@file_packing.pack(text)], @name))}>
+    <button class="primary" on.click={download(text, @name)}>
       <Icon name={icons.download}/>"Download"
     </button>
     <span class="tally muted">

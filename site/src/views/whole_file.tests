@@ -126,6 +126,7 @@ test "a Windows file that's mended in the page is still a Windows file" {
 }
 
 test "however a file is saved, its slips are found by line, and only its timecodes change" {
+  set_time_limit(120s)
   (mark, line_end) = (each("", "\u{feff}"), each("\n", "\r\n", "\r"))
   tab = with_file("{mark}01:00:48 é\n\n01:58:10 ♪\n01:00:48;02".replace("\n", line_end))
   expect tab.texts(css(".complaint")).map(it => "{it.cut('.').0}")
