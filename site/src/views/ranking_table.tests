@@ -67,3 +67,9 @@ test "a choice stays in sight, until the cues change" {
   tab.type("Late cue in the picture", "01:58:07:10")
   expect tab.count(css(".name")) == 6 and tab.is_checked("29.97 DF → 29.97 NDF, drop-frame mix-up")
 }
+
+test "cues that are typed as bare digits don't count against drop-frame" {
+  tab = open_tab("/")
+  enter(tab, "01004802 01004802 01581000 01580615", "29.97 NDF")
+  expect tab.texts(css(".choice"))[0] == "No. 1 29.97 DF → 29.97 NDF, drop-frame mix-up"
+}
