@@ -34,7 +34,8 @@ you leave, and offers Undo when another file replaces it.
   the early cue, and fits if it misses the late one by no more than you allow. Those that call for
   the very same correction share a row, since no cue could tell them apart.
 - **Those that fit rank first.** After that, each frame missed and each assumption counts one
-  against an explanation. That weighting is a judgment, so each row lists its assumptions.
+  against an explanation. That weighting is a judgment, so each row lists its assumptions. Colons
+  count against drop-frame, a semicolon against non-drop, and bare digits against neither.
 - **Timecode goes round at midnight.** Every cue is taken to be within 12 hours of the early one. A
   file that runs past that point, from one cue to the next, is refused unless nothing drifts.
 - **A file is corrected whole or not at all.** Only its HH:MM:SS:FF timecodes change. The download

@@ -4,8 +4,15 @@ import ./explanation { Explanation }
 import ./label { Label, seconds_per_day }
 import ./rate { Rate }
 
+// A semicolon suggests drop-frame, colons alone suggest non-drop, and bare digits suggest nothing.
+pub type Punctuation = bare | colons | semicolon
+
+pub fn punctuation_in(typed: Str) -> Punctuation {
+  if typed.has(';') { :semicolon } else if typed.has(':') { :colons } else { :bare }
+}
+
 // What's known about one side: its rate, if that was given, and how its labels were punctuated.
-pub data Clues { rate: Rate? = none, has_semicolon: Bool = false }
+pub data Clues { rate: Rate? = none, punctuation: Punctuation = :bare }
 
 // `tolerance` is how many of the picture's frames an explanation may miss by, and still fit.
 pub data Evidence { early: Meeting, late: Meeting, file: Clues, picture: Clues, tolerance: u8 }
@@ -57,5 +64,6 @@ pub fn Evidence.assumptions(self, explanation: Explanation) -> List<Assumption> 
 
 // Tools often write the wrong mark, so punctuation counts against a rate but never rules it out.
 fn Clues.speak_against(self, rate: Rate) -> Bool {
-  @rate is none and @has_semicolon != rate.counting.is_drop_frame()
+  misleading: Punctuation = if rate.counting.is_drop_frame() { :colons } else { :semicolon }
+  @rate is none and @punctuation == misleading
 }

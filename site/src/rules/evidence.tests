@@ -14,7 +14,7 @@ test "a rate that was given is never an assumption" {
 
   given = Evidence {
     ..unknown,
-    file: Clues { rate: :fps_30, has_semicolon: true },
+    file: Clues { rate: :fps_30, punctuation: :semicolon },
     picture: Clues { rate: :fps_59_94_df },
   }
 

@@ -1,4 +1,4 @@
-import ./evidence { Clues, Evidence }
+import ./evidence { Clues, Evidence, punctuation_in }
 import ./rate { Rate }
 import ./correction { Meeting }
 import ./explanation { Explanation }
@@ -18,8 +18,8 @@ pub fn seen(labels: Str, picture_rate: Rate?) -> Evidence {
   Evidence {
     early: meeting(words[0], words[1]),
     late: meeting(words[2], words[3]),
-    file: Clues { has_semicolon: words[0].has(';') },
-    picture: Clues { rate: picture_rate, has_semicolon: words[1].has(';') },
+    file: Clues { punctuation: punctuation_in(words[0]) },
+    picture: Clues { rate: picture_rate, punctuation: punctuation_in(words[1]) },
     tolerance: 2,
   }
 }

@@ -1,7 +1,7 @@
 // The form as it has been typed, and the evidence that it gives once it's complete.
 import ./correction { Meeting }
-import ./entry { Entry, has_semicolon, read_entry }
-import ./evidence { Clues, Evidence, is_after }
+import ./entry { Entry, read_entry }
+import ./evidence { Clues, Evidence, is_after, punctuation_in }
 import ./label { Label }
 import ./rate { Rate }
 
@@ -35,7 +35,7 @@ spec fn Side.cues(self) -> (Label, Label)? {
 }
 
 fn Side.clues(self) -> Clues {
-  Clues { rate: @rate, has_semicolon: has_semicolon(@early) or has_semicolon(@late) }
+  Clues { rate: @rate, punctuation: punctuation_in(@early + @late) }
 }
 
 pub data Sheet { file: Side = Side {}, picture: Side = Side {}, tolerance: Tolerance = :close }

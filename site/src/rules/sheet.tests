@@ -6,9 +6,9 @@ test "each tolerance is the number of frames in its title" {
 }
 
 test "a semicolon in either cue is a clue" {
-  expect Side { early: "01:00:00;00", late: "02000000" }.clues().has_semicolon
-  expect Side { early: "01000000", late: "02:00:00;00" }.clues().has_semicolon
-  expect not Side { early: "01000000", late: "02:00:00:00" }.clues().has_semicolon
+  expect Side { early: "01:00:00;00", late: "02000000" }.clues().punctuation == :semicolon
+  expect Side { early: "01000000", late: "02:00:00;00" }.clues().punctuation == :semicolon
+  expect Side { early: "01000000", late: "02:00:00:00" }.clues().punctuation == :colons
 }
 
 test "punctuation counts against a rate just when a mark that was typed disagrees with it" {
