@@ -45,3 +45,11 @@ test "a half-typed label stays in its field, and a blank one gets no complaint" 
   tab.type("Early cue in the file", "")
   expect tab.count(css(".complaint")) == 0 and tab.is_visible("Please stand by")
 }
+
+test "a label that 59.94 skips is refused, once the other cue leaves no other drop-frame rate" {
+  tab = open_tab("/")
+  enter(tab, "01:01:00;02 01:01:00:02 02:00:00;45 01:59:57:13", "59.94 NDF")
+  expect tab.texts(css(".complaint")) == [
+    "Drop-frame skips this label: 01:00:59;59 is followed by 01:01:00;04. If this isn't drop-frame, use colons.",
+  ]
+}
