@@ -4,6 +4,7 @@ import ./entry { Entry, read_entry }
 import ./evidence { Clues, Evidence, is_after, punctuation_in }
 import ./label { Label }
 import ./rate { Rate }
+import ./standard { has_label }
 
 // Rounding alone can put the true explanation one frame out, so there's no tolerance of 0.
 pub table Tolerance | frames: u8 | title: Str {
@@ -62,4 +63,13 @@ pub fn Sheet.evidence(self) -> Evidence? {
 
 fn meeting_of(file: Entry, picture: Entry) -> Meeting? {
   Meeting { file: try file.label(), picture: try picture.label() }
+}
+
+// Cues that are written as drop-frame are only accepted if some drop-frame rate has them both.
+pub proof fn semicolons_leave_a_drop_frame_rate(side: Side) {
+  require side.rate is none and side.early.has(';') and side.late.has(';')
+  claim if side.early_entry() is :accepted(early) and side.late_entry() is :accepted(late) {
+    (has_label(:fps_29_97_df, early) and has_label(:fps_29_97_df, late))
+      or (has_label(:fps_59_94_df, early) and has_label(:fps_59_94_df, late))
+  }
 }
