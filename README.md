@@ -28,7 +28,8 @@ you leave, and offers Undo when another file replaces it.
 - **Every valid label converts to a whole frame and back unchanged.**
 - **Labels that drop-frame skips are refused.** A rate that's been chosen decides this, however the
   label is punctuated. With no rate, a skipped label is refused if it has a semicolon, and otherwise
-  rules out the drop-frame rates.
+  rules out the drop-frame rates. Frames 02 and 03, which only 59.94 skips, are refused if the other
+  cue has a frame of 30 or more. A cue to convert, or a file, goes by the rate of the row in use.
 - **All the explanations that fit are shown.** An explanation is a rate for each side, with the
   program either at its old speed, or sped up or slowed down to suit the new rate. It's lined up at
   the early cue, and fits if it misses the late one by no more than you allow. Those that call for

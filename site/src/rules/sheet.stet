@@ -1,6 +1,7 @@
 // The form as it has been typed, and the evidence that it gives once it's complete.
 import ./correction { Meeting }
-import ./entry { Entry, read_entry }
+import ./counting { Counting }
+import ./entry { Entry, has_semicolon, read_entry }
 import ./evidence { Clues, Evidence, is_after, punctuation_in }
 import ./label { Label }
 import ./rate { Rate }
@@ -17,12 +18,25 @@ pub table Tolerance | frames: u8 | title: Str {
 // What has been typed about the file, or about the picture.
 pub data Side { rate: Rate? = none, early: Text = "", late: Text = "" }
 
-pub fn Side.early_entry(self) -> Entry { read_entry(@early, @rate) }
+pub fn Side.early_entry(self) -> Entry { @entry(@early, @late) }
 
 pub fn Side.late_entry(self) -> Entry {
-  entry = read_entry(@late, @rate)
+  entry = @entry(@late, @early)
   if entry is :accepted(late) and @early_entry() is :accepted(early) and not is_after(late, early) {
     return :refused(:out_of_order)
+  }
+
+  entry
+}
+
+// With no rate, a semicolon means 29.97 DF, unless the other cue's frames show that it's 59.94 DF.
+fn Side.entry(self, text: Str, other_text: Str) -> Entry {
+  entry = read_entry(text, @rate)
+  if @rate is not none or not has_semicolon(text) { return entry }
+  label = entry.label() else return entry
+  other = read_entry(other_text, @rate).label() else return entry
+  if other.frames >= Counting.by_30_drop.base and Counting.by_60_drop.is_skipped(label) {
+    return :refused(:skipped(label, :by_60_drop, true))
   }
 
   entry
@@ -32,7 +46,15 @@ pub fn Side.late_entry(self) -> Entry {
 spec fn Side.cues(self) -> (Label, Label)? {
   :accepted(early) = read_entry(@early, @rate) else return none
   :accepted(late) = read_entry(@late, @rate) else return none
-  if is_after(late, early) { (early, late) } else { none }
+  are_as_written = suits_its_marks(@early, early, late) and suits_its_marks(@late, late, early)
+  if is_after(late, early) and (@rate is not none or are_as_written) { (early, late) } else { none }
+}
+
+// A label with a semicolon needs a drop-frame rate that has it, and counts as high as the other.
+spec fn suits_its_marks(text: Str, label: Label, other: Label) -> Bool {
+  not text.has(';')
+    or (has_label(:fps_29_97_df, label) and other.frames <= 29)
+    or has_label(:fps_59_94_df, label)
 }
 
 fn Side.clues(self) -> Clues {
