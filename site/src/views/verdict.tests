@@ -78,3 +78,9 @@ test "when all that fit drift alike, the page doesn't ask for more distance" {
   tab.type("Frame rate of the file", "23.976")
   expect tab.is_visible("One correction fits")
 }
+
+test "the formula says what to do past midnight, even if both cues come before it" {
+  tab = open_tab("/")
+  enter(tab, "23:00:00:00 10:00:00:00 23:50:00:00 10:48:00:00", "25")
+  expect tab.texts(css(".midnight")) == ["After midnight, first add 2,073,600 to the file frame."]
+}
