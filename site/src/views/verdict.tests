@@ -1,5 +1,9 @@
 import test_tabs { css, open_tab }
 import ../helpers { enter }
+import ../rules/explanation { Explanation }
+import ../rules/helpers as rule_helpers { at, meeting }
+import ../rules/label { Label }
+import ../rules/model
 
 with test_tabs
 
@@ -83,4 +87,34 @@ test "the formula says what to do past midnight, even if both cues come before i
   tab = open_tab("/")
   enter(tab, "23:00:00:00 10:00:00:00 23:50:00:00 10:48:00:00", "25")
   expect tab.texts(css(".midnight")) == ["After midnight, first add 2,073,600 to the file frame."]
+}
+
+test "the formula, with its note, gives the model's answer all round the clock" {
+  hour = each(0, 1, 11, 12, 23)
+  truth = Explanation { file: :fps_24, picture: :fps_25, transfer: :new_speed }
+  (early, late) = ("{hour.zero_pad(2)}:00:00:00", "{hour.zero_pad(2)}:50:00:00")
+  tab = open_tab("/")
+  enter(tab, "{early} 10:00:00:00 {late} 10:48:00:00", "25")
+  [file_anchor, ratio, picture_anchor] =
+    numbers_in(tab.texts(css(".formula"))[0]) else panic("unreadable")
+  note = tab.texts(css(".midnight")).join("")
+
+  for step in -11..=12 {
+    cue = Label { ..at(early), hours: (hour + step).floor_mod(24) }
+    var frame = model.frame_of(cue, truth.file) else panic("the cue is valid")
+    if hour + step >= 24 and note.starts_with("After midnight, first add") {
+      frame += numbers_in(note)[0]
+    }
+
+    if hour + step < 0 and note.starts_with("Before midnight, first take") {
+      frame -= numbers_in(note)[0]
+    }
+
+    expect model.label_of((frame - file_anchor) * ratio + picture_anchor, truth.picture)
+      == model.convert(cue, truth, meeting(early, "10:00:00:00"))
+  }
+}
+
+fn numbers_in(text: Str) -> List<Int> {
+  text.replace(",", "").replace(")", "").split(' ').list().filter_map(word => word.to_int())
 }
