@@ -16,7 +16,7 @@
 dt { color: var(--muted-foreground); font-size: 0.8rem }
 dd { margin: 0 }
 .figure { font-size: 1.3rem; font-weight: 700 }
-.in-frames { font-size: 0.8rem }
+.in-frames, .midnight { font-size: 0.8rem }
 .correction { grid-column: 1 / -1; display: flex; flex-wrap: wrap; gap: 0 1rem; align-items: baseline }
 
 @media (max-width: 36rem) {

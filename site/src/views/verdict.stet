@@ -55,6 +55,7 @@ pub view Figures(evidence: Evidence, trial: Trial) {
   live offset = lateness(@correction.scaling, evidence.early)
   live hourly = drift_per_hour(@correction.scaling)
   live at_end = lateness(@correction.scaling, evidence.late)
+  live day = @correction.scaling.from.frames_per_day().with_commas()
 
   <Caveat trial={trial}/>
   <dl class="figures">
@@ -74,11 +75,13 @@ pub view Figures(evidence: Evidence, trial: Trial) {
         " − {@correction.file_anchor.with_commas()}) × {@correction.scaling.ratio.write()}"
         " + {@correction.picture_anchor.with_commas()}"
       </dd>
-      if evidence.late.file.whole_seconds() < evidence.early.file.whole_seconds() {
-        <dd class="midnight muted">
-          "After midnight, first add {@correction.scaling.from.frames_per_day().with_commas()} to the file frame."
-        </dd>
-      }
+      <dd class="midnight muted">
+        if evidence.early.file.hours < 12 {
+          "Before midnight, first take {@day} from the file frame."
+        } else {
+          "After midnight, first add {@day} to the file frame."
+        }
+      </dd>
     </div>
   </dl>
 }
