@@ -1,6 +1,7 @@
 import ./correction { Correction, Meeting }
 import ./evidence { Clues }
 import ./explanation { Explanation }
+import ./helpers { seen }
 import ./ranking { rank }
 
 fn fitting(evidence: Evidence) -> List<Trial> { rank(evidence).filter(trial => trial.fits) }
@@ -31,4 +32,15 @@ test "following the advice leaves just one pace" (
 fn meeting_after(frames: Int, correction: Correction) -> Meeting {
   file = correction.scaling.from.label_of(correction.file_anchor + frames)
   Meeting { file, picture: correction.convert(file)?.label else panic("the file has no such cue") }
+}
+
+test "the advice allows for rivals that these two cues happen to rule out" {
+  close = Evidence {
+    ..seen("00:00:00:00 00:00:02:00 00:00:03:16 00:00:05:23", none),
+    file: Clues { rate: :fps_29_97_ndf },
+    tolerance: 6,
+  }
+
+  // A leeway of 501 + 600 + 300 ms takes 23.4 minutes to use up, at 3.6 s an hour.
+  expect minutes_to_separate(fitting(close), close) == 24
 }
