@@ -1,18 +1,21 @@
 // How fast explanations drift, and how far apart two cues must be to tell their paces apart.
 import ./drift { drift_per_hour }
 import ./evidence { Evidence }
+import ./explanation { Explanation, all_explanations }
 import ./ranking { Trial }
 import ./rate { Rate }
 
+// Paces are either all but equal, or else differ by 0.1% or more, which is over 3 seconds an hour.
+const least_real_gap = 1000
+
 // This is in milliseconds an hour.
-fn pace(trial: Trial) -> Int {
-  trial.explanation.picture.milliseconds(drift_per_hour(trial.correction.scaling))
+fn pace(explanation: Explanation) -> Int {
+  explanation.picture.milliseconds(drift_per_hour(explanation.scaling()))
 }
 
-fn pace_gap(a: Trial, b: Trial) -> Int { (pace(a) - pace(b)).abs() }
-
-// Paces are either all but equal, or else differ by 0.1% or more, which is over 3 seconds an hour.
-pub fn is_same_pace(a: Trial, b: Trial) -> Bool { pace_gap(a, b) < 1000 }
+pub fn is_same_pace(a: Trial, b: Trial) -> Bool {
+  (pace(a.explanation) - pace(b.explanation)).abs() < least_real_gap
+}
 
 pub fn any_share_a_pace(trials: [Trial]) -> Bool {
   trials.any(a => trials.count(b => is_same_pace(a, b)) > 1)
@@ -21,8 +24,14 @@ pub fn any_share_a_pace(trials: [Trial]) -> Bool {
 // Returns how many minutes apart the cues should be to leave just one pace, or none if there's only
 // one.
 pub fn minutes_to_separate(trials: [Trial], evidence: Evidence) -> Int? {
-  gaps = trials.flat_map(a => trials.filter(b => not is_same_pace(a, b)).map(b => pace_gap(a, b)))
-  (60 * leeway(evidence)).ceil_div(try gaps.min())
+  if trials.all(trial => is_same_pace(trial, trials[0])) { return none }
+
+  // An explanation that these cues rule out may still fit the next ones.
+  rivals = all_explanations().filter(it => evidence.allows(it)).map(pace)
+  paces = trials.map(trial => pace(trial.explanation))
+  gaps = paces.flat_map(own => rivals.map(rival => (own - rival).abs()))
+  least = gaps.filter(gap => gap >= least_real_gap).min() else panic("two of the trials differ")
+  (60 * leeway(evidence)).ceil_div(least)
 }
 
 // How many milliseconds of drift could go unnoticed.
