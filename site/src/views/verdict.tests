@@ -118,3 +118,9 @@ test "the formula, with its note, gives the model's answer all round the clock" 
 fn numbers_in(text: Str) -> List<Int> {
   text.replace(",", "").replace(")", "").split(' ').list().filter_map(word => word.to_int())
 }
+
+test "the headline counts explanations that share a row" {
+  tab = open_tab("/")
+  enter(tab, "01:00:00:00 01:00:00;00 02:00:00:00 02:00:03;18", "29.97 DF")
+  expect tab.has_text(css(".headline"), "6 explanations fit")
+}
