@@ -124,3 +124,11 @@ test "the headline counts explanations that share a row" {
   enter(tab, "01:00:00:00 01:00:00;00 02:00:00:00 02:00:03;18", "29.97 DF")
   expect tab.has_text(css(".headline"), "6 explanations fit")
 }
+
+test "the headline has the number of explanations that the ranking marks as fitting" {
+  tab = open_tab("/")
+  late = each("01:00:01:00", "01:00:30:12", "02:00:00:00")
+  enter(tab, "01:00:00:00 01:00:00:00 {late} {late}", each("25", "Not sure: try them all"))
+  named = tab.texts(css(".choice"))[..tab.count(css(".ranking .success"))].join(" ")
+  expect numbers_in(tab.texts(css(".headline"))[0])[0] == named.split_text("→").size - 1
+}
