@@ -33,8 +33,12 @@ view OneFits(finding: Finding) {
 }
 
 view SeveralFit(evidence: Evidence) {
+  live count = desk.fitting.sum(finding => 1 + finding.twins.size)
+
   <p class="status warning">"Too close to call"</p>
-  <h2 class="headline">"{desk.fitting.size} explanations fit these two cues."</h2>
+  <h2 class="headline">
+    "{@count} explanations fit, and call for {desk.fitting.size} corrections."
+  </h2>
   <p class="story">
     {explanations.advice(desk.fitting.map(it => it.trial), evidence)}
     " All that fit are ranked below."
@@ -104,7 +108,7 @@ pub view Caveat(trial: Trial) {
     </p>
   } else if desk.fitting.size > 1 {
     <p class="caveat alert warning">
-      "Using {@name}, which is one of {desk.fitting.size} that fit."
+      "Using {@name}, which is one of {desk.fitting.size} corrections that fit."
     </p>
   }
 }

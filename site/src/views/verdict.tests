@@ -65,19 +65,19 @@ test "when nothing fits, the nearest miss isn't passed off as the answer" {
 test "when the cues are too close, no one explanation is passed off as the answer" {
   tab = open_tab("/")
   enter(tab, "01:00:05:10 01:00:06:22 01:00:35:12 01:00:36:24", "29.97 NDF")
-  expect tab.texts(css(".headline")) == ["10 explanations fit these two cues."]
+  expect tab.texts(css(".headline")) == ["13 explanations fit, and call for 10 corrections."]
   expect tab.count(css(".ranking .success")) == 10
 
   // A leeway of 167 + 600 + 300 ms takes 17.8 minutes to use up, at 3.604 s an hour.
   expect tab.has_text(css(".story"), "The cues are only 30 s apart. Cues 18 min or more apart")
   expect tab.texts(css(".caveat"))[0]
-    == "Using 29.97 NDF → 29.97 NDF, a plain offset, which is one of 10 that fit."
+    == "Using 29.97 NDF → 29.97 NDF, a plain offset, which is one of 10 corrections that fit."
 }
 
 test "when all that fit drift alike, the page doesn't ask for more distance" {
   tab = open_tab("/")
   enter(tab, "01:00:00:00 01:00:00;00 02:00:00:00 02:00:03;18", "29.97 DF")
-  expect tab.texts(css(".headline")) == ["3 explanations fit these two cues."]
+  expect tab.texts(css(".headline")) == ["6 explanations fit, and call for 3 corrections."]
   expect tab.has_text(css(".story"), "more distance won't help")
   tab.type("Frame rate of the file", "23.976")
   expect tab.is_visible("One correction fits")
@@ -117,12 +117,6 @@ test "the formula, with its note, gives the model's answer all round the clock" 
 
 fn numbers_in(text: Str) -> List<Int> {
   text.replace(",", "").replace(")", "").split(' ').list().filter_map(word => word.to_int())
-}
-
-test "the headline counts explanations that share a row" {
-  tab = open_tab("/")
-  enter(tab, "01:00:00:00 01:00:00;00 02:00:00:00 02:00:03;18", "29.97 DF")
-  expect tab.has_text(css(".headline"), "6 explanations fit")
 }
 
 test "the headline has the number of explanations that the ranking marks as fitting" {
