@@ -60,3 +60,12 @@ test "a drag moves the cue, and stops at the edge and when it's let go" {
   tab.type("Cue to convert", "00:59:00:00")
   expect tab.count(css(".playhead")) == 0
 }
+
+test "selecting the formula doesn't change the cue, if the pointer strays onto the graph" {
+  tab = open_tab("/")
+  tab.point_at(css(".formula"), 5.0, 5.0)
+  tab.pointer_down()
+  tab.point_at(css(".plot"), 100.0, 20.0)
+  tab.pointer_up()
+  expect tab.value("Cue to convert") == "01:31:00;02"
+}
