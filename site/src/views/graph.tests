@@ -69,3 +69,17 @@ test "selecting the formula doesn't change the cue, if the pointer strays onto t
   tab.pointer_up()
   expect tab.value("Cue to convert") == "01:31:00;02"
 }
+
+test "a drag moves the cue just when it begins on the graph, whatever came before" {
+  set_time_limit(120s)
+  tab = open_tab("/")
+  for start in [".formula", ".plot", ".headline", ".plot", ".plot", ".graph figcaption"] {
+    tab.type("Cue to convert", "01310002")
+    tab.point_at(css(start), 5.0, 5.0)
+    tab.pointer_down()
+    tab.point_at(css(".plot"), 100.0, 20.0)
+    tab.point_at(css(".plot"), -20.0, 20.0)
+    tab.pointer_up()
+    expect (start, tab.value("Cue to convert") != "01310002") == (start, start == ".plot")
+  }
+}
