@@ -7,6 +7,8 @@ import ../rules/plot { Curve, Plot, Point, converted_point, cue_after }
 import ../rules/ranking { Trial }
 
 pub view Graph(evidence: Evidence, trial: Trial) {
+  var is_dragging = false
+
   live plot = Plot(evidence, desk.findings, trial)
 
   fn move_cue(event: PointerEvent) {
@@ -27,9 +29,16 @@ pub view Graph(evidence: Evidence, trial: Trial) {
     // A finger only counts once it's lifted, since until then it may be scrolling the page.
     <div
       class="plot"
-      on.pointerdown={if event.button == 0 and not event.touch { move_cue(event) }}
-      on.pointermove={if event.pressure > 0.0 and not event.touch { move_cue(event) }}
-      on.pointerup={if event.touch { move_cue(event) }}
+      on.pointerdown={
+        @is_dragging = event.button == 0 and not event.touch
+        if @is_dragging { move_cue(event) }
+      }
+      on.pointermove={if @is_dragging and event.pressure > 0.0 { move_cue(event) }}
+      on.pointerup={
+        @is_dragging = false
+        if event.touch { move_cue(event) }
+      }
+      on.pointercancel={@is_dragging = false}
     >
       <Grid plot={@plot}/>
       <svg viewBox="0 0 100 100" preserveAspectRatio="none" role="img" aria-label="Drift over time">
