@@ -129,8 +129,8 @@ view Problems(problems: [Problem]) {
 }
 
 view Doubts(doubts: [Problem]) {
-  <div class="alert warning" role="alert">
-    <p>
+  <div role="alert">
+    <p class="alert warning">
       "Check {doubts.size.with_noun("time", "times")} that went uncorrected. If one is a cue and not dialogue, write it as HH:MM:SS:FF."
     </p>
     for i, doubt in doubts[..min(doubts.size, max_problems_listed)] key i {
