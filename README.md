@@ -5,6 +5,21 @@ out the offset, the frame rate mismatch and the correction. It runs in the brows
 
 It's written in Stet, whose pages are experimental. It has only been tried in Chromium.
 
+## Questions for the owner
+
+- **Should a doubtful time in the middle of a line refuse the file?** `01:30:10:00 01:30:12 Hello`
+  can be downloaded, under a warning, with its second time unchanged. Refusing it would also refuse
+  dialogue that mentions 12:30:15, as already happens at the start of a line.
+- **Should a single cue say which day it's on?** One that's 13 hours after the early cue is taken to
+  be 11 hours before it, and so is out by a day's drift. Only the working shows that. The same goes
+  for a file that has no cue for over 12 hours.
+- **Should a semicolon overrule a rate that the page only guessed?** With a non-drop row in use, the
+  converter and a file accept `01:31:00;00`, which the form refuses while the rate is "Not sure".
+- **Should the miss be counted in the coarser side's frames?** It's in the picture's. A cut in a
+  59.94 picture can be two frames past a 23.976 file's frame, so "1 frame" can rule out the truth.
+- **Should columns that are separated by semicolons be read?** `1;01:30:10:00;01:30:12:00` is
+  refused as one mistyped timecode.
+
 ## Using it
 
 1. Enter an early and a late cue, as the file has them and as they belong in the picture. Type
@@ -62,13 +77,14 @@ words/working.stet. No claim says what a view passes to these rules, or what it 
   labels that the standard skips, and has one for every other.
 - **Typing.** Text is accepted just when it spells a label that the rules above allow, and it's read
   as that label. It goes to a frame and back to text that reads the same. The form hands on each
-  label and rate as it was entered, just when all four labels are accepted and in order. Which
+  label and rate as it was entered, just when all four labels are accepted and in order. With no
+  rate, two cues that have semicolons are only accepted if some drop-frame rate has both. Which
   reason a refusal gives is only tested.
 - **Rates and ratios.** Each rate, and each explanation's ratio and speed, are those that follow
   from standard.stet. That file writes the standards out a second time, and is taken on trust.
 - **Converting.** A converted cue gets a label that the picture really has, within half a frame of
   where the exact ratio puts it. The early cue lands exactly. Measured from the early cue, two cues
-  never swap places.
+  never swap places, as long as both really are within 12 hours of it.
 - **The ranking.** An explanation is listed just if it agrees with the rates that you gave, its
   rates have all four labels, and any "new" speed is really new. It's listed once. A row's
   prediction is where its correction puts the late cue, and it fits just when the miss is within the
@@ -93,13 +109,16 @@ Beside those named above:
 
 - The graph, the advice on how far apart the cues should be, the list of where each explanation
   would put a cue, and the address.
+- The warning about doubtful times, keeping a file's line endings and byte-order mark, and guarding
+  captions that have been edited.
 - All that's drawn, including that the table lists every row that fits. Page tests read the figures
   back, and compare them with answers that were worked out separately.
 - That nothing panics. An index, a sum or a `require` that isn't proved is checked at run time.
 
 rules/model.tests is a slow model that shares no numbers with the code. Generated broadcasts,
 rankings, figures and files are compared with it, and a test follows the written working, line by
-line, to its answer. Another tries every slip of one ASCII keystroke in two cues that start a line.
+line, to its answer. Others try every slip of one ASCII keystroke in a cue, at the start of a line and
+in other columns.
 
 ## The code
 
