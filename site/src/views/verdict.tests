@@ -126,3 +126,21 @@ test "the headline has the number of explanations that the ranking marks as fitt
   named = tab.texts(css(".choice"))[..tab.count(css(".ranking .success"))].join(" ")
   expect numbers_in(tab.texts(css(".headline"))[0])[0] == named.split_text("→").size - 1
 }
+
+test "cuts in a picture that has more frames than the file don't rule out the truth" {
+  tab = open_tab("/")
+  enter(tab, "01:00:46:12 01:00:46;32 01:55:52:03 01:55:55;28", "59.94 DF")
+  tab.type("Frame rate of the file", "23.976")
+  tab.type("Allow a miss of", "1 frame: both cues are on cuts")
+  expect tab.texts(css(".status")) == ["One correction fits"]
+  expect tab.texts(css(".predicted"))[0] == "01:55:55;30"
+  expect tab.texts(css(".miss"))[0] == "2 frames late"
+
+  for late in ["01:55:55;27", "01:55:55;33"] {
+    tab.type("Late cue in the picture", late)
+    expect tab.texts(css(".status")) == ["One correction fits"]
+  }
+
+  tab.type("Late cue in the picture", "01:55:55;26")
+  expect tab.texts(css(".status")) == ["Nothing fits"]
+}
