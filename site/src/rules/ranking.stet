@@ -2,7 +2,9 @@
 import ./correction { Correction, Meeting }
 import ./evidence { Evidence }
 import ./explanation { Explanation, all_explanations }
+import ./fraction { Frames }
 import ./label { Label }
+import ./sheet { Tolerance }
 
 // An explanation that has been pinned at the early cue. `predicted` is where it then puts the late
 // cue, and `miss` is how many frames that is after the place where the cue was seen.
@@ -58,6 +60,29 @@ spec fn miss_at(meeting: Meeting, correction: Correction) -> Int? {
   picture = correction.scaling.to
   predicted = (try correction.convert(meeting.file)).label
   picture.distance(try picture.frame_of(meeting.picture), try picture.frame_of(predicted))
+}
+
+// The picture's two cues are exact, and `played` frames apart, and the file has the frame that's on
+// screen at each. Time goes in ticks: a frame of the file lasts for the ratio's top, and one of the
+// picture for its bottom. The early cue comes `lag` ticks into the file's frame.
+pub proof fn true_explanation_fits(
+  truth: Explanation,
+  evidence: Evidence,
+  allowed: Tolerance,
+  played: Frames,
+  lag: Int,
+) {
+  spec (file, picture, ratio) = (truth.file.counting, truth.picture.counting, truth.ratio())
+
+  require evidence.tolerance == allowed.frames and 0 <= lag < ratio.top
+
+  claim if file.frame_of(evidence.early.file) is some(first)
+      and file.frame_of(evidence.late.file) is some(last)
+      and picture.frame_of(evidence.early.picture) is some(start)
+      and picture.frame_of(evidence.late.picture) == picture.wrap(start + played)
+      and file.distance(first, last) == (lag + played * ratio.bottom).floor_div(ratio.top) {
+    trial_of(truth, evidence)?.fits == true
+  }
 }
 
 // A miss of one frame may be a slip of the eye, so an assumption counts for as much.

@@ -47,12 +47,16 @@ fn survives_broadcast(truth: Explanation, start: u32, gap: u32, delay: u32) -> B
     }
   })
 
+  is_found(truth, meetings, 1)
+}
+
+fn is_found(truth: Explanation, meetings: [Meeting], tolerance: u8) -> Bool {
   evidence = Evidence {
     early: meetings[0],
     late: meetings[1],
     file: Clues {},
     picture: Clues {},
-    tolerance: 1,
+    tolerance,
   }
 
   // A "new" speed that's the old one is listed as the same speed.
@@ -71,6 +75,25 @@ test "the true explanation is never ruled out" (
 
 test "each explanation is found in a long broadcast that it's true of" {
   expect survives_broadcast(each(all_explanations()), 2_000_003, 876_543, 12_345)
+}
+
+test "the truth fits any two cuts in the picture, given the file's frames that are on screen" (
+  truth: Explanation,
+  start: u32,
+  gap: u32,
+  delay: u16,
+) {
+  first = Int(start) % 3_000_000
+  meetings = [first, first + Int(gap) % 900_000].map(cut => {
+    seconds = F64(cut) / model.fps(truth.picture) + F64(delay) / 997.0 + 0.000_1
+    on_screen = (seconds / model.seconds_on_air(1, truth)).to_int() else panic("too large")
+    Meeting {
+      file: model.label_of(on_screen, truth.file),
+      picture: model.label_of(cut, truth.picture),
+    }
+  })
+
+  expect is_found(truth, meetings, each(Tolerance.all).frames)
 }
 
 // The late cue is near where some explanation puts it, so that some rows fit and some only just
