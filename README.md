@@ -15,8 +15,6 @@ It's written in Stet, whose pages are experimental. It has only been tried in Ch
   for a file that has no cue for over 12 hours.
 - **Should a semicolon overrule a rate that the page only guessed?** With a non-drop row in use, the
   converter and a file accept `01:31:00;00`, which the form refuses while the rate is "Not sure".
-- **Should the miss be counted in the coarser side's frames?** It's in the picture's. A cut in a
-  59.94 picture can be two frames past a 23.976 file's frame, so "1 frame" can rule out the truth.
 - **Should columns that are separated by semicolons be read?** `1;01:30:10:00;01:30:12:00` is
   refused as one mistyped timecode.
 
@@ -49,6 +47,9 @@ you leave, and offers Undo when another file replaces it.
   program either at its old speed, or sped up or slowed down to suit the new rate. It's lined up at
   the early cue, and fits if it misses the late one by no more than you allow. Those that call for
   the very same correction share a row, since no cue could tell them apart.
+- **The miss that you allow is in the coarser side's frames.** Where a correction's ratio is above
+  1, the allowance is multiplied by it, and rounded to the nearest picture frame, halves up. A row
+  that fits only by that larger allowance says so. Misses are shown and scored in picture frames.
 - **Those that fit rank first.** After that, each frame missed and each assumption counts one
   against an explanation. That weighting is a judgment, so each row lists its assumptions. Colons
   count against drop-frame, a semicolon against non-drop, and bare digits against neither.
@@ -87,10 +88,12 @@ words/working.stet. No claim says what a view passes to these rules, or what it 
   never swap places, as long as both really are within 12 hours of it.
 - **The ranking.** An explanation is listed just if it agrees with the rates that you gave, its
   rates have all four labels, and any "new" speed is really new. It's listed once. A row's
-  prediction is where its correction puts the late cue, and it fits just when the miss is within the
-  tolerance. All in a row share its correction, prediction, miss and result, and no two rows share a
-  correction. Rows that fit come first, and then they go by score. Which assumptions go into a score
-  is only tested.
+  prediction is where its correction puts the late cue, and it fits just when the miss is within its
+  allowance, which is never less than you chose. All in a row share its correction, prediction, miss
+  and result, and no two rows share a correction. Rows that fit come first, and then they go by
+  score. Which assumptions go into a score, and the note about a larger allowance, are only tested.
+- **The truth fits.** If the picture's two cues are exact, and the file has the frame that's on
+  screen at each, the true explanation fits at every allowance.
 - **The figures.** The offset is the number of frames from where a caption belongs to where it would
   be shown. The mismatch each hour is right to the nearest frame, and is just how far the correction
   says that a cue an hour after the early one has drifted. Frames become time to the nearest

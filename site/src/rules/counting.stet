@@ -83,6 +83,10 @@ pub proof fn label_comes_back_unchanged(counting: Counting, label: Label) {
   claim if counting.frame_of(label) is some(frame) { counting.label_of(frame) == label }
 }
 
+pub proof fn no_way_is_shorter(counting: Counting, from: Int, to: Int) {
+  claim counting.distance(counting.wrap(from), counting.wrap(to)).abs() <= (to - from).abs()
+}
+
 pub proof fn later_label_is_later_frame(counting: Counting, a: Label, b: Label) {
   claim if counting.frame_of(a) is some(first) and counting.frame_of(b) is some(second) {
     (first < second) == ((a.whole_seconds(), a.frames) < (b.whole_seconds(), b.frames))

@@ -1,6 +1,7 @@
 // What the captioner has seen and knows, and what an explanation has to assume beyond that.
 import ./correction { Meeting }
 import ./explanation { Explanation }
+import ./fraction { Fraction }
 import ./label { Label, seconds_per_day }
 import ./rate { Rate }
 
@@ -14,7 +15,7 @@ pub fn punctuation_in(typed: Str) -> Punctuation {
 // What's known about one side: its rate, if that was given, and how its labels were punctuated.
 pub data Clues { rate: Rate? = none, punctuation: Punctuation = :bare }
 
-// `tolerance` is how many of the picture's frames an explanation may miss by, and still fit.
+// `tolerance` is how many of the coarser side's frames an explanation may miss by, and still fit.
 pub data Evidence { early: Meeting, late: Meeting, file: Clues, picture: Clues, tolerance: u8 }
 
 // Timecode goes round at midnight, so "after" means by less than twelve hours.
@@ -35,6 +36,18 @@ pub fn seconds_between(early: Label, late: Label) -> Int {
 
 // How far apart the two cues are, in seconds of the file's timecode.
 pub fn Evidence.span(self) -> Int { seconds_between(@early.file, @late.file) }
+
+// The tolerance in the picture's frames, for a correction with this ratio.
+pub fn Evidence.allowance(self, ratio: Fraction) -> Int {
+  claim result >= @tolerance
+  claim if ratio.top <= ratio.bottom {
+    result == @tolerance
+  } else {
+    -ratio.bottom < 2 * (result * ratio.bottom - @tolerance * ratio.top) <= ratio.bottom
+  }
+
+  max(Int(@tolerance), ratio.scale(@tolerance))
+}
 
 pub fn Evidence.allows(self, explanation: Explanation) -> Bool {
   (@file.rate is none or @file.rate == explanation.file)

@@ -33,6 +33,12 @@ pub proof fn scaling_keeps_order(fraction: Fraction, a: Frames, b: Frames) {
   claim if a <= b { fraction.scale(a) <= fraction.scale(b) }
 }
 
+// A count that's out by less than one scales to a number that's out by no more than one does.
+pub proof fn error_scales(fraction: Fraction, count: Frames, exact: Frames) {
+  require (count * fraction.top - exact * fraction.bottom).abs() < fraction.top
+  claim (fraction.scale(count) - exact).abs() <= fraction.scale(1)
+}
+
 // Whether the fraction has the value top / bottom.
 pub spec fn Fraction.equals(self, top: Int, bottom: Int) -> Bool { @top * bottom == top * @bottom }
 

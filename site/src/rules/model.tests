@@ -85,6 +85,12 @@ pub fn frames_on_air(frames: Int, truth: Explanation) -> Int {
   (exact + 0.500_001).floor().to_int() else panic("too large")
 }
 
+// How many of the picture's frames may be missed, if so many of the coarser side's may be.
+pub fn allowance(chosen: Int, truth: Explanation) -> Int {
+  is_file_coarser = seconds_on_air(1, truth) > 1.0 / fps(truth.picture)
+  if is_file_coarser { frames_on_air(chosen, truth) } else { chosen }
+}
+
 pub fn convert(cue: Label, truth: Explanation, pin: Meeting) -> Label? {
   distance = frames_on_air(try frames_between(pin.file, cue, truth.file), truth)
   label_of((try frame_of(pin.picture, truth.picture)) + distance, truth.picture)

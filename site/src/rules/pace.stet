@@ -36,14 +36,15 @@ pub fn minutes_to_separate(trials: [Trial], evidence: Evidence) -> Int? {
 
 // How many milliseconds of drift could go unnoticed.
 fn leeway(evidence: Evidence) -> Int {
-  // The tolerance is allowed on both sides of the late cue.
+  // The tolerance is allowed on both sides of the late cue, in frames that may be the longest.
   tolerated = Rate.fps_23_976.milliseconds(2 * Int(evidence.tolerance))
 
   // Frame 23 may be anywhere from 0.38 to 0.96 of the way through its second, if the rate is
   // unknown.
   unknown_rates = [evidence.file, evidence.picture].count(clues => clues.rate is none)
 
-  // Drop-frame labels wander a little round the clock, and each cue is rounded to a frame.
+  // Drop-frame labels wander a little round the clock, and each cue and allowance is rounded to a
+  // frame.
   wander = 300
   tolerated + 600 * unknown_rates + wander
 }

@@ -2,6 +2,7 @@ import ./correction { Correction, Meeting }
 import ./evidence { Clues }
 import ./explanation { Explanation }
 import ./helpers { seen }
+import ./model
 import ./ranking { rank }
 import ./sheet { Tolerance }
 
@@ -60,9 +61,10 @@ test "the advice holds for any gap and tolerance, with cues that are as far out 
     picture_anchor: frames.1,
   }
 
+  allowed = model.allowance(tolerance, truth)
   mistimed = [slips.0, slips.1].map(slip => Correction {
     ..correction,
-    picture_anchor: Int(frames.1) + Int(slip) % (2 * Int(tolerance) + 1) - tolerance,
+    picture_anchor: Int(frames.1) + Int(slip) % (2 * allowed + 1) - allowed,
   })
 
   close = Evidence {

@@ -1,5 +1,6 @@
 // Tries every explanation against the evidence, and puts them in order.
 import ./correction { Correction, Meeting }
+import ./counting
 import ./evidence { Evidence }
 import ./explanation { Explanation, all_explanations }
 import ./fraction { Frames }
@@ -28,7 +29,8 @@ pub fn trial_of(explanation: Explanation, evidence: Evidence) -> Trial? {
       and explanation.picture.counting.has(evidence.early.picture)
       and explanation.picture.counting.has(evidence.late.picture))
   claim if result is some(trial) {
-    trial.explanation == explanation and trial.fits == (trial.miss.abs() <= evidence.tolerance)
+    trial.explanation == explanation
+      and trial.fits == (trial.miss.abs() <= evidence.allowance(explanation.ratio()))
   }
 
   claim if result is some(trial) {
@@ -51,7 +53,7 @@ pub fn trial_of(explanation: Explanation, evidence: Evidence) -> Trial? {
   correction = try Correction.pinned(explanation.scaling(), evidence.early)
   moved = try correction.convert(evidence.late.file)
   miss = picture.distance(try picture.frame_of(evidence.late.picture), moved.picture_frame)
-  fits = miss.abs() <= evidence.tolerance
+  fits = miss.abs() <= evidence.allowance(correction.scaling.ratio)
   assumed = evidence.assumptions(explanation).size
   Trial { explanation, correction, predicted: moved.label, miss, fits, assumed }
 }
@@ -83,6 +85,18 @@ pub proof fn true_explanation_fits(
       and file.distance(first, last) == (lag + played * ratio.bottom).floor_div(ratio.top) {
     trial_of(truth, evidence)?.fits == true
   }
+
+  correction = Correction.pinned(truth.scaling(), evidence.early) else return
+  moved = correction.convert(evidence.late.file) else return
+  if moved.file_distance != (lag + played * ratio.bottom).floor_div(ratio.top) { return }
+
+  // The file's distance is out by less than one of its frames, which is always allowed.
+  prove (moved.file_distance * ratio.top - played * ratio.bottom).abs() < ratio.top
+  fraction.error_scales(ratio, moved.file_distance, played)
+  fraction.scaling_keeps_order(ratio, 1, evidence.tolerance)
+  prove (moved.picture_distance - played).abs() <= evidence.allowance(ratio)
+  start = correction.picture_anchor
+  counting.no_way_is_shorter(picture, start + played, start + moved.picture_distance)
 }
 
 // A miss of one frame may be a slip of the eye, so an assumption counts for as much.
@@ -116,7 +130,7 @@ pub fn rank(evidence: Evidence) -> List<Trial> {
 
   claim every trial in result {
     miss_at(evidence.late, trial.correction) == trial.miss
-      and trial.fits == (trial.miss.abs() <= evidence.tolerance)
+      and trial.fits == (trial.miss.abs() <= evidence.allowance(trial.correction.scaling.ratio))
   }
 
   // Those that fit come first, and then those with lower scores.

@@ -1,6 +1,7 @@
 import ./evidence { Clues }
 import ./helpers { seen }
 import ./model
+import ./rate { Rate }
 
 fn fitting(evidence: Evidence) -> List<Text> {
   diagnose(evidence).filter(finding => finding.trial.fits).map(finding => {
@@ -25,6 +26,20 @@ test "a miss of just the tolerance fits, and one more doesn't" {
   expect fitting(seen("{late};13", :fps_29_97_df)) == ["29.97 NDF or 30: 2"]
   expect fitting(seen("{late};18", :fps_29_97_df)).is_empty()
   expect fitting(seen("{late};12", :fps_29_97_df)).is_empty()
+}
+
+test "the allowance is counted in the coarser side's frames" {
+  (file, picture, most) = each(
+    (Rate.fps_25, Rate.fps_50, 4),
+    (Rate.fps_50, Rate.fps_25, 2),
+    (Rate.fps_24, Rate.fps_25, 2),
+  )
+  fits = [most, most + 1].map(late => {
+    cues = seen("01:00:00:00 01:00:00:00 01:50:00:00 01:50:00:0{late}", picture)
+    rank(Evidence { ..cues, file: Clues { rate: file } }).any(trial => trial.fits)
+  })
+
+  expect fits == [true, false]
 }
 
 test "cues a second apart rule nothing out, and the plain offset leads" {
@@ -132,7 +147,7 @@ test "the rows agree with the model on every explanation" (
         and model.frames_between(evidence.late.picture, predicted, explanation.picture)
           is some(miss) {
       expect shown.map(it => (it.predicted, it.miss, it.fits))
-        == [(predicted, miss, miss.abs() <= tolerance)]
+        == [(predicted, miss, miss.abs() <= model.allowance(tolerance, explanation))]
     } else {
       expect shown.is_empty()
     }

@@ -91,6 +91,9 @@ view Choice(place: Int, finding: Finding, evidence: Evidence, is_chosen: Bool) {
         ", {explanations.cause(@explanation)}"
       </span>
       if not @assumed.is_empty() { <small class="assumed">"Assumes {@assumed}."</small> }
+      if explanations.larger_allowance(finding.trial, evidence) is some(note) {
+        <small class="allowance">{note}</small>
+      }
       if not finding.twins.is_empty() {
         <small class="twins">{explanations.twins(finding.twins)}</small>
       }

@@ -73,3 +73,18 @@ test "cues that are typed as bare digits don't count against drop-frame" {
   enter(tab, "01004802 01004802 01581000 01580615", "29.97 NDF")
   expect tab.texts(css(".choice"))[0] == "No. 1 29.97 DF → 29.97 NDF, drop-frame mix-up"
 }
+
+test "a row says so just when it fits only by the larger allowance" {
+  note = "Fits only by the larger allowance: 3 picture frames, for 1 frame of the file."
+  tab = open_tab("/")
+  enter(tab, "01:00:46:12 01:00:46;32 01:55:52:03 01:55:55;28", "59.94 DF")
+  tab.type("Frame rate of the file", "23.976")
+  tab.type("Allow a miss of", "1 frame: both cues are on cuts")
+
+  // The late cue is predicted at frame 30.
+  for frame in 26..=34 {
+    tab.type("Late cue in the picture", "01:55:55;{frame}")
+    expect (frame, tab.texts(css(".allowance")).join(""))
+      == (frame, if frame is 27 | 28 | 32 | 33 { note } else { "" })
+  }
+}

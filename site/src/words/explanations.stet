@@ -60,6 +60,13 @@ pub fn twins(others: [Explanation]) -> Text {
   "Same correction as {others.map(other => name(other)).join("; ")}."
 }
 
+// Returns none unless the trial fits only because the file's frames are the coarser.
+pub fn larger_allowance(trial: Trial, evidence: Evidence) -> Text? {
+  if not trial.fits or trial.miss.abs() <= evidence.tolerance { return none }
+  allowance = evidence.allowance(trial.correction.scaling.ratio)
+  "Fits only by the larger allowance: {allowance} picture frames, for {amounts.frames(evidence.tolerance)} of the file."
+}
+
 fn speed_change(speed: Fraction) -> Text {
   percent = 100.0 * F64((speed.top - speed.bottom).abs()) / F64(speed.bottom)
   direction = if speed.top > speed.bottom { "sped up" } else { "slowed down" }
