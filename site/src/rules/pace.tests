@@ -81,3 +81,49 @@ test "the advice holds for any gap and tolerance, with cues that are as far out 
   left = fitting(Evidence { ..close, late })
   expect not left.is_empty() and left.all(trial => is_same_pace(trial, left[0]))
 }
+
+// In seconds of the picture's labels: how far the late cue moves for a second of the file's labels,
+// and for one frame of each side, and how far from there it may be seen and still fit.
+data Reach { second: F64, file_frame: F64, picture_frame: F64, miss: F64 }
+
+fn reach_of(explanation: Explanation, evidence: Evidence) -> Reach {
+  ratio = explanation.ratio()
+  picture_frame = 3600.0 / F64(model.frames_before(60, explanation.picture))
+  file_frame = picture_frame * F64(ratio.top) / F64(ratio.bottom)
+  second = file_frame * F64(model.frames_before(60, explanation.file)) / 3600.0
+  miss = picture_frame * (F64(evidence.allowance(ratio)) + 0.5)
+  Reach { second, file_frame, picture_frame, miss }
+}
+
+// How far one side's labels can favor one reading of them over another. Its two cues may be at
+// opposite ends of their seconds, and of drop-frame's wander, which spans 1.8 minutes' skips.
+fn disagreement(a: Rate, a_frame: F64, b: Rate, b_frame: F64) -> F64 {
+  highest = F64(min(a.counting.base, b.counting.base) - 1)
+  wander = 1.8 * (F64(a.counting.skips) * a_frame - F64(b.counting.skips) * b_frame).abs()
+  highest * (a_frame - b_frame).abs() + wander
+}
+
+// Drawn cues seldom have everything against them at once, so this works out that worst case.
+test "no cues that are as far apart as the leeway calls for can suit two paces" {
+  set_time_limit(120s)
+  evidence = Evidence {
+    ..seen("01:00:00:00 01:00:00:00 01:00:01:00 01:00:01:00", none),
+    file: Clues { rate: each([none] + Rate.all.map(rate => some(rate))) },
+    picture: Clues { rate: each([none] + Rate.all.map(rate => some(rate))) },
+    tolerance: each(Tolerance.all).frames,
+  }
+
+  tried = all_explanations().filter(it => evidence.allows(it))
+  reaches = tried.map(it => (it, pace(it), reach_of(it, evidence)))
+  for (a, a_pace, x) in reaches {
+    for (b, b_pace, y) in reaches {
+      if a_pace - b_pace < least_real_gap { continue }
+      seconds = 3600.0 * F64(leeway(evidence)) / F64(a_pace - b_pace)
+      worst = x.miss
+        + y.miss
+        + disagreement(a.file, x.file_frame, b.file, y.file_frame)
+        + disagreement(a.picture, x.picture_frame, b.picture, y.picture_frame)
+      expect seconds * (x.second - y.second).abs() > worst
+    }
+  }
+}
