@@ -93,3 +93,25 @@ test "the working shows pulldown, and a picture that passes midnight" {
     "36,000 = 1,200 s × 30 + 0, which is 00:20:00:00",
   ]
 }
+
+test "a skipped label with a semicolon is refused, though the row in use is non-drop" {
+  tab = open_tab("/")
+  enter(tab, "01:00:48:02 01:00:48;02 01:58:07:11 01:58:10;27", "29.97 DF")
+  expect tab.is_checked("29.97 NDF → 29.97 DF, drop-frame mix-up")
+  tab.type("Cue to convert", "01:31:00;00")
+  expect tab.texts(css("output")) == ["--:--:--:--"]
+  expect tab.texts(css(".complaint")) == [
+    "Drop-frame skips this label: 01:30:59;29 is followed by 01:31:00;02. If this isn't drop-frame, use colons.",
+  ]
+
+  for (cue, answer) in [
+    ("01:31:00:00", "01:31:01;26"), ("01:30:00;00", "01:30:01;24"), ("01:31:00;02", "01:31:01;28"),
+  ] {
+    tab.type("Cue to convert", cue)
+    expect tab.texts(css("output")) == [answer]
+  }
+
+  tab.click("59.94 NDF → 29.97 DF, same speed")
+  expect tab.texts(css("output")) == ["--:--:--:--"]
+  expect tab.has_text(css(".complaint"), "01:30:59;59 is followed by 01:31:00;04.")
+}

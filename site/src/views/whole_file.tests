@@ -172,3 +172,16 @@ test "each way of losing the captions is guarded, just when they have work that'
   is_guarded = tab.browser_messages() == ["Leave site?"] or tab.is_visible("Undo")
   expect is_guarded == (stage is :edited | :edited_again)
 }
+
+test "a skipped label with a semicolon refuses its file, until a rate that has it is chosen" {
+  tab = with_file("01:30:00;00 One\n01:31:00;00 Two")
+  enter(tab, "01:00:48:02 01:00:48;02 01:58:07:11 01:58:10;27", "29.97 DF")
+  expect tab.texts(css(".complaint")) == [
+    "Line 2, 01:31:00;00. Drop-frame skips this label: 01:30:59;29 is followed by 01:31:00;02. If this isn't drop-frame, use colons.",
+  ]
+  expect not tab.is_visible("Download")
+
+  tab.type("Frame rate of the file", "29.97 NDF")
+  tab.click("Download")
+  expect tab.downloads()[0].text() == "01:30:01;24 One\n01:31:01;26 Two"
+}
