@@ -73,6 +73,14 @@ pub fn frame_of(label: Label, rate: Rate) -> Int? {
   frames_before(minute, rate) + place
 }
 
+// Whether a cue is converted when the file is read at this rate, which the captioner may not have
+// chosen.
+pub fn is_converted(cue: Label, has_semicolon: Bool, rate: Rate, is_chosen: Bool) -> Bool {
+  skipped = if facts(rate).labels == 60 { [0, 1, 2, 3][..] } else { [0, 1][..] }
+  is_skipped = cue.minutes % 10 != 0 and cue.seconds == 0 and skipped.has(cue.frames)
+  frame_of(cue, rate) is not none and (is_chosen or not (has_semicolon and is_skipped))
+}
+
 // This goes the shorter way round the clock, and forward if both are as long.
 pub fn frames_between(from: Label, to: Label, rate: Rate) -> Int? {
   (gap, day) = ((try frame_of(to, rate)) - (try frame_of(from, rate)), frames_before(24 * 60, rate))

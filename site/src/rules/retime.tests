@@ -1,3 +1,4 @@
+import ./evidence { Clues, Evidence }
 import ./explanation { Explanation }
 import ./helpers { at, pin_at, seen, slips_of, trial_at }
 import ./model
@@ -243,6 +244,24 @@ test "no letter that's typed into a cue gets it read as another cue" {
   for slip in slips_of(label).filter(it => it.lower_ascii() != it.upper_ascii()) {
     if to_drop_frame("{before}{slip} Two") is :corrected(text, _) {
       expect text.contains(meant) or not doubts_in(text).is_empty()
+    }
+  }
+}
+
+test "a label near a skip refuses its file just when it should, under any rate and any marks" {
+  (rate, is_chosen) = (each(Rate.all), each(true, false))
+  evidence = Evidence {
+    ..seen("01:00:00:00 01:00:00:00 02:00:00:00 02:00:00:00", none),
+    file: Clues { rate: if is_chosen { rate } else { none } },
+  }
+
+  explanation = Explanation { file: rate, picture: :fps_25, transfer: :same_speed }
+  trial = trial_of(explanation, evidence) else panic("every rate has these labels")
+  for clock in ["01:31:00:", "01:31:00;", "01;31:00:", "01:30:00;", "01:31:01;"] {
+    for frames in 0..=4 {
+      written = "{clock}0{frames}"
+      expect (written, retime("01:00:00:00 {written}", trial) is :corrected(_, _))
+        == (written, model.is_converted(at(written), written.has(';'), rate, is_chosen))
     }
   }
 }

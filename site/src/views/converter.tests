@@ -1,5 +1,8 @@
 import test_tabs { css, open_tab }
 import ../helpers { enter }
+import ../rules/helpers as rule_helpers { at }
+import ../rules/model
+import ../rules/rate { Rate }
 
 with test_tabs
 
@@ -114,4 +117,33 @@ test "a skipped label with a semicolon is refused, though the row in use is non-
   tab.click("59.94 NDF → 29.97 DF, same speed")
   expect tab.texts(css("output")) == ["--:--:--:--"]
   expect tab.has_text(css(".complaint"), "01:30:59;59 is followed by 01:31:00;04.")
+}
+
+test "whichever row is in use, no row answers for a skipped label unless its rate was chosen" {
+  set_time_limit(120s)
+  given = each("Not sure: try them all", "29.97 NDF", "59.94 DF", "60")
+  tab = open_tab("/")
+  enter(tab, "01:00:00:00 01:00:00:00 01:00:01:00 01:00:01:00", "25")
+  tab.type("Frame rate of the file", given)
+
+  // With cues this close, every row fits.
+  names = tab.texts(css(".name")).map(it => "{it.cut(' ').1?.cut(' ').1 else ""}")
+  rates = names.map(name => {
+    Rate.all.first_where(rate => name.starts_with("{rate.title} →")) else panic("unreadable")
+  })
+
+  cue = each("01:31:00;01", "01:31:00;02", "01:31:00;03", "01:31:00;04", "01:31:00:01")
+  tab.type("Cue to convert", cue)
+  answered = rates.map(rate => model.is_converted(at(cue), cue.has(';'), rate, rate.title == given))
+  for row, name in names {
+    tab.click(name)
+    expect (name, tab.texts(css("output")) != ["--:--:--:--"]) == (name, answered[row])
+    if answered[row] {
+      listed = tab.texts(css(".answers li")).filter(it => not it.starts_with("no such cue"))
+      places = listed.flat_map(
+        it => it.replace(",", "").split(' ').list().filter_map(word => word.to_int())
+      )
+      expect List.filled_by(names.size, i => places.has(i + 1)) == answered
+    }
+  }
 }
