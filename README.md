@@ -13,8 +13,6 @@ It's written in Stet, whose pages are experimental. It has only been tried in Ch
 - **Should a single cue say which day it's on?** One that's 13 hours after the early cue is taken to
   be 11 hours before it, and so is out by a day's drift. Only the working shows that. The same goes
   for a file that has no cue for over 12 hours.
-- **Should a semicolon overrule a rate that the page only guessed?** With a non-drop row in use, the
-  converter and a file accept `01:31:00;00`, which the form refuses while the rate is "Not sure".
 - **Should columns that are separated by semicolons be read?** `1;01:30:10:00;01:30:12:00` is
   refused as one mistyped timecode.
 
@@ -42,7 +40,11 @@ you leave, and offers Undo when another file replaces it.
 - **Labels that drop-frame skips are refused.** A rate that's been chosen decides this, however the
   label is punctuated. With no rate, a skipped label is refused if it has a semicolon, and otherwise
   rules out the drop-frame rates. Frames 02 and 03, which only 59.94 skips, are refused if the other
-  cue has a frame of 30 or more. A cue to convert, or a file, goes by the rate of the row in use.
+  cue has a frame of 30 or more.
+- **A guessed rate doesn't overrule a semicolon.** A cue to convert, or a file, needs labels that
+  the row's file rate has. While the file's rate is "Not sure", a skipped label with a semicolon is
+  refused whichever row is in use. That's frames 00 and 01, and also 02 and 03 where the row's file
+  rate is 59.94 or 60. In the list of where each explanation would put a cue, each row goes by this.
 - **All the explanations that fit are shown.** An explanation is a rate for each side, with the
   program either at its old speed, or sped up or slowed down to suit the new rate. It's lined up at
   the early cue, and fits if it misses the late one by no more than you allow. Those that call for
@@ -79,8 +81,9 @@ words/working.stet. No claim says what a view passes to these rules, or what it 
 - **Typing.** Text is accepted just when it spells a label that the rules above allow, and it's read
   as that label. It goes to a frame and back to text that reads the same. The form hands on each
   label and rate as it was entered, just when all four labels are accepted and in order. With no
-  rate, two cues that have semicolons are only accepted if some drop-frame rate has both. Which
-  reason a refusal gives is only tested.
+  rate, two cues that have semicolons are only accepted if some drop-frame rate has both. A
+  cue to convert, or one in a file, is never accepted with a semicolon in a skipped label, unless
+  you chose a rate that has it. Which reason a refusal gives is only tested.
 - **Rates and ratios.** Each rate, and each explanation's ratio and speed, are those that follow
   from standard.stet. That file writes the standards out a second time, and is taken on trust.
 - **Converting.** A converted cue gets a label that the picture really has, within half a frame of

@@ -3,8 +3,6 @@ import router
 import widgets/toasts
 import ./examples { Example }
 import ./job { Job }
-import ./rules/correction { Conversion }
-import ./rules/entry { read_entry }
 import ./rules/ranking { Finding, diagnose }
 import ./rules/sheet { Sheet }
 
@@ -28,12 +26,7 @@ pub live fitting = @findings.filter(finding => finding.trial.fits)
 pub live chosen =
   @findings.get(if 1 <= @state.place <= @findings.size { @state.place - 1 } else { 0 })
 
-pub live cue_entry = read_entry(@cue, @chosen?.trial.explanation.file)
-pub live conversion = convert_cue()
-
-fn convert_cue() -> Conversion? {
-  (try @chosen).trial.correction.convert(try @cue_entry.label())
-}
+pub live conversion = @chosen?.trial.convert(@cue)
 
 // A choice that was made on the old evidence mustn't hide what the new evidence says.
 pub fn fill_in(changed: Sheet) {

@@ -51,6 +51,18 @@ pub fn read_entry(text: Str, rate: Rate?) -> Entry {
   :accepted(label)
 }
 
+// Reads a label at a rate that's only a guess, and so doesn't overrule a semicolon.
+pub fn read_at_guessed_rate(text: Str, rate: Rate) -> Entry {
+  entry = read_entry(text, rate)
+  label = entry.label() else return entry
+  dropping: Counting = if rate.counting.base == 60 { :by_60_drop } else { :by_30_drop }
+  if has_semicolon(text) and dropping.is_skipped(label) {
+    return :refused(:skipped(label, dropping, true))
+  }
+
+  entry
+}
+
 // The ways to type a label: 01004802, 1:00:48:02 and 01:00:48:02, with a semicolon for any colon.
 pub spec fn spells(text: [u8], label: Label) -> Bool {
   if text.size == 8 {

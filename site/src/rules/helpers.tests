@@ -31,8 +31,10 @@ pub fn pin_at(frames: (u32, u32), truth: Explanation) -> Meeting {
   }
 }
 
+// The file's rate has been chosen.
 pub fn trial_at(pin: Meeting, truth: Explanation) -> Trial {
-  evidence = Evidence { early: pin, late: pin, file: Clues {}, picture: Clues {}, tolerance: 1 }
+  file = Clues { rate: truth.file }
+  evidence = Evidence { early: pin, late: pin, file, picture: Clues {}, tolerance: 1 }
   trial_of(truth, evidence) else panic("the pin isn't valid")
 }
 

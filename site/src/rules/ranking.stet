@@ -1,11 +1,13 @@
 // Tries every explanation against the evidence, and puts them in order.
-import ./correction { Correction, Meeting }
+import ./correction { Conversion, Correction, Meeting }
 import ./counting
+import ./entry { Entry, read_at_guessed_rate, read_entry, spells }
 import ./evidence { Evidence }
 import ./explanation { Explanation, all_explanations }
 import ./fraction { Frames }
 import ./label { Label }
 import ./sheet { Tolerance }
+import ./standard { has_label }
 
 // An explanation that has been pinned at the early cue. `predicted` is where it then puts the late
 // cue, and `miss` is how many frames that is after the place where the cue was seen.
@@ -16,6 +18,7 @@ pub type Trial {
   pub readonly miss: Int,
   pub readonly fits: Bool,
   pub readonly assumed: Size,
+  pub readonly is_file_rate_chosen: Bool,
 }
   claim @correction.scaling == @explanation.scaling()
   claim 0 <= @correction.file_anchor < @correction.scaling.from.frames_per_day()
@@ -41,6 +44,7 @@ pub fn trial_of(explanation: Explanation, evidence: Evidence) -> Trial? {
   claim if result is some(trial) {
     trial.correction.convert(evidence.late.file)?.label == trial.predicted
       and trial.assumed == evidence.assumptions(explanation).size
+      and trial.is_file_rate_chosen == (evidence.file.rate is not none)
   }
 
   claim if result?.correction.scaling is some(scaling) {
@@ -55,7 +59,36 @@ pub fn trial_of(explanation: Explanation, evidence: Evidence) -> Trial? {
   miss = picture.distance(try picture.frame_of(evidence.late.picture), moved.picture_frame)
   fits = miss.abs() <= evidence.allowance(correction.scaling.ratio)
   assumed = evidence.assumptions(explanation).size
-  Trial { explanation, correction, predicted: moved.label, miss, fits, assumed }
+  is_file_rate_chosen = evidence.file.rate is not none
+  Trial {
+    explanation,
+    correction,
+    predicted: moved.label,
+    miss,
+    fits,
+    assumed,
+    is_file_rate_chosen,
+  }
+}
+
+// Reads a cue that's to be converted, whether it's alone or in a file.
+pub fn Trial.read_cue(self, text: Str) -> Entry {
+  spec rate = @explanation.file
+  claim every label: Label {
+    is_skipped = not has_label(:fps_59_94_df, label)
+      and (label.frames <= 1 or rate is :fps_59_94_df | :fps_59_94_ndf | :fps_60)
+    (result == :accepted(label))
+      == (spells(text.trim(), label)
+        and has_label(rate, label)
+        and (@is_file_rate_chosen or not (text.has(';') and is_skipped)))
+  }
+
+  file = @explanation.file
+  if @is_file_rate_chosen { read_entry(text, file) } else { read_at_guessed_rate(text, file) }
+}
+
+pub fn Trial.convert(self, text: Str) -> Conversion? {
+  @correction.convert(try @read_cue(text).label())
 }
 
 spec fn miss_at(meeting: Meeting, correction: Correction) -> Int? {

@@ -1,12 +1,10 @@
 // Corrects every timecode in a caption file, and leaves the rest of its text as it is.
-import ./correction { Conversion }
-import ./entry { Refusal, read_entry }
+import ./entry { Refusal }
 import ./label { Label }
 import ./ranking { Trial }
 import ./scan {
   Span, doubtful_spans, has_label_at, has_no_near_miss, mistyped_spans, timecode_spans,
 }
-import ./rate { Rate }
 
 // A refused label. Lines count from 1, and `start` is where in its line the label begins.
 pub data Problem { line: Size, start: Size, written: Text, refusal: Refusal }
@@ -27,7 +25,7 @@ pub type Retimed =
 pub fn retime(file: Str, trial: Trial) -> Retimed {
   spec originals = file.split('\n').list()
   spec found = originals.sum(line => timecode_spans(line).size)
-  spec is_all_sound = every line in originals { is_sound(line, trial.explanation.file) }
+  spec is_all_sound = every line in originals { is_sound(line, trial) }
   claim (result is :no_timecodes) == (found == 0)
   claim (result is :corrected(_, _))
     == (found > 0 and is_all_sound and first_jump(file, trial) is none)
@@ -58,17 +56,13 @@ pub fn retime(file: Str, trial: Trial) -> Retimed {
 
 // Returns the first two neighboring cues that the correction would tear apart.
 fn first_jump(file: Str, trial: Trial) -> (Label, Label)? {
-  moves = timecode_spans(file).filter_map(span => conversion(file[span.start..span.end], trial))
+  moves = timecode_spans(file).filter_map(span => trial.convert(file[span.start..span.end]))
   for i in 1..moves.size {
     (before, after) = (moves[i - 1], moves[i])
     if trial.correction.jumps_between(before, after) { return (before.cue, after.cue) }
   }
 
   none
-}
-
-fn conversion(written: Str, trial: Trial) -> Conversion? {
-  trial.correction.convert(try read_entry(written, trial.explanation.file).label())
 }
 
 // Finds what's left as it is, since it may be dialogue, though it may also be a mistyped cue.
@@ -85,9 +79,9 @@ pub fn doubts_in(file: Str) -> List<Problem> {
 }
 
 // Whether each of the line's timecodes is accepted, and there's no mistyped one round them.
-spec fn is_sound(line: Str, rate: Rate) -> Bool {
+spec fn is_sound(line: Str, trial: Trial) -> Bool {
   spans = timecode_spans(line)
-  (every span in spans { read_entry(line[span.start..span.end], rate) is :accepted(_) })
+  (every span in spans { trial.read_cue(line[span.start..span.end]) is :accepted(_) })
     and every i in 0..=spans.size { mistyped_spans(line, gap_before(i, spans, line)).is_empty() }
 }
 
@@ -109,7 +103,7 @@ spec fn rewritten_through(count: Int, spans: [Span], line: Str, trial: Trial) ->
 }
 
 spec fn converted(written: Str, trial: Trial) -> Text? {
-  cue = try read_entry(written, trial.explanation.file).label()
+  cue = try trial.read_cue(written).label()
   trial.explanation.picture.counting.write((try trial.correction.convert(cue)).label)
 }
 
@@ -129,7 +123,7 @@ data Fault { start: Size, written: Text, refusal: Refusal }
 
 fn retime_line(line: Str, trial: Trial) -> RetimedLine {
   claim result.count == timecode_spans(line).size
-  claim result.faults.is_empty() == is_sound(line, trial.explanation.file)
+  claim result.faults.is_empty() == is_sound(line, trial)
   claim if result.faults.is_empty() { result.text == rewritten(line, trial) }
 
   spans = timecode_spans(line)
@@ -137,7 +131,7 @@ fn retime_line(line: Str, trial: Trial) -> RetimedLine {
   for done, span in spans {
     invariant copied == gap_before(done, spans, line).start
     invariant faults.is_empty() == every i in 0..done {
-      read_entry(line[spans[i].start..spans[i].end], trial.explanation.file) is :accepted(_)
+      trial.read_cue(line[spans[i].start..spans[i].end]) is :accepted(_)
         and mistyped_spans(line, gap_before(i, spans, line)).is_empty()
     }
 
@@ -146,7 +140,7 @@ fn retime_line(line: Str, trial: Trial) -> RetimedLine {
     faults.append(mistyped(line, Span { start: copied, end: span.start }))
     text.add(line[copied..span.start])
     written = line[span.start..span.end]
-    match read_entry(written, trial.explanation.file) {
+    match trial.read_cue(written) {
       :accepted(cue) => text.add(corrected(cue, trial))
       :refused(refusal) => faults.push(Fault { start: span.start, written, refusal })
     }
@@ -171,11 +165,11 @@ fn corrected(cue: Label, trial: Trial) -> Text {
 }
 
 // In a file that comes back as corrected, no label is left as it was, and nor is a near miss.
-pub proof fn no_cue_is_left_behind(line: Str, rate: Rate) {
+pub proof fn no_cue_is_left_behind(line: Str, trial: Trial) {
   spec spans = timecode_spans(line)
   claim every i in 0..=spans.size {
     gap = gap_before(i, spans, line)
-    if is_sound(line, rate) and mistyped_spans(line, gap) returns _ {
+    if is_sound(line, trial) and mistyped_spans(line, gap) returns _ {
       has_no_near_miss(line, gap.start, gap.end)
         and every at in gap.start..gap.end { not has_label_at(line, at) }
     }

@@ -1,8 +1,10 @@
+import ./entry { read_entry }
 import ./evidence { Clues, Evidence }
 import ./explanation { Explanation }
 import ./helpers { at, pin_at, seen, slips_of, trial_at }
 import ./model
 import ./ranking { rank, trial_of }
+import ./rate { Rate }
 
 fn non_drop_file() -> Trial {
   rank(seen("01:00:00:00 01:00:00;00 02:00:00:27 02:00:04;15", :fps_29_97_df))[0]

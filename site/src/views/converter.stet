@@ -4,7 +4,6 @@ import widgets/tabs
 import ../desk
 import ../rules/answers { answers_for }
 import ../rules/correction { Conversion }
-import ../rules/label { Label }
 import ../rules/ranking { Trial }
 import ../words/working
 import ./cue_form { Complaint, LabelField }
@@ -42,6 +41,7 @@ pub view Converter(trial: Trial) {
 
 view OneCue(trial: Trial) {
   live picture = trial.explanation.picture
+  live entry = trial.read_cue(desk.cue)
   live answer = desk.conversion.map(moved => @picture.counting.write(moved.label))
 
   <div class="stack">
@@ -52,7 +52,7 @@ view OneCue(trial: Trial) {
           name="cue"
           aria-label="Cue to convert"
           text={desk.cue}
-          entry={desk.cue_entry}
+          entry={@entry}
           on.type={desk.type_cue(value)}
         />
       </label>
@@ -93,10 +93,10 @@ view OneCue(trial: Trial) {
         />
       }
     </div>
-    <Complaint name="cue" entry={desk.cue_entry}/>
+    <Complaint name="cue" entry={@entry}/>
     if desk.conversion is some(moved) {
       <Working trial={trial} moved={moved}/>
-      if desk.fitting.size > 1 { <AllAnswers cue={moved.cue}/> }
+      if desk.fitting.size > 1 { <AllAnswers cue={desk.cue}/> }
     }
   </div>
 }
@@ -114,7 +114,7 @@ view Working(trial: Trial, moved: Conversion) {
   </ol>
 }
 
-view AllAnswers(cue: Label) {
+view AllAnswers(cue: Str) {
   <h3>"Where each explanation that fits would put it"</h3>
   <ul class="answers">
     for i, answer in answers_for(cue, desk.fitting) key i {
