@@ -147,3 +147,16 @@ test "whichever row is in use, no row answers for a skipped label unless its rat
     }
   }
 }
+
+test "a cue that lands before the picture's zero keeps its answer, under a warning" {
+  tab = open_tab("/")
+  enter(tab, "00:00:20;00 00:00:16;12 00:50:20;00 00:50:16;12", "29.97 DF")
+  tab.type("Frame rate of the file", "29.97 DF")
+  tab.type("Cue to convert", "00:00:03;17")
+  expect tab.texts(css("output")) == ["23:59:59;29"]
+  expect tab.texts(css(".before-zero"))
+    == ["This cue lands before the picture's zero, at the end of the day before."]
+
+  tab.type("Cue to convert", "00:00:03;18")
+  expect tab.texts(css("output")) == ["00:00:00;00"] and tab.count(css(".before-zero")) == 0
+}

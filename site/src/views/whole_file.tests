@@ -185,3 +185,16 @@ test "a skipped label with a semicolon refuses its file, until a rate that has i
   tab.click("Download")
   expect tab.downloads()[0].text() == "01:30:01;24 One\n01:31:01;26 Two"
 }
+
+test "cues that land before the picture's zero are pointed out, and are still downloaded" {
+  tab = with_file("23:59:50;00 A\n00:00:00;00 B\n00:00:03;17 C\n00:00:03;18 D")
+  enter(tab, "00:00:20;00 00:00:16;12 00:50:20;00 00:50:16;12", "29.97 DF")
+  tab.type("Frame rate of the file", "29.97 DF")
+  expect tab.texts(css(".whole-file .alert")) == [
+    "Check 2 cues that would land before the picture's zero, at the end of the day before. If the picture starts at 00:00:00, the file will be out of order.",
+  ]
+  expect tab.texts(css(".before-zero")) == ["Line 2, 00:00:00;00", "Line 3, 00:00:03;17"]
+
+  tab.click("Download")
+  expect tab.downloads()[0].text() == "23:59:46;12 A\n23:59:56;12 B\n23:59:59;29 C\n00:00:00;00 D"
+}
