@@ -104,6 +104,15 @@ pub fn convert(cue: Label, truth: Explanation, pin: Meeting) -> Label? {
   label_of((try frame_of(pin.picture, truth.picture)) + distance, truth.picture)
 }
 
+// Whether the cue comes before the early one, with midnight between them in the picture alone. Then
+// its label is the lower of the two in the file, and the higher in the picture.
+pub fn lands_before_zero(cue: Label, truth: Explanation, pin: Meeting) -> Bool {
+  landed = convert(cue, truth, pin) else return false
+  (frames_between(pin.file, cue, truth.file) else 0) < 0
+    and cue.write(false) < pin.file.write(false)
+    and landed.write(false) > pin.picture.write(false)
+}
+
 // Plays the picture through the cue's second, and stops at the frame that an uncorrected cue falls
 // in.
 pub fn shown_at(cue: Label, truth: Explanation) -> Label {

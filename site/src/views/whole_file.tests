@@ -1,6 +1,8 @@
 import test_tabs { BrowserTab, css, open_tab }
 import ../helpers { enter }
-import ../rules/helpers as rule_helpers { seen, slips_of }
+import ../rules/explanation { Explanation }
+import ../rules/helpers as rule_helpers { meeting, seen, slips_of }
+import ../rules/model
 import ../rules/ranking { rank }
 
 with test_tabs
@@ -197,4 +199,30 @@ test "cues that land before the picture's zero are pointed out, and are still do
 
   tab.click("Download")
   expect tab.downloads()[0].text() == "23:59:46;12 A\n23:59:56;12 B\n23:59:59;29 C\n00:00:00;00 D"
+}
+
+test "a cue is warned of just when it crosses midnight backward in the picture alone" {
+  set_time_limit(120s)
+  (file_early, picture_early) =
+    (each("00:00:10:00", "10:00:00:00"), each("00:00:04:00", "23:59:58:00"))
+  truth = Explanation { file: :fps_24, picture: :fps_25, transfer: :same_speed }
+  pin = meeting(file_early, picture_early)
+  start = model.frame_of(pin.file, truth.file) else panic("the cue is valid")
+  cues = [-7200, -241, -240, -97, -96, -1, 0, 48, 7200].map(
+    step => model.label_of(start + step, truth.file)
+  )
+  late = cues[cues.size - 1]
+  seen_at = model.convert(late, truth, pin) else panic("the cue is valid")
+
+  tab = with_file(cues.map(cue => cue.write(false)).join("\n"))
+  enter(tab, "{file_early} {picture_early} {late.write(false)} {seen_at.write(false)}", "25")
+  tab.type("Frame rate of the file", "24")
+  listed = tab.texts(css(".before-zero"))
+  tab.click("To any cue")
+  for i, cue in cues {
+    (written, is_due) = (cue.write(false), model.lands_before_zero(cue, truth, pin))
+    tab.type("Cue to convert", written)
+    expect (written, listed.has("Line {i + 1}, {written}"), tab.is_visible(css(".before-zero")))
+      == (written, is_due, is_due)
+  }
 }
