@@ -57,6 +57,9 @@ you leave, and offers Undo when another file replaces it.
   count against drop-frame, a semicolon against non-drop, and bare digits against neither.
 - **Timecode goes round at midnight.** Every cue is taken to be within 12 hours of the early one. A
   file that runs past that point, from one cue to the next, is refused unless nothing drifts.
+- **A cue that lands before the picture's zero is warned of.** That's one before the early cue, with
+  midnight between the two in the picture and not in the file. It keeps its answer, on the day
+  before. In a file, such cues are counted, marked and listed, and the file can still be downloaded.
 - **A file is corrected whole or not at all.** Only its HH:MM:SS:FF timecodes change. The download
   has the line endings and any byte-order mark of the last file that was opened, though mixed
   endings become LF if you edit it. SRT and WebVTT times aren't converted. Where the picture has
@@ -88,7 +91,9 @@ words/working.stet. No claim says what a view passes to these rules, or what it 
   from standard.stet. That file writes the standards out a second time, and is taken on trust.
 - **Converting.** A converted cue gets a label that the picture really has, within half a frame of
   where the exact ratio puts it. The early cue lands exactly. Measured from the early cue, two cues
-  never swap places, as long as both really are within 12 hours of it.
+  never swap places, as long as both really are within 12 hours of it. A cue counts as landing
+  before zero just when it's before the early cue, and its label sorts before that one's in the file
+  and after it in the picture. Finding such cues in a file, and warning of them, are only tested.
 - **The ranking.** An explanation is listed just if it agrees with the rates that you gave, its
   rates have all four labels, and any "new" speed is really new. It's listed once. A row's
   prediction is where its correction puts the late cue, and it fits just when the miss is within its

@@ -1,6 +1,6 @@
 // Moves cues from the file's timecode to the picture's.
-import ./counting { label_comes_back_unchanged }
-import ./explanation { Scaling }
+import ./counting { label_comes_back_unchanged, later_label_is_later_frame }
+import ./explanation { Explanation, Scaling, half_a_day_scales_to_under_a_day }
 import ./fraction { Frames }
 import ./label { Label }
 
@@ -50,6 +50,33 @@ pub fn Correction.jumps_between(self, a: Conversion, b: Conversion) -> Bool {
   (day, ratio) = (@scaling.from.frames_per_day(), @scaling.ratio)
   drifts = day * ratio.top != @scaling.to.frames_per_day() * ratio.bottom
   drifts and (b.file_distance - a.file_distance).abs() > day / 2
+}
+
+// Whether the way back from the pin to the cue passes midnight in the picture, and not in the file.
+pub fn Correction.lands_before_zero(self, moved: Conversion) -> Bool {
+  @picture_anchor + moved.picture_distance < 0 and @file_anchor + moved.file_distance >= 0
+}
+
+// Those are just the earlier cues that sort before the pin in the file, and after it in the
+// picture.
+pub proof fn cue_before_zero_is_out_of_order(explanation: Explanation, at: Meeting, cue: Label) {
+  claim if Correction.pinned(explanation.scaling(), at) is some(correction)
+      and correction.convert(cue) is some(moved) {
+    correction.lands_before_zero(moved)
+      == (moved.file_distance < 0
+        and sorts_before(cue, at.file)
+        and sorts_before(at.picture, moved.label))
+  }
+
+  correction = Correction.pinned(explanation.scaling(), at) else return
+  moved = correction.convert(cue) else return
+  half_a_day_scales_to_under_a_day(explanation, moved.file_distance)
+  later_label_is_later_frame(correction.scaling.from, cue, at.file)
+  later_label_is_later_frame(correction.scaling.to, at.picture, moved.label)
+}
+
+spec fn sorts_before(a: Label, b: Label) -> Bool {
+  (a.whole_seconds(), a.frames) < (b.whole_seconds(), b.frames)
 }
 
 pub proof fn pinned_cue_lands_exactly(scaling: Scaling, at: Meeting) {

@@ -6,8 +6,15 @@ import ./scan {
   Span, doubtful_spans, has_label_at, has_no_near_miss, mistyped_spans, timecode_spans,
 }
 
-// A refused label. Lines count from 1, and `start` is where in its line the label begins.
+// A part of the file to point out. Lines count from 1, and `start` is where in its line it begins.
+pub data Excerpt { line: Size, start: Size, written: Text }
+
+// A refused label.
 pub data Problem { line: Size, start: Size, written: Text, refusal: Refusal }
+
+pub fn Problem.excerpt(self) -> Excerpt {
+  Excerpt { line: @line, start: @start, written: @written }
+}
 
 // The form takes eight bare digits, but in a file they could be any number, so they aren't advised.
 pub fn Problem.message(self) -> Text {
@@ -66,16 +73,24 @@ fn first_jump(file: Str, trial: Trial) -> (Label, Label)? {
 }
 
 // Finds what's left as it is, since it may be dialogue, though it may also be a mistyped cue.
-pub fn doubts_in(file: Str) -> List<Problem> {
-  var doubts = List<Problem>()
+pub fn doubts_in(file: Str) -> List<Excerpt> { excerpts(file, line => doubtful_spans(line)) }
+
+pub fn cues_before_zero(file: Str, trial: Trial) -> List<Excerpt> {
+  excerpts(file, line => timecode_spans(line).filter(span => {
+    trial.convert(line[span.start..span.end]) is some(moved)
+      and trial.correction.lands_before_zero(moved)
+  }))
+}
+
+fn excerpts(file: Str, spans_in: fn(Str) -> List<Span>) -> List<Excerpt> {
+  var found = List<Excerpt>()
   for i, line in file.split('\n').list() {
-    for span in doubtful_spans(line) {
-      written = line[span.start..span.end]
-      doubts.push(Problem { line: i + 1, start: span.start, written, refusal: :misshapen })
+    for span in spans_in(line) {
+      found.push(Excerpt { line: i + 1, start: span.start, written: line[span.start..span.end] })
     }
   }
 
-  doubts
+  found
 }
 
 // Whether each of the line's timecodes is accepted, and there's no mistyped one round them.

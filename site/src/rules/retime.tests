@@ -48,8 +48,7 @@ test "what's in doubt is a cue at the start of a line, and is only pointed out e
     == :refused([Problem { line: 2, start: 1, written, refusal: :misshapen }])
   expect to_drop_frame("01:00:00:00 {written}\nAt {written}")
     == :corrected("01:00:00;00 {written}\nAt {written}", 1)
-  expect doubts_in("01:00:00:00\né {written}, or so")
-    == [Problem { line: 2, start: 3, written, refusal: :misshapen }]
+  expect doubts_in("01:00:00:00\né {written}, or so") == [Excerpt { line: 2, start: 3, written }]
 }
 
 test "every mistyped timecode in a line is listed" {
@@ -191,13 +190,13 @@ test "any jumble is either corrected or has its problems pointed out" (scraps: L
       expect without_labels(text) == without_labels(file)
       expect doubts_in(file).all(doubt => points_into(file, doubt))
     }
-    :refused(problems) => expect problems.all(problem => points_into(file, problem))
+    :refused(problems) => expect problems.all(problem => points_into(file, problem.excerpt()))
   }
 }
 
-fn points_into(file: Str, problem: Problem) -> Bool {
-  line = file.split('\n').list()[problem.line - 1]
-  not problem.written.is_empty() and line[problem.start..].starts_with(problem.written)
+fn points_into(file: Str, excerpt: Excerpt) -> Bool {
+  line = file.split('\n').list()[excerpt.line - 1]
+  not excerpt.written.is_empty() and line[excerpt.start..].starts_with(excerpt.written)
 }
 
 fn without_labels(text: [u8]) -> List<u8> { text.filter(byte => byte is not '0'..='9' | ':' | ';') }
@@ -266,4 +265,18 @@ test "a label near a skip refuses its file just when it should, under any rate a
         == (written, model.is_converted(at(written), written.has(';'), rate, is_chosen))
     }
   }
+}
+
+test "each cue that the model lands before zero is found, wherever it is in its file" (
+  truth: Explanation,
+  frames: (u32, u32),
+  cues: List<Cue>,
+) {
+  pin = pin_at((frames.0, frames.1 / each(1, 10_000)), truth)
+  file = cues.map(cue => cue.written(truth)).join("")
+  found = cues_before_zero(file, trial_at(pin, truth))
+  labels = cues.map(cue => model.label_of(cue.frame, truth.file))
+  expect found.filter_map(it => read_entry(it.written, truth.file).label())
+    == labels.filter(label => model.lands_before_zero(label, truth, pin))
+  expect found.all(it => points_into(file, it))
 }

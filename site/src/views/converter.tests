@@ -155,7 +155,7 @@ test "a cue that lands before the picture's zero keeps its answer, under a warni
   tab.type("Cue to convert", "00:00:03;17")
   expect tab.texts(css("output")) == ["23:59:59;29"]
   expect tab.texts(css(".before-zero"))
-    == ["This cue lands before the picture's zero, at the end of the day before."]
+    == ["This cue lands before the picture's zero, on the day before."]
 
   tab.type("Cue to convert", "00:00:03;18")
   expect tab.texts(css("output")) == ["00:00:00;00"] and tab.count(css(".before-zero")) == 0

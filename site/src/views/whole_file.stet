@@ -8,7 +8,7 @@ import widgets/toasts
 import ../rules/label { Label }
 import ../rules/packing { Packing, unpack }
 import ../rules/ranking { Trial }
-import ../rules/retime { Problem, doubts_in, retime }
+import ../rules/retime { Excerpt, Problem, cues_before_zero, doubts_in, retime }
 
 // No caption file is this large, but the video that's dropped by mistake is.
 const max_megabytes = 20
@@ -62,10 +62,17 @@ fn open_first(files: [File]) {
 
 pub view WholeFile(trial: Trial) {
   live retimed = retime(@captions.text, trial)
-  live flagged: List<Problem> = match @retimed {
-    :refused(problems) => problems
-    :corrected(_, _) => doubts_in(@captions.text)
-    else => []
+  live is_corrected = @retimed is :corrected(_, _)
+  live doubts: List<Excerpt> = if @is_corrected { doubts_in(@captions.text) } else { [] }
+  live before_zero: List<Excerpt> = if @is_corrected {
+    cues_before_zero(@captions.text, trial)
+  } else {
+    []
+  }
+
+  live flagged = match @retimed {
+    :refused(problems) => problems.map(problem => problem.excerpt())
+    else => (@doubts + @before_zero).sorted_by(it => (it.line, it.start))
   }
 
   <DropZone class="whole-file stack" on.files={open_first(value)}>
@@ -85,7 +92,12 @@ pub view WholeFile(trial: Trial) {
     />
     match @retimed {
       :corrected(text, count) => {
-        if not @flagged.is_empty() { <Doubts doubts={@flagged}/> }
+        <Warning excerpts={@doubts} kind="doubt">
+          "Check {@doubts.size.with_noun("time", "times")} that went uncorrected. If one is a cue and not dialogue, write it as HH:MM:SS:FF."
+        </Warning>
+        <Warning excerpts={@before_zero} kind="before-zero">
+          "Check {@before_zero.size.with_noun("cue that lands", "cues that land")} before the picture's zero, on the day before. If the picture starts at 00:00:00, that puts the file out of order."
+        </Warning>
         <Corrected text={text} count={count} trial={trial}/>
       }
       :refused(problems) => <Problems problems={problems}/>
@@ -99,8 +111,8 @@ pub view WholeFile(trial: Trial) {
   </DropZone>
 }
 
-fn marks(problems: [Problem]) -> List<Mark> {
-  problems.map(it => Mark { line: it.line, start: it.start, end: it.start + it.written.size })
+fn marks(excerpts: [Excerpt]) -> List<Mark> {
+  excerpts.map(it => Mark { line: it.line, start: it.start, end: it.start + it.written.size })
 }
 
 view Corrected(text: Str, count: Int, trial: Trial) {
@@ -128,13 +140,13 @@ view Problems(problems: [Problem]) {
   </div>
 }
 
-view Doubts(doubts: [Problem]) {
+view Warning(excerpts: [Excerpt], kind: Literal, children: view()) {
+  if excerpts.is_empty() { return }
+
   <div role="alert">
-    <p class="alert warning">
-      "Check {doubts.size.with_noun("time", "times")} that went uncorrected. If one is a cue and not dialogue, write it as HH:MM:SS:FF."
-    </p>
-    for i, doubt in doubts[..min(doubts.size, max_problems_listed)] key i {
-      <p class="doubt">"Line {doubt.line}, {doubt.written}"</p>
+    <p class="alert warning">children()</p>
+    for i, excerpt in excerpts[..min(excerpts.size, max_problems_listed)] key i {
+      <p class={kind}>"Line {excerpt.line}, {excerpt.written}"</p>
     }
   </div>
 }

@@ -193,7 +193,7 @@ test "cues that land before the picture's zero are pointed out, and are still do
   enter(tab, "00:00:20;00 00:00:16;12 00:50:20;00 00:50:16;12", "29.97 DF")
   tab.type("Frame rate of the file", "29.97 DF")
   expect tab.texts(css(".whole-file .alert")) == [
-    "Check 2 cues that would land before the picture's zero, at the end of the day before. If the picture starts at 00:00:00, the file will be out of order.",
+    "Check 2 cues that land before the picture's zero, on the day before. If the picture starts at 00:00:00, that puts the file out of order.",
   ]
   expect tab.texts(css(".before-zero")) == ["Line 2, 00:00:00;00", "Line 3, 00:00:03;17"]
 
@@ -225,4 +225,14 @@ test "a cue is warned of just when it crosses midnight backward in the picture a
     expect (written, listed.has("Line {i + 1}, {written}"), tab.is_visible(css(".before-zero")))
       == (written, is_due, is_due)
   }
+}
+
+test "both warnings show together, and each cue is counted and marked, though few are listed" {
+  tab = with_file("00:00:00;00 00:00:02;00 It's 12:30:15\n".repeat(3) + "00:00:04;00")
+  enter(tab, "00:00:20;00 00:00:16;12 00:50:20;00 00:50:16;12", "29.97 DF")
+  [doubts, cues] = tab.texts(css(".whole-file .alert")) else panic("there should be two warnings")
+  expect doubts.starts_with("Check 3 times that") and cues.starts_with("Check 6 cues that")
+  expect tab.count(css(".doubt")) == 3 and tab.count(css(".before-zero")) == 5
+  expect tab.texts(css(".whole-file [class*=mark]")).join(" ")
+    == "00:00:00;00 00:00:02;00 12:30:15 ".repeat(3).trim()
 }
