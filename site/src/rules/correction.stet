@@ -79,6 +79,24 @@ spec fn sorts_before(a: Label, b: Label) -> Bool {
   (a.whole_seconds(), a.frames) < (b.whole_seconds(), b.frames)
 }
 
+// Whichever cue comes first, there's a jump just if something drifts, and measuring both from the
+// pin puts them the long way round the clock from each other.
+pub proof fn jump_is_found_in_either_order(correction: Correction, a: Label, b: Label) {
+  spec (from, to, ratio) =
+    (correction.scaling.from, correction.scaling.to, correction.scaling.ratio)
+  claim if correction.convert(a) is some(first) and correction.convert(b) is some(second) {
+    apart = from.distance(first.file_frame, second.file_frame).abs()
+    is_torn = second.file_distance != first.file_distance + apart
+      and first.file_distance != second.file_distance + apart
+    correction.jumps_between(first, second)
+      == (is_torn and not ratio.equals(to.frames_per_day(), from.frames_per_day()))
+  }
+
+  first = correction.convert(a) else return
+  second = correction.convert(b) else return
+  counting.short_way_is_kept(from, correction.file_anchor, first.file_frame, second.file_frame)
+}
+
 pub proof fn pinned_cue_lands_exactly(scaling: Scaling, at: Meeting) {
   claim if Correction.pinned(scaling, at) is some(correction) {
     correction.convert(at.file)?.label == at.picture

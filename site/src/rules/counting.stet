@@ -1,4 +1,5 @@
 // The ways of giving a label to each frame of a day.
+import ./fraction { Frames }
 import ./label { Label }
 
 // `base` is how many labels a second has. Drop-frame counting leaves out the first `skips` labels
@@ -85,6 +86,13 @@ pub proof fn label_comes_back_unchanged(counting: Counting, label: Label) {
 
 pub proof fn no_way_is_shorter(counting: Counting, from: Int, to: Int) {
   claim counting.distance(counting.wrap(from), counting.wrap(to)).abs() <= (to - from).abs()
+}
+
+pub proof fn short_way_is_kept(counting: Counting, pin: Frames, a: Frames, b: Frames) {
+  spec apart = (counting.distance(pin, b) - counting.distance(pin, a)).abs()
+  claim if apart <= counting.frames_per_day() / 2 { counting.distance(a, b).abs() == apart } by {
+    cases counting
+  }
 }
 
 pub proof fn later_label_is_later_frame(counting: Counting, a: Label, b: Label) {

@@ -206,6 +206,15 @@ test "a file that runs on for more than 12 hours from the early cue isn't correc
     == :out_of_reach(at("12:59:59:00"), at("13:00:01:00"))
 }
 
+fn evening_news() -> Trial {
+  rank(seen("01:00:48;02 01:00:48:02 01:58:10;27 01:58:07:11", :fps_29_97_ndf))[0]
+}
+
+test "a file that goes back over the 12-hour point isn't corrected either" {
+  expect retime("13:10:00;00 Two\n12:50:00;00 One", evening_news())
+    == :out_of_reach(at("13:10:00;00"), at("12:50:00;00"))
+}
+
 // This counts the frames as they're played, and never by the shorter way round the clock.
 test "however long a broadcast is, each cue lands where it's played, or the file is refused" (
   truth: Explanation,
@@ -215,7 +224,8 @@ test "however long a broadcast is, each cue lands where it's played, or the file
 ) {
   minute = model.frames_before(1, truth.file)
   (first, last) = (-(Int(minutes_before) % 900) * minute, Int(minutes_after) % 900 * minute)
-  steps = List.filled_by(31, i => first + (last - first) * i / 30)
+  in_order = List.filled_by(31, i => first + (last - first) * i / 30)
+  steps = if each(false, true) { in_order.reversed() } else { in_order }
   cues = steps.map(step => model.label_of(Int(frames.0) + step, truth.file).write(false))
   retimed = retime(cues.join("\n"), trial_at(pin_at(frames, truth), truth))
 
