@@ -110,7 +110,8 @@ words/working.stet. No claim says what a view passes to these rules, or what it 
   makes of them, and the line that says where the ratio comes from, are only tested.
 - **A whole file.** It's corrected just when it has a timecode, all its timecodes are accepted, and
   it isn't found to have a mistyped one or to run past 12 hours. Each timecode is then converted,
-  and every other byte is kept. No label and no near miss is left among what's kept. Two cues are
+  and every other byte is kept. No label and no near miss is left among what's kept, and nor is a
+  letter that stood for a label's first digit. Two cues are
   found to lie across the 12-hour point just when they do and something drifts, in either order.
   Asking that of each two neighbors, the stricter search at the start of a line, and where a
   complaint points are only tested.

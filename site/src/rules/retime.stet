@@ -3,7 +3,8 @@ import ./entry { Refusal }
 import ./label { Label }
 import ./ranking { Trial }
 import ./scan {
-  Span, doubtful_spans, has_label_at, has_no_near_miss, mistyped_spans, timecode_spans,
+  Span, doubtful_spans, ends_in_lettered_label, has_label_at, has_no_near_miss, mistyped_spans,
+  timecode_spans,
 }
 
 // A part of the file to point out. Lines count from 1, and `start` is where in its line it begins.
@@ -179,13 +180,15 @@ fn corrected(cue: Label, trial: Trial) -> Text {
   trial.explanation.picture.counting.write(moved.label)
 }
 
-// In a file that comes back as corrected, no label is left as it was, and nor is a near miss.
+// In a file that comes back as corrected, no label is left as it was, and nor is a near miss. No
+// label has had a letter left in place of its first digit.
 pub proof fn no_cue_is_left_behind(line: Str, trial: Trial) {
   spec spans = timecode_spans(line)
   claim every i in 0..=spans.size {
     gap = gap_before(i, spans, line)
     if is_sound(line, trial) and mistyped_spans(line, gap) returns _ {
       has_no_near_miss(line, gap.start, gap.end)
+        and not ends_in_lettered_label(line, gap)
         and every at in gap.start..gap.end { not has_label_at(line, at) }
     }
   }

@@ -249,6 +249,19 @@ test "a letter that's typed for the first digit doesn't leave a shorter label" {
     == :refused([Problem { line: 1, start: 0, written: "l0:30:10:00", refusal: :misshapen }])
 }
 
+test "a letter for the first digit is found when its label ends the file" {
+  expect retime("01:30:10;00 l1:30:12;00", evening_news())
+    == :refused([Problem { line: 1, start: 12, written: "l1:30:12;00", refusal: :misshapen }])
+}
+
+test "a letter for the first digit refuses the file, whatever is on either side of its label" {
+  (before, after) =
+    (each("", " ", "01:20:00:00,", "OUT:"), each("", "\n", "\r\n", " ", ",01:40:00:00"))
+  written = "{each("l", "O", "a", "Z")}1:30:12:00"
+  expect to_drop_frame("01:00:10:00\n{before}{written}{after}")
+    == :refused([Problem { line: 2, start: before.size, written, refusal: :misshapen }])
+}
+
 test "no letter that's typed into a cue gets it read as another cue" {
   (label, before) = (each("10:59:07:29", "23:00:00:00"), each("", "01:20:00:00,"))
   meant = corrected(at(label), non_drop_file())

@@ -97,9 +97,11 @@ pub fn mistyped_spans(line: [u8], gap: Span) -> List<Span> {
   require gap.start <= gap.end <= line.size
   claim if result.is_empty() { has_no_near_miss(line, gap.start, gap.end) }
 
+  claim if result.is_empty() { not ends_in_lettered_label(line, gap) }
+
   // Away from the start of a line, just one other thing is suspected.
   claim if has_no_near_miss(line, gap.start, gap.end) and gap.start > 0 {
-    result.is_empty() == (lettered_label(line, gap) is none)
+    result.is_empty() == not ends_in_lettered_label(line, gap)
   }
 
   text = line[..gap.end]
@@ -147,6 +149,11 @@ spec fn is_near_miss(line: [u8], from: Int, to: Int) -> Bool {
     })
     and line[from..to].count(byte => byte is '0'..='9') >= 7
     and line[from..to].count(byte => byte is ':' | ';') >= 2
+}
+
+// Whether the gap's last byte is a letter, and H:MM:SS:FF comes straight after it.
+pub spec fn ends_in_lettered_label(line: [u8], gap: Span) -> Bool {
+  gap.start < gap.end and has_label_at(line, gap.end) and line[gap.end - 1] is 'a'..='z' | 'A'..='Z'
 }
 
 // Finds a label whose first digit is a letter at the gap's end. The rest of l0:30:10:00 is a valid
