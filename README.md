@@ -55,6 +55,8 @@ you leave, and offers Undo when another file replaces it.
 - **Those that fit rank first.** After that, each frame missed and each assumption counts one
   against an explanation. That weighting is a judgment, so each row lists its assumptions. Colons
   count against drop-frame, a semicolon against non-drop, and bare digits against neither.
+- **When several fit,** the verdict is "Too close to call" if cues farther apart would help, and says
+  how far. If they all drift at the same pace, it's "The cues can't settle the rates".
 - **Timecode goes round at midnight.** Every cue is taken to be within 12 hours of the early one. A
   file that runs past that point, from one cue to the next, is refused unless nothing drifts.
 - **A cue that lands before the picture's zero is warned of.** That's one before the early cue, with

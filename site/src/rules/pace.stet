@@ -17,6 +17,9 @@ pub fn is_same_pace(a: Trial, b: Trial) -> Bool {
   (pace(a.explanation) - pace(b.explanation)).abs() < least_real_gap
 }
 
+// If so, cues that are farther apart wouldn't choose among them.
+pub fn all_share_a_pace(trials: [Trial]) -> Bool { trials.all(trial => is_same_pace(trial, trials[0])) }
+
 pub fn any_share_a_pace(trials: [Trial]) -> Bool {
   trials.any(a => trials.count(b => is_same_pace(a, b)) > 1)
 }
@@ -24,7 +27,7 @@ pub fn any_share_a_pace(trials: [Trial]) -> Bool {
 // Returns how many minutes apart the cues should be to leave just one pace, or none if there's only
 // one.
 pub fn minutes_to_separate(trials: [Trial], evidence: Evidence) -> Int? {
-  if trials.all(trial => is_same_pace(trial, trials[0])) { return none }
+  if all_share_a_pace(trials) { return none }
 
   // An explanation that these cues rule out may still fit the next ones.
   rivals = all_explanations().filter(it => evidence.allows(it)).map(pace)

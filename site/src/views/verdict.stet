@@ -2,6 +2,7 @@
 import ../desk
 import ../rules/drift { drift_per_hour, lateness }
 import ../rules/evidence { Evidence }
+import ../rules/pace { all_share_a_pace }
 import ../rules/ranking { Finding, Trial }
 import ../words/amounts
 import ../words/explanations
@@ -34,13 +35,16 @@ view OneFits(finding: Finding) {
 
 view SeveralFit(evidence: Evidence) {
   live count = desk.fitting.sum(finding => 1 + finding.twins.size)
+  live trials = desk.fitting.map(finding => finding.trial)
 
-  <p class="status warning">"Too close to call"</p>
+  <p class="status warning">
+    if all_share_a_pace(@trials) { "The cues can't settle the rates" } else { "Too close to call" }
+  </p>
   <h2 class="headline">
     "{@count} explanations fit, and call for {desk.fitting.size} corrections."
   </h2>
   <p class="story">
-    {explanations.advice(desk.fitting.map(it => it.trial), evidence)}
+    {explanations.advice(@trials, evidence)}
     " All that fit are ranked below."
   </p>
 }

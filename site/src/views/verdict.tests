@@ -83,6 +83,17 @@ test "when all that fit drift alike, the page doesn't ask for more distance" {
   expect tab.is_visible("One correction fits")
 }
 
+test "cues aren't called too close when more distance won't help" {
+  tab = open_tab("/")
+  enter(tab, "01:00:10:05 01:00:10:05 01:58:00:07 01:58:00:07", "Not sure: try them all")
+  expect tab.texts(css(".status")) == ["The cues can't settle the rates"]
+  expect tab.has_text(css(".headline"), "call for 38 corrections.")
+  expect tab.has_text(css(".story"), "more distance won't help")
+
+  tab.click("Cues too close")
+  expect tab.texts(css(".status")) == ["Too close to call"]
+}
+
 test "the formula says what to do past midnight, even if both cues come before it" {
   tab = open_tab("/")
   enter(tab, "23:00:00:00 10:00:00:00 23:50:00:00 10:48:00:00", "25")
