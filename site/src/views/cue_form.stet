@@ -59,8 +59,8 @@ view SideFields(name: Literal, side: Side, on.change: Side) {
         on.type={on.change(Side { ..side, late: value })}
       />
     </label>
-    <Complaint name="{name}-early" entry={side.early_entry()}/>
-    <Complaint name="{name}-late" entry={side.late_entry()}/>
+    <Complaint name="{name}-early" opening="Early cue: " entry={side.early_entry()}/>
+    <Complaint name="{name}-late" opening="Late cue: " entry={side.late_entry()}/>
     <label class="rate">
       "Frame rate"
       <select
@@ -91,8 +91,9 @@ pub view LabelField(name: HtmlName, text: Str, entry: Entry, on.type: Text, ...i
   />
 }
 
-pub view Complaint(name: HtmlName, entry: Entry) {
+// `opening` says which field is meant, where there's more than one.
+pub view Complaint(name: HtmlName, entry: Entry, opening: Str = "") {
   if entry is :refused(refusal) and refusal != :blank {
-    <p id="{name}-complaint" class="complaint" role="alert">{refusal.message()}</p>
+    <p id="{name}-complaint" class="complaint" role="alert">"{opening}{refusal.message()}"</p>
   }
 }
