@@ -41,8 +41,9 @@ polyline {
 .tag { left: calc(100% + 0.6rem); line-height: 1.2; translate: 0 -50% }
 .tag small { display: block; font-size: 0.7rem }
 
-.dot { width: 14px; height: 14px; border: 2px solid #000; border-radius: 50%; background: #fff; translate: -50% -50% }
-.dot span { position: absolute; left: 0.7rem; padding-inline: 0.25rem; color: #fff; text-shadow: 0 0 3px #000 }
+.dot { z-index: 1; width: 14px; height: 14px; border: 2px solid #000; border-radius: 50%; background: #fff; translate: -50% -50% }
+/* The words hide whatever line runs behind them. */
+.dot span { position: absolute; left: 0.7rem; padding-inline: 0.25rem; background: #000; color: #fff; line-height: 1.2 }
 .early-cue span { top: 0.7rem }
 .late-cue span { bottom: 0.7rem }
 .on-right span { left: auto; right: 0.7rem }
