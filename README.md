@@ -5,17 +5,6 @@ out the offset, the frame rate mismatch and the correction. It runs in the brows
 
 It's written in Stet, whose pages are experimental. It has only been tried in Chromium.
 
-## Questions for the owner
-
-- **Should a doubtful time in the middle of a line refuse the file?** `01:30:10:00 01:30:12 Hello`
-  can be downloaded, under a warning, with its second time unchanged. Refusing it would also refuse
-  dialogue that mentions 12:30:15, as already happens at the start of a line.
-- **Should a single cue say which day it's on?** One that's 13 hours after the early cue is taken to
-  be 11 hours before it, and so is out by a day's drift. Only the working shows that. The same goes
-  for a file that has no cue for over 12 hours.
-- **Should columns that are separated by semicolons be read?** `1;01:30:10:00;01:30:12:00` is
-  refused as one mistyped timecode.
-
 ## Using it
 
 1. Enter an early and a late cue, as the file has them and as they belong in the picture. Type
@@ -75,6 +64,15 @@ you leave, and offers Undo when another file replaces it.
   `01.30.10.00` and a label that one keystroke has spoiled, even `10:30-11:45`, refuse the file.
   Further along they may be dialogue, so they're left as they are, and marked under a warning.
 
+## Its limits
+
+- **A doubtful time in the middle of a line only warns.** `01:30:10:00 01:30:12 Hello` can be
+  downloaded with its second time unchanged, since that may be dialogue.
+- **A single cue, or one after a 12-hour gap in a file, is taken to be within 12 hours of the early
+  cue.** One that's 13 hours after it is taken to be 11 hours before, and so is out by a day's drift.
+- **Columns that are separated by semicolons are refused.** `1;01:30:10:00;01:30:12:00` is read as
+  one mistyped timecode.
+
 ## What's proved
 
 These hold for every input, on any call that returns. The claims are in site/src/rules and
@@ -122,8 +120,8 @@ words/working.stet. No claim says what a view passes to these rules, or what it 
 
 Beside those named above:
 
-- The graph, the advice on how far apart the cues should be, the list of where each explanation
-  would put a cue, and the address.
+- The graph, the advice on how far apart the cues should be, the verdict's heading, the list of
+  where each explanation would put a cue, and the address.
 - The warning about doubtful times, keeping a file's line endings and byte-order mark, and guarding
   captions that have been edited.
 - All that's drawn, including that the table lists every row that fits. Page tests read the figures
