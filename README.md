@@ -44,8 +44,8 @@ you leave, and offers Undo when another file replaces it.
 - **Those that fit rank first.** After that, each frame missed and each assumption counts one
   against an explanation. That weighting is a judgment, so each row lists its assumptions. Colons
   count against drop-frame, a semicolon against non-drop, and bare digits against neither.
-- **When several fit,** the verdict is "Too close to call" if cues farther apart would help, and says
-  how far. If they all drift at the same pace, it's "The cues can't settle the rates".
+- **When several fit,** the verdict is "Too close to call" if cues farther apart would help, and
+  says how far. If they all drift at the same pace, it's "The cues can't settle the rates".
 - **Timecode goes round at midnight.** Every cue is taken to be within 12 hours of the early one. A
   file that runs past that point, from one cue to the next, is refused unless nothing drifts.
 - **A cue that lands before the picture's zero is warned of.** That's one before the early cue, with
@@ -69,7 +69,8 @@ you leave, and offers Undo when another file replaces it.
 - **A doubtful time in the middle of a line only warns.** `01:30:10:00 01:30:12 Hello` can be
   downloaded with its second time unchanged, since that may be dialogue.
 - **A single cue, or one after a 12-hour gap in a file, is taken to be within 12 hours of the early
-  cue.** One that's 13 hours after it is taken to be 11 hours before, and so is out by a day's drift.
+  cue.** One that's 13 hours after it is taken to be 11 hours before, and so is out by a day's
+  drift.
 - **Columns that are separated by semicolons are refused.** `1;01:30:10:00;01:30:12:00` is read as
   one mistyped timecode.
 
@@ -84,9 +85,9 @@ words/working.stet. No claim says what a view passes to these rules, or what it 
 - **Typing.** Text is accepted just when it spells a label that the rules above allow, and it's read
   as that label. It goes to a frame and back to text that reads the same. The form hands on each
   label and rate as it was entered, just when all four labels are accepted and in order. With no
-  rate, two cues that have semicolons are only accepted if some drop-frame rate has both. A
-  cue to convert, or one in a file, is never accepted with a semicolon in a skipped label, unless
-  you chose a rate that has it. Which reason a refusal gives is only tested.
+  rate, two cues that have semicolons are only accepted if some drop-frame rate has both. In the
+  converter and in a file, a skipped label with a semicolon is refused, as the rule about a guessed
+  rate says, unless you chose a rate that has it. Which reason a refusal gives is only tested.
 - **Rates and ratios.** Each rate, and each explanation's ratio and speed, are those that follow
   from standard.stet. That file writes the standards out a second time, and is taken on trust.
 - **Converting.** A converted cue gets a label that the picture really has, within half a frame of
@@ -111,10 +112,9 @@ words/working.stet. No claim says what a view passes to these rules, or what it 
 - **A whole file.** It's corrected just when it has a timecode, all its timecodes are accepted, and
   it isn't found to have a mistyped one or to run past 12 hours. Each timecode is then converted,
   and every other byte is kept. No label and no near miss is left among what's kept, and nor is a
-  letter that stood for a label's first digit. Two cues are
-  found to lie across the 12-hour point just when they do and something drifts, in either order.
-  Asking that of each two neighbors, the stricter search at the start of a line, and where a
-  complaint points are only tested.
+  letter that stood for a label's first digit. Two cues are found to lie across the 12-hour point
+  just when they do and something drifts, in either order. Asking that of each two neighbors, the
+  stricter search at the start of a line, and where a complaint points are only tested.
 
 ## What's only tested
 

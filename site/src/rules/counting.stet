@@ -88,9 +88,12 @@ pub proof fn no_way_is_shorter(counting: Counting, from: Int, to: Int) {
   claim counting.distance(counting.wrap(from), counting.wrap(to)).abs() <= (to - from).abs()
 }
 
+// Measuring two frames from a pin keeps the distance between them, if it leaves them within half a
+// day.
 pub proof fn short_way_is_kept(counting: Counting, pin: Frames, a: Frames, b: Frames) {
   spec apart = (counting.distance(pin, b) - counting.distance(pin, a)).abs()
   claim if apart <= counting.frames_per_day() / 2 { counting.distance(a, b).abs() == apart } by {
+    // With the length of the day known, its remainders are quick to prove.
     cases counting
   }
 }

@@ -18,7 +18,9 @@ pub fn is_same_pace(a: Trial, b: Trial) -> Bool {
 }
 
 // If so, cues that are farther apart wouldn't choose among them.
-pub fn all_share_a_pace(trials: [Trial]) -> Bool { trials.all(trial => is_same_pace(trial, trials[0])) }
+pub fn all_share_a_pace(trials: [Trial]) -> Bool {
+  trials.all(trial => is_same_pace(trial, trials[0]))
+}
 
 pub fn any_share_a_pace(trials: [Trial]) -> Bool {
   trials.any(a => trials.count(b => is_same_pace(a, b)) > 1)

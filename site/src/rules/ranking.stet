@@ -271,6 +271,13 @@ pub fn diagnose(evidence: Evidence) -> List<Finding> {
     }
   }
 
+  // Whether an explanation fits follows from its correction.
+  prove every finding in findings {
+    every explanation: Explanation {
+      if finding.covers(explanation) { trial_of(explanation, evidence)?.fits == finding.trial.fits }
+    }
+  }
+
   findings
 }
 
