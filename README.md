@@ -9,8 +9,10 @@ It's written in Stet, whose pages are experimental. It has only been tried in Ch
 
 1. Enter an early and a late cue, as the file has them and as they belong in the picture. Type
    `01:00:48:02`, `01:00:48;02` or `01004802`. Give either frame rate if you know it.
-2. Read the verdict, the graph and the ranking. Choose any row to work with that explanation.
-3. Convert another cue, with the working shown, or correct a whole SCC file or cue list.
+2. If breaks were added or scenes cut, add a segment for each part that follows one. Its early cue
+   is the first one after the break or the cut.
+3. Read the verdict, the graph and the ranking. Choose any row to work with that explanation.
+4. Convert another cue, with the working shown, or correct a whole SCC file or cue list.
 
 The cues are kept in the page's address, so you can reload it or send it on. A caption file isn't
 kept, and never leaves the browser. If you've edited it and not downloaded it, the page asks before
@@ -28,16 +30,22 @@ you leave, and offers Undo when another file replaces it.
 - **Every valid label converts to a whole frame and back unchanged.**
 - **Labels that drop-frame skips are refused.** A rate that's been chosen decides this, however the
   label is punctuated. With no rate, a skipped label is refused if it has a semicolon, and otherwise
-  rules out the drop-frame rates. Frames 02 and 03, which only 59.94 skips, are refused if the other
-  cue has a frame of 30 or more.
+  rules out the drop-frame rates. Frames 02 and 03, which only 59.94 skips, are refused if another
+  of that side's cues has a frame of 30 or more.
+- **A program has from 1 to 20 segments,** which share the rates and the allowance. Each has an
+  early cue, and at least one has a late cue. A missing early cue or half a late cue holds up the
+  diagnosis. On each side, every cue comes after the one before it, and less than 12 hours after the
+  first. All of a side's labels count in ruling out rates, and for punctuation. Segments are only
+  named where there are several.
 - **A guessed rate doesn't overrule a semicolon.** A cue to convert, or a file, needs labels that
   the row's file rate has. While the file's rate is "Not sure", a skipped label with a semicolon is
   refused whichever row is in use. That's frames 00 and 01, and also 02 and 03 where the row's file
   rate is 59.94 or 60. In the list of where each explanation would put a cue, each row goes by this.
 - **All the explanations that fit are shown.** An explanation is a rate for each side, with the
-  program either at its old speed, or sped up or slowed down to suit the new rate. It's lined up at
-  the early cue, and fits if it misses the late one by no more than you allow. Those that call for
-  the very same correction share a row, since no cue could tell them apart.
+  program either at its old speed, or sped up or slowed down to suit the new rate. It covers the
+  whole program, is lined up at each segment's early cue, and fits if it misses no late cue by more
+  than you allow. Its row shows and scores its largest miss, the earliest segment's on a tie. Those
+  that call for the very same correction share a row, since no cue could tell them apart.
 - **The miss that you allow is in the coarser side's frames.** Where a correction's ratio is above
   1, the allowance is multiplied by it, and rounded to the nearest picture frame, halves up. A row
   that fits only by that larger allowance says so. Misses are shown and scored in picture frames.
@@ -45,16 +53,28 @@ you leave, and offers Undo when another file replaces it.
   against an explanation. That weighting is a judgment, so each row lists its assumptions. Colons
   count against drop-frame, a semicolon against non-drop, and bare digits against neither.
 - **When several fit,** the verdict is "Too close to call" if cues farther apart would help, and
-  says how far. If they all drift at the same pace, it's "The cues can't settle the rates".
-- **Timecode goes round at midnight.** Every cue is taken to be within 12 hours of the early one. A
-  file that runs past that point, from one cue to the next, is refused unless nothing drifts.
-- **A cue that lands before the picture's zero is warned of.** That's one before the early cue, with
-  midnight between the two in the picture and not in the file. It keeps its answer, on the day
-  before. In a file, such cues are counted, marked and listed, and the file can still be downloaded.
-- **A file is corrected whole or not at all.** Only its HH:MM:SS:FF timecodes change. The download
-  has the line endings and any byte-order mark of the last file that was opened, though mixed
-  endings become LF if you edit it. SRT and WebVTT times aren't converted. Where the picture has
-  fewer frames than the file, neighboring frames can land on the same one.
+  says how far. It goes by the segment whose cues are farthest apart in the file. If they all drift
+  at the same pace, it's "The cues can't settle the rates".
+- **What was added or cut before a segment** is how far its early cue is in the picture from where
+  the previous segment would put it.
+- **A cue belongs to the last segment whose early cue is at or before it** in the file, or else to
+  the first, and is measured from that early cue. Each early cue lands exactly, and two cues that
+  get answers never swap places, even in different segments.
+- **A cue that would land after the next segment's early cue was cut,** and gets no answer. It
+  refuses its file, where it's counted, marked and listed.
+- **A line with timecodes in different segments is warned of,** since it would hold a caption
+  through a break. Such lines are counted, marked and listed, and the file can still be downloaded.
+- **Timecode goes round at midnight.** Every cue is taken to be within 12 hours of the first early
+  cue. A file that runs past that point, from one cue to the next, is refused, unless there's one
+  segment and nothing drifts.
+- **A cue that lands before the picture's zero is warned of.** That's one before the first early
+  cue, with midnight between the two in the picture and not in the file. It keeps its answer, on the
+  day before. In a file, such cues are counted, marked and listed, and it can still be downloaded.
+- **A file is corrected whole or not at all,** and each of its cues lands where it would alone. Only
+  its HH:MM:SS:FF timecodes change. The download has the line endings and any byte-order mark of the
+  last file that was opened, though mixed endings become LF if you edit it. SRT and WebVTT times
+  aren't converted. Where the picture has fewer frames than the file, neighboring frames can land on
+  the same one.
 - **A mistyped timecode refuses its file.** Anywhere in a line, that's four or more numbers joined
   by marks (colons or semicolons) that aren't a valid label. It's also a *near miss*: seven or more
   digits with two or more marks, run together with any of `. , O o I l`, such as `01:30:10.00`,
@@ -68,11 +88,17 @@ you leave, and offers Undo when another file replaces it.
 
 - **A doubtful time in the middle of a line only warns.** `01:30:10:00 01:30:12 Hello` can be
   downloaded with its second time unchanged, since that may be dialogue.
-- **A single cue, or one after a 12-hour gap in a file, is taken to be within 12 hours of the early
-  cue.** One that's 13 hours after it is taken to be 11 hours before, and so is out by a day's
-  drift.
+- **A single cue, or one after a 12-hour gap in a file, is taken to be within 12 hours of the first
+  early cue.** One that's 13 hours after it is taken to be 11 hours before, and so is out by a day's
+  drift, and by all that was added or cut.
 - **Columns that are separated by semicolons are refused.** `1;01:30:10:00;01:30:12:00` is read as
   one mistyped timecode.
+- **A cue from a cut scene goes unnoticed unless it would land after the next early cue.** The page
+  only knows where a segment starts, and not where the one before it ends.
+- **The form still takes `01:31:00;02` with the rate "Not sure",** and tries the 59.94 NDF and 60
+  rows on it, though the converter refuses it under those rows.
+- **An address still names its row by place.** If a later version ranks the rows differently, an
+  old link can open on another row.
 
 ## What's proved
 
