@@ -30,6 +30,17 @@ pub fn is_after(late: Label, early: Label) -> Bool {
   if gap == 0 { late.frames > early.frames } else { gap < seconds_per_day / 2 }
 }
 
+// Whether there's a cue, and on both sides each comes after all that are before it.
+pub fn are_in_order(cues: [Meeting]) -> Bool {
+  for i, cue in cues {
+    if not cues[..i].all(it => is_after(cue.file, it.file) and is_after(cue.picture, it.picture)) {
+      return false
+    }
+  }
+
+  not cues.is_empty()
+}
+
 pub fn seconds_between(early: Label, late: Label) -> Int {
   (late.whole_seconds() - early.whole_seconds()).floor_mod(seconds_per_day)
 }

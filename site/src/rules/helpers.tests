@@ -31,6 +31,28 @@ pub fn pin_at(frames: (u32, u32), truth: Explanation) -> Meeting {
   }
 }
 
+// How a program was edited. Each part lasts for so many frames of the file, and then so many
+// frames of the picture are added, or cut if that's negative.
+pub data Edits { starts: (u32, u32), parts: List<(u16, i16)> }
+
+// Returns up to 20 early cues. A cut leaves at least a frame of its part, and the program stops
+// short of 12 hours, as the form demands.
+pub fn Edits.pins(self, truth: Explanation) -> List<Meeting> {
+  var pins = [pin_at(@starts, truth)].list(), in_file = 0, in_picture = 0
+  for (length, added) in @parts[..min(@parts.size, 19)] {
+    in_file += 1 + Int(length)
+    in_picture += max(model.frames_on_air(1 + Int(length), truth) + added, 1)
+    if in_file > model.frames_before(719, truth.file) { break }
+    if in_picture > model.frames_before(719, truth.picture) { break }
+    pins.push(Meeting {
+      file: model.label_of(Int(@starts.0) + in_file, truth.file),
+      picture: model.label_of(Int(@starts.1) + in_picture, truth.picture),
+    })
+  }
+
+  pins
+}
+
 // The file's rate has been chosen.
 pub fn trial_at(pin: Meeting, truth: Explanation) -> Trial {
   file = Clues { rate: truth.file }

@@ -104,6 +104,26 @@ pub fn convert(cue: Label, truth: Explanation, pin: Meeting) -> Label? {
   label_of((try frame_of(pin.picture, truth.picture)) + distance, truth.picture)
 }
 
+// The last segment whose early cue is at or before the cue, or else the first. `pins` are the early
+// cues.
+pub fn segment_of(cue: Label, truth: Explanation, pins: [Meeting]) -> Int? {
+  elapsed = try frames_between(pins[0].file, cue, truth.file)
+  starts = pins.filter_map(pin => frames_between(pins[0].file, pin.file, truth.file))
+  starts.find_last_where(start => start <= elapsed) else 0
+}
+
+// Returns none for a cue that would land after the next segment's early cue.
+pub fn convert_among(cue: Label, truth: Explanation, pins: [Meeting]) -> Label? {
+  segment = try segment_of(cue, truth, pins)
+  pin = pins[segment]
+  if pins.get(segment + 1) is some(next) {
+    played = frames_on_air(try frames_between(pin.file, cue, truth.file), truth)
+    if played > try frames_between(pin.picture, next.picture, truth.picture) { return none }
+  }
+
+  convert(cue, truth, pin)
+}
+
 // Whether the cue comes before the early one, with midnight between them in the picture alone. Then
 // its label is the lower of the two in the file, and the higher in the picture.
 pub fn lands_before_zero(cue: Label, truth: Explanation, pin: Meeting) -> Bool {
