@@ -15,8 +15,22 @@ pub fn punctuation_in(typed: Str) -> Punctuation {
 // What's known about one side: its rate, if that was given, and how its labels were punctuated.
 pub data Clues { rate: Rate? = none, punctuation: Punctuation = :bare }
 
+// A part of the program that has no break or cut in it.
+pub data Segment { early: Meeting, late: Meeting? = none }
+
 // `tolerance` is how many of the coarser side's frames an explanation may miss by, and still fit.
-pub data Evidence { early: Meeting, late: Meeting, file: Clues, picture: Clues, tolerance: u8 }
+pub data Evidence { segments: List<Segment>, file: Clues, picture: Clues, tolerance: u8 }
+  where are_in_order(segments.map(it => it.early)) and segments.any(it => it.late is not none)
+
+// The early cues.
+pub fn Evidence.pins(self) -> List<Meeting> { @segments.map(it => it.early) }
+
+// Every cue, in the form's order.
+pub fn Evidence.cues(self) -> List<Meeting> {
+  @segments.flat_map(it => [some(it.early), it.late].filter_map(cue => cue))
+}
+
+pub fn Evidence.has_several(self) -> Bool { @segments.size > 1 }
 
 // Timecode goes round at midnight, so "after" means by less than twelve hours.
 pub fn is_after(late: Label, early: Label) -> Bool {
@@ -45,8 +59,11 @@ pub fn seconds_between(early: Label, late: Label) -> Int {
   (late.whole_seconds() - early.whole_seconds()).floor_mod(seconds_per_day)
 }
 
-// How far apart the two cues are, in seconds of the file's timecode.
-pub fn Evidence.span(self) -> Int { seconds_between(@early.file, @late.file) }
+// How far apart the cues of the widest segment are, in seconds of the file's timecode.
+pub fn Evidence.span(self) -> Int {
+  spans = @segments.filter_map(it => seconds_between(it.early.file, (try it.late).file))
+  spans.max() else panic("some segment has a late cue")
+}
 
 // The tolerance in the picture's frames, for a correction with this ratio.
 pub fn Evidence.allowance(self, ratio: Fraction) -> Int {

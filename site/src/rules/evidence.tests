@@ -33,3 +33,11 @@ test "each assumption is about its own side, and is made just when it's needed" 
   expect made.has(:file_punctuation) != file.title.ends_with(" DF")
   expect made.has(:picture_punctuation) == picture.title.ends_with(" DF")
 }
+
+test "the span is that of the segment whose cues are farthest apart in the file" {
+  evidence = seen(
+    "01:00:00:00 01:00:00:00 01:00:30:00 01:00:50:00, 01:10:00:00 01:12:00:00 01:10:45:00 01:12:45:00, 02:00:00:00 02:00:00:00",
+    none,
+  )
+  expect evidence.span() == 45
+}

@@ -1,4 +1,4 @@
-import ./evidence { Clues, Evidence, punctuation_in }
+import ./evidence { Clues, Evidence, Segment, punctuation_in }
 import ./rate { Rate }
 import ./correction { Meeting }
 import ./explanation { Explanation }
@@ -12,12 +12,17 @@ pub fn meeting(file: Str, picture: Str) -> Meeting {
   Meeting { file: at(file), picture: at(picture) }
 }
 
-// `labels` are the early cue in the file and in the picture, and then the late one.
+// `labels` are the early cue in the file and in the picture, and then any late one. A comma starts
+// another segment.
 pub fn seen(labels: Str, picture_rate: Rate?) -> Evidence {
+  segments = labels.split_text(", ").map(part => {
+    cues = part.split(' ').list().chunks(2).map(pair => meeting(pair[0], pair[1]))
+    Segment { early: cues[0], late: cues.get(1) }
+  })
+
   words = labels.split(' ').list()
   Evidence {
-    early: meeting(words[0], words[1]),
-    late: meeting(words[2], words[3]),
+    segments,
     file: Clues { punctuation: punctuation_in(words[0]) },
     picture: Clues { rate: picture_rate, punctuation: punctuation_in(words[1]) },
     tolerance: 2,
@@ -54,11 +59,14 @@ pub fn Edits.pins(self, truth: Explanation) -> List<Meeting> {
 }
 
 // The file's rate has been chosen.
-pub fn trial_at(pin: Meeting, truth: Explanation) -> Trial {
+pub fn trial_among(pins: [Meeting], truth: Explanation) -> Trial {
+  segments = pins.map(pin => Segment { early: pin, late: pin })
   file = Clues { rate: truth.file }
-  evidence = Evidence { early: pin, late: pin, file, picture: Clues {}, tolerance: 1 }
-  trial_of(truth, evidence) else panic("the pin isn't valid")
+  evidence = Evidence { segments, file, picture: Clues {}, tolerance: 1 }
+  trial_of(truth, evidence) else panic("a pin isn't valid")
 }
+
+pub fn trial_at(pin: Meeting, truth: Explanation) -> Trial { trial_among([pin], truth) }
 
 // Each way to drop a character, swap two, or type a wrong or an extra one.
 pub fn slips_of(label: Str) -> List<Text> {

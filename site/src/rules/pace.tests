@@ -1,5 +1,5 @@
 import ./correction { Correction, Meeting }
-import ./evidence { Clues }
+import ./evidence { Clues, Segment }
 import ./explanation { Explanation }
 import ./helpers { seen }
 import ./model
@@ -18,8 +18,7 @@ test "following the advice leaves just one pace" (
   correction = Correction { scaling: truth.scaling(), file_anchor: start, picture_anchor: offset }
   counting = truth.file.counting
   close = Evidence {
-    early: meeting_after(0, correction),
-    late: meeting_after(20 * counting.base, correction),
+    segments: ending_at(meeting_after(20 * counting.base, correction), correction),
     file: Clues {},
     picture: Clues { rate: if knows_picture { truth.picture } else { none } },
     tolerance: 2,
@@ -27,8 +26,12 @@ test "following the advice leaves just one pace" (
 
   minutes = minutes_to_separate(fitting(close), close) else return
   late = meeting_after(minutes * 60 * counting.base + extra, correction)
-  left = fitting(Evidence { ..close, late })
+  left = fitting(Evidence { ..close, segments: ending_at(late, correction) })
   expect not left.is_empty() and left.all(trial => is_same_pace(trial, left[0]))
+}
+
+fn ending_at(late: Meeting, correction: Correction) -> List<Segment> {
+  [Segment { early: meeting_after(0, correction), late }]
 }
 
 fn meeting_after(frames: Int, correction: Correction) -> Meeting {
@@ -68,8 +71,7 @@ test "the advice holds for any gap and tolerance, with cues that are as far out 
   })
 
   close = Evidence {
-    early: meeting_after(0, correction),
-    late: meeting_after(100 + Int(gaps.0) / each(1, 256), mistimed[0]),
+    segments: ending_at(meeting_after(100 + Int(gaps.0) / each(1, 256), mistimed[0]), correction),
     file: Clues { rate: if given.0 { truth.file } else { none } },
     picture: Clues { rate: if given.1 { truth.picture } else { none } },
     tolerance,
@@ -78,7 +80,7 @@ test "the advice holds for any gap and tolerance, with cues that are as far out 
   minutes = minutes_to_separate(fitting(close), close) else return
   expect minutes * 60 > close.span()
   late = meeting_after(minutes * 60 * counting.base + gaps.1, mistimed[1])
-  left = fitting(Evidence { ..close, late })
+  left = fitting(Evidence { ..close, segments: ending_at(late, correction) })
   expect not left.is_empty() and left.all(trial => is_same_pace(trial, left[0]))
 }
 

@@ -23,7 +23,7 @@ pub data Plot { time: Axis, drift: Axis, curves: List<Curve>, seen: Point }
 
 pub fn Plot.new(evidence: Evidence, findings: [Finding], chosen: Trial) -> Plot {
   time = time_axis(evidence.span())
-  seen = point_of(evidence.late, evidence, chosen)
+  seen = point_of(evidence.cues()[1], evidence, chosen)
   curves = places_to_draw(findings, chosen).map(place => {
     trial = findings[place - 1].trial
     points = List.filled_by(samples + 1, n => sample(evidence, trial, time.high * n / samples))
@@ -53,13 +53,13 @@ fn standing_of(trial: Trial, chosen: Trial) -> Standing {
 }
 
 fn sample(evidence: Evidence, trial: Trial, seconds: Int) -> Point {
-  moved = trial.correction.convert(cue_after(seconds, evidence, trial)) else never
+  moved = trial.timeline.corrections[0].convert(cue_after(seconds, evidence, trial)) else never
   converted_point(moved, evidence, trial)
 }
 
 // Returns the file's label so many seconds after the early cue, or the next that isn't skipped.
 pub fn cue_after(seconds: Int, evidence: Evidence, trial: Trial) -> Label {
-  (early, counting) = (evidence.early.file, trial.correction.scaling.from)
+  (early, counting) = (evidence.segments[0].early.file, trial.timeline.scaling.from)
   label = Label.in_second((early.whole_seconds() + seconds) % seconds_per_day, early.frames)
   counting.label_of(counting.frame_from(label))
 }
@@ -69,9 +69,9 @@ pub fn converted_point(moved: Conversion, evidence: Evidence, trial: Trial) -> P
 }
 
 fn point_of(meeting: Meeting, evidence: Evidence, trial: Trial) -> Point {
-  frames = drift_between(trial.correction.scaling, evidence.early, meeting)
+  frames = drift_between(trial.timeline.scaling, evidence.segments[0].early, meeting)
   Point {
-    seconds: seconds_between(evidence.early.file, meeting.file),
+    seconds: seconds_between(evidence.segments[0].early.file, meeting.file),
     drift: trial.explanation.picture.milliseconds(frames),
   }
 }

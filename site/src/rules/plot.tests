@@ -1,13 +1,17 @@
-import ./evidence { is_after }
+import ./evidence { Clues, Segment, is_after }
 import ./ranking { trial_of }
 import ./explanation { Explanation }
 
 test "the chosen line starts at zero, and stays on the graph with both cues" (
-  evidence: Evidence,
+  cues: (Meeting, Meeting),
+  clues: (Clues, Clues),
+  tolerance: u8,
   explanation: Explanation,
 ) {
   // The form refuses cues that are out of order.
-  if not is_after(evidence.late.file, evidence.early.file) { return }
+  if not is_after(cues.1.file, cues.0.file) { return }
+  segments: List<Segment> = [Segment { early: cues.0, late: cues.1 }]
+  evidence = Evidence { segments, file: clues.0, picture: clues.1, tolerance }
   trial = trial_of(explanation, evidence) else return
   plot = Plot(evidence, [Finding { trial, twins: [] }], trial)
   points = plot.curves[0].points

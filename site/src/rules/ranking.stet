@@ -2,73 +2,115 @@
 import ./correction { Conversion, Correction, Meeting }
 import ./counting
 import ./entry { Entry, read_at_guessed_rate, read_entry, spells }
-import ./evidence { Evidence }
-import ./explanation { Explanation, all_explanations }
+import ./evidence { Evidence, Segment }
+import ./explanation { Explanation, Scaling, all_explanations }
 import ./fraction { Frames }
 import ./label { Label }
 import ./sheet { Tolerance }
 import ./standard { has_label }
+import ./timeline { Timeline }
 
-// An explanation that has been pinned at the early cue. `predicted` is where it then puts the late
-// cue, and `miss` is how many frames that is after the place where the cue was seen.
+// `predicted` is where a segment's late cue is put, and `miss` is how many frames that is after the
+// place where the cue was seen.
+pub data Check { segment: Size, predicted: Label, miss: Int }
+
+// An explanation that has been pinned at each early cue. It has a check for each late cue, and
+// `worst` is the one that it's judged by.
 pub type Trial {
   pub readonly explanation: Explanation,
-  pub readonly correction: Correction,
-  pub readonly predicted: Label,
-  pub readonly miss: Int,
+  pub readonly timeline: Timeline,
+  pub readonly checks: List<Check?>,
+  pub readonly worst: Check,
   pub readonly fits: Bool,
   pub readonly assumed: Size,
   pub readonly is_file_rate_chosen: Bool,
 }
-  claim @correction.scaling == @explanation.scaling()
-  claim 0 <= @correction.file_anchor < @correction.scaling.from.frames_per_day()
-  claim 0 <= @correction.picture_anchor < @correction.scaling.to.frames_per_day()
+  claim @timeline.scaling == @explanation.scaling()
 
-// Returns none if one of the four labels doesn't exist at the explanation's rates.
+// Returns none if one of the labels doesn't exist at the explanation's rates.
 pub fn trial_of(explanation: Explanation, evidence: Evidence) -> Trial? {
-  claim (result is not none)
-    == (explanation.file.counting.has(evidence.early.file)
-      and explanation.file.counting.has(evidence.late.file)
-      and explanation.picture.counting.has(evidence.early.picture)
-      and explanation.picture.counting.has(evidence.late.picture))
+  claim (result is not none) == every segment in evidence.segments {
+    exists_at(explanation, segment.early)
+      and if segment.late is some(late) { exists_at(explanation, late) }
+  }
+
   claim if result is some(trial) {
     trial.explanation == explanation
-      and trial.fits == (trial.miss.abs() <= evidence.allowance(explanation.ratio()))
-  }
-
-  claim if result is some(trial) {
-    Correction.pinned(explanation.scaling(), evidence.early) == trial.correction
-      and miss_at(evidence.late, trial.correction) == trial.miss
-  }
-
-  claim if result is some(trial) {
-    trial.correction.convert(evidence.late.file)?.label == trial.predicted
+      and is_checked(trial, evidence)
       and trial.assumed == evidence.assumptions(explanation).size
       and trial.is_file_rate_chosen == (evidence.file.rate is not none)
   }
 
-  claim if result?.correction.scaling is some(scaling) {
+  claim if result?.timeline.scaling is some(scaling) {
     scaling.from == explanation.file.counting
       and scaling.to == explanation.picture.counting
       and scaling.ratio == explanation.ratio()
   }
 
-  picture = explanation.picture.counting
-  correction = try Correction.pinned(explanation.scaling(), evidence.early)
-  moved = try correction.convert(evidence.late.file)
-  miss = picture.distance(try picture.frame_of(evidence.late.picture), moved.picture_frame)
-  fits = miss.abs() <= evidence.allowance(correction.scaling.ratio)
+  timeline = try Timeline.pinned(explanation.scaling(), evidence.pins())
+  checks = try checks_of(timeline, evidence)
+  worst = largest_miss(checks)
+  fits = worst.miss.abs() <= evidence.allowance(timeline.scaling.ratio)
   assumed = evidence.assumptions(explanation).size
   is_file_rate_chosen = evidence.file.rate is not none
-  Trial {
-    explanation,
-    correction,
-    predicted: moved.label,
-    miss,
-    fits,
-    assumed,
-    is_file_rate_chosen,
+  Trial { explanation, timeline, checks, worst, fits, assumed, is_file_rate_chosen }
+}
+
+fn checks_of(timeline: Timeline, evidence: Evidence) -> List<Check?>? {
+  picture = timeline.scaling.to
+  var checks = List<Check?>()
+  for segment, cues in evidence.segments {
+    if cues.late is some(late) {
+      moved = try timeline.corrections[segment].convert(late.file)
+      miss = picture.distance(try picture.frame_of(late.picture), moved.picture_frame)
+      checks.push(Check { segment, predicted: moved.label, miss })
+    } else {
+      checks.push(none)
+    }
   }
+
+  checks
+}
+
+// A tie goes to the earliest segment.
+fn largest_miss(checks: [Check?]) -> Check {
+  largest = checks.max_by(check => check.map(it => it.miss.abs()) else -1) else none
+  largest else panic("some segment has a late cue")
+}
+
+spec fn exists_at(explanation: Explanation, cue: Meeting) -> Bool {
+  explanation.file.counting.has(cue.file) and explanation.picture.counting.has(cue.picture)
+}
+
+// Each segment is pinned at its own early cue, and checked at any late one. The trial fits just if
+// every miss is allowed, and its worst is the first of the largest.
+spec fn is_checked(trial: Trial, evidence: Evidence) -> Bool {
+  (corrections, worst) = (trial.timeline.corrections, trial.worst)
+  allowance = evidence.allowance(trial.explanation.ratio())
+  corrections.size == evidence.segments.size
+    and trial.checks.size == evidence.segments.size
+    and (every i, segment in evidence.segments {
+      Correction.pinned(trial.explanation.scaling(), segment.early) == corrections[i]
+        and trial.checks[i] == check_at(i, segment.late, corrections[i])
+    })
+    and worst.segment < trial.checks.size
+    and trial.checks[worst.segment] == worst
+    and (every i, check in trial.checks {
+      if check is some(made) {
+        made.miss.abs() <= worst.miss.abs()
+          and if i < worst.segment { made.miss.abs() < worst.miss.abs() }
+      }
+    })
+    and trial.fits == every check in trial.checks {
+      if check is some(made) { made.miss.abs() <= allowance }
+    }
+}
+
+spec fn check_at(segment: Size, late: Meeting?, correction: Correction) -> Check? {
+  (meeting, picture) = (try late, correction.scaling.to)
+  predicted = (try correction.convert(meeting.file)).label
+  miss = picture.distance(try picture.frame_of(meeting.picture), try picture.frame_of(predicted))
+  Check { segment, predicted, miss }
 }
 
 // Reads a cue that's to be converted, whether it's alone or in a file.
@@ -88,40 +130,67 @@ pub fn Trial.read_cue(self, text: Str) -> Entry {
 }
 
 pub fn Trial.convert(self, text: Str) -> Conversion? {
-  @correction.convert(try @read_cue(text).label())
-}
-
-spec fn miss_at(meeting: Meeting, correction: Correction) -> Int? {
-  picture = correction.scaling.to
-  predicted = (try correction.convert(meeting.file)).label
-  picture.distance(try picture.frame_of(meeting.picture), try picture.frame_of(predicted))
+  @timeline.corrections[0].convert(try @read_cue(text).label())
 }
 
 // The picture's two cues are exact, and `played` frames apart, and the file has the frame that's on
 // screen at each. Time goes in ticks: a frame of the file lasts for the ratio's top, and one of the
 // picture for its bottom. The early cue comes `lag` ticks into the file's frame.
+spec fn is_exact(segment: Segment, truth: Explanation, played: Frames, lag: Int) -> Bool {
+  (file, picture, ratio) = (truth.file.counting, truth.picture.counting, truth.ratio())
+  late = segment.late else return exists_at(truth, segment.early)
+  0 <= lag < ratio.top
+    and file.frame_of(segment.early.file) is some(first)
+    and file.frame_of(late.file) is some(last)
+    and picture.frame_of(segment.early.picture) is some(start)
+    and picture.frame_of(late.picture) == picture.wrap(start + played)
+    and file.distance(first, last) == (lag + played * ratio.bottom).floor_div(ratio.top)
+}
+
+// Each segment has its own `played` and its own lag, whatever was added or cut between them.
 pub proof fn true_explanation_fits(
   truth: Explanation,
   evidence: Evidence,
   allowed: Tolerance,
+  played: [Frames],
+  lags: [Int],
+) {
+  require evidence.tolerance == allowed.frames
+  require played.size == evidence.segments.size and lags.size == evidence.segments.size
+  require every i, segment in evidence.segments { is_exact(segment, truth, played[i], lags[i]) }
+  claim trial_of(truth, evidence)?.fits == true
+
+  prove every i, segment in evidence.segments {
+    if Correction.pinned(truth.scaling(), segment.early) is some(correction)
+        and check_at(i, segment.late, correction) is some(check) {
+      check.miss.abs() <= evidence.allowance(truth.ratio())
+    }
+  } by {
+    exact_cues_are_allowed(truth, evidence, i, played[i], lags[i])
+  }
+}
+
+proof fn exact_cues_are_allowed(
+  truth: Explanation,
+  evidence: Evidence,
+  at: Size,
   played: Frames,
   lag: Int,
 ) {
-  spec (file, picture, ratio) = (truth.file.counting, truth.picture.counting, truth.ratio())
+  require evidence.tolerance >= 1 and at < evidence.segments.size
 
-  require evidence.tolerance == allowed.frames and 0 <= lag < ratio.top
+  spec (segment, ratio) = (evidence.segments[at], truth.ratio())
 
-  claim if file.frame_of(evidence.early.file) is some(first)
-      and file.frame_of(evidence.late.file) is some(last)
-      and picture.frame_of(evidence.early.picture) is some(start)
-      and picture.frame_of(evidence.late.picture) == picture.wrap(start + played)
-      and file.distance(first, last) == (lag + played * ratio.bottom).floor_div(ratio.top) {
-    trial_of(truth, evidence)?.fits == true
+  require is_exact(segment, truth, played, lag)
+
+  claim if Correction.pinned(truth.scaling(), segment.early) is some(correction)
+      and check_at(at, segment.late, correction) is some(check) {
+    check.miss.abs() <= evidence.allowance(ratio)
   }
 
-  correction = Correction.pinned(truth.scaling(), evidence.early) else return
-  moved = correction.convert(evidence.late.file) else return
-  if moved.file_distance != (lag + played * ratio.bottom).floor_div(ratio.top) { return }
+  correction = Correction.pinned(truth.scaling(), segment.early) else return
+  late = segment.late else return
+  moved = correction.convert(late.file) else return
 
   // The file's distance is out by less than one of its frames, which is always allowed.
   prove (moved.file_distance * ratio.top - played * ratio.bottom).abs() < ratio.top
@@ -129,16 +198,16 @@ pub proof fn true_explanation_fits(
   fraction.scaling_keeps_order(ratio, 1, evidence.tolerance)
   prove (moved.picture_distance - played).abs() <= evidence.allowance(ratio)
   start = correction.picture_anchor
-  counting.no_way_is_shorter(picture, start + played, start + moved.picture_distance)
+  counting.no_way_is_shorter(truth.picture.counting, start + played, start + moved.picture_distance)
 }
 
 // A miss of one frame may be a slip of the eye, so an assumption counts for as much.
-pub fn Trial.score(self) -> Int { @miss.abs() + @assumed }
+pub fn Trial.score(self) -> Int { @worst.miss.abs() + @assumed }
 
 // Those that fit come first, then those with lower scores, and then those that assume less.
 spec fn may_precede(above: Trial, below: Trial) -> Bool {
   if above.fits != below.fits { return above.fits }
-  (upper, lower) = (above.miss.abs() + above.assumed, below.miss.abs() + below.assumed)
+  (upper, lower) = (above.worst.miss.abs() + above.assumed, below.worst.miss.abs() + below.assumed)
   upper < lower or (upper == lower and above.assumed <= below.assumed)
 }
 
@@ -161,10 +230,7 @@ pub fn rank(evidence: Evidence) -> List<Trial> {
     }
   }
 
-  claim every trial in result {
-    miss_at(evidence.late, trial.correction) == trial.miss
-      and trial.fits == (trial.miss.abs() <= evidence.allowance(trial.correction.scaling.ratio))
-  }
+  claim every trial in result { is_checked(trial, evidence) }
 
   // Those that fit come first, and then those with lower scores.
   claim every i in 1..result.size {
@@ -213,9 +279,9 @@ spec fn Finding.has_no_repeats(self) -> Bool {
 spec fn is_twin(explanation: Explanation, first: Trial, evidence: Evidence) -> Bool {
   trial = trial_of(explanation, evidence) else return false
   is_genuine(trial, evidence)
-    and trial.correction == first.correction
-    and trial.predicted == first.predicted
-    and trial.miss == first.miss
+    and trial.timeline == first.timeline
+    and trial.checks == first.checks
+    and trial.worst == first.worst
     and trial.fits == first.fits
     and may_precede(first, trial)
 }
@@ -249,7 +315,7 @@ pub fn diagnose(evidence: Evidence) -> List<Finding> {
   claim every finding in result { finding.has_no_repeats() }
   claim every j, below in result {
     every above in result[..j] {
-      above.trial.correction != below.trial.correction and every explanation: Explanation {
+      above.trial.timeline != below.trial.timeline and every explanation: Explanation {
         not (above.covers(explanation) and below.covers(explanation))
       }
     }
@@ -266,7 +332,7 @@ pub fn diagnose(evidence: Evidence) -> List<Finding> {
   prove every finding in findings {
     every explanation: Explanation {
       if finding.covers(explanation) {
-        trial_of(explanation, evidence)?.correction == finding.trial.correction
+        trial_of(explanation, evidence)?.timeline == finding.trial.timeline
       }
     }
   }
@@ -290,13 +356,13 @@ fn gather(trials: [Trial]) -> List<Finding> {
 
   claim every trial in trials {
     any finding in result {
-      finding.covers(trial.explanation) and finding.trial.correction == trial.correction
+      finding.covers(trial.explanation) and finding.trial.timeline == trial.timeline
     }
   }
 
   claim every finding in result { trials.has(finding.trial) }
   claim every finding in result { finding.has_no_repeats() and finding.has_twins_from(trials) }
-  claim result.all_distinct(finding => finding.trial.correction)
+  claim result.all_distinct(finding => finding.trial.timeline)
   claim every j, below in result {
     every above in result[..j] { may_precede(above.trial, below.trial) }
   }
@@ -309,7 +375,7 @@ fn gather(trials: [Trial]) -> List<Finding> {
     // The rows only name earlier trials, so this one is in none of them yet.
     invariant every finding in findings { finding.has_no_repeats() }
 
-    match findings.find_where(finding => finding.trial.correction == trial.correction) {
+    match findings.find_where(finding => finding.trial.timeline == trial.timeline) {
       some(at) => findings[at].twins.push(trial.explanation)
       none => findings.push(Finding { trial, twins: [] })
     }
@@ -321,9 +387,7 @@ fn gather(trials: [Trial]) -> List<Finding> {
 spec fn Finding.has_twins_from(self, trials: [Trial]) -> Bool {
   every twin in @twins {
     any trial in trials {
-      trial.explanation == twin
-        and trial.correction == @trial.correction
-        and may_precede(@trial, trial)
+      trial.explanation == twin and trial.timeline == @trial.timeline and may_precede(@trial, trial)
     }
   }
 }

@@ -1,12 +1,12 @@
 import ./evidence { Clues }
-import ./helpers { seen }
+import ./helpers { Edits, at, seen }
 import ./model
 import ./rate { Rate }
 
 fn fitting(evidence: Evidence) -> List<Text> {
   diagnose(evidence).filter(finding => finding.trial.fits).map(finding => {
     rates = [finding.trial.explanation] + finding.twins
-    "{rates.map(it => it.file.title).join(" or ")}: {finding.trial.miss}"
+    "{rates.map(it => it.file.title).join(" or ")}: {finding.trial.worst.miss}"
   })
 }
 
@@ -67,8 +67,7 @@ fn survives_broadcast(truth: Explanation, start: u32, gap: u32, delay: u32) -> B
 
 fn is_found(truth: Explanation, meetings: [Meeting], tolerance: u8) -> Bool {
   evidence = Evidence {
-    early: meetings[0],
-    late: meetings[1],
+    segments: [Segment { early: meetings[0], late: meetings[1] }],
     file: Clues {},
     picture: Clues {},
     tolerance,
@@ -111,26 +110,57 @@ test "the truth fits any two cuts in the picture, given the file's frames that a
   expect is_found(truth, meetings, each(Tolerance.all).frames)
 }
 
-// The late cue is near where some explanation puts it, so that some rows fit and some only just
-// miss.
+test "one explanation covers a program with a break and a cut" {
+  rows = diagnose(
+    seen(
+      "01:00:10:00 01:00:10;00 01:11:30:12 01:11:31;05, 01:12:00:00 01:14:00;26 01:28:45:20 01:30:47;19, 01:30:00:00 01:31:31;26",
+      :fps_29_97_df,
+    )
+  )
+  expect rows.count(row => row.trial.fits) == 1
+  expect rows[0].covers(Explanation {
+    file: :fps_23_976,
+    picture: :fps_29_97_df,
+    transfer: :same_speed,
+  })
+
+  expect rows[0].trial.checks.map(check => check?.miss) == [some(0), some(0), none]
+  expect rows[1].trial.explanation.file == :fps_29_97_ndf
+  expect rows[1].trial.worst == Check { segment: 1, predicted: at("01:30:47;14"), miss: -5 }
+}
+
+test "a row goes by its largest miss, and on a tie by the earliest segment's" {
+  (last, segment, miss, fits) = each(("01:24:59:23", 0, -2, true), ("01:24:59:22", 1, 3, false))
+  cues = seen(
+    "01:00:00:00 01:00:00:00 01:10:00:00 01:10:00:02, 01:12:00:00 01:15:00:00 01:22:00:00 {last}",
+    :fps_25,
+  )
+  [row] = diagnose(Evidence { ..cues, file: Clues { rate: :fps_25 } }) else panic("not one row")
+  expect (row.trial.worst.segment, row.trial.worst.miss, row.trial.fits) == (segment, miss, fits)
+  expect row.trial.score() == miss.abs()
+}
+
+// Each late cue is near where some explanation puts it, so that some rows fit and some only just
+// miss. `lates` has each one's distance from its early cue, and its slip.
 test "the rows agree with the model on every explanation" (
   truth: Explanation,
-  frames: (u32, u32, u16),
-  slip: i8,
+  edits: Edits,
+  lates: ((u16, i8), List<(u16, i8)?>),
+  place: u8,
   tolerance: u8,
   given: (Bool, Bool),
 ) {
-  (first, gap) = (Int(frames.0), Int(frames.2) * 13)
-  seen_at = Int(frames.1) + model.frames_on_air(gap, truth) + slip
+  set_time_limit(120s)
+  pins = edits.pins(truth)
+  count = min(pins.size, each(1, 4))
   evidence = Evidence {
-    early: Meeting {
-      file: model.label_of(first, truth.file),
-      picture: model.label_of(frames.1, truth.picture),
-    },
-    late: Meeting {
-      file: model.label_of(first + gap, truth.file),
-      picture: model.label_of(seen_at, truth.picture),
-    },
+    segments: List.filled_by(count, i => {
+      late = if i == Int(place) % count { some(lates.0) } else { lates.1.get(i) else none }
+      Segment {
+        early: pins[i],
+        late: late.map(((gap, slip)) => cue_near(Int(gap) * 13, slip, pins[i], truth)),
+      }
+    }),
     file: Clues { rate: if given.0 { truth.file } else { none } },
     picture: Clues { rate: if given.1 { truth.picture } else { none } },
     tolerance,
@@ -142,14 +172,36 @@ test "the rows agree with the model on every explanation" (
     is_tried = (not given.0 or explanation.file == truth.file)
       and (not given.1 or explanation.picture == truth.picture)
       and not explanation.is_redundant()
-    if is_tried
-        and model.convert(evidence.late.file, explanation, evidence.early) is some(predicted)
-        and model.frames_between(evidence.late.picture, predicted, explanation.picture)
-          is some(miss) {
-      expect shown.map(it => (it.predicted, it.miss, it.fits))
-        == [(predicted, miss, miss.abs() <= model.allowance(tolerance, explanation))]
+    if is_tried and modeled_checks(explanation, evidence) is some(checks) {
+      worst = checks.sorted_by(it => (-it.miss.abs(), it.segment))[0]
+      fits = checks.all(it => it.miss.abs() <= model.allowance(tolerance, explanation))
+      expect shown.map(it => (it.checks.filter_map(check => check), it.worst, it.fits))
+        == [(checks, worst, fits)]
     } else {
       expect shown.is_empty()
     }
   }
+}
+
+fn cue_near(gap: Int, slip: Int, pin: Meeting, truth: Explanation) -> Meeting {
+  first = model.frame_of(pin.file, truth.file) else panic("the pin is valid")
+  start = model.frame_of(pin.picture, truth.picture) else panic("the pin is valid")
+  Meeting {
+    file: model.label_of(first + gap, truth.file),
+    picture: model.label_of(start + model.frames_on_air(gap, truth) + slip, truth.picture),
+  }
+}
+
+// Returns none if the explanation's rates lack a label.
+fn modeled_checks(explanation: Explanation, evidence: Evidence) -> List<Check>? {
+  var checks = List<Check>()
+  for segment, cues in evidence.segments {
+    _ = try model.convert(cues.early.file, explanation, cues.early)
+    late = cues.late else continue
+    predicted = try model.convert(late.file, explanation, cues.early)
+    miss = try model.frames_between(late.picture, predicted, explanation.picture)
+    checks.push(Check { segment, predicted, miss })
+  }
+
+  checks
 }

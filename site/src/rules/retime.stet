@@ -67,7 +67,7 @@ fn first_jump(file: Str, trial: Trial) -> (Label, Label)? {
   moves = timecode_spans(file).filter_map(span => trial.convert(file[span.start..span.end]))
   for i in 1..moves.size {
     (before, after) = (moves[i - 1], moves[i])
-    if trial.correction.jumps_between(before, after) { return (before.cue, after.cue) }
+    if trial.timeline.corrections[0].jumps_between(before, after) { return (before.cue, after.cue) }
   }
 
   none
@@ -79,7 +79,7 @@ pub fn doubts_in(file: Str) -> List<Excerpt> { excerpts(file, line => doubtful_s
 pub fn cues_before_zero(file: Str, trial: Trial) -> List<Excerpt> {
   excerpts(file, line => timecode_spans(line).filter(span => {
     trial.convert(line[span.start..span.end]) is some(moved)
-      and trial.correction.lands_before_zero(moved)
+      and trial.timeline.corrections[0].lands_before_zero(moved)
   }))
 }
 
@@ -120,7 +120,7 @@ spec fn rewritten_through(count: Int, spans: [Span], line: Str, trial: Trial) ->
 
 spec fn converted(written: Str, trial: Trial) -> Text? {
   cue = try trial.read_cue(written).label()
-  trial.explanation.picture.counting.write((try trial.correction.convert(cue)).label)
+  trial.explanation.picture.counting.write((try trial.timeline.corrections[0].convert(cue)).label)
 }
 
 // The last gap comes before the end of the line.
@@ -175,8 +175,8 @@ fn mistyped(line: Str, gap: Span) -> List<Fault> {
 }
 
 fn corrected(cue: Label, trial: Trial) -> Text {
-  moved =
-    trial.correction.convert(cue) else panic("the file's rate has every label that it accepts")
+  moved = trial.timeline.corrections[0].convert(cue)
+    else panic("the file's rate has every label that it accepts")
   trial.explanation.picture.counting.write(moved.label)
 }
 

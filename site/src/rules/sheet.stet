@@ -2,7 +2,7 @@
 import ./correction { Meeting }
 import ./counting { Counting }
 import ./entry { Entry, has_semicolon, read_entry }
-import ./evidence { Clues, Evidence, is_after, punctuation_in }
+import ./evidence { Clues, Evidence, Segment, is_after, punctuation_in }
 import ./label { Label }
 import ./rate { Rate }
 import ./standard { has_label }
@@ -67,16 +67,22 @@ pub fn Sheet.evidence(self) -> Evidence? {
   // Each label and rate gets to its own place, and nothing is worked out from a refused label.
   claim (result is not none) == (@file.cues() is not none and @picture.cues() is not none)
   claim if result is some(evidence) {
-    @file.cues() == some((evidence.early.file, evidence.late.file))
-      and @picture.cues() == some((evidence.early.picture, evidence.late.picture))
+    evidence.segments is [segment]
+      and segment.late is some(late)
+      and @file.cues() == some((segment.early.file, late.file))
+      and @picture.cues() == some((segment.early.picture, late.picture))
       and evidence.file.rate == @file.rate
       and evidence.picture.rate == @picture.rate
       and evidence.tolerance == @tolerance.frames
   }
 
-  Evidence {
+  only = Segment {
     early: try meeting_of(@file.early_entry(), @picture.early_entry()),
     late: try meeting_of(@file.late_entry(), @picture.late_entry()),
+  }
+
+  Evidence {
+    segments: [only],
     file: @file.clues(),
     picture: @picture.clues(),
     tolerance: @tolerance.frames,

@@ -95,7 +95,7 @@ view OneCue(trial: Trial) {
     </div>
     <Complaint name="cue" entry={@entry}/>
     if desk.conversion is some(moved) {
-      if trial.correction.lands_before_zero(moved) {
+      if trial.timeline.corrections[0].lands_before_zero(moved) {
         <p class="before-zero alert warning" role="alert">
           "This cue lands before the picture's zero, on the day before."
         </p>

@@ -105,7 +105,7 @@ view Dot(plot: Plot, at: Point, children: view(), ...div) {
 view Playhead(plot: Plot, moved: Conversion, evidence: Evidence, trial: Trial) {
   live at = converted_point(moved, evidence, trial)
   live x = plot.x(@at.seconds)
-  live scaling = trial.correction.scaling
+  live scaling = trial.timeline.scaling
 
   if plot.time.has(@at.seconds) {
     <div class="playhead" style.left="{@x}%"></div>

@@ -54,9 +54,9 @@ pub view RankingTable(evidence: Evidence, chosen: Finding) {
             is_chosen={finding == chosen}
           />
           "predicted" => <span class="predicted timecode of-picture">
-            {trial.explanation.picture.counting.write(trial.predicted)}
+            {trial.explanation.picture.counting.write(trial.worst.predicted)}
           </span>
-          "miss" => <span class="miss">{amounts.miss(trial.miss)}</span>
+          "miss" => <span class="miss">{amounts.miss(trial.worst.miss)}</span>
           else => <span class="badge" class.success={trial.fits}>
             if trial.fits { "Fits" } else { "Ruled out" }
           </span>

@@ -27,7 +27,7 @@ view OneFits(finding: Finding) {
     if not finding.twins.is_empty() { " {explanations.twins(finding.twins)}" }
 
     // A narrow win is only as good as the captioner's eye, so they're told how narrow it was.
-    if @rivals.map(it => it.trial.miss.abs()).min() is some(miss) {
+    if @rivals.map(it => it.trial.worst.miss.abs()).min() is some(miss) {
       " The nearest rival misses by {amounts.frames(miss)}."
     }
   </p>
@@ -58,11 +58,11 @@ view NothingFits() {
 }
 
 pub view Figures(evidence: Evidence, trial: Trial) {
-  live correction = trial.correction
+  live correction = trial.timeline.corrections[0]
   live rate = trial.explanation.picture
-  live offset = lateness(@correction.scaling, evidence.early)
+  live offset = lateness(@correction.scaling, evidence.segments[0].early)
   live hourly = drift_per_hour(@correction.scaling)
-  live at_end = lateness(@correction.scaling, evidence.late)
+  live at_end = lateness(@correction.scaling, evidence.cues()[1])
   live day = @correction.scaling.from.frames_per_day().with_commas()
 
   <Caveat trial={trial}/>
@@ -84,7 +84,7 @@ pub view Figures(evidence: Evidence, trial: Trial) {
         " + {@correction.picture_anchor.with_commas()}"
       </dd>
       <dd class="midnight muted">
-        if evidence.early.file.hours < 12 {
+        if evidence.segments[0].early.file.hours < 12 {
           "Before midnight, first take {@day} from the file frame."
         } else {
           "After midnight, first add {@day} to the file frame."
@@ -108,7 +108,7 @@ pub view Caveat(trial: Trial) {
 
   if not trial.fits {
     <p class="caveat alert danger">
-      "Using {@name}, which is ruled out. It puts the late cue {amounts.miss(trial.miss)}."
+      "Using {@name}, which is ruled out. It puts the late cue {amounts.miss(trial.worst.miss)}."
     </p>
   } else if desk.fitting.size > 1 {
     <p class="caveat alert warning">

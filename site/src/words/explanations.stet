@@ -62,8 +62,8 @@ pub fn twins(others: [Explanation]) -> Text {
 
 // Returns none unless the trial fits only because the file's frames are the coarser.
 pub fn larger_allowance(trial: Trial, evidence: Evidence) -> Text? {
-  if not trial.fits or trial.miss.abs() <= evidence.tolerance { return none }
-  allowance = evidence.allowance(trial.correction.scaling.ratio)
+  if not trial.fits or trial.worst.miss.abs() <= evidence.tolerance { return none }
+  allowance = evidence.allowance(trial.timeline.scaling.ratio)
   "Fits only by the larger allowance: {allowance} picture frames, for {amounts.frames(evidence.tolerance)} of the file."
 }
 
@@ -91,10 +91,10 @@ pub fn advice(fitting: [Trial], evidence: Evidence) -> Text {
 
 // Says which rates couldn't be tried, since they lack one of the labels.
 pub fn untried(evidence: Evidence) -> List<Text> {
-  (early, late) = (evidence.early, evidence.late)
+  cues = evidence.cues()
   sides = [
-    untried_for("file", evidence.file.rate, [early.file, late.file]),
-    untried_for("picture", evidence.picture.rate, [early.picture, late.picture]),
+    untried_for("file", evidence.file.rate, cues.map(cue => cue.file)),
+    untried_for("picture", evidence.picture.rate, cues.map(cue => cue.picture)),
   ]
 
   sides.filter_map(sentence => sentence)

@@ -13,7 +13,7 @@ pub data Step { title: Text, lines: List<Text> }
 pub fn steps(trial: Trial, cue: Label) -> List<Step> {
   claim result.is_empty() == not trial.explanation.file.counting.has(cue)
 
-  (explanation, correction) = (trial.explanation, trial.correction)
+  (explanation, correction) = (trial.explanation, trial.timeline.corrections[0])
   moved = correction.convert(cue) else return []
   proof half_a_day_scales_to_under_a_day(explanation, moved.file_distance)
   (from, to) = (correction.scaling.from, correction.scaling.to)
