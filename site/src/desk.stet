@@ -26,7 +26,7 @@ pub live fitting = @findings.filter(finding => finding.trial.fits)
 pub live chosen =
   @findings.get(if 1 <= @state.place <= @findings.size { @state.place - 1 } else { 0 })
 
-pub live conversion = @chosen?.trial.convert(@cue)
+pub live conversion = @chosen?.trial.place(@cue)?.moved
 
 // A choice that was made on the old evidence mustn't hide what the new evidence says.
 pub fn fill_in(changed: Sheet) {

@@ -8,7 +8,7 @@ pub fn answers_for(cue: Str, findings: [Finding]) -> List<Answer> {
   var places = Map<Text?, List<Int>>()
   for i, finding in findings {
     picture = finding.trial.explanation.picture.counting
-    label = finding.trial.convert(cue).map(moved => picture.write(moved.label))
+    label = finding.trial.place(cue)?.moved.map(moved => picture.write(moved.label))
     places.get_or_insert(label, []).push(i + 1)
   }
 

@@ -44,14 +44,6 @@ pub fn Correction.convert(self, cue: Label) -> Conversion? {
   Conversion { cue, file_frame, file_distance, picture_distance, picture_frame, label }
 }
 
-// Twelve hours after the pin is also twelve hours before it, so the correction jumps there by a
-// whole day's drift. This says whether that's on the shorter way from one cue to the other.
-pub fn Correction.jumps_between(self, a: Conversion, b: Conversion) -> Bool {
-  (day, ratio) = (@scaling.from.frames_per_day(), @scaling.ratio)
-  drifts = day * ratio.top != @scaling.to.frames_per_day() * ratio.bottom
-  drifts and (b.file_distance - a.file_distance).abs() > day / 2
-}
-
 // Whether the way back from the pin to the cue passes midnight in the picture, and not in the file.
 pub fn Correction.lands_before_zero(self, moved: Conversion) -> Bool {
   @picture_anchor + moved.picture_distance < 0 and @file_anchor + moved.file_distance >= 0
@@ -77,24 +69,6 @@ pub proof fn cue_before_zero_is_out_of_order(explanation: Explanation, at: Meeti
 
 spec fn sorts_before(a: Label, b: Label) -> Bool {
   (a.whole_seconds(), a.frames) < (b.whole_seconds(), b.frames)
-}
-
-// Whichever cue comes first, there's a jump just if something drifts, and measuring both from the
-// pin puts them the long way round the clock from each other.
-pub proof fn jump_is_found_in_either_order(correction: Correction, a: Label, b: Label) {
-  spec (from, to, ratio) =
-    (correction.scaling.from, correction.scaling.to, correction.scaling.ratio)
-  claim if correction.convert(a) is some(first) and correction.convert(b) is some(second) {
-    apart = from.distance(first.file_frame, second.file_frame).abs()
-    is_torn = second.file_distance != first.file_distance + apart
-      and first.file_distance != second.file_distance + apart
-    correction.jumps_between(first, second)
-      == (is_torn and not ratio.equals(to.frames_per_day(), from.frames_per_day()))
-  }
-
-  first = correction.convert(a) else return
-  second = correction.convert(b) else return
-  counting.short_way_is_kept(from, correction.file_anchor, first.file_frame, second.file_frame)
 }
 
 pub proof fn pinned_cue_lands_exactly(scaling: Scaling, at: Meeting) {

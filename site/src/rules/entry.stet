@@ -10,6 +10,8 @@ pub type Refusal =
   | out_of_order
   | no_such_frame(Rate)
   | skipped(label: Label, counting: Counting, is_guessed: Bool)
+  // The cue is in this segment of the file, and has no place in the picture.
+  | cut(segment: Size)
 
 pub type Entry = accepted(Label) | refused(Refusal)
 
@@ -114,6 +116,8 @@ pub fn Refusal.message(self) -> Text {
       hint = if is_guessed { " If this isn't drop-frame, use colons." } else { "" }
       "Drop-frame skips this label: {describe_skip(label, counting)}.{hint}"
     }
+    :cut(segment) =>
+      "This cue was cut from the picture: it would land after segment {segment + 2}'s early cue."
   }
 }
 

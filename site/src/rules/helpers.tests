@@ -29,6 +29,9 @@ pub fn seen(labels: Str, picture_rate: Rate?) -> Evidence {
   }
 }
 
+// A break was added before segment 2, and a scene was cut before segment 3.
+pub const episode = "01:00:10:00 01:00:10;00 01:11:30:12 01:11:31;05, 01:12:00:00 01:14:00;26 01:28:45:20 01:30:47;19, 01:30:00:00 01:31:31;26"
+
 pub fn pin_at(frames: (u32, u32), truth: Explanation) -> Meeting {
   Meeting {
     file: model.label_of(frames.0, truth.file),

@@ -8,7 +8,7 @@ import ./fraction { Frames }
 import ./label { Label }
 import ./sheet { Tolerance }
 import ./standard { has_label }
-import ./timeline { Timeline }
+import ./timeline { Placement, Timeline }
 
 // `predicted` is where a segment's late cue is put, and `miss` is how many frames that is after the
 // place where the cue was seen.
@@ -129,9 +129,7 @@ pub fn Trial.read_cue(self, text: Str) -> Entry {
   if @is_file_rate_chosen { read_entry(text, file) } else { read_at_guessed_rate(text, file) }
 }
 
-pub fn Trial.convert(self, text: Str) -> Conversion? {
-  @timeline.corrections[0].convert(try @read_cue(text).label())
-}
+pub fn Trial.place(self, text: Str) -> Placement? { @timeline.place(try @read_cue(text).label()) }
 
 // The picture's two cues are exact, and `played` frames apart, and the file has the frame that's on
 // screen at each. Time goes in ticks: a frame of the file lasts for the ratio's top, and one of the

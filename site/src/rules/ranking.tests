@@ -1,5 +1,5 @@
 import ./evidence { Clues }
-import ./helpers { Edits, at, seen }
+import ./helpers { Edits, at, episode, seen }
 import ./model
 import ./rate { Rate }
 
@@ -111,12 +111,7 @@ test "the truth fits any two cuts in the picture, given the file's frames that a
 }
 
 test "one explanation covers a program with a break and a cut" {
-  rows = diagnose(
-    seen(
-      "01:00:10:00 01:00:10;00 01:11:30:12 01:11:31;05, 01:12:00:00 01:14:00;26 01:28:45:20 01:30:47;19, 01:30:00:00 01:31:31;26",
-      :fps_29_97_df,
-    )
-  )
+  rows = diagnose(seen(episode, :fps_29_97_df))
   expect rows.count(row => row.trial.fits) == 1
   expect rows[0].covers(Explanation {
     file: :fps_23_976,

@@ -1,5 +1,5 @@
 // Corrects every timecode in a caption file, and leaves the rest of its text as it is.
-import ./entry { Refusal }
+import ./entry { Entry, Refusal }
 import ./label { Label }
 import ./ranking { Trial }
 import ./scan {
@@ -27,7 +27,7 @@ pub type Retimed =
   | corrected(text: Text, count: Int)
   | refused(List<Problem>)
   | no_timecodes
-  // Between these two cues, the file passes the point that's 12 hours from the early cue.
+  // Between these two cues, the file passes the point that's 12 hours from the first early cue.
   | out_of_reach(before: Label, after: Label)
 
 pub fn retime(file: Str, trial: Trial) -> Retimed {
@@ -64,10 +64,10 @@ pub fn retime(file: Str, trial: Trial) -> Retimed {
 
 // Returns the first two neighboring cues that the correction would tear apart.
 fn first_jump(file: Str, trial: Trial) -> (Label, Label)? {
-  moves = timecode_spans(file).filter_map(span => trial.convert(file[span.start..span.end]))
-  for i in 1..moves.size {
-    (before, after) = (moves[i - 1], moves[i])
-    if trial.timeline.corrections[0].jumps_between(before, after) { return (before.cue, after.cue) }
+  cues = timecode_spans(file).filter_map(span => trial.place(file[span.start..span.end]))
+  for i in 1..cues.size {
+    (before, after) = (cues[i - 1], cues[i])
+    if trial.timeline.jumps_between(before, after) { return (before.cue, after.cue) }
   }
 
   none
@@ -78,8 +78,8 @@ pub fn doubts_in(file: Str) -> List<Excerpt> { excerpts(file, line => doubtful_s
 
 pub fn cues_before_zero(file: Str, trial: Trial) -> List<Excerpt> {
   excerpts(file, line => timecode_spans(line).filter(span => {
-    trial.convert(line[span.start..span.end]) is some(moved)
-      and trial.timeline.corrections[0].lands_before_zero(moved)
+    trial.place(line[span.start..span.end]) is some(placed)
+      and trial.timeline.lands_before_zero(placed)
   }))
 }
 
@@ -94,10 +94,10 @@ fn excerpts(file: Str, spans_in: fn(Str) -> List<Span>) -> List<Excerpt> {
   found
 }
 
-// Whether each of the line's timecodes is accepted, and there's no mistyped one round them.
+// Whether each of the line's timecodes gets an answer, and there's no mistyped one round them.
 spec fn is_sound(line: Str, trial: Trial) -> Bool {
   spans = timecode_spans(line)
-  (every span in spans { trial.read_cue(line[span.start..span.end]) is :accepted(_) })
+  (every span in spans { converted(line[span.start..span.end], trial) is not none })
     and every i in 0..=spans.size { mistyped_spans(line, gap_before(i, spans, line)).is_empty() }
 }
 
@@ -118,9 +118,9 @@ spec fn rewritten_through(count: Int, spans: [Span], line: Str, trial: Trial) ->
     + (converted(line[span.start..span.end], trial) else "")
 }
 
+// The answer that the timecode would get alone.
 spec fn converted(written: Str, trial: Trial) -> Text? {
-  cue = try trial.read_cue(written).label()
-  trial.explanation.picture.counting.write((try trial.timeline.corrections[0].convert(cue)).label)
+  trial.explanation.picture.counting.write((try trial.place(written)?.moved).label)
 }
 
 // The last gap comes before the end of the line.
@@ -147,7 +147,7 @@ fn retime_line(line: Str, trial: Trial) -> RetimedLine {
   for done, span in spans {
     invariant copied == gap_before(done, spans, line).start
     invariant faults.is_empty() == every i in 0..done {
-      trial.read_cue(line[spans[i].start..spans[i].end]) is :accepted(_)
+      converted(line[spans[i].start..spans[i].end], trial) is not none
         and mistyped_spans(line, gap_before(i, spans, line)).is_empty()
     }
 
@@ -156,8 +156,8 @@ fn retime_line(line: Str, trial: Trial) -> RetimedLine {
     faults.append(mistyped(line, Span { start: copied, end: span.start }))
     text.add(line[copied..span.start])
     written = line[span.start..span.end]
-    match trial.read_cue(written) {
-      :accepted(cue) => text.add(corrected(cue, trial))
+    match corrected(written, trial) {
+      :accepted(label) => text.add(trial.explanation.picture.counting.write(label))
       :refused(refusal) => faults.push(Fault { start: span.start, written, refusal })
     }
 
@@ -174,10 +174,12 @@ fn mistyped(line: Str, gap: Span) -> List<Fault> {
   })
 }
 
-fn corrected(cue: Label, trial: Trial) -> Text {
-  moved = trial.timeline.corrections[0].convert(cue)
-    else panic("the file's rate has every label that it accepts")
-  trial.explanation.picture.counting.write(moved.label)
+// Returns the picture's label for a timecode, or why it has none.
+fn corrected(written: Str, trial: Trial) -> Entry {
+  entry = trial.read_cue(written)
+  cue = entry.label() else return entry
+  placed = trial.timeline.place(cue) else panic("the file's rate has every label that it accepts")
+  if placed.moved is some(moved) { :accepted(moved.label) } else { :refused(:cut(placed.segment)) }
 }
 
 // In a file that comes back as corrected, no label is left as it was, and nor is a near miss. No

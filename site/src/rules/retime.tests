@@ -1,7 +1,8 @@
+import ./correction { Meeting }
 import ./entry { read_entry }
 import ./evidence { Clues, Evidence }
 import ./explanation { Explanation }
-import ./helpers { at, pin_at, seen, slips_of, trial_at }
+import ./helpers { Edits, at, episode, meeting, pin_at, seen, slips_of, trial_among, trial_at }
 import ./model
 import ./ranking { rank, trial_of }
 import ./rate { Rate }
@@ -264,7 +265,8 @@ test "a letter for the first digit refuses the file, whatever is on either side 
 
 test "no letter that's typed into a cue gets it read as another cue" {
   (label, before) = (each("10:59:07:29", "23:00:00:00"), each("", "01:20:00:00,"))
-  meant = corrected(at(label), non_drop_file())
+  moved = non_drop_file().place(label)?.moved else panic("the cue is valid")
+  meant = moved.label.write(true)
   for slip in slips_of(label).filter(it => it.lower_ascii() != it.upper_ascii()) {
     if to_drop_frame("{before}{slip} Two") is :corrected(text, _) {
       expect text.contains(meant) or not doubts_in(text).is_empty()
@@ -302,4 +304,59 @@ test "each cue that the model lands before zero is found, wherever it is in its 
   expect found.filter_map(it => read_entry(it.written, truth.file).label())
     == labels.filter(label => model.lands_before_zero(label, truth, pin))
   expect found.all(it => points_into(file, it))
+}
+
+fn with_breaks() -> Trial { rank(seen(episode, :fps_29_97_df))[0] }
+
+test "cut cues refuse their file, which is corrected once they're deleted" {
+  (one, three) = ("01:11:58:00 01:12:02:00 One", "01:40:00:00 01:40:02:12 Three")
+  expect retime("{one}\n01:29:45:00 01:29:48:00 Two\n{three}", with_breaks()) == :refused([
+    Problem { line: 2, start: 0, written: "01:29:45:00", refusal: :cut(1) },
+    Problem { line: 2, start: 12, written: "01:29:48:00", refusal: :cut(1) },
+  ])
+  expect retime("{one}\n{three}", with_breaks())
+    == :corrected("01:11:58;20 01:14:02;26 One\n01:41:32;14 01:41:34;29 Three", 4)
+}
+
+test "with several segments, a file that passes the 12-hour point is refused though nothing drifts" {
+  truth = Explanation { file: :fps_25, picture: :fps_25, transfer: :same_speed }
+  first = meeting("23:50:00:00", "10:00:00:00")
+  second = meeting("00:02:00:00", each("10:15:00:00", "10:12:00:00"))
+  file = "11:49:00:00 One\n11:51:00:00 Two"
+  expect retime(file, trial_among([first, second], truth))
+    == :out_of_reach(at("11:49:00:00"), at("11:51:00:00"))
+  expect retime(file, trial_at(first, truth)) == :corrected("21:59:00:00 One\n22:01:00:00 Two", 2)
+}
+
+// Returns a label within so many frames of one of the early cues.
+fn cue_among(pins: [Meeting], which: u8, step: i16, truth: Explanation) -> Label {
+  start =
+    model.frame_of(pins[Int(which) % pins.size].file, truth.file) else panic("a pin isn't valid")
+  model.label_of(start + step, truth.file)
+}
+
+test "in any segments, a file is refused for just the cues that the model cuts, or else follows it" (
+  truth: Explanation,
+  edits: Edits,
+  steps: List<(u8, i16)>,
+) {
+  pins = edits.pins(truth)
+  cues = [pins[0].file] + steps.map(((which, step)) => cue_among(pins, which, step, truth))
+  cut = cues.filter(cue => model.convert_among(cue, truth, pins) is none)
+  kept = cues.filter(cue => not cut.has(cue))
+
+  trial = trial_among(pins, truth)
+  if not cut.is_empty() {
+    :refused(problems) = retime(after_first_pin(cues, pins), trial) else panic("it wasn't refused")
+    expect problems.map(it => at(it.written)) == cut and problems.all(it => it.refusal is :cut(_))
+  }
+
+  :corrected(text, _) = retime(after_first_pin(kept, pins), trial) else panic("it was refused")
+  expect text.lines().map(line => Label.parse(line.cut(' ').1 else ""))
+    == kept.map(cue => model.convert_among(cue, truth, pins))
+}
+
+// Each cue follows the first early cue, so that no two neighbors are more than 12 hours apart.
+fn after_first_pin(cues: [Label], pins: [Meeting]) -> Text {
+  cues.map(cue => "{pins[0].file.write(false)} {cue.write(false)}").join("\n")
 }
