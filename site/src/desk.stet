@@ -4,7 +4,7 @@ import widgets/toasts
 import ./examples { Example }
 import ./job { Job }
 import ./rules/ranking { Finding, diagnose }
-import ./rules/sheet { Sheet }
+import ./rules/sheet { Sheet, TypedSegment }
 
 var state = Job.read(router.url)
 
@@ -15,6 +15,7 @@ task keep_address {
 }
 
 pub live sheet = @state.sheet
+pub live has_several = @sheet.segments.size > 1
 pub live cue = @state.cue
 pub live evidence = @sheet.evidence()
 
@@ -32,6 +33,12 @@ pub live conversion = @chosen?.trial.place(@cue)?.moved
 pub fn fill_in(changed: Sheet) {
   @state.sheet = changed
   @state.place = 1
+}
+
+pub fn fill_in_segment(segment: Size, typed: TypedSegment) {
+  var changed = copy @sheet
+  changed.segments[segment] = typed
+  fill_in(changed)
 }
 
 pub action start_over(new_sheet: Sheet, new_cue: Text) {

@@ -1,6 +1,6 @@
 // Cases to try. Between them, they show each kind of verdict.
 import ./rules/rate { Rate }
-import ./rules/sheet { Sheet, Side }
+import ./rules/sheet { Pair, Sheet, TypedSegment }
 
 pub table Example | title: Str              | picture_rate: Rate | cue: Str {
   news            | "The evening news"      | :fps_29_97_ndf     | "01:31:00;02"
@@ -9,18 +9,21 @@ pub table Example | title: Str              | picture_rate: Rate | cue: Str {
   recut           | "A recut episode"       | :fps_29_97_df      | "01:22:30;00"
 }
 
-// These are the early cue in the file and in the picture, and then the late one.
-table labels(example: Example) -> (Str, Str, Str, Str) {
-  :news      => ("01:00:48;02", "01:00:48:02", "01:58:10;27", "01:58:07:11")
-  :film      => ("01:00:31:04", "01:00:29:23", "02:41:17:20", "02:37:14:18")
-  :too_close => ("01:00:05:10", "01:00:06:22", "01:00:35:12", "01:00:36:24")
-  :recut     => ("01:00:20;05", "01:00:20;05", "01:43:12;18", "01:43:24;18")
+// For each segment, these are the early cue in the file and in the picture, and then any late one.
+table labels(example: Example) -> List<(Str, Str, Str, Str)> {
+  :news      => [("01:00:48;02", "01:00:48:02", "01:58:10;27", "01:58:07:11")]
+  :film      => [("01:00:31:04", "01:00:29:23", "02:41:17:20", "02:37:14:18")]
+  :too_close => [("01:00:05:10", "01:00:06:22", "01:00:35:12", "01:00:36:24")]
+  :recut     => [("01:00:20;05", "01:00:20;05", "01:43:12;18", "01:43:24;18")]
 }
 
 pub fn Example.sheet(self) -> Sheet {
-  (file_early, picture_early, file_late, picture_late) = labels(self)
-  Sheet {
-    file: Side { early: file_early, late: file_late },
-    picture: Side { rate: @picture_rate, early: picture_early, late: picture_late },
-  }
+  segments = labels(self).map(((file_early, picture_early, file_late, picture_late)) => {
+    TypedSegment {
+      file: Pair { early: file_early, late: file_late },
+      picture: Pair { early: picture_early, late: picture_late },
+    }
+  })
+
+  Sheet { segments, picture_rate: @picture_rate }
 }

@@ -3,7 +3,7 @@
 import url
 import ./examples { Example }
 import ./rules/rate { Rate }
-import ./rules/sheet { Sheet, Side, Tolerance }
+import ./rules/sheet { Pair, Sheet, Tolerance, TypedSegment, max_segments }
 
 // `place` is that of the explanation in use, counting from 1.
 pub data Job { sheet: Sheet, cue: Text, place: Int }
@@ -16,36 +16,60 @@ pub fn Job.read(address: Str) -> Job {
   }
 
   sheet = Sheet {
-    file: read_side(query, "file"),
-    picture: read_side(query, "picture"),
+    segments: List.filled_by(count_segments(query), i => TypedSegment {
+      file: read_pair(query, "file", i),
+      picture: read_pair(query, "picture", i),
+    }),
+    file_rate: Rate.from_name(param(query, "file_rate")),
+    picture_rate: Rate.from_name(param(query, "picture_rate")),
     tolerance: Tolerance.from_name(param(query, "tolerance")) else Sheet {}.tolerance,
   }
 
   Job { sheet, cue: param(query, "cue"), place: param(query, "use").to_int() else 1 }
 }
 
-fn read_side(query: Str, name: Str) -> Side {
-  Side {
-    rate: Rate.from_name(param(query, "{name}_rate")),
-    early: param(query, "{name}_early"),
-    late: param(query, "{name}_late"),
+// A segment that's lost from the middle of an address comes back blank, and holds up the diagnosis.
+// If it were passed over, its cues would be moved by another segment's correction.
+fn count_segments(query: Str) -> Int {
+  names = ["file_early", "file_late", "picture_early", "picture_late"]
+  for segment in reverse 1..max_segments {
+    if names.any(name => url.find_param(query, numbered(name, segment)) is not none) {
+      return segment + 1
+    }
   }
+
+  1
+}
+
+fn read_pair(query: Str, side: Str, segment: Int) -> Pair {
+  Pair {
+    early: param(query, numbered("{side}_early", segment)),
+    late: param(query, numbered("{side}_late", segment)),
+  }
+}
+
+// The first segment's names have no number, as in addresses from before there were segments.
+fn numbered(name: Str, segment: Int) -> Text {
+  if segment == 0 { name } else { "{name}_{segment + 1}" }
 }
 
 fn param(query: Str, name: Str) -> Text { url.find_param(query, name) else "" }
 
 pub fn Job.address(self) -> Href {
   var query = ""
-  write_side(edit query, "file", @sheet.file)
-  write_side(edit query, "picture", @sheet.picture)
+  write_side(edit query, "file", @sheet.segments.map(it => it.file), @sheet.file_rate)
+  write_side(edit query, "picture", @sheet.segments.map(it => it.picture), @sheet.picture_rate)
   url.add_param(edit query, "tolerance", @sheet.tolerance.name)
   url.add_param(edit query, "cue", @cue)
   url.add_param(edit query, "use", "{@place}")
   safe_href("?{query}") else panic("a query is always a safe address")
 }
 
-fn write_side(edit query: Text, name: Str, side: Side) {
-  url.add_param(edit query, "{name}_early", side.early)
-  url.add_param(edit query, "{name}_late", side.late)
-  if side.rate is some(rate) { url.add_param(edit query, "{name}_rate", rate.name) }
+fn write_side(edit query: Text, side: Str, pairs: [Pair], rate: Rate?) {
+  for segment, pair in pairs {
+    url.add_param(edit query, numbered("{side}_early", segment), pair.early)
+    url.add_param(edit query, numbered("{side}_late", segment), pair.late)
+  }
+
+  if rate is some(known) { url.add_param(edit query, "{side}_rate", known.name) }
 }

@@ -24,3 +24,20 @@ test "a damaged address opens as much as can be read" with test_tabs {
   )
   expect tab.texts(css("output")) == ["01:30:01:00"]
 }
+
+test "an address from before there were segments opens, and is written, as it was" {
+  address = "?file_early=01000000&file_late=02000000&file_rate=fps_24&picture_early=01000100&picture_late=02000100&picture_rate=fps_25&tolerance=fair&cue=01300000&use=2"
+  only = TypedSegment {
+    file: Pair { early: "01000000", late: "02000000" },
+    picture: Pair { early: "01000100", late: "02000100" },
+  }
+
+  sheet = Sheet { segments: [only], file_rate: :fps_24, picture_rate: :fps_25, tolerance: :fair }
+  expect Job.read(address) == Job { sheet, cue: "01300000", place: 2 }
+  expect "{Job.read(address).address()}" == address
+}
+
+test "a segment that's lost from an address comes back blank, and there are 20 at most" {
+  segments = Job.read("?file_early=1&picture_late_20=2&file_early_21=3").sheet.segments
+  expect segments.size == 20 and segments[1] == TypedSegment {} and segments[19].picture.late == "2"
+}

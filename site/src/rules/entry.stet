@@ -8,6 +8,7 @@ pub type Refusal =
   | misshapen
   | too_large
   | out_of_order
+  | out_of_sequence
   | no_such_frame(Rate)
   | skipped(label: Label, counting: Counting, is_guessed: Bool)
   // The cue is in this segment of the file, and has no place in the picture.
@@ -110,6 +111,7 @@ pub fn Refusal.message(self) -> Text {
     :misshapen => "Write it as HH:MM:SS:FF, or as eight digits."
     :too_large => "Hours stop at 23, and no other part goes past 59."
     :out_of_order => "The late cue has to come after the early one, by less than 12 hours."
+    :out_of_sequence => "It's out of order. Each cue has to come after the one before it, and less than 12 hours after the first."
     :no_such_frame(rate) =>
       "At {rate.title}, the frames of a second run from 00 to {rate.counting.base - 1}."
     :skipped(label, counting, is_guessed) => {

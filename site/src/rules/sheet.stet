@@ -1,11 +1,11 @@
 // The form as it has been typed, and the evidence that it gives once it's complete.
 import ./correction { Meeting }
-import ./counting { Counting }
-import ./entry { Entry, has_semicolon, read_entry }
-import ./evidence { Clues, Evidence, Segment, is_after, punctuation_in }
-import ./label { Label }
+import ./entry { Entry, read_entry }
+import ./evidence { Evidence, Segment }
 import ./rate { Rate }
-import ./standard { has_label }
+import ./side { Side }
+
+pub const max_segments = 20
 
 // Rounding alone can put the true explanation one frame out, so there's no tolerance of 0.
 pub table Tolerance | frames: u8 | title: Str {
@@ -15,89 +15,94 @@ pub table Tolerance | frames: u8 | title: Str {
   rough             | 15         | "15 frames: paused by hand"
 }
 
-// What has been typed about the file, or about the picture.
-pub data Side { rate: Rate? = none, early: Text = "", late: Text = "" }
+// One segment's cues, on one side.
+pub data Pair { early: Text = "", late: Text = "" }
 
-pub fn Side.early_entry(self) -> Entry { @entry(@early, @late) }
+pub data TypedSegment { file: Pair = Pair {}, picture: Pair = Pair {} }
 
-pub fn Side.late_entry(self) -> Entry {
-  entry = @entry(@late, @early)
-  if entry is :accepted(late) and @early_entry() is :accepted(early) and not is_after(late, early) {
-    return :refused(:out_of_order)
+pub type TypedSegments = List<TypedSegment> where 1 <= it.size <= max_segments
+
+pub data Sheet {
+  segments: TypedSegments = [TypedSegment {}],
+  file_rate: Rate? = none,
+  picture_rate: Rate? = none,
+  tolerance: Tolerance = :close,
+}
+
+pub fn Sheet.file(self) -> Side { side_of(@file_rate, @segments.map(it => it.file)) }
+
+pub fn Sheet.picture(self) -> Side { side_of(@picture_rate, @segments.map(it => it.picture)) }
+
+fn side_of(rate: Rate?, pairs: [Pair]) -> Side {
+  texts = List.filled_by(2 * pairs.size, i => if i % 2 == 0 {
+    pairs[i / 2].early
+  } else {
+    pairs[i / 2].late
+  })
+
+  Side { rate, texts }
+}
+
+// What has been left blank, and holds up the diagnosis.
+pub type Gap = early_cue(segment: Size) | half_a_late_cue(segment: Size) | any_late_cue
+
+pub fn Sheet.first_gap(self) -> Gap? {
+  claim (result is none) == @is_filled_in()
+
+  for i, segment in @segments {
+    (file, picture) = (segment.file, segment.picture)
+    if file.early.is_blank() or picture.early.is_blank() { return :early_cue(i) }
+    if file.late.is_blank() != picture.late.is_blank() { return :half_a_late_cue(i) }
   }
 
-  entry
+  if @segments.all(segment => segment.file.late.is_blank()) { :any_late_cue } else { none }
 }
 
-// With no rate, a semicolon means 29.97 DF, unless the other cue's frames show that it's 59.94 DF.
-fn Side.entry(self, text: Str, other_text: Str) -> Entry {
-  entry = read_entry(text, @rate)
-  if @rate is not none or not has_semicolon(text) { return entry }
-  label = entry.label() else return entry
-  other = read_entry(other_text, @rate).label() else return entry
-  if other.frames >= Counting.by_30_drop.base and Counting.by_60_drop.is_skipped(label) {
-    return :refused(:skipped(label, :by_60_drop, true))
-  }
-
-  entry
+spec fn Sheet.is_filled_in(self) -> Bool {
+  (every it in @segments {
+    not it.file.early.is_blank()
+      and not it.picture.early.is_blank()
+      and it.file.late.is_blank() == it.picture.late.is_blank()
+  }) and any it in @segments { not it.file.late.is_blank() }
 }
-
-// The early and the late cue, if both are accepted and they're in order.
-spec fn Side.cues(self) -> (Label, Label)? {
-  :accepted(early) = read_entry(@early, @rate) else return none
-  :accepted(late) = read_entry(@late, @rate) else return none
-  are_as_written = suits_its_marks(@early, early, late) and suits_its_marks(@late, late, early)
-  if is_after(late, early) and (@rate is not none or are_as_written) { (early, late) } else { none }
-}
-
-// A label with a semicolon needs a drop-frame rate that has it, and counts as high as the other.
-spec fn suits_its_marks(text: Str, label: Label, other: Label) -> Bool {
-  not text.has(';')
-    or (has_label(:fps_29_97_df, label) and other.frames <= 29)
-    or has_label(:fps_59_94_df, label)
-}
-
-fn Side.clues(self) -> Clues {
-  Clues { rate: @rate, punctuation: punctuation_in(@early + @late) }
-}
-
-pub data Sheet { file: Side = Side {}, picture: Side = Side {}, tolerance: Tolerance = :close }
 
 pub fn Sheet.evidence(self) -> Evidence? {
   // Each label and rate gets to its own place, and nothing is worked out from a refused label.
-  claim (result is not none) == (@file.cues() is not none and @picture.cues() is not none)
+  claim (result is not none) == (@is_filled_in() and @file().is_valid() and @picture().is_valid())
   claim if result is some(evidence) {
-    evidence.segments is [segment]
-      and segment.late is some(late)
-      and @file.cues() == some((segment.early.file, late.file))
-      and @picture.cues() == some((segment.early.picture, late.picture))
-      and evidence.file.rate == @file.rate
-      and evidence.picture.rate == @picture.rate
+    evidence.segments.size == @segments.size
+      and (every i, segment in evidence.segments { is_as_typed(segment, @segments[i], self) })
+      and evidence.file.rate == @file_rate
+      and evidence.picture.rate == @picture_rate
       and evidence.tolerance == @tolerance.frames
   }
 
-  only = Segment {
-    early: try meeting_of(@file.early_entry(), @picture.early_entry()),
-    late: try meeting_of(@file.late_entry(), @picture.late_entry()),
-  }
+  (file, picture) = (@file().entries(), @picture().entries())
+  if @first_gap() is not none or has_refusal(file) or has_refusal(picture) { return none }
+  segments = List.filled_by(@segments.size, i => Segment {
+    early: meeting_of(file[2 * i], picture[2 * i]) else never,
+    late: meeting_of(file[2 * i + 1], picture[2 * i + 1]),
+  })
 
   Evidence {
-    segments: [only],
-    file: @file.clues(),
-    picture: @picture.clues(),
+    segments,
+    file: @file().clues(),
+    picture: @picture().clues(),
     tolerance: @tolerance.frames,
   }
 }
 
-fn meeting_of(file: Entry, picture: Entry) -> Meeting? {
-  Meeting { file: try file.label(), picture: try picture.label() }
+spec fn is_as_typed(segment: Segment, typed: TypedSegment, sheet: Sheet) -> Bool {
+  read_entry(typed.file.early, sheet.file_rate).label() == segment.early.file
+    and read_entry(typed.picture.early, sheet.picture_rate).label() == segment.early.picture
+    and read_entry(typed.file.late, sheet.file_rate).label() == segment.late?.file
+    and read_entry(typed.picture.late, sheet.picture_rate).label() == segment.late?.picture
 }
 
-// Cues that are written as drop-frame are only accepted if some drop-frame rate has them both.
-pub proof fn semicolons_leave_a_drop_frame_rate(side: Side) {
-  require side.rate is none and side.early.has(';') and side.late.has(';')
-  claim if side.early_entry() is :accepted(early) and side.late_entry() is :accepted(late) {
-    (has_label(:fps_29_97_df, early) and has_label(:fps_29_97_df, late))
-      or (has_label(:fps_59_94_df, early) and has_label(:fps_59_94_df, late))
-  }
+fn has_refusal(entries: [Entry]) -> Bool {
+  entries.any(entry => entry is not :accepted(_) | :refused(:blank))
+}
+
+fn meeting_of(file: Entry, picture: Entry) -> Meeting? {
+  Meeting { file: try file.label(), picture: try picture.label() }
 }

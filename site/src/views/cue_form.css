@@ -1,3 +1,6 @@
+.segment { display: grid; gap: 0.5rem }
+.segment h2 { font-size: 1rem }
+
 .side-fields { display: grid; grid-template-columns: 1fr 1fr; gap: 0.6rem; min-width: 0; margin-block: 0.25rem }
 
 legend {
@@ -8,7 +11,7 @@ legend {
   text-transform: uppercase;
 }
 
-.rate, .complaint { grid-column: 1 / -1 }
+.complaint { grid-column: 1 / -1 }
 
 /* The form stays in view only where all of it fits. */
 @media (min-width: 62.01rem) and (min-height: 44rem) {

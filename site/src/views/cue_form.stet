@@ -1,23 +1,45 @@
-// The form for the two cues.
+// The form for each segment's cues, and for what the segments share.
 import ../desk
 import ../rules/entry { Entry }
 import ../rules/rate { Rate }
-import ../rules/sheet { Sheet, Side, Tolerance }
+import ../rules/sheet { Pair, Sheet, Tolerance, TypedSegment }
 
 pub view CueForm() {
-  <section class="cue-form panel" aria-label="Two cues">
+  live file_entries = desk.sheet.file().entries()
+  live picture_entries = desk.sheet.picture().entries()
+
+  <section class="cue-form panel" aria-label="Cues">
     <p class="muted">
       "Pick one cue near the start and one near the end. Note where the file puts each, and where it belongs in the picture."
     </p>
-    <SideFields
-      name="file"
-      side={desk.sheet.file}
-      on.change={desk.fill_in(Sheet { ..desk.sheet, file: value })}
+    for i, typed in desk.sheet.segments key i {
+      <div class="segment">
+        if desk.has_several { <h2>"Segment {i + 1}"</h2> }
+        <PairFields
+          side="file"
+          segment={i}
+          pair={typed.file}
+          entries={@file_entries[2 * i..2 * i + 2]}
+          on.change={desk.fill_in_segment(i, TypedSegment { ..typed, file: value })}
+        />
+        <PairFields
+          side="picture"
+          segment={i}
+          pair={typed.picture}
+          entries={@picture_entries[2 * i..2 * i + 2]}
+          on.change={desk.fill_in_segment(i, TypedSegment { ..typed, picture: value })}
+        />
+      </div>
+    }
+    <RateField
+      side="file"
+      rate={desk.sheet.file_rate}
+      on.change={desk.fill_in(Sheet { ..desk.sheet, file_rate: value })}
     />
-    <SideFields
-      name="picture"
-      side={desk.sheet.picture}
-      on.change={desk.fill_in(Sheet { ..desk.sheet, picture: value })}
+    <RateField
+      side="picture"
+      rate={desk.sheet.picture_rate}
+      on.change={desk.fill_in(Sheet { ..desk.sheet, picture_rate: value })}
     />
     <label>
       "Allow a miss of"
@@ -36,43 +58,45 @@ pub view CueForm() {
   </section>
 }
 
-view SideFields(name: Literal, side: Side, on.change: Side) {
-  <fieldset class="side-fields of-{name}">
-    <legend>"In the {name}"</legend>
+// `entries` are those of the early cue and the late one.
+view PairFields(side: Literal, segment: Size, pair: Pair, entries: [Entry], on.change: Pair) {
+  live which = if desk.has_several { " of segment {segment + 1}" } else { "" }
+
+  <fieldset class="side-fields of-{side}">
+    <legend>"In the {side}"</legend>
     <label>
       "Early cue"
       <LabelField
-        name="{name}-early"
-        entry={side.early_entry()}
-        aria-label="Early cue in the {name}"
-        text={side.early}
-        on.type={on.change(Side { ..side, early: value })}
+        name="{side}-early-{segment}"
+        entry={entries[0]}
+        aria-label="Early cue{@which} in the {side}"
+        text={pair.early}
+        on.type={on.change(Pair { ..pair, early: value })}
       />
     </label>
     <label>
       "Late cue"
       <LabelField
-        name="{name}-late"
-        entry={side.late_entry()}
-        aria-label="Late cue in the {name}"
-        text={side.late}
-        on.type={on.change(Side { ..side, late: value })}
+        name="{side}-late-{segment}"
+        entry={entries[1]}
+        aria-label="Late cue{@which} in the {side}"
+        text={pair.late}
+        on.type={on.change(Pair { ..pair, late: value })}
       />
     </label>
-    <Complaint name="{name}-early" opening="Early cue: " entry={side.early_entry()}/>
-    <Complaint name="{name}-late" opening="Late cue: " entry={side.late_entry()}/>
-    <label class="rate">
-      "Frame rate"
-      <select
-        aria-label="Frame rate of the {name}"
-        value={side.rate}
-        on.change={on.change(Side { ..side, rate: value })}
-      >
-        <option value="">"Not sure: try them all"</option>
-        for rate in Rate.all { <option value={rate.name}>{rate.title}</option> }
-      </select>
-    </label>
+    <Complaint name="{side}-early-{segment}" opening="Early cue{@which}: " entry={entries[0]}/>
+    <Complaint name="{side}-late-{segment}" opening="Late cue{@which}: " entry={entries[1]}/>
   </fieldset>
+}
+
+view RateField(side: Literal, rate: Rate?, on.change: Rate?) {
+  <label>
+    "Frame rate of the {side}"
+    <select aria-label="Frame rate of the {side}" value={rate} on.change={on.change(value)}>
+      <option value="">"Not sure: try them all"</option>
+      for known in Rate.all { <option value={known.name}>{known.title}</option> }
+    </select>
+  </label>
 }
 
 // A field for a timecode. Draw a Complaint with the same name somewhere near it.

@@ -9,7 +9,7 @@ pub view ExampleBar() {
       class="primary"
       on.click={
         desk.start_over(Sheet {}, "")
-        Window.focus("file-early")
+        Window.focus("file-early-0")
       }
     >
       "Enter your own cues"
