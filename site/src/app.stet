@@ -45,8 +45,18 @@ view Masthead() {
 }
 
 view StandBy() {
+  live awaited: Text = match desk.sheet.first_gap() {
+    _ if not desk.has_several => "The diagnosis appears once all four timecodes are valid."
+    some(:early_cue(segment)) =>
+      "Enter segment {segment + 1}'s early cue, in the file and in the picture."
+    some(:half_a_late_cue(segment)) =>
+      "Segment {segment + 1} has half a late cue. Enter it on both sides, or clear it."
+    some(:any_late_cue) => "Enter a late cue in at least one segment."
+    none => "The diagnosis appears once every timecode is valid."
+  }
+
   <section class="stand-by">
     <h2>"Please stand by"</h2>
-    <p>"The diagnosis appears once all four timecodes are valid."</p>
+    <p>{@awaited}</p>
   </section>
 }

@@ -41,6 +41,18 @@ pub fn fill_in_segment(segment: Size, typed: TypedSegment) {
   fill_in(changed)
 }
 
+pub fn add_segment_after(segment: Size) {
+  var changed = copy @sheet
+  changed.segments.insert(segment + 1, TypedSegment {})
+  fill_in(changed)
+}
+
+pub fn remove_segment(segment: Size) {
+  var changed = copy @sheet
+  _ = changed.segments.remove(segment)
+  fill_in(changed)
+}
+
 pub action start_over(new_sheet: Sheet, new_cue: Text) {
   overlap if running
 

@@ -1,4 +1,4 @@
-import test_tabs { BrowserTab }
+import test_tabs { BrowserTab, open_tab }
 
 // `labels` are the early cue in the file and in the picture, and then the late one.
 pub fn enter(tab: BrowserTab, labels: Str, picture_rate: Str) {
@@ -8,4 +8,27 @@ pub fn enter(tab: BrowserTab, labels: Str, picture_rate: Str) {
   tab.type("Early cue in the picture", words[1])
   tab.type("Late cue in the file", words[2])
   tab.type("Late cue in the picture", words[3])
+}
+
+// Each segment's labels are as for `enter`, though it may have no late cue.
+pub fn enter_segments(tab: BrowserTab, segments: [Str], picture_rate: Str) {
+  tab.click("Enter your own cues")
+  tab.type("Frame rate of the picture", picture_rate)
+  tab.click("Add a segment after a break or a cut")
+  for number in 2..segments.size { tab.click("Add a segment after segment {number}") }
+  for i, labels in segments { enter_segment(tab, i + 1, labels) }
+}
+
+pub fn enter_segment(tab: BrowserTab, number: Int, labels: Str) {
+  for i, label in labels.split(' ').list() {
+    (cue, side) =
+      (if i < 2 { "Early" } else { "Late" }, if i % 2 == 0 { "file" } else { "picture" })
+    tab.type("{cue} cue of segment {number} in the {side}", label)
+  }
+}
+
+pub fn open_episode() -> BrowserTab {
+  tab = open_tab("/")
+  tab.click("An episode with breaks")
+  tab
 }

@@ -1,5 +1,7 @@
-.segment { display: grid; gap: 0.5rem }
+.segment { display: grid; gap: 0.5rem; padding-bottom: 1rem; border-bottom: 1px solid var(--border) }
+.segment header { display: flex; justify-content: space-between; align-items: center }
 .segment h2 { font-size: 1rem }
+.add-segment { justify-self: start }
 
 .side-fields { display: grid; grid-template-columns: 1fr 1fr; gap: 0.6rem; min-width: 0; margin-block: 0.25rem }
 
@@ -13,7 +15,7 @@ legend {
 
 .complaint { grid-column: 1 / -1 }
 
-/* The form stays in view only where all of it fits. */
+/* The form stays in view where one segment fits, and scrolls if it has more than fit. */
 @media (min-width: 62.01rem) and (min-height: 44rem) {
-  .cue-form { position: sticky; top: 1rem }
+  .cue-form { position: sticky; top: 1rem; max-height: calc(100dvh - 2rem); overflow-y: auto }
 }

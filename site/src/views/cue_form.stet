@@ -1,8 +1,9 @@
 // The form for each segment's cues, and for what the segments share.
+import icons { Icon }
 import ../desk
 import ../rules/entry { Entry }
 import ../rules/rate { Rate }
-import ../rules/sheet { Pair, Sheet, Tolerance, TypedSegment }
+import ../rules/sheet { Pair, Sheet, Tolerance, TypedSegment, max_segments }
 
 pub view CueForm() {
   live file_entries = desk.sheet.file().entries()
@@ -11,10 +12,13 @@ pub view CueForm() {
   <section class="cue-form panel" aria-label="Cues">
     <p class="muted">
       "Pick one cue near the start and one near the end. Note where the file puts each, and where it belongs in the picture."
+      if desk.has_several {
+        " After a break or a cut, the early cue is the first one that follows it. Only one segment needs a late cue."
+      }
     </p>
     for i, typed in desk.sheet.segments key i {
       <div class="segment">
-        if desk.has_several { <h2>"Segment {i + 1}"</h2> }
+        if desk.has_several { <SegmentHeading segment={i}/> }
         <PairFields
           side="file"
           segment={i}
@@ -29,7 +33,17 @@ pub view CueForm() {
           entries={@picture_entries[2 * i..2 * i + 2]}
           on.change={desk.fill_in_segment(i, TypedSegment { ..typed, picture: value })}
         />
+        <AddSegment after={i} class="small">
+          if desk.has_several {
+            "Add a segment after segment {i + 1}"
+          } else {
+            "Add a segment after a break or a cut"
+          }
+        </AddSegment>
       </div>
+    }
+    if desk.sheet.segments.size == max_segments {
+      <small class="muted">"A program can have {max_segments} segments at most."</small>
     }
     <RateField
       side="file"
@@ -56,6 +70,38 @@ pub view CueForm() {
       "DF is drop-frame counting, usually written with a semicolon. NDF is non-drop."
     </small>
   </section>
+}
+
+view SegmentHeading(segment: Size) {
+  <header>
+    <h2>"Segment {segment + 1}"</h2>
+    if segment > 0 {
+      <button
+        class="small ghost"
+        aria-label="Remove segment {segment + 1}"
+        on.click={
+          desk.remove_segment(segment)
+          Window.focus("file-early-{segment - 1}")
+        }
+      >
+        <Icon name={icons.x}/>"Remove"
+      </button>
+    }
+  </header>
+}
+
+pub view AddSegment(after: Size, children: view(), ...button) {
+  <button
+    class="add-segment"
+    disabled={desk.sheet.segments.size == max_segments}
+    on.click={
+      desk.add_segment_after(after)
+      Window.focus("file-early-{after + 1}")
+    }
+    ...
+  >
+    <Icon name={icons.plus}/>children()
+  </button>
 }
 
 // `entries` are those of the early cue and the late one.

@@ -16,6 +16,8 @@ test "each example gets the verdict that it's there to show" {
   expect tab.is_visible("Too close to call")
   tab.click("A recut episode")
   expect tab.is_visible("Nothing fits")
+  tab.click("An episode with breaks")
+  expect tab.is_visible("One correction fits") and tab.count(css(".segment")) == 3
   expect not tab.is_visible("Undo")
 }
 

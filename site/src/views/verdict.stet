@@ -6,6 +6,7 @@ import ../rules/pace { all_share_a_pace }
 import ../rules/ranking { Finding, Trial }
 import ../words/amounts
 import ../words/explanations
+import ./cue_form { AddSegment }
 
 pub view Verdict(evidence: Evidence) {
   <div class="verdict" role="status">
@@ -50,11 +51,16 @@ view SeveralFit(evidence: Evidence) {
 }
 
 view NothingFits() {
+  // If there's a break, it's likeliest to be where the nearest miss is largest.
+  live segment = desk.findings.first()?.trial.worst.segment else 0
+  live cues = if desk.has_several { "segment {@segment + 1}'s cues" } else { "the cues" }
+
   <p class="status danger">"Nothing fits"</p>
   <h2 class="headline">"None of the rates that were tried explains this."</h2>
   <p class="story">
-    "Check the four timecodes and the rates, or allow a larger miss. If they're right, the program may have been cut between the cues, as for a commercial break. Try two cues from the same segment."
+    "Check the timecodes and the rates, or allow a larger miss. If they're right, there may be a break or a cut between {@cues}. Add a segment that starts with the first cue after it, and move the late cue to that segment."
   </p>
+  <AddSegment after={@segment}>"Add a segment"</AddSegment>
 }
 
 pub view Figures(evidence: Evidence, trial: Trial) {

@@ -1,5 +1,5 @@
 import test_tabs { css, open_tab }
-import ../helpers { enter }
+import ../helpers { enter, open_episode }
 import ../rules/explanation { Explanation }
 import ../rules/helpers as rule_helpers { at, meeting }
 import ../rules/label { Label }
@@ -154,4 +154,18 @@ test "cuts in a picture that has more frames than the file don't rule out the tr
 
   tab.type("Late cue in the picture", "01:55:55;26")
   expect tab.texts(css(".status")) == ["Nothing fits"]
+}
+
+test "when nothing fits, a segment is offered after the one that's missed" {
+  tab = open_tab("/")
+  tab.click("A recut episode")
+  tab.click("Add a segment")
+  expect tab.is_focused("Early cue of segment 2 in the file")
+
+  episode = open_episode()
+  episode.type("Late cue of segment 2 in the picture", "01:31:07;19")
+  expect episode.has_text(css(".story"), "a break or a cut between segment 2's cues")
+  episode.click("Add a segment")
+  expect episode.is_focused("Early cue of segment 3 in the file")
+  expect episode.value("Early cue of segment 4 in the file") == "01:30:00:00"
 }
