@@ -27,7 +27,8 @@ pub live fitting = @findings.filter(finding => finding.trial.fits)
 pub live chosen =
   @findings.get(if 1 <= @state.place <= @findings.size { @state.place - 1 } else { 0 })
 
-pub live conversion = @chosen?.trial.place(@cue)?.moved
+pub live placement = @chosen?.trial.place(@cue)
+pub live conversion = @placement?.moved
 
 // A choice that was made on the old evidence mustn't hide what the new evidence says.
 pub fn fill_in(changed: Sheet) {
@@ -69,8 +70,8 @@ pub fn pick(place: Int) { @state.place = place }
 pub fn type_cue(text: Str) { @state.cue = text }
 
 pub fn step_cue(frames: Int) {
-  if @chosen is some(chosen) and @conversion is some(conversion) {
+  if @chosen is some(chosen) and @placement is some(placed) {
     counting = chosen.trial.explanation.file.counting
-    @state.cue = counting.write(counting.label_of(counting.wrap(conversion.file_frame + frames)))
+    @state.cue = counting.write(counting.label_of(counting.wrap(placed.file_frame + frames)))
   }
 }

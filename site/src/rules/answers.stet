@@ -1,16 +1,22 @@
 // Where the explanations that fit would put one cue.
-import ./ranking { Finding }
+import ./ranking { Finding, Trial }
 
-// `label` is none for those whose file has no such cue. `places` count from 1, as the ranking's do.
-pub data Answer { label: Text?, places: List<Int> }
+pub type Landing = at(Text) | cut | no_such_cue
+
+// `places` count from 1, as the ranking's do.
+pub data Answer { landing: Landing, places: List<Int> }
 
 pub fn answers_for(cue: Str, findings: [Finding]) -> List<Answer> {
-  var places = Map<Text?, List<Int>>()
+  var places = Map<Landing, List<Int>>()
   for i, finding in findings {
-    picture = finding.trial.explanation.picture.counting
-    label = finding.trial.place(cue)?.moved.map(moved => picture.write(moved.label))
-    places.get_or_insert(label, []).push(i + 1)
+    places.get_or_insert(landing_of(cue, finding.trial), []).push(i + 1)
   }
 
-  places.map((label, found) => Answer { label, places: found })
+  places.map((landing, found) => Answer { landing, places: found })
+}
+
+fn landing_of(cue: Str, trial: Trial) -> Landing {
+  placed = trial.place(cue) else return :no_such_cue
+  moved = placed.moved else return :cut
+  :at(trial.explanation.picture.counting.write(moved.label))
 }

@@ -4,6 +4,7 @@ import widgets/tabs
 import ../desk
 import ../rules/answers { answers_for }
 import ../rules/correction { Conversion }
+import ../rules/entry { Refusal }
 import ../rules/ranking { Trial }
 import ../words/working
 import ./cue_form { Complaint, LabelField }
@@ -60,7 +61,7 @@ view OneCue(trial: Trial) {
         <button
           class="icon"
           aria-label="Previous frame"
-          disabled={@answer is none}
+          disabled={desk.placement is none}
           on.click={desk.step_cue(-1)}
         >
           <Icon name={icons.step_back}/>
@@ -68,7 +69,7 @@ view OneCue(trial: Trial) {
         <button
           class="icon"
           aria-label="Next frame"
-          disabled={@answer is none}
+          disabled={desk.placement is none}
           on.click={desk.step_cue(1)}
         >
           <Icon name={icons.step_forward}/>
@@ -78,13 +79,15 @@ view OneCue(trial: Trial) {
         "In the picture, at {@picture.title}"
         <output class="timecode">{@answer else "--:--:--:--"}</output>
       </label>
-      if desk.conversion is some(moved) {
+      if desk.placement is some(placed) {
         <FilmStrip
           class="of-file"
           aria-label="Nearby frames of the file"
-          frame={moved.file_frame}
+          frame={placed.file_frame}
           counting={trial.explanation.file.counting}
         />
+      }
+      if desk.conversion is some(moved) {
         <FilmStrip
           class="of-picture"
           aria-label="Nearby frames of the picture"
@@ -94,13 +97,17 @@ view OneCue(trial: Trial) {
       }
     </div>
     <Complaint name="cue" entry={@entry}/>
-    if desk.conversion is some(moved) {
-      if trial.timeline.corrections[0].lands_before_zero(moved) {
+    if desk.placement is some(placed) {
+      if trial.timeline.lands_before_zero(placed) {
         <p class="before-zero alert warning" role="alert">
           "This cue lands before the picture's zero, on the day before."
         </p>
       }
-      <Working trial={trial} moved={moved}/>
+      if placed.moved is some(moved) {
+        <Working trial={trial} moved={moved}/>
+      } else {
+        <p class="cut alert warning" role="alert">{Refusal.cut(placed.segment).message()}</p>
+      }
       if desk.fitting.size > 1 { <AllAnswers cue={desk.cue}/> }
     }
   </div>
@@ -124,7 +131,13 @@ view AllAnswers(cue: Str) {
   <ul class="answers">
     for i, answer in answers_for(cue, desk.fitting) key i {
       <li>
-        <span class="timecode of-picture">{answer.label else "no such cue"}</span>
+        <span class="timecode of-picture">
+          match answer.landing {
+            :at(label) => "{label}"
+            :cut => "cut"
+            :no_such_cue => "no such cue"
+          }
+        </span>
         " "
         <small class="muted">"No. {answer.places.map(place => "{place}").join(", ")}"</small>
       </li>

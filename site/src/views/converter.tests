@@ -1,5 +1,5 @@
 import test_tabs { css, open_tab }
-import ../helpers { enter }
+import ../helpers { enter, enter_segments, open_episode }
 import ../rules/helpers as rule_helpers { at }
 import ../rules/model
 import ../rules/rate { Rate }
@@ -159,4 +159,77 @@ test "a cue that lands before the picture's zero keeps its answer, under a warni
 
   tab.type("Cue to convert", "00:00:03;18")
   expect tab.texts(css("output")) == ["00:00:00;00"] and tab.count(css(".before-zero")) == 0
+}
+
+test "cues before a break stay as they are, and those after it move" {
+  tab = open_tab("/")
+  enter_segments(
+    tab,
+    ["01:00:20;05 01:00:20;05", "01:22:05;00 01:22:17;00 01:43:12;18 01:43:24;18"],
+    "29.97 DF",
+  )
+  for (cue, answer) in [
+    ("00:59:58;00", "00:59:58;00"), ("01:22:04;29", "01:22:04;29"),
+    ("01:22:05;00", "01:22:17;00"), ("01:22:30;00", "01:22:42;00"),
+  ] {
+    tab.type("Cue to convert", cue)
+    expect tab.texts(css("output")) == [answer]
+  }
+}
+
+test "the working names the cue's segment, and measures from its early cue" {
+  tab = open_episode()
+  tab.type("Cue to convert", "01:20:00:02")
+  expect tab.texts(css("output")) == ["01:22:01;13"]
+  expect tab.texts(css(".step"))[1] == "Measure from segment 2's early cue"
+  expect tab.texts(css(".working p"))[1..5] == [
+    "115,202 − 103,680 = 11,522",
+    "30000/1001 fps ÷ 24000/1001 fps = 5/4",
+    "11,522 × 5/4 = 14,402 2/4, which rounds to 14,403",
+    "14,403 + 133,092 = 147,495",
+  ]
+}
+
+test "a cut cue gets a reason and no answer, and can be stepped out of" {
+  tab = open_episode()
+  for cue in ["01:29:30:01", "01:29:59:23"] {
+    tab.type("Cue to convert", cue)
+    expect tab.texts(css("output")) == ["--:--:--:--"] and tab.count(css(".working")) == 0
+    expect tab.texts(css(".cut"))
+      == ["This cue was cut from the picture: it would land after segment 3's early cue."]
+  }
+
+  tab.click("Next frame")
+  expect tab.value("Cue to convert") == "01:30:00:00"
+  expect tab.texts(css("output")) == ["01:31:31;26"] and tab.count(css(".cut")) == 0
+}
+
+// The next early cue is 15,000 frames on in the picture. This cue is 14,640 frames on at 24 and
+// 15,250 at 25, so only the film that was sped up keeps it.
+test "the list of answers says which rows cut a cue, whichever row is in use" {
+  tab = open_tab("/")
+  enter_segments(
+    tab,
+    ["01:00:00:00 01:00:00:00 01:00:01:00 01:00:01:00", "01:20:00:00 01:10:00:00"],
+    "25",
+  )
+  tab.type("Frame rate of the file", "24")
+  tab.type("Cue to convert", "01:10:10:00")
+  for row in ["24 → 25, same speed", "24 → 25, sped up 4.2%"] {
+    tab.click(row)
+    expect tab.texts(css(".answers li")) == ["cut No. 1", "01:09:45:15 No. 2"]
+  }
+}
+
+test "only a cue before the first early cue is warned of as landing before zero" {
+  tab = open_tab("/")
+  enter_segments(
+    tab,
+    ["00:00:20:00 00:00:10:00 00:10:20:00 00:10:10:00", "00:20:00:00 00:22:00:00"],
+    "25",
+  )
+  for (cue, warnings) in [("00:00:09:00", 1), ("00:19:59:00", 0), ("00:20:00:00", 0)] {
+    tab.type("Cue to convert", cue)
+    expect tab.count(css(".before-zero")) == warnings
+  }
 }

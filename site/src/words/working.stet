@@ -11,20 +11,28 @@ import ../rules/ranking { Trial }
 pub data Step { title: Text, lines: List<Text> }
 
 pub fn steps(trial: Trial, cue: Label) -> List<Step> {
-  claim result.is_empty() == not trial.explanation.file.counting.has(cue)
+  claim result.is_empty() == (trial.timeline.place(cue)?.moved is none)
 
-  (explanation, correction) = (trial.explanation, trial.timeline.corrections[0])
-  moved = correction.convert(cue) else return []
+  placed = trial.timeline.place(cue) else return []
+  moved = placed.moved else return []
+  (explanation, correction) = (trial.explanation, trial.timeline.corrections[placed.segment])
   proof half_a_day_scales_to_under_a_day(explanation, moved.file_distance)
   (from, to) = (correction.scaling.from, correction.scaling.to)
+  (measuring, adding) = if trial.timeline.has_several() {
+    pin = "segment {placed.segment + 1}'s early cue"
+    ("Measure from {pin}", "Add {pin} in the picture")
+  } else {
+    ("Measure from the early cue", "Add the picture's early cue")
+  }
+
   [
     Step { title: "Count the file's frames", lines: counted(from, moved.cue, moved.file_frame) },
-    Step { title: "Measure from the early cue", lines: measured(correction, moved) },
+    Step { title: measuring, lines: measured(correction, moved) },
     Step {
       title: "Scale to the picture",
       lines: [ratio_source(explanation), scaled(correction, moved)],
     },
-    Step { title: "Add the picture's early cue", lines: placed(correction, moved) },
+    Step { title: adding, lines: added(correction, moved) },
     Step { title: "Label that frame", lines: labeled(to, moved.picture_frame, moved.label) },
   ]
 }
@@ -78,7 +86,7 @@ spec fn rounds_to(count: Int, ratio: Fraction, answer: Int) -> Bool {
   2 * error.abs() <= ratio.bottom and if count.abs() * ratio.top % ratio.bottom == 0 { error == 0 }
 }
 
-fn placed(correction: Correction, moved: Conversion) -> List<Text> {
+fn added(correction: Correction, moved: Conversion) -> List<Text> {
   proved require is_same_or_a_day_off(
     moved.picture_distance + correction.picture_anchor,
     moved.picture_frame,

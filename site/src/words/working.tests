@@ -1,6 +1,6 @@
 import ../rules/correction { Meeting }
 import ../rules/explanation { all_explanations }
-import ../rules/helpers { pin_at, trial_at }
+import ../rules/helpers { Edits, pin_at, trial_among }
 import ../rules/model
 import ../rules/rate { Rate }
 
@@ -89,8 +89,14 @@ fn check_label(lines: [Text], given: Int) -> Label {
   label
 }
 
-fn follow_working(cue: Label, truth: Explanation, pin: Meeting) -> Label {
-  lines = steps(trial_at(pin, truth), cue).map(step => step.lines)
+fn follow_working(cue: Label, truth: Explanation, pins: [Meeting]) -> Label? {
+  working = steps(trial_among(pins, truth), cue)
+  if working.is_empty() { return none }
+
+  // Where there are several segments, the reader goes by the one that's named.
+  named = working[1].title.replace("'s", "")
+  pin = pins[if pins.size == 1 { 0 } else { numbers_in(named)[0] - 1 }]
+  lines = working.map(step => step.lines)
   frame = check_count(lines[0], cue)
   distance = check_sum(lines[1], frame, model.frame_of(pin.file, truth.file), truth.file)
   product = check_product(lines[2][1], distance, check_ratio(lines[2][0], truth))
@@ -104,7 +110,7 @@ test "the working can be followed with a pencil, to the model's answer" (
   frame: u32,
 ) {
   (pin, cue) = (pin_at(frames, truth), model.label_of(frame, truth.file))
-  expect follow_working(cue, truth, pin) == model.convert(cue, truth, pin)
+  expect follow_working(cue, truth, [pin]) == model.convert(cue, truth, pin)
 }
 
 test "each explanation's working holds next to the early cue, and on both sides of midnight" {
@@ -118,7 +124,20 @@ test "each explanation's working holds next to the early cue, and on both sides 
 
     for step in [-1, 0, 1, half_day, half_day + 1] {
       cue = model.label_of(start + step, truth.file)
-      expect follow_working(cue, truth, pin) == model.convert(cue, truth, pin)
+      expect follow_working(cue, truth, [pin]) == model.convert(cue, truth, pin)
     }
+  }
+}
+
+test "in any segment, the working can be followed from the early cue that it names" (
+  truth: Explanation,
+  edits: Edits,
+  step: i16,
+) {
+  pins = edits.pins(truth)
+  for pin in pins {
+    start = model.frame_of(pin.file, truth.file) else panic("the pin is valid")
+    cue = model.label_of(start + step, truth.file)
+    expect follow_working(cue, truth, pins) == model.convert_among(cue, truth, pins)
   }
 }
