@@ -10,12 +10,14 @@ import ./scan {
 // A part of the file to point out. Lines count from 1, and `start` is where in its line it begins.
 pub data Excerpt { line: Size, start: Size, written: Text }
 
-// A refused label.
+// A label that's refused, or was cut.
 pub data Problem { line: Size, start: Size, written: Text, refusal: Refusal }
 
 pub fn Problem.excerpt(self) -> Excerpt {
   Excerpt { line: @line, start: @start, written: @written }
 }
+
+pub fn Problem.is_cut(self) -> Bool { @refusal is :cut(_) }
 
 // The form takes eight bare digits, but in a file they could be any number, so they aren't advised.
 pub fn Problem.message(self) -> Text {
@@ -81,6 +83,18 @@ pub fn cues_before_zero(file: Str, trial: Trial) -> List<Excerpt> {
     trial.place(line[span.start..span.end]) is some(placed)
       and trial.timeline.lands_before_zero(placed)
   }))
+}
+
+// Finds each line that would hold a caption through a break, and points out the first two of its
+// timecodes that are in different segments.
+pub fn lines_across_segments(file: Str, trial: Trial) -> List<Excerpt> {
+  if not trial.timeline.has_several() { return [] }
+  excerpts(file, line => {
+    spans = timecode_spans(line)
+    segments = spans.map(span => trial.place(line[span.start..span.end])?.segment)
+    at = segments.find_where(segment => segment != segments[0]) else return []
+    [Span { start: spans[at - 1].start, end: spans[at].end }]
+  })
 }
 
 fn excerpts(file: Str, spans_in: fn(Str) -> List<Span>) -> List<Excerpt> {

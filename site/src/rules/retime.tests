@@ -360,3 +360,18 @@ test "in any segments, a file is refused for just the cues that the model cuts, 
 fn after_first_pin(cues: [Label], pins: [Meeting]) -> Text {
   cues.map(cue => "{pins[0].file.write(false)} {cue.write(false)}").join("\n")
 }
+
+test "just the lines that the model finds in more than one segment are pointed out, once each" (
+  truth: Explanation,
+  edits: Edits,
+  steps: List<List<(u8, i16)>>,
+) {
+  pins = edits.pins(truth)
+  lines = steps.map(line => line.map(((which, step)) => cue_among(pins, which, step, truth)))
+  file = lines.map(cues => cues.map(cue => cue.write(false)).join(" é ")).join("\n")
+  found = lines_across_segments(file, trial_among(pins, truth))
+  spans = lines.map(cues => Set.of(cues.map(cue => model.segment_of(cue, truth, pins))).size > 1)
+  expect found.map(it => it.line)
+    == List.filled_by(lines.size, i => i + 1).filter(n => spans[n - 1])
+  expect found.all(it => points_into(file, it))
+}

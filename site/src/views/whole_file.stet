@@ -8,7 +8,9 @@ import widgets/toasts
 import ../rules/label { Label }
 import ../rules/packing { Packing, unpack }
 import ../rules/ranking { Trial }
-import ../rules/retime { Excerpt, Problem, cues_before_zero, doubts_in, retime }
+import ../rules/retime {
+  Excerpt, Problem, cues_before_zero, doubts_in, lines_across_segments, retime,
+}
 
 // No caption file is this large, but the video that's dropped by mistake is.
 const max_megabytes = 20
@@ -17,7 +19,7 @@ const max_problems_listed = 5
 // `on_disk` is the text as it was last opened or downloaded.
 data Captions { name: Text, packing: Packing, text: Text = "", on_disk: Text = "" }
 
-// This isn't in the view, which goes away whenever one of the two cues is half typed.
+// This isn't in the view, which goes away whenever one of the form's cues is half typed.
 var captions = Captions { name: "captions.txt", packing: Packing.plain() }
 live has_unsaved_work = @captions.text != @captions.on_disk and not @captions.text.is_blank()
 
@@ -70,9 +72,15 @@ pub view WholeFile(trial: Trial) {
     []
   }
 
+  live spanning: List<Excerpt> = if @is_corrected {
+    lines_across_segments(@captions.text, trial)
+  } else {
+    []
+  }
+
   live flagged = match @retimed {
     :refused(problems) => problems.map(problem => problem.excerpt())
-    else => (@doubts + @before_zero).sorted_by(it => (it.line, it.start))
+    else => (@doubts + @before_zero + @spanning).sorted_by(it => (it.line, it.start))
   }
 
   <DropZone class="whole-file stack" on.files={open_first(value)}>
@@ -97,6 +105,9 @@ pub view WholeFile(trial: Trial) {
         </Warning>
         <Warning excerpts={@before_zero} kind="before-zero">
           "Check {@before_zero.size.with_noun("cue that lands", "cues that land")} before the picture's zero, on the day before. If the picture starts at 00:00:00, that puts the file out of order."
+        </Warning>
+        <Warning excerpts={@spanning} kind="spanning">
+          "Check {@spanning.size.with_noun("line that spans", "lines that span")} segments. A caption that starts in one and ends in another is held through the break."
         </Warning>
         <Corrected text={text} count={count} trial={trial}/>
       }
@@ -130,14 +141,26 @@ view Corrected(text: Str, count: Int, trial: Trial) {
 }
 
 view Problems(problems: [Problem]) {
+  live slips = problems.filter(it => not it.is_cut())
+  live cuts = problems.filter(it => it.is_cut())
+
   <div role="alert">
     <p class="tally">
-      "Nothing was corrected. Mend {problems.size.with_noun("timecode", "timecodes")} first."
+      "Nothing was corrected."
+      if not @slips.is_empty() {
+        " Mend {@slips.size.with_noun("timecode", "timecodes")} first."
+      }
+      if not @cuts.is_empty() { " Delete {@cuts.size.with_noun("cut cue", "cut cues")}." }
     </p>
-    for i, problem in problems[..min(problems.size, max_problems_listed)] key i {
-      <p class="complaint">"Line {problem.line}, {problem.written}. {problem.message()}"</p>
-    }
+    <Complaints problems={@slips}/>
+    <Complaints problems={@cuts}/>
   </div>
+}
+
+view Complaints(problems: [Problem]) {
+  for i, problem in problems[..min(problems.size, max_problems_listed)] key i {
+    <p class="complaint">"Line {problem.line}, {problem.written}. {problem.message()}"</p>
+  }
 }
 
 view Warning(excerpts: [Excerpt], kind: Literal, children: view()) {
@@ -153,8 +176,13 @@ view Warning(excerpts: [Excerpt], kind: Literal, children: view()) {
 
 view OutOfReach(before: Label, after: Label, trial: Trial) {
   live counting = trial.explanation.file.counting
+  live (pin, advice) = if trial.timeline.has_several() {
+    ("first early cue", "Correct the parts on each side of that separately.")
+  } else {
+    ("early cue", "Choose an early cue nearer the middle of the file.")
+  }
 
   <p class="alert warning" role="alert">
-    "Nothing was corrected. A correction reaches 12 hours each way from the early cue, and that runs out between {@counting.write(before)} and {@counting.write(after)}. Choose an early cue nearer the middle of the file."
+    "Nothing was corrected. A correction reaches 12 hours each way from the {@pin}, and that runs out between {@counting.write(before)} and {@counting.write(after)}. {@advice}"
   </p>
 }

@@ -1,5 +1,5 @@
 import test_tabs { BrowserTab, css, open_tab }
-import ../helpers { enter }
+import ../helpers { enter, enter_segments }
 import ../rules/explanation { Explanation }
 import ../rules/helpers as rule_helpers { meeting, seen, slips_of }
 import ../rules/model
@@ -235,4 +235,57 @@ test "both warnings show together, and each cue is counted and marked, though fe
   expect tab.count(css(".doubt")) == 3 and tab.count(css(".before-zero")) == 5
   expect tab.texts(css(".whole-file [class*=mark]")).join(" ")
     == "00:00:00;00 00:00:02;00 12:30:15 ".repeat(3).trim()
+}
+
+fn marked(tab: BrowserTab) -> List<Text> { tab.texts(css(".whole-file [class*=mark]")) }
+
+test "cut cues refuse a file, and once they're deleted, a line that spans segments only warns" {
+  (one, three) = ("01:11:58:00 01:12:02:00 One", "01:40:00:00 01:40:02:12 Three")
+  tab = with_file("{one}\n01:29:45:00 01:29:48:00 Two\n{three}")
+  tab.click("An episode with breaks")
+  why = "This cue was cut from the picture: it would land after segment 3's early cue."
+  expect tab.texts(css(".tally")) == ["Nothing was corrected. Delete 2 cut cues."]
+  expect tab.texts(css(".complaint"))
+    == ["Line 2, 01:29:45:00. {why}", "Line 2, 01:29:48:00. {why}"]
+  expect marked(tab) == ["01:29:45:00", "01:29:48:00"] and not tab.is_visible("Download")
+
+  tab.type("Caption file", "{one}\n{three}")
+  expect tab.has_text(css(".whole-file .alert"), "Check 1 line that spans segments.")
+  expect tab.texts(css(".spanning")) == ["Line 1, 01:11:58:00 01:12:02:00"]
+  expect marked(tab) == ["01:11:58:00 01:12:02:00"]
+  tab.click("Download")
+  expect tab.downloads()[0].text() == "01:11:58;20 01:14:02;26 One\n01:41:32;14 01:41:34;29 Three"
+}
+
+test "cut cues are counted and listed apart from mistyped ones, however many of those come first" {
+  tab = with_file("01:10:00.00\n".repeat(6) + "01:29:45:00\n".repeat(7))
+  tab.click("An episode with breaks")
+  expect tab.texts(css(".tally"))
+    == ["Nothing was corrected. Mend 6 timecodes first. Delete 7 cut cues."]
+  expect tab.texts(css(".complaint")).count(it => it.contains("was cut")) == 5
+  expect marked(tab).size == 13
+}
+
+test "a doubtful time inside a line that spans segments is marked just once" {
+  tab = with_file("01:11:58:00 12:30:15 01:12:02:00 One")
+  tab.click("An episode with breaks")
+  expect tab.count(css(".doubt")) == 1 and tab.count(css(".spanning")) == 1
+  expect marked(tab).join("").replace(" ", "") == "01:11:58:0012:30:1501:12:02:00"
+}
+
+test "a file that passes the 12-hour point is refused with two segments, and corrected with one" {
+  set_time_limit(120s)
+  tab = with_file("11:49:00:00 One\n11:51:00:00 Two")
+  enter_segments(
+    tab,
+    ["23:50:00:00 10:00:00:00 23:58:00:00 10:08:00:00", "00:02:00:00 10:15:00:00"],
+    "25",
+  )
+  tab.type("Frame rate of the file", "25")
+  expect tab.has_text(css(".whole-file .alert"), "runs out between 11:49:00:00 and 11:51:00:00.")
+  expect not tab.is_visible("Download")
+
+  tab.click("Remove segment 2")
+  tab.click("Download")
+  expect tab.downloads()[0].text() == "21:59:00:00 One\n22:01:00:00 Two"
 }
