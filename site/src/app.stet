@@ -4,9 +4,10 @@ import ./desk
 import ./views/converter { Converter }
 import ./views/cue_form { CueForm }
 import ./views/example_bar { ExampleBar }
+import ./views/figures { Figures }
 import ./views/graph { Graph }
 import ./views/ranking_table { RankingTable }
-import ./views/verdict { Figures, Verdict }
+import ./views/verdict { Verdict }
 
 // The page can be served from any folder.
 const config = site.Config { base: "./" }

@@ -5,7 +5,6 @@ import ../desk
 import ../rules/evidence { Evidence }
 import ../rules/plot { places_to_draw }
 import ../rules/ranking { Finding }
-import ../words/amounts
 import ../words/explanations
 
 // Everything that fits or is on the graph is always listed, and so are this many of the nearest
@@ -28,7 +27,12 @@ pub view RankingTable(evidence: Evidence, chosen: Finding) {
   live columns = [
     column("explanation", "Explanation (file → picture)", cell_class: "wrap", has_data: false),
     column("predicted", "Puts the late cue at", has_data: false),
-    column("miss", "Miss", has_data: false),
+    column(
+      "miss",
+      if desk.has_several { "Largest miss" } else { "Miss" },
+      cell_class: "wrap",
+      has_data: false,
+    ),
     column("result", "Result", has_data: false),
   ]
 
@@ -39,7 +43,12 @@ pub view RankingTable(evidence: Evidence, chosen: Finding) {
     <hgroup>
       <h2>"The explanations, ranked"</h2>
       <p>
-        "Each is lined up at the early cue and tested at the late one. Those that fit come first. After that, each frame missed and each assumption counts one against it. Choose any to see it at work."
+        if desk.has_several {
+          "Each is lined up at every early cue, and judged by the late cue that it misses most."
+        } else {
+          "Each is lined up at the early cue and tested at the late one."
+        }
+        " Those that fit come first. After that, each frame missed and each assumption counts one against it. Choose any to see it at work."
       </p>
     </hgroup>
     <data_table.Table table={@table} label="Explanations">
@@ -56,7 +65,7 @@ pub view RankingTable(evidence: Evidence, chosen: Finding) {
           "predicted" => <span class="predicted timecode of-picture">
             {trial.explanation.picture.counting.write(trial.worst.predicted)}
           </span>
-          "miss" => <span class="miss">{amounts.miss(trial.worst.miss)}</span>
+          "miss" => <span class="miss">{explanations.largest_miss(trial)}</span>
           else => <span class="badge" class.success={trial.fits}>
             if trial.fits { "Fits" } else { "Ruled out" }
           </span>

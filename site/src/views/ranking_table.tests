@@ -1,5 +1,5 @@
 import test_tabs { css, open_tab }
-import ../helpers { enter }
+import ../helpers { enter, enter_segments, open_episode }
 
 with test_tabs
 
@@ -87,4 +87,31 @@ test "a row says so just when it fits only by the larger allowance" {
     expect (frame, tab.texts(css(".allowance")).join(""))
       == (frame, if frame is 27 | 28 | 32 | 33 { note } else { "" })
   }
+}
+
+test "a row names the segment of its largest miss, and puts that segment's late cue" {
+  tab = open_episode()
+  expect tab.texts(css(".name"))[..2]
+    == ["No. 1 23.976 → 29.97 DF, same speed", "No. 2 29.97 NDF → 29.97 DF, drop-frame mix-up"]
+  expect tab.texts(css(".miss"))[..2] == ["exact in segment 1", "5 frames early in segment 2"]
+  expect tab.texts(css(".predicted"))[..2] == ["01:11:31;05", "01:30:47;14"]
+  expect tab.texts(css(".ranking .badge"))[..2] == ["Fits", "Ruled out"]
+}
+
+test "a tie goes to the earliest segment, and a miss in any segment rules a row out" {
+  tab = open_tab("/")
+  enter_segments(
+    tab,
+    [
+      "01:00:00:00 01:00:00:00 01:10:00:00 01:10:00:02",
+      "01:12:00:00 01:15:00:00 01:22:00:00 01:24:59:23",
+    ],
+    "25",
+  )
+  tab.type("Frame rate of the file", "25")
+  expect tab.is_visible("Fits") and tab.texts(css(".miss")) == ["2 frames early in segment 1"]
+
+  tab.type("Late cue of segment 2 in the picture", "01:24:59:22")
+  expect tab.is_visible("Nothing fits")
+  expect tab.texts(css(".miss")) == ["3 frames late in segment 2"]
 }

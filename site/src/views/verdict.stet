@@ -1,6 +1,5 @@
-// The answer, in a sentence and in figures.
+// The answer, in a sentence.
 import ../desk
-import ../rules/drift { drift_per_hour, lateness }
 import ../rules/evidence { Evidence }
 import ../rules/pace { all_share_a_pace }
 import ../rules/ranking { Finding, Trial }
@@ -63,58 +62,13 @@ view NothingFits() {
   <AddSegment after={@segment}>"Add a segment"</AddSegment>
 }
 
-pub view Figures(evidence: Evidence, trial: Trial) {
-  live correction = trial.timeline.corrections[0]
-  live rate = trial.explanation.picture
-  live offset = lateness(@correction.scaling, evidence.segments[0].early)
-  live hourly = drift_per_hour(@correction.scaling)
-  live at_end = lateness(@correction.scaling, evidence.cues()[1])
-  live day = @correction.scaling.from.frames_per_day().with_commas()
-
-  <Caveat trial={trial}/>
-  <dl class="figures">
-    <Figure title="Offset at the early cue" frames={@offset}>
-      {amounts.lateness(@offset, @rate)}
-    </Figure>
-    <Figure title="Mismatch, each hour" frames={@hourly}>{amounts.drift(@hourly, @rate)}</Figure>
-    <Figure title="Seen at the late cue" frames={@at_end}>
-      {amounts.lateness(@at_end, @rate)}
-    </Figure>
-    <div class="correction">
-      <dt>"Correction"</dt>
-      <dd class="formula timecode">
-        <span class="timecode of-picture">"picture frame"</span>
-        " = ("
-        <span class="timecode of-file">"file frame"</span>
-        " − {@correction.file_anchor.with_commas()}) × {@correction.scaling.ratio.write()}"
-        " + {@correction.picture_anchor.with_commas()}"
-      </dd>
-      <dd class="midnight muted">
-        if evidence.segments[0].early.file.hours < 12 {
-          "Before midnight, first take {@day} from the file frame."
-        } else {
-          "After midnight, first add {@day} to the file frame."
-        }
-      </dd>
-    </div>
-  </dl>
-}
-
-view Figure(title: Str, frames: Int, children: view()) {
-  <div>
-    <dt>{title}</dt>
-    <dd class="figure">children()</dd>
-    <dd class="in-frames muted">{amounts.frames(frames.abs())}</dd>
-  </div>
-}
-
 // Goes above anything that's worked out from an explanation, unless that's the only one that fits.
 pub view Caveat(trial: Trial) {
   live name = explanations.name(trial.explanation)
 
   if not trial.fits {
     <p class="caveat alert danger">
-      "Using {@name}, which is ruled out. It puts the late cue {amounts.miss(trial.worst.miss)}."
+      "Using {@name}, which is ruled out. It puts the late cue {explanations.largest_miss(trial)}."
     </p>
   } else if desk.fitting.size > 1 {
     <p class="caveat alert warning">

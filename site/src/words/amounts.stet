@@ -16,6 +16,11 @@ pub fn drift(count: Int, rate: Rate) -> Text {
   "{length(count, rate)} {if count < 0 { "earlier" } else { "later" }}"
 }
 
+pub fn added(count: Int, rate: Rate) -> Text {
+  if count == 0 { return "nothing" }
+  "{frames(count.abs())} ({length(count, rate)}) {if count < 0 { "cut" } else { "added" }}"
+}
+
 fn direction(count: Int) -> Text {
   if count < 0 { "early" } else { "late" }
 }
@@ -37,3 +42,6 @@ expect [0, 1, -4399].map(count => miss(count)) == ["exact", "1 frame late", "4,3
 expect [0, 59, 3600, 3725].map(total => seconds(total)) == ["0 s", "59 s", "1 h", "1 h 2 min 5 s"]
 expect lateness(-1, :fps_25) == "0.040 s early"
 expect drift(2999, :fps_25) == "2 min later"
+
+expect [0, 1, -25].map(count => added(count, :fps_25))
+  == ["nothing", "1 frame (0.040 s) added", "25 frames (1.000 s) cut"]

@@ -60,6 +60,11 @@ pub fn twins(others: [Explanation]) -> Text {
   "Same correction as {others.map(other => name(other)).join("; ")}."
 }
 
+pub fn largest_miss(trial: Trial) -> Text {
+  which = if trial.timeline.has_several() { " in segment {trial.worst.segment + 1}" } else { "" }
+  "{amounts.miss(trial.worst.miss)}{which}"
+}
+
 // Returns none unless the trial fits only because the file's frames are the coarser.
 pub fn larger_allowance(trial: Trial, evidence: Evidence) -> Text? {
   if not trial.fits or trial.worst.miss.abs() <= evidence.tolerance { return none }
@@ -78,7 +83,8 @@ pub fn advice(fitting: [Trial], evidence: Evidence) -> Text {
   minutes = minutes_to_separate(fitting, evidence)
     else return "They all drift at the same pace, so more distance won't help. Find out both frame rates, or try cues whose last two digits are far apart."
 
-  apart = "The cues are only {amounts.seconds(evidence.span())} apart."
+  which = if evidence.has_several() { " in the segment where they're farthest" } else { "" }
+  apart = "The cues are only {amounts.seconds(evidence.span())} apart{which}."
   needed = "Cues {minutes} min or more apart would show how fast the captions really drift."
   rest = if any_share_a_pace(fitting) {
     " Knowing both frame rates would settle the rest."
