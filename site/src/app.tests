@@ -14,6 +14,8 @@ test "the page fits a phone, and a tap on the graph moves the cue" {
   expect tab.value("Cue to convert").starts_with("01:30:")
   tab.click("To a whole file")
   expect not tab.overflows_horizontally(css("html"))
+  tab.click("An episode with breaks")
+  expect not tab.overflows_horizontally(css("html"))
 }
 
 test "cues that are one frame apart, or almost twelve hours, get an answer and a graph" {

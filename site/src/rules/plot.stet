@@ -1,5 +1,5 @@
 // What goes on the graph of drift, and where.
-import ./correction { Conversion, Meeting }
+import ./correction { Meeting }
 import ./drift { drift_between }
 import ./evidence { Evidence, seconds_between }
 import ./label { Label, seconds_per_day }
@@ -9,7 +9,7 @@ import ./ranking { Finding, Trial }
 // With this many, the step that drop-frame makes each minute shows on a graph of an hour or two.
 const samples = 240
 
-// `seconds` is the file's time since the early cue, and `drift` is in milliseconds.
+// `seconds` is the file's time since the first early cue, and `drift` is in milliseconds.
 pub data Point { seconds: Int, drift: Int }
 
 pub type Standing = chosen | fitting | ruled_out
@@ -19,20 +19,29 @@ pub data Curve { key place: Int, standing: Standing, points: List<Point> }
 
 pub data Axis { low: Int, high: Int, step: Int }
 
-pub data Plot { time: Axis, drift: Axis, curves: List<Curve>, seen: Point }
+// A cue that was entered.
+pub data Seen { segment: Size, is_late: Bool, at: Point }
+
+pub data Plot { time: Axis, drift: Axis, curves: List<Curve>, seen: List<Seen> }
 
 pub fn Plot.new(evidence: Evidence, findings: [Finding], chosen: Trial) -> Plot {
-  time = time_axis(evidence.span())
-  seen = point_of(evidence.cues()[1], evidence, chosen)
+  var seen = List<Seen>()
+  for segment, cues in evidence.segments {
+    seen.push(Seen { segment, is_late: false, at: point_of(cues.early, evidence, chosen) })
+    late = cues.late else continue
+    seen.push(Seen { segment, is_late: true, at: point_of(late, evidence, chosen) })
+  }
+
+  time = time_axis(seen[seen.size - 1].at.seconds)
   curves = places_to_draw(findings, chosen).map(place => {
     trial = findings[place - 1].trial
-    points = List.filled_by(samples + 1, n => sample(evidence, trial, time.high * n / samples))
-    Curve { place, standing: standing_of(trial, chosen), points }
+    Curve { place, standing: standing_of(trial, chosen), points: line_of(trial, evidence, time) }
   })
 
   // A curve that's ruled out may leave the graph, or it would flatten the ones that matter.
   kept = curves.filter(curve => curve.standing != :ruled_out).flat_map(curve => curve.points)
-  Plot { time, drift: drift_axis(kept.map(point => point.drift) + [seen.drift]), curves, seen }
+  drift = drift_axis(kept.map(point => point.drift) + seen.map(cue => cue.at.drift))
+  Plot { time, drift, curves, seen }
 }
 
 // Returns the places in the ranking of the explanations to draw. Many drift at the same pace, so
@@ -52,26 +61,41 @@ fn standing_of(trial: Trial, chosen: Trial) -> Standing {
   if trial == chosen { :chosen } else if trial.fits { :fitting } else { :ruled_out }
 }
 
-fn sample(evidence: Evidence, trial: Trial, seconds: Int) -> Point {
-  moved = trial.timeline.corrections[0].convert(cue_after(seconds, evidence, trial)) else never
-  converted_point(moved, evidence, trial)
+// Each segment's part runs right up to the next early cue, so that the line steps straight up or
+// down there.
+fn line_of(trial: Trial, evidence: Evidence, time: Axis) -> List<Point> {
+  times = List.filled_by(samples, n => time.high * n / samples)
+  ends = evidence.pins().map(pin => pin.file) + [cue_after(time.high, evidence, trial)]
+  var points = List<Point>()
+  for segment, correction in trial.timeline.corrections {
+    (first, last) = (ends[segment], ends[segment + 1])
+    (from, to) = (seconds_to(first, evidence), seconds_to(last, evidence))
+    between = times.filter(it => from < it < to).map(it => cue_after(it, evidence, trial))
+    for cue in [first] + between + [last] {
+      moved = correction.convert(cue) else never
+      points.push(point_of(Meeting { file: cue, picture: moved.label }, evidence, trial))
+    }
+  }
+
+  points
 }
 
-// Returns the file's label so many seconds after the early cue, or the next that isn't skipped.
+pub fn seconds_to(cue: Label, evidence: Evidence) -> Int {
+  seconds_between(evidence.segments[0].early.file, cue)
+}
+
+// Returns the file's label so many seconds after the first early cue, or the next that isn't
+// skipped.
 pub fn cue_after(seconds: Int, evidence: Evidence, trial: Trial) -> Label {
   (early, counting) = (evidence.segments[0].early.file, trial.timeline.scaling.from)
   label = Label.in_second((early.whole_seconds() + seconds) % seconds_per_day, early.frames)
   counting.label_of(counting.frame_from(label))
 }
 
-pub fn converted_point(moved: Conversion, evidence: Evidence, trial: Trial) -> Point {
-  point_of(Meeting { file: moved.cue, picture: moved.label }, evidence, trial)
-}
-
 fn point_of(meeting: Meeting, evidence: Evidence, trial: Trial) -> Point {
   frames = drift_between(trial.timeline.scaling, evidence.segments[0].early, meeting)
   Point {
-    seconds: seconds_between(evidence.segments[0].early.file, meeting.file),
+    seconds: seconds_to(meeting.file, evidence),
     drift: trial.explanation.picture.milliseconds(frames),
   }
 }
@@ -124,7 +148,7 @@ const tag_height = 12.0
 pub fn Plot.tags(self) -> List<Tag> {
   var tags = List<Tag>()
   for curve in @curves.sorted_by(curve => Int(curve.standing)) {
-    drift = curve.points[samples].drift
+    drift = curve.points[curve.points.size - 1].drift
     if not @drift.has(drift) { continue }
     match tags.find_where(tag => (tag.y - @y(drift)).abs() < tag_height) {
       some(at) => tags[at].others += 1

@@ -11,6 +11,8 @@ figcaption b { margin-right: auto; color: var(--foreground); font-size: 0.95rem 
 .key { display: flex; gap: 0.4rem; align-items: center; color: var(--muted-foreground) }
 .key::before { content: ""; width: 1.3rem; border-top: var(--weight) solid var(--line) }
 .key.ruled_out::before { border-top-style: dashed }
+.key.cue::before { width: 11px; height: 11px; border: 2px solid #fff; border-radius: 50%; background: #fff }
+.key.hollow::before { background: #000 }
 
 .plot {
   position: relative;
@@ -48,6 +50,9 @@ polyline {
 .late-cue span { bottom: 0.7rem }
 .on-right span { left: auto; right: 0.7rem }
 .on-right.falling span { top: 0.7rem; bottom: auto }
+
+.numbered.early-cue { z-index: 2; width: 20px; height: 20px; color: #000; font: 700 0.65rem / 16px var(--font-sans); text-align: center }
+.numbered.late-cue { width: 11px; height: 11px; border-color: #fff; background: #000 }
 
 .playhead { inset-block: -0.4rem 0; border-left: 1px solid var(--picture) }
 .readout { bottom: calc(100% + 0.3rem); padding: 0.1rem 0.5rem; border: 1px solid var(--border); border-radius: 4px; background: #000 }

@@ -1,15 +1,16 @@
 // The graph of drift. Only its lines are SVG, so that they can stretch while the words keep their
 // size.
 import ../desk
-import ../rules/correction { Conversion }
 import ../rules/evidence { Evidence }
-import ../rules/plot { Curve, Plot, Point, converted_point, cue_after }
+import ../rules/plot { Curve, Plot, Point, cue_after, seconds_to }
 import ../rules/ranking { Trial }
+import ../rules/timeline { Placement }
 
 pub view Graph(evidence: Evidence, trial: Trial) {
   var is_dragging = false
 
   live plot = Plot(evidence, desk.findings, trial)
+  live origin = if evidence.has_several() { "the first early cue" } else { "the early cue" }
 
   fn move_cue(event: PointerEvent) {
     seconds =
@@ -19,11 +20,15 @@ pub view Graph(evidence: Evidence, trial: Trial) {
 
   <figure class="graph">
     <figcaption>
-      <b>"Drift since the early cue"</b>
+      <b>"Drift since {@origin}"</b>
       <span class="key chosen">"In use"</span>
       if @plot.curves.any(it => it.standing == :fitting) { <span class="key fitting">"Fits"</span> }
       if @plot.curves.any(it => it.standing == :ruled_out) {
         <span class="key ruled_out">"Ruled out"</span>
+      }
+      if evidence.has_several() {
+        <span class="key cue">"Early cue"</span>
+        <span class="key cue hollow">"Late cue"</span>
       }
     </figcaption>
     // A finger only counts once it's lifted, since until then it may be scrolling the page.
@@ -46,10 +51,24 @@ pub view Graph(evidence: Evidence, trial: Trial) {
           <polyline class={curve.standing.name} points={path_of(curve, @plot)}/>
         }
       </svg>
-      <Dot plot={@plot} at={Point { seconds: 0, drift: 0 }} class="early-cue">"Early cue"</Dot>
-      <Dot plot={@plot} at={@plot.seen} class="late-cue">"Late cue"</Dot>
-      if desk.conversion is some(moved) {
-        <Playhead plot={@plot} moved={moved} evidence={evidence} trial={trial}/>
+      for i, cue in @plot.seen key i {
+        <Dot
+          plot={@plot}
+          at={cue.at}
+          class={if cue.is_late { "late-cue" } else { "early-cue" }}
+          class.numbered={evidence.has_several()}
+        >
+          // With several segments there's only room for their numbers.
+          match (evidence.has_several(), cue.is_late) {
+            (false, false) => <span>"Early cue"</span>
+            (false, true) => <span>"Late cue"</span>
+            (true, false) => "{cue.segment + 1}"
+            (true, true) => {}
+          }
+        </Dot>
+      }
+      if desk.placement is some(placed) {
+        <Playhead plot={@plot} placed={placed} evidence={evidence} trial={trial}/>
       }
       for tag in @plot.tags() {
         <span class="tag" style.top="{tag.y}%">
@@ -58,7 +77,7 @@ pub view Graph(evidence: Evidence, trial: Trial) {
       }
     </div>
     <p class="muted">
-      "Minutes after the early cue. Up is later. Click or tap anywhere to convert the cue there."
+      "Minutes after {@origin}. Up is later. Click or tap anywhere to convert the cue there."
     </p>
   </figure>
 }
@@ -97,22 +116,24 @@ view Dot(plot: Plot, at: Point, children: view(), ...div) {
     style.top="{plot.y(at.drift)}%"
     ...
   >
-    <span>children()</span>
+    children()
   </div>
 }
 
 // Marks the cue that's being converted.
-view Playhead(plot: Plot, moved: Conversion, evidence: Evidence, trial: Trial) {
-  live at = converted_point(moved, evidence, trial)
-  live x = plot.x(@at.seconds)
+view Playhead(plot: Plot, placed: Placement, evidence: Evidence, trial: Trial) {
+  live seconds = seconds_to(placed.cue, evidence)
+  live x = plot.x(@seconds)
   live scaling = trial.timeline.scaling
 
-  if plot.time.has(@at.seconds) {
+  if plot.time.has(@seconds) {
     <div class="playhead" style.left="{@x}%"></div>
     <p class="readout timecode" style.left="{@x}%" style.translate="{-@x}%">
-      <span class="timecode of-file">{@scaling.from.write(moved.cue)}</span>
+      <span class="timecode of-file">{@scaling.from.write(placed.cue)}</span>
       " → "
-      <span class="timecode of-picture">{@scaling.to.write(moved.label)}</span>
+      <span class="timecode of-picture">
+        {placed.moved.map(it => @scaling.to.write(it.label)) else "cut"}
+      </span>
     </p>
   }
 }

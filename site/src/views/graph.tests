@@ -1,5 +1,5 @@
 import test_tabs { BrowserTab, css, open_tab }
-import ../helpers { enter }
+import ../helpers { enter, enter_segments, open_episode }
 
 with test_tabs
 
@@ -82,4 +82,31 @@ test "a drag moves the cue just when it begins on the graph, whatever came befor
     tab.pointer_up()
     expect (start, tab.value("Cue to convert") != "01310002") == (start, start == ".plot")
   }
+}
+
+// The break makes the captions 60 s early, and the cut leaves them 20 s late. The axis has 10 s
+// spare at each end.
+test "the line steps at each new segment, and every cue has a dot" {
+  tab = open_tab("/")
+  enter_segments(
+    tab,
+    [
+      "01:00:00:00 01:00:00:00",
+      "01:15:00:00 01:16:00:00 01:30:00:00 01:31:00:00",
+      "01:45:00:00 01:44:40:00",
+    ],
+    "25",
+  )
+  tab.type("Frame rate of the file", "25")
+  line = chosen_line(tab).join(" ")
+  expect line.contains("25.00,30.00 25.00,90.00") and line.contains("75.00,90.00 75.00,10.00")
+  expect tab.texts(css(".early-cue")) == ["1", "2", "3"]
+  expect tab.attribute(css(".early-cue", text: "3"), "style") == "left: 75%; top: 10%;"
+  expect tab.attribute(css(".late-cue"), "style") == "left: 50%; top: 90%;"
+}
+
+test "the graph says when the cue that's being converted was cut" {
+  tab = open_episode()
+  tab.type("Cue to convert", "01:29:45:00")
+  expect tab.texts(css(".readout")) == ["01:29:45:00 → cut"]
 }
