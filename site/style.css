@@ -77,6 +77,9 @@ input.timecode { width: 100%; min-width: 0; background: #000; font-size: 1rem }
   text-align: center;
 }
 
+/* What's still awaited stays in view beside a long form. */
+.results:has(.stand-by) { position: sticky; top: 1rem }
+
 .stand-by > * { padding: 0.4rem 0.8rem; background: #000; font-family: var(--mono) }
 .stand-by h2 { font-size: 1.5rem; text-transform: uppercase }
 

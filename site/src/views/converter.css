@@ -18,7 +18,7 @@
 
 .working li {
   display: grid;
-  grid-template-columns: 14.5rem minmax(0, 1fr);
+  grid-template-columns: 16.5rem minmax(0, 1fr);
   gap: 0.25rem 1rem;
   margin: 0;
   padding-block: 0.6rem;

@@ -15,7 +15,7 @@ legend {
 
 .complaint { grid-column: 1 / -1 }
 
-/* The form stays in view where one segment fits, and scrolls if it has more than fit. */
+/* The form stays in view only where all of it fits. */
 @media (min-width: 62.01rem) and (min-height: 44rem) {
-  .cue-form { position: sticky; top: 1rem; max-height: calc(100dvh - 2rem); overflow-y: auto }
+  .cue-form:not(.long) { position: sticky; top: 1rem }
 }

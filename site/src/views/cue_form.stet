@@ -9,7 +9,7 @@ pub view CueForm() {
   live file_entries = desk.sheet.file().entries()
   live picture_entries = desk.sheet.picture().entries()
 
-  <section class="cue-form panel" aria-label="Cues">
+  <section class="cue-form panel" class.long={desk.has_several} aria-label="Cues">
     <p class="muted">
       "Pick one cue near the start and one near the end. Note where the file puts each, and where it belongs in the picture."
       if desk.has_several {

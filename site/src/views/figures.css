@@ -15,6 +15,9 @@ dd { margin: 0 }
 .figure { font-size: 1.3rem; font-weight: 700 }
 .in-frames, .midnight { font-size: 0.8rem }
 .correction { grid-column: 1 / -1; display: flex; flex-wrap: wrap; gap: 0 1rem; align-items: baseline }
+
+.segments :global(tr) { --row-background: var(--card) }
+.segments :global(td) { padding-block: 0.4rem }
 .offset small { display: block }
 
 @media (max-width: 36rem) {

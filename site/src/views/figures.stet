@@ -59,7 +59,7 @@ view EachSegment(evidence: Evidence, trial: Trial) {
   live table =
     data_table.table(@rows, row => "{row.segment}", @columns, Query { page_size: max_segments })
 
-  <data_table.Table table={@table} label="Segments">
+  <data_table.Table table={@table} label="Segments" class="segments">
     view cell(row, field) {
       early = evidence.segments.get(row.segment)?.early else return
       match field {

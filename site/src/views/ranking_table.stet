@@ -27,12 +27,7 @@ pub view RankingTable(evidence: Evidence, chosen: Finding) {
   live columns = [
     column("explanation", "Explanation (file → picture)", cell_class: "wrap", has_data: false),
     column("predicted", "Puts the late cue at", has_data: false),
-    column(
-      "miss",
-      if desk.has_several { "Largest miss" } else { "Miss" },
-      cell_class: "wrap",
-      has_data: false,
-    ),
+    column("miss", if desk.has_several { "Largest miss" } else { "Miss" }, has_data: false),
     column("result", "Result", has_data: false),
   ]
 

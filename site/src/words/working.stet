@@ -20,7 +20,7 @@ pub fn steps(trial: Trial, cue: Label) -> List<Step> {
   (from, to) = (correction.scaling.from, correction.scaling.to)
   (measuring, adding) = if trial.timeline.has_several() {
     pin = "segment {placed.segment + 1}'s early cue"
-    ("Measure from {pin}", "Add {pin} in the picture")
+    ("Measure from {pin}", "Add that cue in the picture")
   } else {
     ("Measure from the early cue", "Add the picture's early cue")
   }
