@@ -23,7 +23,7 @@ view OneFits(finding: Finding) {
   <p class="status success">"One correction fits"</p>
   <h2 class="headline">{explanations.headline(finding.trial.explanation)}</h2>
   <p class="story">
-    {explanations.story(finding.trial.explanation)}
+    {explanations.story(finding.trial)}
     if not finding.twins.is_empty() { " {explanations.twins(finding.twins)}" }
 
     // A narrow win is only as good as the captioner's eye, so they're told how narrow it was.

@@ -1,5 +1,5 @@
 import test_tabs { css, open_tab }
-import ../helpers { enter, open_episode }
+import ../helpers { enter, enter_segments, open_episode }
 import ../rules/explanation { Explanation }
 import ../rules/helpers as rule_helpers { at, meeting }
 import ../rules/label { Label }
@@ -168,4 +168,13 @@ test "when nothing fits, a segment is offered after the one that's missed" {
   episode.click("Add a segment")
   expect episode.is_focused("Early cue of segment 3 in the file")
   expect episode.value("Early cue of segment 4 in the file") == "01:30:00:00"
+}
+
+test "a plain offset isn't said to be the same on both sides of a break" {
+  tab = open_tab("/")
+  enter_segments(tab, ["01000000 01000000 01100000 01100000", "01120000 01150000"], "25")
+  tab.type("Frame rate of the file", "25")
+  expect tab.has_text(css(".story"), "Any offset is the same for every cue in a segment.")
+  tab.click("Remove segment 2")
+  expect tab.has_text(css(".story"), "Any offset is the same for every cue.")
 }

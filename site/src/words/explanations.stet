@@ -35,13 +35,15 @@ pub fn headline(explanation: Explanation) -> Text {
   }
 }
 
-pub fn story(explanation: Explanation) -> Text {
+pub fn story(trial: Trial) -> Text {
+  explanation = trial.explanation
+  cues = if trial.timeline.has_several() { "every cue in a segment" } else { "every cue" }
   file = explanation.file.per_second().write()
   picture = explanation.picture.per_second().write()
   both = "The file runs at exactly {file} frames a second, and the picture at {picture}."
   skips = max(explanation.file.counting.skips, explanation.picture.counting.skips)
   match explanation.mismatch() {
-    :offset_only => "Both show exactly {file} frames a second, and count them alike. Any offset is the same for every cue."
+    :offset_only => "Both show exactly {file} frames a second, and count them alike. Any offset is the same for {cues}."
     :counting => "Both show exactly {file} frames a second. To keep pace with the clock, drop-frame skips {skips} labels in nine minutes of every ten. The frames are the same, but their names slide apart."
     :rate => "{both} {compare_clocks(explanation)}"
     :speed => "{both} The same images now go by at {explanation.speed().write()} of the speed that the captions were timed to."
