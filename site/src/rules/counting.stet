@@ -98,6 +98,20 @@ pub proof fn short_way_is_kept(counting: Counting, pin: Frames, a: Frames, b: Fr
   }
 }
 
+// Of two frames that follow a pin, the way from the earlier to the later is forward.
+pub proof fn distances_subtract(counting: Counting, pin: Frames, a: Frames, b: Frames) {
+  spec (to_a, to_b) = (counting.distance(pin, a), counting.distance(pin, b))
+  claim if 0 <= to_a <= to_b { counting.distance(a, b) == to_b - to_a } by { cases counting }
+}
+
+pub proof fn steps_add_up(counting: Counting, pin: Frames, from: Frames, step: Int) {
+  spec day = counting.frames_per_day()
+  claim (pin + counting.distance(pin, from) + step).floor_mod(day)
+      == (from + step).floor_mod(day) by {
+    cases counting
+  }
+}
+
 pub proof fn later_label_is_later_frame(counting: Counting, a: Label, b: Label) {
   claim if counting.frame_of(a) is some(first) and counting.frame_of(b) is some(second) {
     (first < second) == ((a.whole_seconds(), a.frames) < (b.whole_seconds(), b.frames))

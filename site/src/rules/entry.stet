@@ -23,6 +23,8 @@ pub fn Entry.label(self) -> Label? {
 
 pub fn has_semicolon(text: Str) -> Bool { text.has(';') }
 
+pub fn is_left_blank(text: Str) -> Bool { text.trim().is_empty() }
+
 // If the rate isn't known, a semicolon is taken at its word, and the label has to be one that
 // drop-frame counting uses.
 pub fn read_entry(text: Str, rate: Rate?) -> Entry {
@@ -31,6 +33,7 @@ pub fn read_entry(text: Str, rate: Rate?) -> Entry {
     (result == :accepted(label)) == (spells(text.trim(), label) and is_usable(label, text, rate))
   }
 
+  claim (result == :refused(:blank)) == is_left_blank(text)
   claim if result is :accepted(label) {
     if rate is some(known) {
       known.counting.has(label)

@@ -1,5 +1,6 @@
 // What the captioner has seen and knows, and what an explanation has to assume beyond that.
 import ./correction { Meeting }
+import ./counting { Counting }
 import ./explanation { Explanation }
 import ./fraction { Fraction }
 import ./label { Label, seconds_per_day }
@@ -46,6 +47,13 @@ pub fn is_after(late: Label, early: Label) -> Bool {
 
 // Whether there's a cue, and on both sides each comes after all that are before it.
 pub fn are_in_order(cues: [Meeting]) -> Bool {
+  claim result
+    == (cues.size > 0 and every j, later in cues {
+      every earlier in cues[..j] {
+        is_after(later.file, earlier.file) and is_after(later.picture, earlier.picture)
+      }
+    })
+
   for i, cue in cues {
     if not cues[..i].all(it => is_after(cue.file, it.file) and is_after(cue.picture, it.picture)) {
       return false
@@ -53,6 +61,20 @@ pub fn are_in_order(cues: [Meeting]) -> Bool {
   }
 
   not cues.is_empty()
+}
+
+// Labels that are in order name frames that are in order, however they're counted.
+pub proof fn order_is_kept(counting: Counting, first: Label, a: Label, b: Label) {
+  claim if (a == first or is_after(a, first))
+      and is_after(b, first)
+      and is_after(b, a)
+      and counting.frame_of(first) is some(start)
+      and counting.frame_of(a) is some(earlier)
+      and counting.frame_of(b) is some(later) {
+    counting.distance(start, earlier) < counting.distance(start, later)
+  } by {
+    cases counting
+  }
 }
 
 pub fn seconds_between(early: Label, late: Label) -> Int {

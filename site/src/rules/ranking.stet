@@ -57,9 +57,29 @@ pub fn trial_of(explanation: Explanation, evidence: Evidence) -> Trial? {
 }
 
 fn checks_of(timeline: Timeline, evidence: Evidence) -> List<Check?>? {
+  require timeline.corrections.size == evidence.segments.size
+  claim (result is not none) == every segment in evidence.segments {
+    if segment.late is some(late) {
+      timeline.scaling.from.has(late.file) and timeline.scaling.to.has(late.picture)
+    }
+  }
+
+  claim if result is some(checks) {
+    checks.size == evidence.segments.size and every i, segment in evidence.segments {
+      checks[i] == check_at(i, segment.late, timeline.corrections[i])
+        and (checks[i] is none) == (segment.late is none)
+    }
+  }
+
   picture = timeline.scaling.to
   var checks = List<Check?>()
   for segment, cues in evidence.segments {
+    invariant checks.size == segment
+    invariant every i, check in checks {
+      late = evidence.segments[i].late
+      check == check_at(i, late, timeline.corrections[i]) and (check is none) == (late is none)
+    }
+
     if cues.late is some(late) {
       moved = try timeline.corrections[segment].convert(late.file)
       miss = picture.distance(try picture.frame_of(late.picture), moved.picture_frame)
@@ -74,6 +94,12 @@ fn checks_of(timeline: Timeline, evidence: Evidence) -> List<Check?>? {
 
 // A tie goes to the earliest segment.
 fn largest_miss(checks: [Check?]) -> Check {
+  require every i, check in checks {
+    if check is some(made) { made.segment == i }
+  }
+
+  claim is_worst(result, checks)
+
   largest = checks.max_by(check => check.map(it => it.miss.abs()) else -1) else none
   largest else panic("some segment has a late cue")
 }
@@ -83,9 +109,9 @@ spec fn exists_at(explanation: Explanation, cue: Meeting) -> Bool {
 }
 
 // Each segment is pinned at its own early cue, and checked at any late one. The trial fits just if
-// every miss is allowed, and its worst is the first of the largest.
+// every miss is allowed.
 spec fn is_checked(trial: Trial, evidence: Evidence) -> Bool {
-  (corrections, worst) = (trial.timeline.corrections, trial.worst)
+  corrections = trial.timeline.corrections
   allowance = evidence.allowance(trial.explanation.ratio())
   corrections.size == evidence.segments.size
     and trial.checks.size == evidence.segments.size
@@ -93,17 +119,20 @@ spec fn is_checked(trial: Trial, evidence: Evidence) -> Bool {
       Correction.pinned(trial.explanation.scaling(), segment.early) == corrections[i]
         and trial.checks[i] == check_at(i, segment.late, corrections[i])
     })
-    and worst.segment < trial.checks.size
-    and trial.checks[worst.segment] == worst
-    and (every i, check in trial.checks {
-      if check is some(made) {
-        made.miss.abs() <= worst.miss.abs()
-          and if i < worst.segment { made.miss.abs() < worst.miss.abs() }
-      }
-    })
+    and is_worst(trial.worst, trial.checks)
     and trial.fits == every check in trial.checks {
       if check is some(made) { made.miss.abs() <= allowance }
     }
+}
+
+// It's the first of the largest misses.
+spec fn is_worst(worst: Check, checks: [Check?]) -> Bool {
+  worst.segment < checks.size and checks[worst.segment] == worst and every i, check in checks {
+    if check is some(made) {
+      made.miss.abs() <= worst.miss.abs()
+        and if i < worst.segment { made.miss.abs() < worst.miss.abs() }
+    }
+  }
 }
 
 spec fn check_at(segment: Size, late: Meeting?, correction: Correction) -> Check? {
@@ -129,7 +158,15 @@ pub fn Trial.read_cue(self, text: Str) -> Entry {
   if @is_file_rate_chosen { read_entry(text, file) } else { read_at_guessed_rate(text, file) }
 }
 
-pub fn Trial.place(self, text: Str) -> Placement? { @timeline.place(try @read_cue(text).label()) }
+pub fn Trial.place(self, text: Str) -> Placement? {
+  claim if @read_cue(text) is :accepted(cue) {
+    result is not none and result == @timeline.place(cue)
+  } else {
+    result is none
+  }
+
+  @timeline.place(try @read_cue(text).label())
+}
 
 // The picture's two cues are exact, and `played` frames apart, and the file has the frame that's on
 // screen at each. Time goes in ticks: a frame of the file lasts for the ratio's top, and one of the
@@ -156,7 +193,7 @@ pub proof fn true_explanation_fits(
   require evidence.tolerance == allowed.frames
   require played.size == evidence.segments.size and lags.size == evidence.segments.size
   require every i, segment in evidence.segments { is_exact(segment, truth, played[i], lags[i]) }
-  claim trial_of(truth, evidence)?.fits == true
+  claim if trial_of(truth, evidence) returns trial { trial?.fits == true }
 
   prove every i, segment in evidence.segments {
     if Correction.pinned(truth.scaling(), segment.early) is some(correction)

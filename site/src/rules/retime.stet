@@ -190,9 +190,11 @@ fn mistyped(line: Str, gap: Span) -> List<Fault> {
 
 // Returns the picture's label for a timecode, or why it has none.
 fn corrected(written: Str, trial: Trial) -> Entry {
-  entry = trial.read_cue(written)
-  cue = entry.label() else return entry
-  placed = trial.timeline.place(cue) else panic("the file's rate has every label that it accepts")
+  placed = trial.place(written) else {
+    :refused(refusal) = trial.read_cue(written) else panic("a label that's accepted has a place")
+    return :refused(refusal)
+  }
+
   if placed.moved is some(moved) { :accepted(moved.label) } else { :refused(:cut(placed.segment)) }
 }
 

@@ -1,6 +1,6 @@
 // The form as it has been typed, and the evidence that it gives once it's complete.
 import ./correction { Meeting }
-import ./entry { Entry, read_entry }
+import ./entry { Entry, is_left_blank, read_entry }
 import ./evidence { Evidence, Segment }
 import ./rate { Rate }
 import ./side { Side }
@@ -34,6 +34,11 @@ pub fn Sheet.file(self) -> Side { side_of(@file_rate, @segments.map(it => it.fil
 pub fn Sheet.picture(self) -> Side { side_of(@picture_rate, @segments.map(it => it.picture)) }
 
 fn side_of(rate: Rate?, pairs: [Pair]) -> Side {
+  claim result.rate == rate and result.texts.size == 2 * pairs.size
+  claim every i, pair in pairs {
+    result.texts[2 * i] == pair.early and result.texts[2 * i + 1] == pair.late
+  }
+
   texts = List.filled_by(2 * pairs.size, i => if i % 2 == 0 {
     pairs[i / 2].early
   } else {
@@ -51,19 +56,19 @@ pub fn Sheet.first_gap(self) -> Gap? {
 
   for i, segment in @segments {
     (file, picture) = (segment.file, segment.picture)
-    if file.early.is_blank() or picture.early.is_blank() { return :early_cue(i) }
-    if file.late.is_blank() != picture.late.is_blank() { return :half_a_late_cue(i) }
+    if is_left_blank(file.early) or is_left_blank(picture.early) { return :early_cue(i) }
+    if is_left_blank(file.late) != is_left_blank(picture.late) { return :half_a_late_cue(i) }
   }
 
-  if @segments.all(segment => segment.file.late.is_blank()) { :any_late_cue } else { none }
+  if @segments.all(segment => is_left_blank(segment.file.late)) { :any_late_cue } else { none }
 }
 
 spec fn Sheet.is_filled_in(self) -> Bool {
   (every it in @segments {
-    not it.file.early.is_blank()
-      and not it.picture.early.is_blank()
-      and it.file.late.is_blank() == it.picture.late.is_blank()
-  }) and any it in @segments { not it.file.late.is_blank() }
+    not is_left_blank(it.file.early)
+      and not is_left_blank(it.picture.early)
+      and is_left_blank(it.file.late) == is_left_blank(it.picture.late)
+  }) and any it in @segments { not is_left_blank(it.file.late) }
 }
 
 pub fn Sheet.evidence(self) -> Evidence? {
@@ -79,6 +84,18 @@ pub fn Sheet.evidence(self) -> Evidence? {
 
   (file, picture) = (@file().entries(), @picture().entries())
   if @first_gap() is not none or has_refusal(file) or has_refusal(picture) { return none }
+  prove every i, typed in @segments {
+    file[2 * i].label() == read_entry(typed.file.early, @file_rate).label()
+      and file[2 * i + 1].label() == read_entry(typed.file.late, @file_rate).label()
+      and picture[2 * i].label() == read_entry(typed.picture.early, @picture_rate).label()
+      and picture[2 * i + 1].label() == read_entry(typed.picture.late, @picture_rate).label()
+  }
+
+  prove every i, typed in @segments {
+    (file[2 * i + 1].label() is none) == is_left_blank(typed.file.late)
+      and (picture[2 * i + 1].label() is none) == is_left_blank(typed.picture.late)
+  }
+
   segments = List.filled_by(@segments.size, i => Segment {
     early: meeting_of(file[2 * i], picture[2 * i]) else never,
     late: meeting_of(file[2 * i + 1], picture[2 * i + 1]),

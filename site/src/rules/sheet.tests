@@ -30,3 +30,15 @@ test "punctuation counts against a rate just when a mark that was typed disagree
 
   expect made.has(:file_punctuation) == misleads and made.has(:picture_punctuation) == misleads
 }
+
+test "a late cue counts as blank just when its field says so" {
+  (late, gap) = each((" \t", Gap.any_late_cue), ("\u{b}", Gap.half_a_late_cue(0)))
+  only = TypedSegment {
+    file: Pair { early: "01000000", late },
+    picture: Pair { early: "01000000" },
+  }
+
+  sheet = Sheet { segments: [only] }
+  expect sheet.first_gap() == gap
+  expect (sheet.file().entries()[1] == :refused(:blank)) == (gap == :any_late_cue)
+}

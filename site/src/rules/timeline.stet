@@ -2,7 +2,7 @@
 // and each is pinned at its own early cue. Segments count from 0 here, and from 1 on the page.
 import ./correction { Conversion, Correction, Meeting }
 import ./counting
-import ./evidence { are_in_order }
+import ./evidence { are_in_order, order_is_kept }
 import ./explanation { Scaling }
 import ./label { Label }
 
@@ -13,13 +13,44 @@ pub type Timeline { pub readonly scaling: Scaling, pub readonly corrections: Lis
       and 0 <= correction.file_anchor < @scaling.from.frames_per_day()
       and 0 <= correction.picture_anchor < @scaling.to.frames_per_day()
   }
+  // The segments come in the same order on both sides.
+  claim every j, later in @corrections {
+    every earlier in @corrections[..j] { is_before(earlier, later, @corrections[0]) }
+  }
+
+spec fn is_before(a: Correction, b: Correction, first: Correction) -> Bool {
+  (from, to) = (first.scaling.from, first.scaling.to)
+  from.distance(first.file_anchor, a.file_anchor) < from.distance(first.file_anchor, b.file_anchor)
+    and to.distance(first.picture_anchor, a.picture_anchor)
+      < to.distance(first.picture_anchor, b.picture_anchor)
+}
 
 // `pins` are the early cues. Returns none if either side's counting lacks one of their labels.
 pub fn Timeline.pinned(scaling: Scaling, pins: [Meeting]) -> Timeline? {
   require are_in_order(pins)
+  claim (result is not none)
+    == every pin in pins { scaling.from.has(pin.file) and scaling.to.has(pin.picture) }
+  claim if result is some(timeline) {
+    timeline.scaling == scaling
+      and timeline.corrections.size == pins.size
+      and every i, pin in pins { Correction.pinned(scaling, pin) == timeline.corrections[i] }
+  }
 
   var corrections = List<Correction>()
-  for pin in pins { corrections.push(try Correction.pinned(scaling, pin)) }
+  for done, pin in pins {
+    invariant corrections.size == done
+    invariant every i, made in corrections { Correction.pinned(scaling, pins[i]) == made }
+
+    corrections.push(try Correction.pinned(scaling, pin))
+  }
+
+  prove every j in 0..pins.size {
+    every i in 0..j { is_before(corrections[i], corrections[j], corrections[0]) }
+  } by {
+    order_is_kept(scaling.from, pins[0].file, pins[i].file, pins[j].file)
+    order_is_kept(scaling.to, pins[0].picture, pins[i].picture, pins[j].picture)
+  }
+
   Timeline { scaling, corrections }
 }
 
@@ -40,14 +71,34 @@ pub data Placement { cue: Label, file_frame: Int, elapsed: Int, segment: Size, m
 
 pub fn Timeline.place(self, cue: Label) -> Placement? {
   claim (result is not none) == @scaling.from.has(cue)
+  claim if result is some(placed) { @is_placed(cue, placed) }
 
   file_frame = try @scaling.from.frame_of(cue)
   elapsed = @scaling.from.distance(@corrections[0].file_anchor, file_frame)
   segment = @segment_at(elapsed)
   moved = try @corrections[segment].convert(cue)
+  proof if segment + 1 < @corrections.size { starts_differ_by_distance(self, segment) }
   is_cut = segment + 1 < @corrections.size
     and @picture_start(segment) + moved.picture_distance > @picture_start(segment + 1)
   Placement { cue, file_frame, elapsed, segment, moved: if is_cut { none } else { moved } }
+}
+
+// A cue belongs to the last segment that starts at or before it, or else to the first. It's moved
+// by that one's correction, unless it would land after the next one's early cue.
+spec fn Timeline.is_placed(self, cue: Label, placed: Placement) -> Bool {
+  (from, to, first) = (@scaling.from, @scaling.to, @corrections[0])
+  own = @corrections.get(placed.segment) else return false
+  moved = own.convert(cue) else return false
+  is_cut = @corrections.get(placed.segment + 1) is some(next)
+    and moved.picture_distance > to.distance(own.picture_anchor, next.picture_anchor)
+  placed.cue == cue
+    and from.frame_of(cue) == placed.file_frame
+    and placed.elapsed == from.distance(first.file_anchor, placed.file_frame)
+    and (every i in 1..@corrections.size {
+      (i <= placed.segment)
+        == (from.distance(first.file_anchor, @corrections[i].file_anchor) <= placed.elapsed)
+    })
+    and placed.moved == if is_cut { none } else { some(moved) }
 }
 
 // Only a cue before the first early cue can, so this is the first segment's question.
@@ -56,6 +107,9 @@ pub fn Timeline.lands_before_zero(self, placed: Placement) -> Bool {
 }
 
 fn Timeline.segment_at(self, elapsed: Int) -> Size {
+  claim result < @corrections.size
+  claim every i in 1..@corrections.size { (i <= result) == (@file_start(i) <= elapsed) }
+
   for segment in reverse 1..@corrections.size {
     if @file_start(segment) <= elapsed { return segment }
   }
@@ -66,7 +120,14 @@ fn Timeline.segment_at(self, elapsed: Int) -> Size {
 // How many of the picture's frames were added before a segment. It's negative for a cut.
 pub fn Timeline.added_before(self, segment: Size) -> Int {
   require 0 < segment < @corrections.size
+  spec previous = @corrections[segment - 1]
+  spec own = @corrections[segment]
+  claim if previous.convert(@scaling.from.label_of(own.file_anchor)) is some(moved) {
+    moved.picture_distance + result
+      == @scaling.to.distance(previous.picture_anchor, own.picture_anchor)
+  }
 
+  proof starts_differ_by_distance(self, segment - 1)
   expected = @scaling.ratio.scale(@file_start(segment) - @file_start(segment - 1))
   @picture_start(segment) - @picture_start(segment - 1) - expected
 }
@@ -96,4 +157,111 @@ pub proof fn jump_is_found_in_either_order(timeline: Timeline, a: Label, b: Labe
   second = timeline.place(b) else return
   pin = timeline.corrections[0].file_anchor
   counting.short_way_is_kept(from, pin, first.file_frame, second.file_frame)
+}
+
+pub proof fn each_early_cue_lands_exactly(scaling: Scaling, pins: [Meeting], at: Size) {
+  require are_in_order(pins) and at < pins.size
+  claim if Timeline.pinned(scaling, pins) is some(timeline) {
+    timeline.place(pins[at].file) is some(placed)
+      and placed.segment == at
+      and placed.moved?.label == pins[at].picture
+  }
+
+  correction.pinned_cue_lands_exactly(scaling, pins[at])
+  timeline = Timeline.pinned(scaling, pins) else return
+  own = timeline.corrections[at]
+  prove Correction.pinned(scaling, pins[at]) == own
+  prove timeline.segment_at(timeline.file_start(at)) == at
+  prove own.convert(pins[at].file)?.picture_distance == 0
+  if at + 1 < pins.size {
+    starts_differ_by_distance(timeline, at)
+    prove is_before(own, timeline.corrections[at + 1], timeline.corrections[0])
+  }
+}
+
+// With one segment, no cue is cut, and each goes where a lone correction puts it.
+pub proof fn one_segment_is_one_correction(scaling: Scaling, pin: Meeting, cue: Label) {
+  claim Timeline.pinned(scaling, [pin])?.place(cue)?.moved
+    == Correction.pinned(scaling, pin)?.convert(cue)
+}
+
+// If one cue is no later than another in the file, it's no later in the picture. Both sides are
+// measured from the first early cue.
+pub proof fn answers_never_swap(timeline: Timeline, a: Label, b: Label) {
+  claim if timeline.place(a) is some(first)
+      and first.moved is some(first_moved)
+      and timeline.place(b) is some(second)
+      and second.moved is some(second_moved) {
+    sooner = timeline.played(first.segment, first_moved)
+    later = timeline.played(second.segment, second_moved)
+    timeline.is_reached(first_moved.label, sooner)
+      and timeline.is_reached(second_moved.label, later)
+      and if first.elapsed <= second.elapsed { sooner <= later }
+  }
+
+  answer_stays_in_its_segment(timeline, a)
+  answer_stays_in_its_segment(timeline, b)
+  first = timeline.place(a) else return
+  second = timeline.place(b) else return
+  if first.elapsed > second.elapsed { return }
+  prove first.segment <= second.segment
+  if first.segment == second.segment {
+    correction.cues_never_swap(timeline.corrections[first.segment], a, b)
+  } else {
+    // The one lands by the end of its segment, and the other no sooner than the start of its own.
+    prove timeline.picture_start(first.segment + 1) <= timeline.picture_start(second.segment)
+  }
+}
+
+spec fn Timeline.played(self, segment: Size, moved: Conversion) -> Int {
+  require segment < @corrections.size
+
+  @picture_start(segment) + moved.picture_distance
+}
+
+// Whether playing so many of the picture's frames from the first early cue reaches this label.
+spec fn Timeline.is_reached(self, label: Label, played: Int) -> Bool {
+  @scaling.to.frame_of(label)
+    == (@corrections[0].picture_anchor + played).floor_mod(@scaling.to.frames_per_day())
+}
+
+proof fn answer_stays_in_its_segment(timeline: Timeline, cue: Label) {
+  claim if timeline.place(cue) is some(placed) and placed.moved is some(moved) {
+    played = timeline.played(placed.segment, moved)
+    timeline.is_reached(moved.label, played)
+      and moved.file_distance == placed.elapsed - timeline.file_start(placed.segment)
+      and (placed.segment == 0 or moved.picture_distance >= 0)
+      and if placed.segment + 1 < timeline.corrections.size {
+        played <= timeline.picture_start(placed.segment + 1)
+      }
+  }
+
+  placed = timeline.place(cue) else return
+  moved = placed.moved else return
+  (first, own) = (timeline.corrections[0], timeline.corrections[placed.segment])
+  if placed.segment + 1 < timeline.corrections.size {
+    starts_differ_by_distance(timeline, placed.segment)
+  }
+
+  counting.distances_subtract(
+    timeline.scaling.from, first.file_anchor, own.file_anchor, placed.file_frame,
+  )
+  counting.steps_add_up(
+    timeline.scaling.to, first.picture_anchor, own.picture_anchor, moved.picture_distance,
+  )
+}
+
+proof fn starts_differ_by_distance(timeline: Timeline, segment: Size) {
+  require segment + 1 < timeline.corrections.size
+
+  spec (from, to) = (timeline.scaling.from, timeline.scaling.to)
+  spec (first, own, next) =
+    (timeline.corrections[0], timeline.corrections[segment], timeline.corrections[segment + 1])
+  claim from.distance(own.file_anchor, next.file_anchor)
+    == timeline.file_start(segment + 1) - timeline.file_start(segment)
+  claim to.distance(own.picture_anchor, next.picture_anchor)
+    == timeline.picture_start(segment + 1) - timeline.picture_start(segment)
+
+  counting.distances_subtract(from, first.file_anchor, own.file_anchor, next.file_anchor)
+  counting.distances_subtract(to, first.picture_anchor, own.picture_anchor, next.picture_anchor)
 }

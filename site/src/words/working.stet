@@ -18,6 +18,10 @@ pub fn steps(trial: Trial, cue: Label) -> List<Step> {
   (explanation, correction) = (trial.explanation, trial.timeline.corrections[placed.segment])
   proof half_a_day_scales_to_under_a_day(explanation, moved.file_distance)
   (from, to) = (correction.scaling.from, correction.scaling.to)
+  prove correction.convert(cue) == moved and correction.scaling == explanation.scaling()
+  prove 0 <= correction.picture_anchor < to.frames_per_day()
+  prove moved.picture_distance.abs() < to.frames_per_day()
+  prove moved.picture_frame == to.wrap(correction.picture_anchor + moved.picture_distance)
   (measuring, adding) = if trial.timeline.has_several() {
     pin = "segment {placed.segment + 1}'s early cue"
     ("Measure from {pin}", "Add that cue in the picture")
