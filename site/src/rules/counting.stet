@@ -106,10 +106,7 @@ pub proof fn distances_subtract(counting: Counting, pin: Frames, a: Frames, b: F
 
 pub proof fn steps_add_up(counting: Counting, pin: Frames, from: Frames, step: Int) {
   spec day = counting.frames_per_day()
-  claim (pin + counting.distance(pin, from) + step).floor_mod(day)
-      == (from + step).floor_mod(day) by {
-    cases counting
-  }
+  claim (pin + counting.distance(pin, from) + step).floor_mod(day) == (from + step).floor_mod(day)
 }
 
 pub proof fn later_label_is_later_frame(counting: Counting, a: Label, b: Label) {

@@ -73,6 +73,7 @@ pub proof fn order_is_kept(counting: Counting, first: Label, a: Label, b: Label)
       and counting.frame_of(b) is some(later) {
     counting.distance(start, earlier) < counting.distance(start, later)
   } by {
+    // With the length of the day known, its remainders are quick to prove.
     cases counting
   }
 }

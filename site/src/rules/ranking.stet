@@ -231,6 +231,8 @@ proof fn exact_cues_are_allowed(
   prove (moved.file_distance * ratio.top - played * ratio.bottom).abs() < ratio.top
   fraction.error_scales(ratio, moved.file_distance, played)
   fraction.scaling_keeps_order(ratio, 1, evidence.tolerance)
+
+  // So the picture's distance is within the allowance, and going round the clock can't add to that.
   prove (moved.picture_distance - played).abs() <= evidence.allowance(ratio)
   start = correction.picture_anchor
   counting.no_way_is_shorter(truth.picture.counting, start + played, start + moved.picture_distance)

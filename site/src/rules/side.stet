@@ -137,8 +137,6 @@ proof fn order_carries_over(read: [Entry], earlier: Size, later: Size) {
   if read[earlier] is not :accepted(_) or read[later] is not :accepted(_) { return }
   first = read[..later].find_where(entry => entry is :accepted(_)) else never
   previous = read[..later].find_last_where(entry => entry is :accepted(_)) else never
-  prove is_in_order(later, read)
-  prove follows(read[later], read[first]) and follows(read[later], read[previous])
   if earlier < previous {
     order_carries_over(read, earlier, previous)
     order_carries_over(read, first, previous)

@@ -171,10 +171,9 @@ pub proof fn each_early_cue_lands_exactly(scaling: Scaling, pins: [Meeting], at:
   timeline = Timeline.pinned(scaling, pins) else return
   own = timeline.corrections[at]
   prove Correction.pinned(scaling, pins[at]) == own
-  prove timeline.segment_at(timeline.file_start(at)) == at
   prove own.convert(pins[at].file)?.picture_distance == 0
   if at + 1 < pins.size {
-    starts_differ_by_distance(timeline, at)
+    // It isn't cut, since the next early cue is later in the picture.
     prove is_before(own, timeline.corrections[at + 1], timeline.corrections[0])
   }
 }
@@ -183,6 +182,14 @@ pub proof fn each_early_cue_lands_exactly(scaling: Scaling, pins: [Meeting], at:
 pub proof fn one_segment_is_one_correction(scaling: Scaling, pin: Meeting, cue: Label) {
   claim Timeline.pinned(scaling, [pin])?.place(cue)?.moved
     == Correction.pinned(scaling, pin)?.convert(cue)
+}
+
+// The segments that follow make no difference to which cues land before zero.
+pub proof fn before_zero_goes_by_the_first_pin(timeline: Timeline, cue: Label) {
+  spec first = timeline.corrections[0]
+  claim if timeline.place(cue) is some(placed) and first.convert(cue) is some(moved) {
+    timeline.lands_before_zero(placed) == first.lands_before_zero(moved)
+  }
 }
 
 // If one cue is no later than another in the file, it's no later in the picture. Both sides are

@@ -22,6 +22,7 @@ pub fn steps(trial: Trial, cue: Label) -> List<Step> {
   prove 0 <= correction.picture_anchor < to.frames_per_day()
   prove moved.picture_distance.abs() < to.frames_per_day()
   prove moved.picture_frame == to.wrap(correction.picture_anchor + moved.picture_distance)
+  proof distance_is_a_difference(from, correction.file_anchor, moved.file_frame)
   (measuring, adding) = if trial.timeline.has_several() {
     pin = "segment {placed.segment + 1}'s early cue"
     ("Measure from {pin}", "Add that cue in the picture")
@@ -114,6 +115,11 @@ fn labeled(counting: Counting, frame: Int, label: Label) -> List<Text> {
 
 spec fn is_same_or_a_day_off(plain: Int, wrapped: Int, counting: Counting) -> Bool {
   wrapped == plain or (wrapped - plain).abs() == counting.frames_per_day()
+}
+
+proof fn distance_is_a_difference(counting: Counting, from: Int, to: Int) {
+  require 0 <= from < counting.frames_per_day() and 0 <= to < counting.frames_per_day()
+  claim is_same_or_a_day_off(to - from, counting.distance(from, to), counting)
 }
 
 fn round_midnight(sum: Str, plain: Int, wrapped: Int) -> List<Text> {
