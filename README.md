@@ -1,7 +1,8 @@
 # Why the Captions Drift
 
 A timecode calculator for captions that start on time and end seconds out. From two cues, it works
-out the offset, the frame rate mismatch and the correction. It runs in the browser, with no server.
+out the offset, the frame rate mismatch and the correction. A program with breaks or cuts is
+corrected segment by segment. It runs in the browser, with no server.
 
 It's written in Stet, whose pages are experimental. It has only been tried in Chromium.
 
@@ -110,54 +111,62 @@ words/working.stet. No claim says what a view passes to these rules, or what it 
   labels that the standard skips, and has one for every other.
 - **Typing.** Text is accepted just when it spells a label that the rules above allow, and it's read
   as that label. It goes to a frame and back to text that reads the same. The form hands on each
-  label and rate as it was entered, just when all four labels are accepted and in order. With no
-  rate, two cues that have semicolons are only accepted if some drop-frame rate has both. In the
-  converter and in a file, a skipped label with a semicolon is refused, as the rule about a guessed
-  rate says, unless you chose a rate that has it. Which reason a refusal gives is only tested.
+  label and rate as it was entered, in its own segment, just when all the labels are accepted and in
+  order, and none that's needed is missing. With no rate, cues that all have semicolons are only
+  accepted if some drop-frame rate has them all. In the converter and in a file, a skipped label
+  with a semicolon is refused, as the rule about a guessed rate says, unless you chose a rate that
+  has it. Which cue and which reason a complaint gives are only tested.
 - **Rates and ratios.** Each rate, and each explanation's ratio and speed, are those that follow
   from standard.stet. That file writes the standards out a second time, and is taken on trust.
-- **Converting.** A converted cue gets a label that the picture really has, within half a frame of
-  where the exact ratio puts it. The early cue lands exactly. Measured from the early cue, two cues
-  never swap places, as long as both really are within 12 hours of it. A cue counts as landing
-  before zero just when it's before the early cue, and its label sorts before that one's in the file
-  and after it in the picture. Finding such cues in a file, and warning of them, are only tested.
+- **Converting.** A cue belongs to the segment that the rule gives, and gets no answer just when it
+  would land after the next early cue. Any other gets a label that the picture really has, within
+  half a frame of where the exact ratio puts it from its segment's early cue. Each early cue lands
+  exactly. Measured from the first early cue, two cues that get answers never swap places, as long
+  as both really are within 12 hours of it. With one segment, no cue is cut. A cue counts as landing
+  before zero just when it's before the first early cue, and its label sorts before that one's in
+  the file and after it in the picture. Finding such cues in a file, and warning of them, are only
+  tested.
 - **The ranking.** An explanation is listed just if it agrees with the rates that you gave, its
-  rates have all four labels, and any "new" speed is really new. It's listed once. A row's
-  prediction is where its correction puts the late cue, and it fits just when the miss is within its
-  allowance, which is never less than you chose. All in a row share its correction, prediction, miss
-  and result, and no two rows share a correction. Rows that fit come first, and then they go by
-  score. Which assumptions go into a score, and the note about a larger allowance, are only tested.
-- **The truth fits.** If the picture's two cues are exact, and the file has the frame that's on
-  screen at each, the true explanation fits at every allowance.
+  rates have all the labels, and any "new" speed is really new. It's listed once. Each late cue is
+  predicted from its own segment's early cue, and a row fits just when every miss is within its
+  allowance, which is never less than you chose. It goes by the first of its largest misses. All in
+  a row share its corrections, predictions, misses and result, and no two rows share their
+  corrections. Rows that fit come first, and then they go by score. Which assumptions go into a
+  score, and the note about a larger allowance, are only tested.
+- **The truth fits.** If each segment's cues are exact in the picture, and the file has the frame
+  that's on screen at each, the true explanation fits at every allowance.
 - **The figures.** The offset is the number of frames from where a caption belongs to where it would
-  be shown. The mismatch each hour is right to the nearest frame, and is just how far the correction
-  says that a cue an hour after the early one has drifted. Frames become time to the nearest
+  be shown. The mismatch each hour is right to the nearest frame, and is just how far a segment's
+  correction says that a cue an hour after its early one has drifted. What was added or cut is how
+  far an early cue is from where the previous segment puts it. Frames become time to the nearest
   millisecond. Putting these into words is only tested.
 - **The working.** Each of its five steps is given numbers that make its sum true. The text that it
-  makes of them, and the line that says where the ratio comes from, are only tested.
-- **A whole file.** It's corrected just when it has a timecode, all its timecodes are accepted, and
-  it isn't found to have a mistyped one or to run past 12 hours. Each timecode is then converted,
-  and every other byte is kept. No label and no near miss is left among what's kept, and nor is a
-  letter that stood for a label's first digit. Two cues are found to lie across the 12-hour point
-  just when they do and something drifts, in either order. Asking that of each two neighbors, the
-  stricter search at the start of a line, and where a complaint points are only tested.
+  makes of them, the segment that it names, and the line that says where the ratio comes from, are
+  only tested.
+- **A whole file.** It's corrected just when it has a timecode, all its timecodes are accepted, none
+  was cut, and it isn't found to have a mistyped one or to run past 12 hours. Each timecode then
+  becomes what it would alone, and every other byte is kept. No label and no near miss is left among
+  what's kept, and nor is a letter that stood for a label's first digit. Two cues are found to lie
+  across the 12-hour point just when they do, in either order, and something drifts or there are
+  several segments. Asking that of each two neighbors, the stricter search at the start of a line,
+  where a complaint points, and the count of cut cues are only tested.
 
 ## What's only tested
 
 Beside those named above:
 
 - The graph, the advice on how far apart the cues should be, the verdict's heading, the list of
-  where each explanation would put a cue, and the address.
-- The warning about doubtful times, keeping a file's line endings and byte-order mark, and guarding
-  captions that have been edited.
+  where each explanation would put a cue, adding and removing segments, and the address.
+- The warnings about doubtful times and about lines that span segments, keeping a file's line
+  endings and byte-order mark, and guarding captions that have been edited.
 - All that's drawn, including that the table lists every row that fits. Page tests read the figures
   back, and compare them with answers that were worked out separately.
 - That nothing panics. An index, a sum or a `require` that isn't proved is checked at run time.
 
 rules/model.tests is a slow model that shares no numbers with the code. Generated broadcasts,
-rankings, figures and files are compared with it, and a test follows the written working, line by
-line, to its answer. Others try every slip of one ASCII keystroke in a cue, at the start of a line and
-in other columns.
+segments, rankings, figures and files are compared with it, and a test follows the written working,
+line by line, to its answer. Others try every slip of one ASCII keystroke in a cue, at the start of
+a line and in other columns.
 
 ## The code
 
