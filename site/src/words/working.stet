@@ -4,7 +4,7 @@
 import ../rules/correction { Conversion, Correction }
 import ../rules/counting { Counting, skipping_minutes }
 import ../rules/explanation { Explanation, half_a_day_scales_to_under_a_day }
-import ../rules/fraction { Fraction }
+import ../rules/fraction { Fraction, Frames }
 import ../rules/label { Label }
 import ../rules/ranking { Trial }
 
@@ -23,6 +23,7 @@ pub fn steps(trial: Trial, cue: Label) -> List<Step> {
   prove moved.picture_distance.abs() < to.frames_per_day()
   prove moved.picture_frame == to.wrap(correction.picture_anchor + moved.picture_distance)
   proof distance_is_a_difference(from, correction.file_anchor, moved.file_frame)
+  proof scaling_rounds(correction.scaling.ratio, moved.file_distance)
   (measuring, adding) = if trial.timeline.has_several() {
     pin = "segment {placed.segment + 1}'s early cue"
     ("Measure from {pin}", "Add that cue in the picture")
@@ -89,6 +90,18 @@ fn scaled(correction: Correction, moved: Conversion) -> Text {
 spec fn rounds_to(count: Int, ratio: Fraction, answer: Int) -> Bool {
   error = answer * ratio.bottom - count * ratio.top
   2 * error.abs() <= ratio.bottom and if count.abs() * ratio.top % ratio.bottom == 0 { error == 0 }
+}
+
+proof fn scaling_rounds(ratio: Fraction, count: Frames) {
+  claim rounds_to(count, ratio, ratio.scale(count))
+
+  // A whole product is less than one away from its rounding, and so is the same.
+  whole = count.abs() * ratio.top / ratio.bottom
+  if count.abs() * ratio.top % ratio.bottom == 0 {
+    exact = if count < 0 { -whole } else { whole }
+    prove exact * ratio.bottom == count * ratio.top
+    prove ratio.scale(count) == exact
+  }
 }
 
 fn added(correction: Correction, moved: Conversion) -> List<Text> {
