@@ -14,10 +14,11 @@ It's written in Stet, whose pages are experimental. It has only been tried in Ch
    is the first one after the break or the cut.
 3. Read the verdict, the graph and the ranking. Choose any row to work with that explanation.
 4. Convert another cue, with the working shown, or correct a whole SCC file or cue list.
+5. If a note gives a time in the picture, find its place in the file under "From the picture".
 
-The cues are kept in the page's address, so you can reload it or send it on. A caption file isn't
-kept, and never leaves the browser. If you've edited it and not downloaded it, the page asks before
-you leave, and offers Undo when another file replaces it.
+The cues and that time are kept in the page's address, so you can reload it or send it on. A caption
+file isn't kept, and never leaves the browser. If you've edited it and not downloaded it, the page
+asks before you leave, and offers Undo when another file replaces it.
 
     stet run --watch    # serves the page, and needs Node 22.15 or later
     stet test           # some of the tests need Chromium
@@ -71,6 +72,18 @@ you leave, and offers Undo when another file replaces it.
 - **A cue that lands before the picture's zero is warned of.** That's one before the first early
   cue, with midnight between the two in the picture and not in the file. It keeps its answer, on the
   day before. In a file, such cues are counted, marked and listed, and it can still be downloaded.
+- **A time from the picture gives the file's label that belongs there,** by the row in use. It's
+  taken to be within 12 hours of the first early cue in the picture. It's measured from the last
+  early cue that's at or before it there, or else from the first, and the answer names that segment.
+  It's rounded once, to the nearest frame of the file, and a half goes to the later frame. Each
+  early cue gives exactly its label in the file, and an answer is always a label that the file's
+  rate has. The time and the cue to convert never change each other, and starting over clears it.
+- **A time in an added break gets no answer,** since any label for it would be shown after the
+  break. That's a time whose nearest frame in the file is at or after the next segment's early cue,
+  where something was added before that segment.
+- **A time is typed as any cue is,** and needs a label that the row's picture rate has. While that
+  rate is "Not sure", it doesn't overrule a semicolon either. But an early cue is always accepted as
+  the form has it.
 - **A file is corrected whole or not at all,** and each of its cues lands where it would alone. Only
   its HH:MM:SS:FF timecodes change. The download has the line endings and any byte-order mark of the
   last file that was opened, though mixed endings become LF if you edit it. SRT and WebVTT times
@@ -96,6 +109,13 @@ you leave, and offers Undo when another file replaces it.
   one mistyped timecode.
 - **A cue from a cut scene goes unnoticed unless it would land after the next early cue.** The page
   only knows where a segment starts, and not where the one before it ends.
+- **The graph's line runs on through a cut scene,** up to the next early cue, though the cues there
+  get no answer. The readout for one of them says "cut".
+- **The form counts its 12 hours in whole seconds.** After a first cue of `00:00:00:20`, it refuses
+  `12:00:00:10`, which is a few frames short of 12 hours.
+- **A time from the picture can give a label that's over 12 hours from the first early cue,** if the
+  program was sped up or cut. That label is right, but "To any cue" takes it to be on the other side
+  of that cue, and so doesn't bring it back to the same time.
 - **The form still takes `01:31:00;02` with the rate "Not sure",** and tries the 59.94 NDF and 60
   rows on it, though the converter refuses it under those rows.
 - **An address still names its row by place.** If a later version ranks the rows differently, an
