@@ -18,6 +18,8 @@ pub fn Fraction.reduced(top: Term, bottom: Term) -> Fraction {
 
 pub fn Fraction.is_one(self) -> Bool { @top == @bottom }
 
+pub fn Fraction.inverse(self) -> Fraction { Fraction { top: @bottom, bottom: @top } }
+
 // Multiplies, and rounds to the nearest whole number. A half goes up.
 pub fn Fraction.scale(self, count: Frames) -> Int {
   claim -@bottom < 2 * (result * @bottom - count * @top) <= @bottom

@@ -124,6 +124,30 @@ pub fn convert_among(cue: Label, truth: Explanation, pins: [Meeting]) -> Label? 
   convert(cue, truth, pin)
 }
 
+// The last segment whose early cue is at or before a time in the picture, or else the first.
+pub fn segment_on_air(time: Label, truth: Explanation, pins: [Meeting]) -> Int? {
+  elapsed = try frames_between(pins[0].picture, time, truth.picture)
+  starts = pins.filter_map(pin => frames_between(pins[0].picture, pin.picture, truth.picture))
+  starts.find_last_where(start => start <= elapsed) else 0
+}
+
+// The file's nearest frame to a time in the picture, and the later of two that are as near. Returns
+// none if a break was added, and that frame comes after it.
+pub fn find_among(time: Label, truth: Explanation, pins: [Meeting]) -> Label? {
+  segment = try segment_on_air(time, truth, pins)
+  pin = pins[segment]
+  seconds = F64(try frames_between(pin.picture, time, truth.picture)) / fps(truth.picture)
+  frames = (seconds / seconds_on_air(1, truth) + 0.500_001).floor().to_int() else panic("too large")
+  if pins.get(segment + 1) is some(next) {
+    length = try frames_between(pin.file, next.file, truth.file)
+    has_break =
+      (try frames_between(pin.picture, next.picture, truth.picture)) > frames_on_air(length, truth)
+    if has_break and frames >= length { return none }
+  }
+
+  label_of((try frame_of(pin.file, truth.file)) + frames, truth.file)
+}
+
 // Whether the cue comes before the early one, with midnight between them in the picture alone. Then
 // its label is the lower of the two in the file, and the higher in the picture.
 pub fn lands_before_zero(cue: Label, truth: Explanation, pin: Meeting) -> Bool {

@@ -57,11 +57,11 @@ pub fn Timeline.pinned(scaling: Scaling, pins: [Meeting]) -> Timeline? {
 pub fn Timeline.has_several(self) -> Bool { @corrections.size > 1 }
 
 // How many of the file's frames a segment starts after the first one does.
-fn Timeline.file_start(self, segment: Size) -> Int {
+pub fn Timeline.file_start(self, segment: Size) -> Int {
   @scaling.from.distance(@corrections[0].file_anchor, @corrections[segment].file_anchor)
 }
 
-fn Timeline.picture_start(self, segment: Size) -> Int {
+pub fn Timeline.picture_start(self, segment: Size) -> Int {
   @scaling.to.distance(@corrections[0].picture_anchor, @corrections[segment].picture_anchor)
 }
 

@@ -1,0 +1,32 @@
+// Runs the correction backward, from a time in the picture to its place in the file.
+import ./label { Label }
+import ./timeline { Timeline }
+
+// `label` is the file's. It's none if the time is in a break that was added after the segment.
+pub data Origin { segment: Size, label: Label? }
+
+// Returns none if the picture's counting lacks the label.
+pub fn origin_of(time: Label, timeline: Timeline) -> Origin? {
+  (file, picture) = (timeline.scaling.from, timeline.scaling.to)
+  played = picture.distance(timeline.corrections[0].picture_anchor, try picture.frame_of(time))
+  segment = segment_on_air(played, timeline)
+  file_distance = timeline.scaling.ratio.inverse().scale(played - timeline.picture_start(segment))
+
+  // From the next early cue on, the file's frames are shown after any break, and not here.
+  is_in_break = segment + 1 < timeline.corrections.size
+    and timeline.added_before(segment + 1) > 0
+    and timeline.file_start(segment) + file_distance >= timeline.file_start(segment + 1)
+  if is_in_break { return Origin { segment, label: none } }
+
+  file_frame = file.wrap(timeline.corrections[segment].file_anchor + file_distance)
+  Origin { segment, label: file.label_of(file_frame) }
+}
+
+// `played` is how many of the picture's frames have gone by since the first early cue.
+fn segment_on_air(played: Int, timeline: Timeline) -> Size {
+  for segment in reverse 1..timeline.corrections.size {
+    if timeline.picture_start(segment) <= played { return segment }
+  }
+
+  0
+}
