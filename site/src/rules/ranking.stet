@@ -6,6 +6,7 @@ import ./evidence { Evidence, Segment }
 import ./explanation { Explanation, Scaling, all_explanations }
 import ./fraction { Frames }
 import ./label { Label }
+import ./origin { Origin, origin_of }
 import ./sheet { Tolerance }
 import ./standard { has_label }
 import ./timeline { Placement, Timeline }
@@ -24,6 +25,7 @@ pub type Trial {
   pub readonly fits: Bool,
   pub readonly assumed: Size,
   pub readonly is_file_rate_chosen: Bool,
+  pub readonly is_picture_rate_chosen: Bool,
 }
   claim @timeline.scaling == @explanation.scaling()
 
@@ -39,6 +41,7 @@ pub fn trial_of(explanation: Explanation, evidence: Evidence) -> Trial? {
       and is_checked(trial, evidence)
       and trial.assumed == evidence.assumptions(explanation).size
       and trial.is_file_rate_chosen == (evidence.file.rate is not none)
+      and trial.is_picture_rate_chosen == (evidence.picture.rate is not none)
   }
 
   claim if result?.timeline.scaling is some(scaling) {
@@ -53,7 +56,17 @@ pub fn trial_of(explanation: Explanation, evidence: Evidence) -> Trial? {
   fits = worst.miss.abs() <= evidence.allowance(timeline.scaling.ratio)
   assumed = evidence.assumptions(explanation).size
   is_file_rate_chosen = evidence.file.rate is not none
-  Trial { explanation, timeline, checks, worst, fits, assumed, is_file_rate_chosen }
+  is_picture_rate_chosen = evidence.picture.rate is not none
+  Trial {
+    explanation,
+    timeline,
+    checks,
+    worst,
+    fits,
+    assumed,
+    is_file_rate_chosen,
+    is_picture_rate_chosen,
+  }
 }
 
 fn checks_of(timeline: Timeline, evidence: Evidence) -> List<Check?>? {
@@ -167,6 +180,21 @@ pub fn Trial.place(self, text: Str) -> Placement? {
 
   @timeline.place(try @read_cue(text).label())
 }
+
+// Reads a time from the picture.
+pub fn Trial.read_time(self, text: Str) -> Entry {
+  picture = @explanation.picture
+  if @is_picture_rate_chosen { return read_entry(text, picture) }
+
+  // The form can take an early cue such as 01:31:00;02, which a guess of 59.94 or 60 would refuse.
+  if read_entry(text, none) is :accepted(time) and @timeline.has_early_cue_at(time) {
+    return :accepted(time)
+  }
+
+  read_at_guessed_rate(text, picture)
+}
+
+pub fn Trial.find(self, text: Str) -> Origin? { origin_of(try @read_time(text).label(), @timeline) }
 
 // The picture's two cues are exact, and `played` frames apart, and the file has the frame that's on
 // screen at each. Time goes in ticks: a frame of the file lasts for the ratio's top, and one of the

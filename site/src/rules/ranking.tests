@@ -135,6 +135,37 @@ test "a row goes by its largest miss, and on a tie by the earliest segment's" {
   expect row.trial.score() == miss.abs()
 }
 
+test "a time needs a label of the picture's rate, and a guess doesn't overrule its semicolon" {
+  (picture, is_chosen) = (each(Rate.all), each(true, false))
+  rate = if is_chosen { some(picture) } else { none }
+  cues = seen("01:00:00:00 01:00:00:00 01:00:01:00 01:00:01:00", rate)
+  truth = Explanation { file: :fps_25, picture, transfer: :same_speed }
+  trial = trial_of(truth, cues) else panic("the cues are valid")
+  for frames in ["00", "01", "02", "03", "04", "24", "25", "30", "50"] {
+    for time in ["01:31:00;{frames}", "01:31:00:{frames}", "01:30:00;{frames}"] {
+      expect (trial.find(time) is not none)
+        == model.is_converted(at(time), time.has(';'), picture, is_chosen)
+    }
+  }
+}
+
+test "each early cue is found as the form has it, whichever rate is guessed for the picture" {
+  trials =
+    rank(seen("01:00:00:00 01:31:00;02 01:00:01:00 01:31:01;02, 01:10:00:00 01:42:00;03", none))
+  expect trials.any(trial => trial.explanation.picture == :fps_60)
+  for trial in trials {
+    expect trial.find("01:31:00;02") == Origin { segment: 0, label: at("01:00:00:00") }
+    expect trial.find("01:42:00;03") == Origin { segment: 1, label: at("01:10:00:00") }
+  }
+}
+
+test "a semicolon in a skipped label is refused, though an early cue has that label with colons" {
+  for trial in rank(seen("01:00:00:00 01:31:00:00 01:00:01:00 01:31:01:00", none)) {
+    expect trial.find("01:31:00:00")?.label == at("01:00:00:00")
+    expect trial.read_time("01:31:00;00") is :refused(:skipped(_, _, _))
+  }
+}
+
 // Each late cue is near where some explanation puts it, so that some rows fit and some only just
 // miss. `lates` has each one's distance from its early cue, and its slip.
 test "the rows agree with the model on every explanation" (

@@ -56,6 +56,12 @@ pub fn Timeline.pinned(scaling: Scaling, pins: [Meeting]) -> Timeline? {
 
 pub fn Timeline.has_several(self) -> Bool { @corrections.size > 1 }
 
+// `time` is a label of the picture's.
+pub fn Timeline.has_early_cue_at(self, time: Label) -> Bool {
+  frame = @scaling.to.frame_of(time) else return false
+  @corrections.any(correction => correction.picture_anchor == frame)
+}
+
 // How many of the file's frames a segment starts after the first one does.
 pub fn Timeline.file_start(self, segment: Size) -> Int {
   @scaling.from.distance(@corrections[0].file_anchor, @corrections[segment].file_anchor)
