@@ -5,8 +5,9 @@ import ./examples { Example }
 import ./rules/rate { Rate }
 import ./rules/sheet { Pair, Sheet, Tolerance, TypedSegment, max_segments }
 
-// `place` is that of the explanation in use, counting from 1.
-pub data Job { sheet: Sheet, cue: Text, place: Int }
+// `cue` is from the file, and `time` is from the picture. `place` is that of the explanation in
+// use, counting from 1.
+pub data Job { sheet: Sheet, cue: Text, time: Text = "", place: Int }
 
 // An address with no cues in it opens the first example.
 pub fn Job.read(address: Str) -> Job {
@@ -25,7 +26,12 @@ pub fn Job.read(address: Str) -> Job {
     tolerance: Tolerance.from_name(param(query, "tolerance")) else Sheet {}.tolerance,
   }
 
-  Job { sheet, cue: param(query, "cue"), place: param(query, "use").to_int() else 1 }
+  Job {
+    sheet,
+    cue: param(query, "cue"),
+    time: param(query, "time"),
+    place: param(query, "use").to_int() else 1,
+  }
 }
 
 // A segment that's lost from the middle of an address comes back blank, and holds up the diagnosis.
@@ -61,6 +67,7 @@ pub fn Job.address(self) -> Href {
   write_side(edit query, "picture", @sheet.segments.map(it => it.picture), @sheet.picture_rate)
   url.add_param(edit query, "tolerance", @sheet.tolerance.name)
   url.add_param(edit query, "cue", @cue)
+  if not @time.is_empty() { url.add_param(edit query, "time", @time) }
   url.add_param(edit query, "use", "{@place}")
   safe_href("?{query}") else panic("a query is always a safe address")
 }

@@ -41,3 +41,9 @@ test "a segment that's lost from an address comes back blank, and there are 20 a
   segments = Job.read("?file_early=1&picture_late_20=2&file_early_21=3").sheet.segments
   expect segments.size == 20 and segments[1] == TypedSegment {} and segments[19].picture.late == "2"
 }
+
+test "a time from the picture is kept apart from the cue to convert" {
+  job = Job.read("?file_early=01000000&cue=01300000&time=01400000")
+  expect (job.cue, job.time) == ("01300000", "01400000")
+  expect "{job.address()}".ends_with("&cue=01300000&time=01400000&use=1")
+}
