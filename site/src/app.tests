@@ -16,6 +16,9 @@ test "the page fits a phone, and a tap on the graph moves the cue" {
   expect not tab.overflows_horizontally(css("html"))
   tab.click("An episode with breaks")
   expect not tab.overflows_horizontally(css("html"))
+  tab.click("From the picture")
+  tab.type("Time in the picture", "01:13:00;02")
+  expect not tab.overflows_horizontally(css("html"))
 }
 
 test "cues that are one frame apart, or almost twelve hours, get an answer and a graph" {

@@ -17,6 +17,7 @@ task keep_address {
 pub live sheet = @state.sheet
 pub live has_several = @sheet.segments.size > 1
 pub live cue = @state.cue
+pub live time = @state.time
 pub live evidence = @sheet.evidence()
 
 pub live findings: List<Finding> = if @evidence is some(evidence) { diagnose(evidence) } else { [] }
@@ -68,6 +69,8 @@ pub action start_over(new_sheet: Sheet, new_cue: Text) {
 pub fn pick(place: Int) { @state.place = place }
 
 pub fn type_cue(text: Str) { @state.cue = text }
+
+pub fn type_time(text: Str) { @state.time = text }
 
 pub fn step_cue(frames: Int) {
   if @chosen is some(chosen) and @placement is some(placed) {

@@ -10,6 +10,9 @@
   text-align: center;
 }
 
+.readouts.backward { grid-template-columns: 1fr 1fr }
+.in-segment { text-align: end }
+
 .film-strip.of-picture { grid-column: 3 }
 
 .jog { display: flex; gap: 0.25rem; align-items: center; height: 3.6rem }
@@ -36,6 +39,7 @@
 @media (max-width: 40rem) {
   .readouts { grid-template-columns: 1fr auto }
   .readouts > .film-strip, .readouts > .of-picture { grid-column: 1 / -1 }
-  .readouts > .of-picture { order: 1 }
+  .readouts:not(.backward) > .of-picture { order: 1 }
+  .readouts.backward { grid-template-columns: 1fr }
   .working li { grid-template-columns: minmax(0, 1fr) }
 }

@@ -1,4 +1,4 @@
-// Converts any other cue, and shows the working.
+// Converts any other cue, and shows the working, or finds a time from the picture in the file.
 import icons { Icon }
 import widgets/tabs
 import ../desk
@@ -12,7 +12,11 @@ import ./film_strip { FilmStrip }
 import ./verdict { Caveat }
 import ./whole_file { WholeFile }
 
-type Mode = one_cue | whole_file
+table Mode     | title: Str {
+  one_cue      | "To any cue"
+  from_picture | "From the picture"
+  whole_file   | "To a whole file"
+}
 
 var mode = Mode.one_cue
 
@@ -26,14 +30,13 @@ pub view Converter(trial: Trial) {
       selected={@mode}
       on.select={@mode = value}
     >
-      view label(tab) {
-        if tab == :one_cue { "To any cue" } else { "To a whole file" }
-      }
+      view label(tab) { {tab.title} }
     </tabs.Tabs>
     <Caveat trial={trial}/>
     <tabs.Panel id="modes">
       match @mode {
         :one_cue => <OneCue trial={trial}/>
+        :from_picture => <FromPicture trial={trial}/>
         :whole_file => <WholeFile trial={trial}/>
       }
     </tabs.Panel>
@@ -143,4 +146,40 @@ view AllAnswers(cue: Str) {
       </li>
     }
   </ul>
+}
+
+view FromPicture(trial: Trial) {
+  live file = trial.explanation.file
+  live entry = trial.read_time(desk.time)
+  live origin = trial.find(desk.time)
+  live answer = @origin?.label.map(label => @file.counting.write(label))
+
+  <div class="stack">
+    <div class="readouts backward">
+      <label class="of-picture">
+        "In the picture, at {trial.explanation.picture.title}"
+        <LabelField
+          name="time"
+          aria-label="Time in the picture"
+          text={desk.time}
+          entry={@entry}
+          on.type={desk.type_time(value)}
+        />
+      </label>
+      <label class="of-file">
+        "In the file, at {@file.title}"
+        <output class="timecode">{@answer else "--:--:--:--"}</output>
+      </label>
+    </div>
+    <Complaint name="time" entry={@entry}/>
+    if @origin is some(origin) {
+      if origin.label is none {
+        <p class="in-break alert warning" role="alert">
+          "This time is in what was added to the picture before segment {origin.segment + 2}, so it has no place in the file."
+        </p>
+      } else if trial.timeline.has_several() {
+        <p class="in-segment" role="status">"It's in segment {origin.segment + 1}."</p>
+      }
+    }
+  </div>
 }

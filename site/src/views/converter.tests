@@ -1,4 +1,4 @@
-import test_tabs { css, open_tab }
+import test_tabs { BrowserTab, css, open_tab }
 import ../helpers { enter, enter_segments, open_episode }
 import ../rules/helpers as rule_helpers { at }
 import ../rules/model
@@ -232,4 +232,106 @@ test "only a cue before the first early cue is warned of as landing before zero"
     tab.type("Cue to convert", cue)
     expect tab.count(css(".before-zero")) == warnings
   }
+}
+
+// Returns the answer for a time from the picture, and all that's said about it.
+fn find(tab: BrowserTab, time: Str) -> List<Text> {
+  tab.click("From the picture")
+  tab.type("Time in the picture", time)
+  tab.texts(css("output")) + tab.texts(css(".converter .stack p"))
+}
+
+const no_answer = "--:--:--:--"
+
+test "a time from the picture gives the file's label, and names no segment if there's only one" {
+  tab = open_tab("/")
+  expect tab.texts(css("[role=tab]")) == ["To any cue", "From the picture", "To a whole file"]
+  expect find(tab, "") == [no_answer]
+  expect tab.has_text(css(".readouts .of-picture"), "In the picture, at 29.97 NDF")
+  expect tab.has_text(css(".readouts .of-file"), "In the file, at 29.97 DF")
+  expect find(tab, "01:00:48:02") == ["01:00:48;02"]
+  expect find(tab, "01:58:07:11") == ["01:58:10;27"]
+  expect find(tab, "01:30:58:05") == ["01:30:59;29"]
+  expect find(tab, "01305806") == ["01:31:00;02"]
+}
+
+test "a time in a film that was sped up is found, unless the picture has no such frame" {
+  tab = open_tab("/")
+  tab.click("A film on European TV")
+  expect find(tab, "02:00:00:00") == ["02:02:30:00"]
+  expect find(tab, "02:00:00:24") == ["02:02:31:00"]
+  expect find(tab, "02:00:00:25") == [no_answer, "At 25, the frames of a second run from 00 to 24."]
+}
+
+test "a time's answer names its segment, and a skipped label is refused" {
+  tab = open_episode()
+  expect find(tab, "01:05:00;02") == ["01:04:59:18", "It's in segment 1."]
+  expect find(tab, "01:22:01;12") == ["01:20:00:02", "It's in segment 2."]
+  expect find(tab, "01:22:01;13") == ["01:20:00:02", "It's in segment 2."]
+  expect find(tab, "01:41:32;14") == ["01:40:00:00", "It's in segment 3."]
+  expect find(tab, "01:21:00;00")
+    == [no_answer, "Drop-frame skips this label: 01:20:59;29 is followed by 01:21:00;02."]
+}
+
+test "the times on each side of a cut are 30 seconds apart in the file" {
+  tab = open_episode()
+  expect find(tab, "01:31:31;25") == ["01:29:29:23", "It's in segment 2."]
+  expect find(tab, "01:31:31;26") == ["01:30:00:00", "It's in segment 3."]
+}
+
+test "a time in an added break gets a reason and no answer" {
+  expect find(open_episode(), "01:13:00;02") == [
+    no_answer,
+    "This time is in what was added to the picture before segment 2, so it has no place in the file.",
+  ]
+}
+
+test "a time goes by the row in use, and is kept apart from the cue through a reload" {
+  tab = open_episode()
+  expect find(tab, "01:22:01;13")[0] == "01:20:00:02" and tab.count(css(".caveat")) == 0
+  tab.click("29.97 NDF → 29.97 DF, drop-frame mix-up")
+  expect tab.texts(css("output")) == ["01:20:00:03"]
+  expect tab.has_text(css(".caveat"), "which is ruled out")
+
+  tab.type("Time in the picture", "01:41:32;14")
+  tab.reload()
+  expect tab.value("Cue to convert") == "01:20:00:02"
+  tab.click("Next frame")
+  tab.click("From the picture")
+  expect tab.value("Time in the picture") == "01:41:32;14"
+}
+
+test "a time that's half way between two of the file's frames goes to the later" {
+  tab = open_tab("/")
+  enter(tab, "10:00:00:00 10:00:00:00 10:30:00:00 10:30:00:00", "50")
+  tab.type("Frame rate of the file", "25")
+  expect find(tab, "10:10:00:01") == ["10:10:00:01"]
+  expect find(tab, "10:10:00:02") == ["10:10:00:01"]
+  expect find(tab, "10:10:00:49") == ["10:10:01:00"]
+  expect find(tab, "09:59:59:49") == ["10:00:00:00"]
+  expect find(tab, "09:59:59:47") == ["09:59:59:24"]
+}
+
+test "a time's answer goes round at the file's midnight" {
+  tab = open_tab("/")
+  enter(tab, "23:50:00:00 10:00:00:00 23:58:00:00 10:08:00:00", "25")
+  tab.type("Frame rate of the file", "25")
+  expect find(tab, "09:59:00:00") == ["23:49:00:00"]
+  expect find(tab, "10:09:59:24") == ["23:59:59:24"]
+  expect find(tab, "10:10:00:00") == ["00:00:00:00"]
+}
+
+test "a time outlasts a change to the form, and an example clears it until that's undone" {
+  tab = open_tab("/")
+  expect find(tab, "01:30:58:05") == ["01:30:59;29"]
+
+  // Without the click, the time's field would go while it's still being typed in.
+  tab.click("Late cue in the file")
+  tab.type("Late cue in the file", "")
+  tab.type("Late cue in the file", "01:58:10;28")
+  expect tab.value("Time in the picture") == "01:30:58:05"
+  tab.click("A film on European TV")
+  expect tab.value("Time in the picture") == ""
+  tab.click("Undo")
+  expect tab.value("Time in the picture") == "01:30:58:05"
 }
