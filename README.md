@@ -79,8 +79,8 @@ asks before you leave, and offers Undo when another file replaces it.
   early cue gives exactly its label in the file, and an answer is always a label that the file's
   rate has. The time and the cue to convert never change each other, and starting over clears it.
 - **A time in an added break gets no answer,** since any label for it would be shown after the
-  break. That's a time whose nearest frame in the file is at or after the next segment's early cue,
-  where something was added before that segment.
+  break. If 3,600 frames were added before a segment, those are the 3,600 just before its early cue.
+  The first of them still gets an answer if the file's last frame before the break lands on it.
 - **A time is typed as any cue is,** and needs a label that the row's picture rate has. While that
   rate is "Not sure", it doesn't overrule a semicolon either. But an early cue is always accepted as
   the form has it.
@@ -116,6 +116,8 @@ asks before you leave, and offers Undo when another file replaces it.
 - **A time from the picture can give a label that's over 12 hours from the first early cue,** if the
   program was sped up or cut. That label is right, but "To any cue" takes it to be on the other side
   of that cue, and so doesn't bring it back to the same time.
+- **A time within a frame of the start of a break can be rounded on to the next early cue.** That
+  cue is then the answer, though it's shown after the break.
 - **The form still takes `01:31:00;02` with the rate "Not sure",** and tries the 59.94 NDF and 60
   rows on it, though the converter refuses it under those rows.
 - **An address still names its row by place.** If a later version ranks the rows differently, an

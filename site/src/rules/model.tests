@@ -132,19 +132,19 @@ pub fn segment_on_air(time: Label, truth: Explanation, pins: [Meeting]) -> Int? 
 }
 
 // The file's nearest frame to a time in the picture, and the later of two that are as near. Returns
-// none if a break was added, and that frame comes after it.
+// none if the segment's part of the file has all been played, and no cue of it lands there.
 pub fn find_among(time: Label, truth: Explanation, pins: [Meeting]) -> Label? {
   segment = try segment_on_air(time, truth, pins)
   pin = pins[segment]
-  seconds = F64(try frames_between(pin.picture, time, truth.picture)) / fps(truth.picture)
-  frames = (seconds / seconds_on_air(1, truth) + 0.500_001).floor().to_int() else panic("too large")
+  played = try frames_between(pin.picture, time, truth.picture)
   if pins.get(segment + 1) is some(next) {
     length = try frames_between(pin.file, next.file, truth.file)
-    has_break =
-      (try frames_between(pin.picture, next.picture, truth.picture)) > frames_on_air(length, truth)
-    if has_break and frames >= length { return none }
+    has_cue = played == frames_on_air(length - 1, truth)
+    if played >= frames_on_air(length, truth) and not has_cue { return none }
   }
 
+  exact = F64(played) / fps(truth.picture) / seconds_on_air(1, truth)
+  frames = (exact + 0.500_001).floor().to_int() else panic("too large")
   label_of((try frame_of(pin.file, truth.file)) + frames, truth.file)
 }
 

@@ -10,14 +10,10 @@ pub fn origin_of(time: Label, timeline: Timeline) -> Origin? {
   (file, picture) = (timeline.scaling.from, timeline.scaling.to)
   played = picture.distance(timeline.corrections[0].picture_anchor, try picture.frame_of(time))
   segment = segment_on_air(played, timeline)
-  file_distance = timeline.scaling.ratio.inverse().scale(played - timeline.picture_start(segment))
+  picture_distance = played - timeline.picture_start(segment)
+  if is_in_break(picture_distance, segment, timeline) { return Origin { segment, label: none } }
 
-  // From the next early cue on, the file's frames are shown after any break, and not here.
-  is_in_break = segment + 1 < timeline.corrections.size
-    and timeline.added_before(segment + 1) > 0
-    and timeline.file_start(segment) + file_distance >= timeline.file_start(segment + 1)
-  if is_in_break { return Origin { segment, label: none } }
-
+  file_distance = timeline.scaling.ratio.inverse().scale(picture_distance)
   file_frame = file.wrap(timeline.corrections[segment].file_anchor + file_distance)
   Origin { segment, label: file.label_of(file_frame) }
 }
@@ -29,4 +25,13 @@ fn segment_on_air(played: Int, timeline: Timeline) -> Size {
   }
 
   0
+}
+
+// A break starts where the segment would put the next early cue. But if the file has more frames
+// than the picture, the segment's last one may land there too, and then it starts a frame later.
+fn is_in_break(picture_distance: Int, segment: Size, timeline: Timeline) -> Bool {
+  if segment + 1 == timeline.corrections.size { return false }
+  length = timeline.file_start(segment + 1) - timeline.file_start(segment)
+  ratio = timeline.scaling.ratio
+  picture_distance >= ratio.scale(length) and picture_distance > ratio.scale(length - 1)
 }

@@ -17,11 +17,19 @@ test "a time in an added break has no place in the file, from its first frame to
   expect found("01:14:00;26", pulldown, pins) == at("01:12:00:00")
 }
 
-test "a time may be rounded on to the next early cue, unless that's shown after a break" {
+test "the last frame before a break is rounded like any other, even on to the next early cue" {
   (next, answer) = each(("10:10:00:00", some(at("10:10:00:00"))), ("10:12:00:00", none))
   pins = [meeting("10:00:00:00", "10:00:00:00"), meeting("10:10:00:00", next)]
   expect found("10:09:59:48", doubled, pins) == at("10:09:59:24")
-  expect found("10:09:59:49", doubled, pins) == answer
+  expect found("10:09:59:49", doubled, pins) == at("10:10:00:00")
+  expect found("10:10:00:00", doubled, pins) == answer
+}
+
+test "an early cue is found, though its segment is too short to fill a frame of the picture" {
+  thinned = Explanation { file: :fps_60, picture: :fps_24, transfer: :same_speed }
+  pins = [meeting("10:00:00:00", "10:00:00:00"), meeting("10:00:00:01", "10:02:00:00")]
+  expect found("10:00:00:00", thinned, pins) == at("10:00:00:00")
+  expect found("10:00:00:01", thinned, pins) is none
 }
 
 test "the 12 hours are the picture's, and go from the first early cue" {
