@@ -104,6 +104,15 @@ pub proof fn distances_subtract(counting: Counting, pin: Frames, a: Frames, b: F
   claim if 0 <= to_a <= to_b { counting.distance(a, b) == to_b - to_a } by { cases counting }
 }
 
+pub proof fn short_step_is_its_distance(counting: Counting, from: Frames, step: Int) {
+  spec day = counting.frames_per_day()
+  claim if 2 * step.abs() < day {
+    counting.distance(from, (from + step).floor_mod(day)) == step
+  } by {
+    cases counting
+  }
+}
+
 pub proof fn steps_add_up(counting: Counting, pin: Frames, from: Frames, step: Int) {
   spec day = counting.frames_per_day()
   claim (pin + counting.distance(pin, from) + step).floor_mod(day) == (from + step).floor_mod(day)

@@ -59,3 +59,25 @@ test "times round each early cue and each break, and anywhere else, go where the
     }
   }
 }
+
+test "an answer that's converted again is out by less than half a frame of each side" (
+  truth: Explanation,
+  edits: Edits,
+  step: i16,
+) {
+  pins = edits.pins(truth)
+  timeline = trial_among(pins, truth).timeline
+  for pin in pins {
+    start = model.frame_of(pin.picture, truth.picture) else panic("the pin is valid")
+    time = model.label_of(start + step, truth.picture)
+    origin = origin_of(time, timeline) else panic("the time is valid")
+    cue = origin.label else continue
+
+    // It may be rounded on to the next early cue, which is shown after any break.
+    if pins.get(origin.segment + 1)?.file == cue { continue }
+    landed = timeline.place(cue)?.moved?.label else panic("the answer was cut")
+    miss = model.frames_between(time, landed, truth.picture) else panic("both are valid")
+    file_frame = model.seconds_on_air(1, truth) * model.fps(truth.picture)
+    expect F64(miss.abs()) < file_frame / 2.0 + 0.499
+  }
+}

@@ -183,6 +183,21 @@ pub fn Trial.place(self, text: Str) -> Placement? {
 
 // Reads a time from the picture.
 pub fn Trial.read_time(self, text: Str) -> Entry {
+  spec rate = @explanation.picture
+  claim every label: Label {
+    is_early_cue = any it in @timeline.corrections {
+      rate.counting.frame_of(label) == it.picture_anchor
+    }
+
+    is_skipped = not has_label(:fps_59_94_df, label)
+      and (label.frames <= 1
+        or (rate is :fps_59_94_df | :fps_59_94_ndf | :fps_60 and not is_early_cue))
+    (result == :accepted(label))
+      == (spells(text.trim(), label)
+        and has_label(rate, label)
+        and (@is_picture_rate_chosen or not (text.has(';') and is_skipped)))
+  }
+
   picture = @explanation.picture
   if @is_picture_rate_chosen { return read_entry(text, picture) }
 
@@ -194,7 +209,33 @@ pub fn Trial.read_time(self, text: Str) -> Entry {
   read_at_guessed_rate(text, picture)
 }
 
-pub fn Trial.find(self, text: Str) -> Origin? { origin_of(try @read_time(text).label(), @timeline) }
+pub fn Trial.find(self, text: Str) -> Origin? {
+  claim if @read_time(text) is :accepted(time) {
+    result is not none and result == origin_of(time, @timeline)
+  } else {
+    result is none
+  }
+
+  origin_of(try @read_time(text).label(), @timeline)
+}
+
+// Whatever text the form takes for an early cue in the picture, every row finds that cue from it.
+pub proof fn typed_early_cue_is_found(
+  explanation: Explanation,
+  evidence: Evidence,
+  at: Size,
+  text: Str,
+) {
+  require at < evidence.segments.size
+
+  spec early = evidence.segments[at].early
+  claim if trial_of(explanation, evidence) is some(trial)
+      and read_entry(text, evidence.picture.rate) == :accepted(early.picture) {
+    trial.find(text) == Origin { segment: at, label: early.file }
+  }
+
+  origin.each_early_cue_is_found_exactly(explanation.scaling(), evidence.pins(), at)
+}
 
 // The picture's two cues are exact, and `played` frames apart, and the file has the frame that's on
 // screen at each. Time goes in ticks: a frame of the file lasts for the ratio's top, and one of the

@@ -238,7 +238,7 @@ spec fn Timeline.is_reached(self, label: Label, played: Int) -> Bool {
     == (@corrections[0].picture_anchor + played).floor_mod(@scaling.to.frames_per_day())
 }
 
-proof fn answer_stays_in_its_segment(timeline: Timeline, cue: Label) {
+pub proof fn answer_stays_in_its_segment(timeline: Timeline, cue: Label) {
   claim if timeline.place(cue) is some(placed) and placed.moved is some(moved) {
     played = timeline.played(placed.segment, moved)
     timeline.is_reached(moved.label, played)
@@ -264,7 +264,7 @@ proof fn answer_stays_in_its_segment(timeline: Timeline, cue: Label) {
   )
 }
 
-proof fn starts_differ_by_distance(timeline: Timeline, segment: Size) {
+pub proof fn starts_differ_by_distance(timeline: Timeline, segment: Size) {
   require segment + 1 < timeline.corrections.size
 
   spec (from, to) = (timeline.scaling.from, timeline.scaling.to)
