@@ -31,6 +31,10 @@ pub type Trial {
 
 // Returns none if one of the labels doesn't exist at the explanation's rates.
 pub fn trial_of(explanation: Explanation, evidence: Evidence) -> Trial? {
+  // So a claim about its result, such as that the truth fits, covers every call.
+  claim never panics
+  claim terminates
+
   claim (result is not none) == every segment in evidence.segments {
     exists_at(explanation, segment.early)
       and if segment.late is some(late) { exists_at(explanation, late) }
@@ -262,7 +266,7 @@ pub proof fn true_explanation_fits(
   require evidence.tolerance == allowed.frames
   require played.size == evidence.segments.size and lags.size == evidence.segments.size
   require every i, segment in evidence.segments { is_exact(segment, truth, played[i], lags[i]) }
-  claim if trial_of(truth, evidence) returns trial { trial?.fits == true }
+  claim trial_of(truth, evidence)?.fits == true
 
   prove every i, segment in evidence.segments {
     if Correction.pinned(truth.scaling(), segment.early) is some(correction)
