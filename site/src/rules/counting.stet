@@ -69,7 +69,8 @@ pub fn Counting.wrap(self, count: Int) -> Int {
 }
 
 // Returns how far on `to` is from `from`, by the shorter way round the clock.
-pub fn Counting.distance(self, from: Int, to: Int) -> Int {
+pub fn Counting.distance(self, from: Frames, to: Frames) -> Int {
+  claim never panics
   claim result.abs() <= @frames_per_day() / 2
   claim (from + result - to) % @frames_per_day() == 0
   claim if from == to { result == 0 }

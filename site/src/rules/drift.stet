@@ -129,6 +129,7 @@ proof fn distances_add_up(
     + whole_days(belongs + step - moved, day)
     - whole_days(shown + gain + step - shown_later, day)
   prove drift - gain == days * day
+  prove if gain.abs() < 20_000 { days == 0 } by { cases counting }
 }
 
 spec fn whole_days(frames: Int, day: Int) -> Int {
