@@ -109,8 +109,6 @@ pub proof fn short_step_is_its_distance(counting: Counting, from: Frames, step: 
   spec day = counting.frames_per_day()
   claim if 2 * step.abs() < day {
     counting.distance(from, (from + step).floor_mod(day)) == step
-  } by {
-    cases counting
   }
 }
 

@@ -116,9 +116,7 @@ pub proof fn time_of_a_cue_has_an_answer(timeline: Timeline, cue: Label) {
   played = timeline.picture_start(segment) + moved.picture_distance
   if 2 * played.abs() >= to.frames_per_day() { return }
   answer_stays_in_its_segment(timeline, cue)
-  frame = to.frame_of(moved.label) else never
   counting.short_step_is_its_distance(to, timeline.corrections[0].picture_anchor, played)
-  prove to.distance(timeline.corrections[0].picture_anchor, frame) == played
   if segment + 1 < timeline.corrections.size and played == timeline.picture_start(segment + 1) {
     // It lands on the next early cue, which has an answer of its own.
     prove segment_on_air(played, timeline) == segment + 1
@@ -126,11 +124,8 @@ pub proof fn time_of_a_cue_has_an_answer(timeline: Timeline, cue: Label) {
     return
   }
 
-  prove segment_on_air(played, timeline) == segment
   if segment + 1 < timeline.corrections.size {
     length = timeline.file_start(segment + 1) - timeline.file_start(segment)
     fraction.scaling_keeps_order(timeline.scaling.ratio, moved.file_distance, length - 1)
   }
-
-  prove not is_in_break(moved.picture_distance, segment, timeline)
 }
