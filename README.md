@@ -77,7 +77,8 @@ asks before you leave, and offers Undo when another file replaces it.
   early cue that's at or before it there, or else from the first, and the answer names that segment.
   It's rounded once, to the nearest frame of the file, and a half goes to the later frame. Each
   early cue gives exactly its label in the file, and an answer is always a label that the file's
-  rate has. The time and the cue to convert never change each other, and starting over clears it.
+  rate has. The time and the cue to convert never change each other. An example, or "Enter your own
+  cues", clears the time.
 - **A time in an added break gets no answer,** since any label for it would be shown after the
   break. If 3,600 frames were added before a segment, those are the 3,600 just before its early cue.
   The first of them still gets an answer if the file's last frame before the break lands on it.
@@ -148,6 +149,13 @@ words/working.stet. No claim says what a view passes to these rules, or what it 
   before zero just when it's before the first early cue, and its label sorts before that one's in
   the file and after it in the picture. Finding such cues in a file, and warning of them, are only
   tested.
+- **From the picture.** A time is accepted just when the rules above allow it. It belongs to the
+  segment that the rule gives, and gets no answer just when it's in a break. Any other gets a label
+  that the file really has: the nearest frame by the exact ratio, and the later on a half. Each
+  early cue, typed in any way that the form would accept, gives exactly its label in the file and
+  its own segment, under every row. A time that a cue lands on always has an answer, as long as it's
+  less than 12 hours from the first early cue. The reason for a refusal, and that an answer converts
+  back to within a rounding of its time, are only tested.
 - **The ranking.** An explanation is listed just if it agrees with the rates that you gave, its
   rates have all the labels, and any "new" speed is really new. It's listed once. Each late cue is
   predicted from its own segment's early cue, and a row fits just when every miss is within its
@@ -156,7 +164,8 @@ words/working.stet. No claim says what a view passes to these rules, or what it 
   corrections. Rows that fit come first, and then they go by score. Which assumptions go into a
   score, and the note about a larger allowance, are only tested.
 - **The truth fits.** If each segment's cues are exact in the picture, and the file has the frame
-  that's on screen at each, the true explanation fits at every allowance.
+  that's on screen at each, the true explanation fits at every allowance. This is proved outright,
+  since trying an explanation is proved to end, and never to panic.
 - **The figures.** The offset is the number of frames from where a caption belongs to where it would
   be shown. The mismatch each hour is right to the nearest frame, and is just how far a segment's
   correction says that a cue an hour after its early one has drifted. What was added or cut is how
@@ -183,12 +192,13 @@ Beside those named above:
   endings and byte-order mark, and guarding captions that have been edited.
 - All that's drawn, including that the table lists every row that fits. Page tests read the figures
   back, and compare them with answers that were worked out separately.
-- That nothing panics. An index, a sum or a `require` that isn't proved is checked at run time.
+- That nothing panics, apart from trying an explanation. An index, a sum or a `require` that isn't
+  proved is checked at run time.
 
 rules/model.tests is a slow model that shares no numbers with the code. Generated broadcasts,
-segments, rankings, figures and files are compared with it, and a test follows the written working,
-line by line, to its answer. Others try every slip of one ASCII keystroke in a cue, at the start of
-a line and in other columns.
+segments, rankings, figures, files and times from the picture are compared with it, and a test
+follows the written working, line by line, to its answer. Others try every slip of one ASCII
+keystroke in a cue, at the start of a line and in other columns.
 
 ## The code
 
