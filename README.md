@@ -126,79 +126,78 @@ asks before you leave, and offers Undo when another file replaces it.
 
 ## What's proved
 
-These hold for every input, on any call that returns. The claims are in site/src/rules and
-words/working.stet. No claim says what a view passes to these rules, or what it draws.
+These hold for every input, unless the calculation crashes or never ends. They're about the answers
+that are worked out, and not about how the page passes on what you type or shows the result. The
+claims are in site/src/rules and site/src/words/working.stet.
 
-- **Labels.** Under each way of counting, a valid label becomes a frame and comes back unchanged,
-  and so does each frame of the day. A later label is a later frame. Drop-frame has no frame for the
-  labels that the standard skips, and has one for every other.
+- **Labels.** At every rate, a valid label becomes a frame and comes back unchanged, and so does
+  each frame of the day. A later label is a later frame. Drop-frame refuses just the labels that the
+  standard skips.
 - **Typing.** Text is accepted just when it spells a label that the rules above allow, and it's read
-  as that label. It goes to a frame and back to text that reads the same. The form hands on each
-  label and rate as it was entered, in its own segment, just when all the labels are accepted and in
-  order, and none that's needed is missing. With no rate, cues that all have semicolons are only
-  accepted if some drop-frame rate has them all. In the converter and in a file, a skipped label
-  with a semicolon is refused, as the rule about a guessed rate says, unless you chose a rate that
-  has it. Which cue and which reason a complaint gives are only tested.
-- **Rates and ratios.** Each rate, and each explanation's ratio and speed, are those that follow
-  from standard.stet. That file writes the standards out a second time, and is taken on trust.
-- **Converting.** A cue belongs to the segment that the rule gives, and gets no answer just when it
-  would land after the next early cue. Any other gets a label that the picture really has, within
-  half a frame of where the exact ratio puts it from its segment's early cue. Each early cue lands
-  exactly. Measured from the first early cue, two cues that get answers never swap places, as long
-  as both really are within 12 hours of it. With one segment, no cue is cut. A cue counts as landing
-  before zero just when it's before the first early cue, and its label sorts before that one's in
-  the file and after it in the picture. Finding such cues in a file, and warning of them, are only
-  tested.
-- **From the picture.** A time is accepted just when the rules above allow it. It belongs to the
-  segment that the rule gives, and gets no answer just when it's in a break. Any other gets a label
-  that the file really has: the nearest frame by the exact ratio, and the later on a half. Each
-  early cue, typed in any way that the form would accept, gives exactly its label in the file and
-  its own segment, under every row. A time that a cue lands on always has an answer, as long as it's
-  less than 12 hours from the first early cue. The reason for a refusal, and that an answer converts
-  back to within a rounding of its time, are only tested.
+  as that label. Any label that the page writes can be typed in again. The form is accepted just
+  when its labels are valid and in order, and none that's needed is missing. Each label and rate is
+  then used as it was entered, in its own segment. With no rate, cues that all have semicolons are
+  only accepted if some drop-frame rate has them all. In the converter and in a file, a guessed rate
+  doesn't overrule a semicolon.
+- **Rates and ratios.** Each rate, ratio and speed follows from the standards. Those are written out
+  a second time in standard.stet, which is taken on trust.
+- **Converting.** A cue belongs to the segment that the rules give. It gets no answer just when it
+  would land after the next early cue, so with one segment it always gets one. An answer is a label
+  that the picture has, within half a frame of the exact place. Each early cue lands exactly. Two
+  cues never swap places, as long as both really are within 12 hours of the first early cue. A cue
+  is found to land before the picture's zero just when the rules say so.
+- **From the picture.** A time is accepted just when the rules allow it, and belongs to the segment
+  that they give. It gets no answer just when it's in a break. An answer is a label that the file's
+  rate has: the nearest frame, or the later on a half. Under every row, each early cue gives exactly
+  its label in the file and its own segment, however it's typed, if the form would accept it. A time
+  that a cue lands on always has an answer, if it's less than 12 hours from the first early cue.
+  That an answer converts back to about the same time is only tested.
 - **The ranking.** An explanation is listed just if it agrees with the rates that you gave, its
-  rates have all the labels, and any "new" speed is really new. It's listed once. Each late cue is
-  predicted from its own segment's early cue, and a row fits just when every miss is within its
-  allowance, which is never less than you chose. It goes by the first of its largest misses. All in
-  a row share its corrections, predictions, misses and result, and no two rows share their
-  corrections. Rows that fit come first, and then they go by score. Which assumptions go into a
-  score, and the note about a larger allowance, are only tested.
-- **The truth fits.** If each segment's cues are exact in the picture, and the file has the frame
-  that's on screen at each, the true explanation fits at every allowance. This is proved outright,
-  since trying an explanation is proved to end, and never to panic.
+  rates have all the labels, and any "new" speed is really new. It's listed once, and shares a row
+  with just those that call for the same correction. Each late cue is predicted from its own
+  segment's early cue. A row fits just when every miss is within its allowance, which is never less
+  than you chose. It's judged by its largest miss, the earliest on a tie. Rows that fit come first,
+  and then they go by score. Which assumptions go into a score is only tested.
+- **The truth fits.** If the true explanation is one that the page tries, it fits at every
+  allowance, as long as the cues are exact. That means that they're exact in the picture, and the
+  file has the frame that's on screen at each. Trying an explanation always ends, and never crashes.
 - **The figures.** The offset is the number of frames from where a caption belongs to where it would
-  be shown. The mismatch each hour is right to the nearest frame, and is just how far a segment's
-  correction says that a cue an hour after its early one has drifted. What was added or cut is how
-  far an early cue is from where the previous segment puts it. Frames become time to the nearest
-  millisecond. Putting these into words is only tested.
-- **The working.** Each of its five steps is given numbers that make its sum true. The text that it
-  makes of them, the segment that it names, and the line that says where the ratio comes from, are
-  only tested.
-- **A whole file.** It's corrected just when it has a timecode, all its timecodes are accepted, none
-  was cut, and it isn't found to have a mistyped one or to run past 12 hours. Each timecode then
-  becomes what it would alone, and every other byte is kept. No label and no near miss is left among
-  what's kept, and nor is a letter that stood for a label's first digit. Two cues are found to lie
-  across the 12-hour point just when they do, in either order, and something drifts or there are
-  several segments. Asking that of each two neighbors, the stricter search at the start of a line,
-  where a complaint points, and the count of cut cues are only tested.
+  be shown. The mismatch each hour is right to the nearest frame, and agrees with the correction.
+  What was added or cut is how far an early cue is from where the previous segment puts it. Frames
+  become time to the nearest millisecond.
+- **The working.** Each of its five steps is given numbers that make its sum true. The line that
+  says where the ratio comes from is only tested.
+- **A whole file.** It's corrected whole or not at all. Each timecode that's found becomes what it
+  would alone, and the rest of the text is kept. One that's invalid or was cut refuses the file. So
+  does a near miss, or a letter from A to Z, in either case, for a label's first digit. No label is
+  passed over. These parts are only tested:
+  - Reading each timecode whole, so that `10:30:10:00` isn't taken for `0:30:10:00`.
+  - Catching any other mistyped cue. Some get through, and REVIEWS.md lists them.
+  - Refusing a file that runs past the 12-hour point. It's proved that two cues are rightly judged
+    to lie across it, going the shorter way round the clock, but not that each pair of neighbors is
+    checked.
+  - That a file with nothing wrong is never refused.
 
 ## What's only tested
 
 Beside those named above:
 
+- All the wording, including the reason for a refusal, the cue that it points to, the text of the
+  figures and the working, and the note about a larger allowance.
 - The graph, the advice on how far apart the cues should be, the verdict's heading, the list of
   where each explanation would put a cue, adding and removing segments, and the address.
-- The warnings about doubtful times and about lines that span segments, keeping a file's line
-  endings and byte-order mark, and guarding captions that have been edited.
+- A file's warnings: doubtful times, lines that span segments, and cues that land before zero. So
+  are counting its cut cues, keeping its line endings and byte-order mark, and guarding captions
+  that have been edited.
 - All that's drawn, including that the table lists every row that fits. Page tests read the figures
   back, and compare them with answers that were worked out separately.
-- That nothing panics, apart from trying an explanation. An index, a sum or a `require` that isn't
-  proved is checked at run time.
+- That the rest of the page never crashes. An index or a sum that isn't proved safe is checked as
+  the page runs.
 
 rules/model.tests is a slow model that shares no numbers with the code. Generated broadcasts,
 segments, rankings, figures, files and times from the picture are compared with it, and a test
 follows the written working, line by line, to its answer. Others try every slip of one ASCII
-keystroke in a cue, at the start of a line and in other columns.
+keystroke in a cue with a two-digit hour, at the start of a line and in other columns.
 
 ## The code
 
