@@ -74,3 +74,85 @@ README.md allows each of these, but they could hurt. None of the first six gives
 7. **Should Undo keep what was typed since?** Replace your cues or captions, type some more, and press
    Undo within its ten seconds. The newer work can't be got back. Nor does the page ask before a
    reload while edited captions are held only by that Undo.
+
+## 2027-01-08, a second review, of 32f3e01
+
+The code hasn't changed since the review above, so its bugs and questions stand. I drove the built
+page in Chromium, and looked where that review didn't: editing the captions, Ctrl+Z, the clipboard,
+the keyboard, the verdict's advice, the graph, and anything left stale by an earlier step.
+
+- **Nothing went stale.** After each of 787 random edits, clicks and Undos, the page's text, fields
+  and graph were the same as on opening its address afresh.
+- **The verdict and the graph had no fault** in 1,501 drawn programs, with cues from 1 s to 11 h
+  apart. Something always fitted, the advice always asked for cues farther apart than they were,
+  and the line in use never jumped or doubled back.
+- **These worked:** pasting text that comes with a picture, as from a spreadsheet; Copy; marks after
+  non-ASCII text; editing at line 60,000; odd file names; refusing Latin-1 and UTF-16; Back from
+  another page; and serving from a subfolder. An hour of MCC, with 108,000 lines, opens in under
+  3 s, even with 21,600 of them marked.
+
+### Bugs, worst first
+
+In these files, `<CR>`, `<LF>` and `<U+…>` each stand for that one character. Open them with "Open a
+file", under "To a whole file".
+
+**1. Ctrl+Z puts the previous file's captions into the new one.** In "The evening news", open
+`01:10:00;00 Old<LF>`. Click in the captions, select all and press Backspace. Open
+`01:30:00;00 New<LF>`, and press Ctrl+Z once. That should bring back what was there before, or do
+nothing. Instead the old captions are added to the end of the new ones, where a long file would hide
+them. There's no warning, and the download is:
+
+    01:29:58:06 New
+    01:09:59:12 Old
+
+It also happens if the old captions were cut or pasted over, or if just their last line was deleted.
+The form does the like, but refuses the result. In "An episode with breaks", clear segment 2's early
+cue in the file, remove that segment and press Ctrl+Z. The next segment's cue becomes
+`01:30:00:0001:12:00:00`.
+
+**2. After a stray CR or an invisible character, edits land in the wrong place.** Deleting the cut
+cue that's marked can delete a good caption. In "An episode with breaks", open:
+
+    01:10:00:00 One<CR>more<CR><LF>
+    01:20:00:00 Two<CR><LF>
+    01:29:45:00 Cut<CR><LF>
+    01:40:00:00 Four<CR><LF>
+
+The page marks line 3, and says "Delete 1 cut cue". Triple-click that line, and press Delete. "Cut"
+should go, as it does without the first `<CR>`. Instead "Two" goes, and the same complaint stays.
+Delete line 3 again, and the file downloads without "Two", and with no warning.
+
+Within a line, a direction mark does the same, and so does the byte-order mark that's left by joining
+two files. In "The evening news", open `<U+200E>01:20:00;00 01:20:02;45 Two, and more`. Click just
+after `45`, press Backspace twice and type `15`. That should mend the cue. The line becomes
+`01:20:00;00 01:20:02;45 Tw15 and more`.
+
+**3. Among mixed line endings, a mistyped cue after a CR doesn't refuse its file.** In "The evening
+news", open `01:10:00;00 "One<LF>more"<CR>01:20:00 Two<CR>01:30:00;00 Three<CR>`, a cue list with CR
+endings and a caption of two lines. README.md says that `01:20:00` at the start of a line refuses the
+file, and it does with a space for the `<LF>`. Here it only gets the warning for doubtful times, and
+the file downloads with that cue uncorrected. With segments, such a file is also warned of for a line
+that spans them, when none does.
+
+### For the owner to decide
+
+README.md allows each of these, but they could hurt.
+
+1. **Should the opening example's rate count as one that you chose?** The page opens with the picture
+   at 29.97 NDF. Type drop-frame cues over the example's: `01:00:48;02` → `01:00:50;02` and
+   `01:58:10;27` → `01:58:12;27`. It says "One correction fits" and "Both run at 29.97 NDF", with no
+   word about the semicolons. `01:30:58;00` gives `01:31:00:00`, which that picture skips. With the
+   picture at 29.97 DF, it gives `01:31:00;02`.
+2. **Should a file that doesn't look like the row's rate be warned of?** In "The evening news",
+   `01:50:00;00` downloads as `01:49:57:00`. Open that download, and it's corrected again, to
+   `01:49:54:00`, though it has colons and the row is drop-frame. And in "A film on European TV", a
+   sound file at 29.97 is told to "Mend 1,998 timecodes first", when it's the rate that doesn't match.
+3. **Should a cue with other separators refuse its file?** After a good line, lines that start with
+   `01-30-10-00`, `01 31 10 00`, `1.32.10.00` or `1331000` are downloaded unchanged, with no mark or
+   warning. `01.30.10.00` and `01301000` do refuse it.
+4. **Should the row that you chose outlast a change to the form?** In "Cues too close", choose No. 3,
+   and the cue gives `01:45:08:25`. Change the allowance and change it back. No. 1 is now in use, and
+   the cue gives `01:45:11:17`. The warning above the answer does name the new row.
+5. **Should Tab change the captions?** In that field it types two spaces, which go into the download,
+   where an SCC line needs a tab. Escape and then Tab leaves the field, but the page doesn't say so.
+6. **Should dropping two files say that only the first was opened?** The second is ignored.
