@@ -375,3 +375,14 @@ test "just the lines that the model finds in more than one segment are pointed o
     == List.filled_by(lines.size, i => i + 1).filter(n => spans[n - 1])
   expect found.all(it => points_into(file, it))
 }
+
+fn film() -> Trial {
+  rank(seen("01:00:31:04 01:00:29:23 02:41:17:20 02:37:14:18", :fps_25))[0]
+}
+
+test "a duration becomes the frames between its corrected in and out" {
+  expect retime("01:30:10:00 01:30:12:00 00:00:02:00 One", film())
+    == :corrected("01:28:57:15 01:28:59:13 00:00:01:23 One", 3)
+  expect retime("01:30:10:00 01:30:12:00 01:30:14:00", film())
+    == :corrected("01:28:57:15 01:28:59:13 01:29:01:11", 3)
+}

@@ -289,3 +289,30 @@ test "a file that passes the 12-hour point is refused with two segments, and cor
   tab.click("Download")
   expect tab.downloads()[0].text() == "21:59:00:00 One\n22:01:00:00 Two"
 }
+
+fn downloaded(tab: BrowserTab) -> Text {
+  tab.click("Download")
+  tab.downloads().last()?.text() else panic("nothing was downloaded")
+}
+
+test "a duration follows its in and out, and is never warned of" {
+  tab = with_file("01:20:00:02 01:20:02:04 00:00:02:02\n01:20:00:00 01:20:02:02 00:00:02:02")
+  tab.click("An episode with breaks")
+  expect downloaded(tab)
+    == "01:22:01;13 01:22:03;15 00:00:02;02\n01:22:01;10 01:22:03;13 00:00:02;03"
+  expect tab.count(css(".whole-file .alert")) == 0
+
+  tab.type("Caption file", "01:11:58:00 01:12:02:00 00:00:04:00")
+  expect downloaded(tab) == "01:11:58;20 01:14:02;26 00:02:04;04"
+  expect tab.count(css(".whole-file .alert")) == 1
+  expect tab.texts(css(".spanning")) == ["Line 1, 01:11:58:00 01:12:02:00"]
+}
+
+test "a duration that has no out refuses its file, and is marked" {
+  tab = with_file(`<p begin="01:30:10:00" dur="00:00:02:00">One</p>`)
+  tab.click("A film on European TV")
+  expect tab.texts(css(".complaint")) == [
+    "Line 1, 00:00:02:00. This is a duration, which can't be corrected. Give an end time instead.",
+  ]
+  expect marked(tab) == ["00:00:02:00"] and not tab.is_visible("Download")
+}
