@@ -124,6 +124,26 @@ pub fn convert_among(cue: Label, truth: Explanation, pins: [Meeting]) -> Label? 
   convert(cue, truth, pin)
 }
 
+// The cues among a line's timecodes. The third of three is a duration instead, if playing that many
+// frames from the first reaches the second.
+pub fn cues_among(line: [Label], rate: Rate) -> [Label] {
+  [start, end, length] = line else return line
+  played = [start, length].sum(label => frame_of(label, rate) else panic("it isn't valid"))
+  if label_of(played, rate) == end { line[..2] } else { line }
+}
+
+// What a line's timecodes become. Returns none if one of its cues was cut.
+pub fn convert_line(line: [Label], truth: Explanation, pins: [Meeting]) -> List<Label>? {
+  var moved = List<Label>()
+  for cue in cues_among(line, truth.file) { moved.push(try convert_among(cue, truth, pins)) }
+  if moved.size < line.size {
+    (start, end) = (try frame_of(moved[0], truth.picture), try frame_of(moved[1], truth.picture))
+    moved.push(label_of(end - start, truth.picture))
+  }
+
+  moved
+}
+
 // The last segment whose early cue is at or before a time in the picture, or else the first.
 pub fn segment_on_air(time: Label, truth: Explanation, pins: [Meeting]) -> Int? {
   elapsed = try frames_between(pins[0].picture, time, truth.picture)

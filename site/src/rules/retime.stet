@@ -111,7 +111,7 @@ fn excerpts(file: Str, spans_in: fn(Str) -> List<Span>) -> List<Excerpt> {
 // Whether each of the line's timecodes gets an answer, and there's no mistyped one round them.
 spec fn is_sound(line: Str, trial: Trial) -> Bool {
   spans = timecode_spans(line)
-  (every span in spans { converted(line[span.start..span.end], trial) is not none })
+  (every i in 0..spans.size { answer(i, spans, line, trial) is not none })
     and every i in 0..=spans.size { mistyped_spans(line, gap_before(i, spans, line)).is_empty() }
 }
 
@@ -126,15 +126,42 @@ spec fn rewritten_through(count: Int, spans: [Span], line: Str, trial: Trial) ->
   require 0 <= count <= spans.size and spans == timecode_spans(line)
 
   if count == 0 { return "" }
-  (gap, span) = (gap_before(count - 1, spans, line), spans[count - 1])
+  gap = gap_before(count - 1, spans, line)
   rewritten_through(count - 1, spans, line, trial)
     + line.bytes[gap.start..gap.end]
-    + (converted(line[span.start..span.end], trial) else "")
+    + (answer(count - 1, spans, line, trial)
+        .map(label => trial.explanation.picture.counting.write(label))
+      else "")
 }
 
-// The answer that the timecode would get alone.
-spec fn converted(written: Str, trial: Trial) -> Text? {
-  trial.explanation.picture.counting.write((try trial.place(written)?.moved).label)
+// A cue gets the answer that it would alone, and a duration gets the frames from its corrected in
+// to its corrected out. One that follows dur=" gets none.
+spec fn answer(i: Int, spans: [Span], line: Str, trial: Trial) -> Label? {
+  require 0 <= i < spans.size and spans == timecode_spans(line)
+
+  if line.bytes[..spans[i].start].ends_with(`dur="`) { return none }
+  if not (i == 2 and is_in_out_and_duration(spans, line, trial)) {
+    return alone(spans[i], line, trial)
+  }
+
+  picture = trial.explanation.picture.counting
+  start = try picture.frame_of(try alone(spans[0], line, trial))
+  end = try picture.frame_of(try alone(spans[1], line, trial))
+  picture.label_of(if start <= end { end - start } else { end + picture.frames_per_day() - start })
+}
+
+spec fn alone(span: Span, line: Str, trial: Trial) -> Label? {
+  trial.place(line[span.start..span.end])?.moved?.label
+}
+
+// Whether there are just three timecodes, and playing the third's frames from the first reaches the
+// second, on that day or the next.
+spec fn is_in_out_and_duration(spans: [Span], line: Str, trial: Trial) -> Bool {
+  [a, b, c] = spans else return false
+  start = trial.place(line[a.start..a.end])?.file_frame else return false
+  end = trial.place(line[b.start..b.end])?.file_frame else return false
+  length = trial.place(line[c.start..c.end])?.file_frame else return false
+  start + length == end or start + length == end + trial.explanation.file.counting.frames_per_day()
 }
 
 // The last gap comes before the end of the line.
@@ -161,7 +188,7 @@ fn retime_line(line: Str, trial: Trial) -> RetimedLine {
   for done, span in spans {
     invariant copied == gap_before(done, spans, line).start
     invariant faults.is_empty() == every i in 0..done {
-      converted(line[spans[i].start..spans[i].end], trial) is not none
+      answer(i, spans, line, trial) is not none
         and mistyped_spans(line, gap_before(i, spans, line)).is_empty()
     }
 

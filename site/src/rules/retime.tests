@@ -292,6 +292,10 @@ test "a label near a skip refuses its file just when it should, under any rate a
   }
 }
 
+fn labels_in(line: Str) -> List<Label> {
+  timecode_spans(line).filter_map(span => read_entry(line[span.start..span.end], :fps_60).label())
+}
+
 test "each cue that the model lands before zero is found, wherever it is in its file" (
   truth: Explanation,
   frames: (u32, u32),
@@ -300,7 +304,7 @@ test "each cue that the model lands before zero is found, wherever it is in its 
   pin = pin_at((frames.0, frames.1 / each(1, 10_000)), truth)
   file = cues.map(cue => cue.written(truth)).join("")
   found = cues_before_zero(file, trial_at(pin, truth))
-  labels = cues.map(cue => model.label_of(cue.frame, truth.file))
+  labels = file.lines().flat_map(line => model.cues_among(labels_in(line), truth.file).list())
   expect found.filter_map(it => read_entry(it.written, truth.file).label())
     == labels.filter(label => model.lands_before_zero(label, truth, pin))
   expect found.all(it => points_into(file, it))
@@ -370,7 +374,11 @@ test "just the lines that the model finds in more than one segment are pointed o
   lines = steps.map(line => line.map(((which, step)) => cue_among(pins, which, step, truth)))
   file = lines.map(cues => cues.map(cue => cue.write(false)).join(" é ")).join("\n")
   found = lines_across_segments(file, trial_among(pins, truth))
-  spans = lines.map(cues => Set.of(cues.map(cue => model.segment_of(cue, truth, pins))).size > 1)
+  spans = lines.map(line => {
+    Set.of(model.cues_among(line, truth.file).map(cue => model.segment_of(cue, truth, pins))).size
+      > 1
+  })
+
   expect found.map(it => it.line)
     == List.filled_by(lines.size, i => i + 1).filter(n => spans[n - 1])
   expect found.all(it => points_into(file, it))
@@ -385,4 +393,62 @@ test "a duration becomes the frames between its corrected in and out" {
     == :corrected("01:28:57:15 01:28:59:13 00:00:01:23 One", 3)
   expect retime("01:30:10:00 01:30:12:00 01:30:14:00", film())
     == :corrected("01:28:57:15 01:28:59:13 01:29:01:11", 3)
+}
+
+test "in any segments, an in, an out and a third timecode become what the model says" (
+  truth: Explanation,
+  edits: Edits,
+  which: u8,
+  step: i16,
+  length: u16,
+) {
+  pins = edits.pins(truth)
+  trial = trial_among(pins, truth)
+  start = cue_among(pins, which, step, truth)
+  frame = model.frame_of(start, truth.file) else panic("the cue is valid")
+
+  // A third timecode that's a frame out is a cue, and so is one that has a fourth after it.
+  three = [
+    start,
+    model.label_of(frame + length, truth.file),
+    model.label_of(Int(length) + each(0, 1, -1), truth.file),
+  ]
+  labels = if each(false, true) { three[..] + [start] } else { three.list() }
+  line = labels.map(label => label.write(false)).join(", ")
+  cues = model.cues_among(labels, truth.file)
+  match retime(line, trial) {
+    :corrected(text, _) => expect labels_in(text) == model.convert_line(labels, truth, pins)
+    :refused(problems) => expect problems.map(it => at(it.written))
+      == cues.filter(cue => model.convert_among(cue, truth, pins) is none)
+    else =>
+      expect retime(cues.map(cue => cue.write(false)).join("\n"), trial) is :out_of_reach(_, _)
+  }
+
+  expect cues_before_zero(line, trial).map(it => at(it.written)) == cues.filter(
+    cue => model.segment_of(cue, truth, pins) == 0 and model.lands_before_zero(cue, truth, pins[0])
+  )
+  expect lines_across_segments(line, trial).is_empty()
+    == (Set.of(cues.map(cue => model.segment_of(cue, truth, pins))).size == 1)
+}
+
+test "a duration runs through midnight, and is never cut or beyond the 12-hour point" {
+  truth = Explanation { file: :fps_25, picture: :fps_25, transfer: :same_speed }
+  cut_at_midnight = [meeting("23:50:00:00", "10:00:00:00"), meeting("00:02:00:00", "10:10:01:00")]
+  expect retime("23:59:58:00 00:00:00:10 00:00:02:10", trial_among(cut_at_midnight, truth))
+    == :corrected("10:09:58:00 10:10:00:10 00:00:02:10", 3)
+
+  at_noon = trial_at(meeting("12:00:00:00", "12:00:00:00"), Explanation {
+    ..truth,
+    transfer: :same_speed,
+    file: :fps_23_976,
+  })
+
+  expect retime("12:00:00:00 12:00:02:00 00:00:02:00\n12:00:04:00", at_noon)
+    == :corrected("12:00:00:00 12:00:02:00 00:00:02:00\n12:00:04:00", 4)
+}
+
+test "a timecode straight after dur= refuses its file, even where it could be checked" {
+  before = each("", `begin="01:30:10:00" `, `begin="01:30:10:00" end="01:30:12:00" `) + `dur="`
+  :refused([problem]) = retime(before + `00:00:02:00"`, film()) else panic("it has one problem")
+  expect (problem.start, problem.written) == (before.size, "00:00:02:00") and not problem.is_cut()
 }
