@@ -90,6 +90,13 @@ asks before you leave, and offers Undo when another file replaces it.
   last file that was opened, though mixed endings become LF if you edit it. SRT and WebVTT times
   aren't converted. Where the picture has fewer frames than the file, neighboring frames can land on
   the same one.
+- **A duration follows its in and out.** If a line has just three timecodes, and the third, counted
+  from `00:00:00:00`, is exactly the frames from the first on to the second, through midnight if
+  need be, it's a duration. It becomes the frames between their corrected labels, counted the same
+  way at the picture's rate. It isn't a cue, so it's never cut or warned of, and doesn't count
+  toward the 12-hour point.
+- **A timecode straight after `dur="` refuses its file,** as a duration that can't be corrected.
+  That holds even if it's the third of three.
 - **A mistyped timecode refuses its file.** Anywhere in a line, that's four or more numbers joined
   by marks (colons or semicolons) that aren't a valid label. It's also a *near miss*: seven or more
   digits with two or more marks, run together with any of `. , O o I l`, such as `01:30:10.00`,
@@ -103,6 +110,9 @@ asks before you leave, and offers Undo when another file replaces it.
 
 - **A doubtful time in the middle of a line only warns.** `01:30:10:00 01:30:12 Hello` can be
   downloaded with its second time unchanged, since that may be dialogue.
+- **Any other duration can't be told from a cue,** and is moved as one, with no warning. That goes
+  for one that's a frame out, comes before its out, has no out, or shares its line with a fourth
+  timecode.
 - **A single cue, or one after a 12-hour gap in a file, is taken to be within 12 hours of the first
   early cue.** One that's 13 hours after it is taken to be 11 hours before, and so is out by a day's
   drift, and by all that was added or cut.
@@ -167,15 +177,17 @@ claims are in site/src/rules and site/src/words/working.stet.
   become time to the nearest millisecond.
 - **The working.** Each of its five steps is given numbers that make its sum true. The line that
   says where the ratio comes from is only tested.
-- **A whole file.** It's corrected whole or not at all. Each timecode that's found becomes what it
-  would alone, and the rest of the text is kept. One that's invalid or was cut refuses the file. So
-  does a near miss, or a letter from A to Z, in either case, for a label's first digit. No label is
-  passed over. These parts are only tested:
+- **A whole file.** It's corrected whole or not at all. Each cue that's found becomes what it
+  would alone, each duration becomes its corrected out less its in, and the rest of the text is
+  kept. A timecode that's invalid or follows `dur="` refuses the file. So does a cut cue, a near
+  miss, or a letter from A to Z, in either case, for a label's first digit. No label is passed over.
+  These parts are only tested:
   - Reading each timecode whole, so that `10:30:10:00` isn't taken for `0:30:10:00`.
   - Catching any other mistyped cue. Some get through, and REVIEWS.md lists them.
   - Refusing a file that runs past the 12-hour point. It's proved that two cues are rightly judged
     to lie across it, going the shorter way round the clock, but not that each pair of neighbors is
     checked.
+  - Leaving durations out of that check.
   - That a file with nothing wrong is never refused.
 
 ## What's only tested

@@ -79,6 +79,18 @@ pub fn Counting.distance(self, from: Frames, to: Frames) -> Int {
   if forward > @frames_per_day() / 2 { forward - @frames_per_day() } else { forward }
 }
 
+// Returns the frames from one label on to another, as a label that's counted from 00:00:00:00.
+pub fn Counting.duration(self, start: Label, end: Label) -> Label? {
+  claim (result is not none) == (@has(start) and @has(end))
+
+  // Playing that many frames from the start reaches the end, on that day or the next.
+  claim if result is some(length) and @frame_of(start) is some(from) and @frame_of(end) is some(to) {
+    @frame_of(length) == if from <= to { to - from } else { to + @frames_per_day() - from }
+  }
+
+  @label_of(@wrap((try @frame_of(end)) - (try @frame_of(start))))
+}
+
 pub fn Counting.write(self, label: Label) -> Text { label.write(@is_drop_frame()) }
 
 pub proof fn label_comes_back_unchanged(counting: Counting, label: Label) {

@@ -13,6 +13,8 @@ pub type Refusal =
   | skipped(label: Label, counting: Counting, is_guessed: Bool)
   // The cue is in this segment of the file, and has no place in the picture.
   | cut(segment: Size)
+  // A file gives it as a caption's length, and not as a cue.
+  | duration
 
 pub type Entry = accepted(Label) | refused(Refusal)
 
@@ -123,6 +125,7 @@ pub fn Refusal.message(self) -> Text {
     }
     :cut(segment) =>
       "This cue was cut from the picture: it would land after segment {segment + 2}'s early cue."
+    :duration => "This is a duration, which can't be corrected. Give an end time instead."
   }
 }
 

@@ -2,6 +2,7 @@
 import ./entry { Entry, Refusal }
 import ./label { Label }
 import ./ranking { Trial }
+import ./timeline { Placement }
 import ./scan {
   Span, doubtful_spans, ends_in_lettered_label, has_label_at, has_no_near_miss, mistyped_spans,
   timecode_spans,
@@ -10,7 +11,7 @@ import ./scan {
 // A part of the file to point out. Lines count from 1, and `start` is where in its line it begins.
 pub data Excerpt { line: Size, start: Size, written: Text }
 
-// A label that's refused, or was cut.
+// A label that's refused or was cut, or a duration that can't be corrected.
 pub data Problem { line: Size, start: Size, written: Text, refusal: Refusal }
 
 pub fn Problem.excerpt(self) -> Excerpt {
@@ -66,7 +67,10 @@ pub fn retime(file: Str, trial: Trial) -> Retimed {
 
 // Returns the first two neighboring cues that the correction would tear apart.
 fn first_jump(file: Str, trial: Trial) -> (Label, Label)? {
-  cues = timecode_spans(file).filter_map(span => trial.place(file[span.start..span.end]))
+  cues = file.split('\n').list().flat_map(line => {
+    cue_spans(line, trial).filter_map(span => placed_at(span, line, trial))
+  })
+
   for i in 1..cues.size {
     (before, after) = (cues[i - 1], cues[i])
     if trial.timeline.jumps_between(before, after) { return (before.cue, after.cue) }
@@ -79,9 +83,8 @@ fn first_jump(file: Str, trial: Trial) -> (Label, Label)? {
 pub fn doubts_in(file: Str) -> List<Excerpt> { excerpts(file, line => doubtful_spans(line)) }
 
 pub fn cues_before_zero(file: Str, trial: Trial) -> List<Excerpt> {
-  excerpts(file, line => timecode_spans(line).filter(span => {
-    trial.place(line[span.start..span.end]) is some(placed)
-      and trial.timeline.lands_before_zero(placed)
+  excerpts(file, line => cue_spans(line, trial).filter(span => {
+    placed_at(span, line, trial) is some(placed) and trial.timeline.lands_before_zero(placed)
   }))
 }
 
@@ -90,11 +93,32 @@ pub fn cues_before_zero(file: Str, trial: Trial) -> List<Excerpt> {
 pub fn lines_across_segments(file: Str, trial: Trial) -> List<Excerpt> {
   if not trial.timeline.has_several() { return [] }
   excerpts(file, line => {
-    spans = timecode_spans(line)
-    segments = spans.map(span => trial.place(line[span.start..span.end])?.segment)
+    spans = cue_spans(line, trial)
+    segments = spans.map(span => placed_at(span, line, trial)?.segment)
     at = segments.find_where(segment => segment != segments[0]) else return []
     [Span { start: spans[at - 1].start, end: spans[at].end }]
   })
+}
+
+// Finds a line's timecodes, apart from a duration.
+fn cue_spans(line: Str, trial: Trial) -> List<Span> {
+  var spans = timecode_spans(line)
+  if ends_in_duration(spans, line, trial) { spans.truncate(2) }
+  spans
+}
+
+fn ends_in_duration(spans: [Span], line: Str, trial: Trial) -> Bool {
+  claim result == is_in_out_and_duration(spans, line, trial)
+
+  if spans.size != 3 { return false }
+  start = placed_at(spans[0], line, trial) else return false
+  end = placed_at(spans[1], line, trial) else return false
+  length = placed_at(spans[2], line, trial) else return false
+  length.file_frame == trial.explanation.file.counting.wrap(end.file_frame - start.file_frame)
+}
+
+fn placed_at(span: Span, line: Str, trial: Trial) -> Placement? {
+  trial.place(line[span.start..span.end])
 }
 
 fn excerpts(file: Str, spans_in: fn(Str) -> List<Span>) -> List<Excerpt> {
@@ -144,10 +168,10 @@ spec fn answer(i: Int, spans: [Span], line: Str, trial: Trial) -> Label? {
     return alone(spans[i], line, trial)
   }
 
-  picture = trial.explanation.picture.counting
-  start = try picture.frame_of(try alone(spans[0], line, trial))
-  end = try picture.frame_of(try alone(spans[1], line, trial))
-  picture.label_of(if start <= end { end - start } else { end + picture.frames_per_day() - start })
+  trial.explanation.picture.counting.duration(
+    try alone(spans[0], line, trial),
+    try alone(spans[1], line, trial),
+  )
 }
 
 spec fn alone(span: Span, line: Str, trial: Trial) -> Label? {
@@ -197,9 +221,10 @@ fn retime_line(line: Str, trial: Trial) -> RetimedLine {
     faults.append(mistyped(line, Span { start: copied, end: span.start }))
     text.add(line[copied..span.start])
     written = line[span.start..span.end]
-    match corrected(written, trial) {
-      :accepted(label) => text.add(trial.explanation.picture.counting.write(label))
-      :refused(refusal) => faults.push(Fault { start: span.start, written, refusal })
+    match corrected(done, spans, line, trial) {
+      some(:accepted(label)) => text.add(trial.explanation.picture.counting.write(label))
+      some(:refused(refusal)) => faults.push(Fault { start: span.start, written, refusal })
+      none => {}
     }
 
     copied = span.end
@@ -215,8 +240,27 @@ fn mistyped(line: Str, gap: Span) -> List<Fault> {
   })
 }
 
-// Returns the picture's label for a timecode, or why it has none.
-fn corrected(written: Str, trial: Trial) -> Entry {
+// Returns the picture's label for one of a line's timecodes, or why it has none. A duration gets
+// neither if its in or its out was cut, since the fault is that cue's.
+fn corrected(i: Size, spans: [Span], line: Str, trial: Trial) -> Entry? {
+  proved require i < spans.size and spans == timecode_spans(line)
+  claim result?.label() == answer(i, spans, line, trial)
+  claim if result is none {
+    i == 2 and (answer(0, spans, line, trial) is none or answer(1, spans, line, trial) is none)
+  }
+
+  span = spans[i]
+  if line.bytes[..span.start].ends_with(`dur="`) { return :refused(:duration) }
+  if i == 2 and ends_in_duration(spans, line, trial) {
+    start = try placed_at(spans[0], line, trial)?.moved
+    end = try placed_at(spans[1], line, trial)?.moved
+    return :accepted(try trial.explanation.picture.counting.duration(start.label, end.label))
+  }
+
+  corrected_cue(line[span.start..span.end], trial)
+}
+
+fn corrected_cue(written: Str, trial: Trial) -> Entry {
   placed = trial.place(written) else {
     :refused(refusal) = trial.read_cue(written) else panic("a label that's accepted has a place")
     return :refused(refusal)

@@ -416,14 +416,18 @@ test "in any segments, an in, an out and a third timecode become what the model 
   labels = if each(false, true) { three[..] + [start] } else { three.list() }
   line = labels.map(label => label.write(false)).join(", ")
   cues = model.cues_among(labels, truth.file)
-  match retime(line, trial) {
+  retimed = retime(line, trial)
+  match retimed {
     :corrected(text, _) => expect labels_in(text) == model.convert_line(labels, truth, pins)
     :refused(problems) => expect problems.map(it => at(it.written))
       == cues.filter(cue => model.convert_among(cue, truth, pins) is none)
-    else =>
-      expect retime(cues.map(cue => cue.write(false)).join("\n"), trial) is :out_of_reach(_, _)
+    else => {}
   }
 
+  // The line passes the 12-hour point just if its cues do.
+  expect (retimed is :out_of_reach(_, _))
+    == (retime(cues.map(cue => cue.write(false)).join("\n"), trial) is :out_of_reach(_, _))
+  expect retimed != :no_timecodes
   expect cues_before_zero(line, trial).map(it => at(it.written)) == cues.filter(
     cue => model.segment_of(cue, truth, pins) == 0 and model.lands_before_zero(cue, truth, pins[0])
   )
