@@ -316,3 +316,43 @@ test "a duration that has no out refuses its file, and is marked" {
   ]
   expect marked(tab) == ["00:00:02:00"] and not tab.is_visible("Download")
 }
+
+// Clicks where the page draws the end of the only mark.
+fn click_after_mark(tab: BrowserTab) {
+  (field, mark) =
+    (tab.bounding_box("Caption file"), tab.bounding_box(css(".whole-file [class*=mark]")))
+  tab.point_at("Caption file", mark.x + mark.width - field.x, mark.y + mark.height / 2.0 - field.y)
+  tab.pointer_down()
+  tab.pointer_up()
+}
+
+fn press_each(tab: BrowserTab, keys: Str) {
+  for key in keys.words() { tab.press(key) }
+}
+
+test "after a stray CR, deleting the marked line deletes the cut cue" {
+  tab = with_file(
+    "01:10:00:00 One\rmore\r\n01:20:00:00 Two\r\n01:29:45:00 Cut\r\n01:40:00:00 Four\r\n"
+  )
+  tab.click("An episode with breaks")
+  expect tab.has_text(css(".complaint"), "Line 4, 01:29:45:00.")
+  expect tab.texts(css(`[data-line="4"] [class*=mark]`)) == ["01:29:45:00"]
+
+  click_after_mark(tab)
+  press_each(tab, "home shift+down delete")
+  expect downloaded(tab) == "01:10:00;18 One\nmore\n01:22:01;10 Two\n01:41:32;14 Four\n"
+}
+
+test "a mistyped cue after a lone CR refuses its file" {
+  tab = with_file("01:10:00;00 \"One\nmore\"\r01:20:00 Two\r")
+  expect tab.texts(css(".complaint")) == ["Line 3, 01:20:00. Write it as HH:MM:SS:FF."]
+
+  expect downloaded(with_file("01:10:00;00 \"One\nmore\"\r01:20:00;00 Two\r"))
+    == "01:09:59:12 \"One\nmore\"\r01:19:58:24 Two\r"
+}
+
+test "cues on either side of a lone CR aren't a line that spans segments" {
+  tab = with_file("01:10:00:00 One\n01:11:00:00 Two\r01:20:00:00 Three\r")
+  tab.click("An episode with breaks")
+  expect tab.is_visible("Download") and tab.count(css(".whole-file .alert")) == 0
+}
