@@ -3,25 +3,56 @@
 
 const byte_order_mark = "\u{feff}"
 
-pub type Packing { has_mark: Bool, line_end: Text }
+table LineEnd | text: Str {
+  lf          | "\n"
+  cr          | "\r"
+  crlf        | "\r\n"
+}
 
-pub fn Packing.plain() -> Packing { Packing { has_mark: false, line_end: "\n" } }
+type LineEnds = alike(LineEnd) | mixed(List<LineEnd>)
 
-// If the lines don't all end alike, their ends are left as they are.
+pub type Packing { has_mark: Bool, line_ends: LineEnds }
+
+pub fn Packing.plain() -> Packing { Packing { has_mark: false, line_ends: :alike(:lf) } }
+
 pub fn unpack(file: Str) -> (Text, Packing) {
   // A text field ends a line at a CR, and the rest of the page only at an LF.
   claim not result.0.has('\r')
 
   text = file.strip_prefix(byte_order_mark) else file
-  line_end = ["\r\n", "\r"].first_where(end => ends_every_line(end, text)) else "\n"
-  (text.replace(line_end, "\n"), Packing { has_mark: text.size < file.size, line_end })
+  packing = Packing { has_mark: text.size < file.size, line_ends: line_ends_of(text) }
+  (text.replace("\r\n", "\n").replace("\r", "\n"), packing)
 }
 
-fn ends_every_line(end: Str, text: Str) -> Bool {
-  text.contains(end) and not text.replace(end, "").has('\n')
+fn line_ends_of(text: Str) -> LineEnds {
+  var ends = List<LineEnd>()
+  for at, byte in text.bytes {
+    if byte == '\r' {
+      ends.push(if text.get(at + 1) == '\n' { :crlf } else { :cr })
+    } else if byte == '\n' and text.get(at - 1) != '\r' {
+      ends.push(:lf)
+    }
+  }
+
+  first = ends.first() else LineEnd.lf
+  if ends.all(end => end == first) { :alike(first) } else { :mixed(ends) }
 }
 
+// After an edit there's no telling which line had which end, so mixed ones all become LF.
+pub fn Packing.forget_mixed_ends(edit self) {
+  if @line_ends is :mixed(_) { @line_ends = :alike(:lf) }
+}
+
+// If the ends are mixed, the text has to have as many lines as the file had.
 pub fn Packing.pack(self, text: Str) -> Text {
-  mark = if @has_mark { byte_order_mark } else { "" }
-  "{mark}{text.replace("\n", @line_end)}"
+  var file: Text = if @has_mark { byte_order_mark } else { "" }
+  match @line_ends {
+    :alike(end) => file.add(text.replace("\n", end.text))
+    :mixed(ends) => for i, line in text.split('\n').list() {
+      if i > 0 { file.add(ends[i - 1].text) }
+      file.add(line)
+    }
+  }
+
+  file
 }

@@ -97,6 +97,7 @@ pub view WholeFile(trial: Trial) {
       placeholder="01:10:00:00  Good evening."
       value={edit @captions.text}
       marks={marks(@flagged)}
+      on.input={@captions.packing.forget_mixed_ends()}
     />
     match @retimed {
       :corrected(text, count) => {

@@ -356,3 +356,11 @@ test "cues on either side of a lone CR aren't a line that spans segments" {
   tab.click("An episode with breaks")
   expect tab.is_visible("Download") and tab.count(css(".whole-file .alert")) == 0
 }
+
+test "mixed endings become LF after any kind of edit" {
+  (key, added) = each(("x", "x"), ("enter", "\n"), ("tab", "  "))
+  tab = with_file("\u{feff}01:00:48;02 One\r\nTwo\rThree ")
+  tab.press_in("Caption file", "ctrl+end")
+  tab.press(key)
+  expect downloaded(tab) == "\u{feff}01:00:48:02 One\nTwo\nThree {added}"
+}
