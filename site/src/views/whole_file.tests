@@ -364,3 +364,10 @@ test "mixed endings become LF after any kind of edit" {
   tab.press(key)
   expect downloaded(tab) == "\u{feff}01:00:48:02 One\nTwo\nThree {added}"
 }
+
+test "after a direction mark, a frame number is retyped where it's shown" {
+  tab = with_file("\u{200e}01:20:00;00 01:20:02;45 Two, and more")
+  click_after_mark(tab)
+  press_each(tab, "backspace backspace 1 5")
+  expect downloaded(tab) == "\u{200e}01:19:58:24 01:20:01:09 Two, and more"
+}
