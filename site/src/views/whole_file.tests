@@ -115,9 +115,13 @@ test "wherever a spoiled cue is in its line, it refuses the file or is pointed o
 fn with_file(contents: Str) -> BrowserTab {
   tab = open_tab("/")
   tab.click("To a whole file")
+  open_file(tab, contents)
+  tab
+}
+
+fn open_file(tab: BrowserTab, contents: Str) {
   tab.add_file("news.scc", "text/plain", contents.bytes)
   tab.drop_files(css(".whole-file"), ["news.scc"])
-  tab
 }
 
 test "a Windows file that's mended in the page is still a Windows file" {
@@ -317,11 +321,15 @@ test "a duration that has no out refuses its file, and is marked" {
   expect marked(tab) == ["00:00:02:00"] and not tab.is_visible("Download")
 }
 
-// Clicks where the page draws the end of the only mark.
-fn click_after_mark(tab: BrowserTab) {
+// Clicks where the page draws the only mark, so far along it from 0 to 1.
+fn click_in_mark(tab: BrowserTab, along: F64) {
   (field, mark) =
     (tab.bounding_box("Caption file"), tab.bounding_box(css(".whole-file [class*=mark]")))
-  tab.point_at("Caption file", mark.x + mark.width - field.x, mark.y + mark.height / 2.0 - field.y)
+  tab.point_at(
+    "Caption file",
+    mark.x + along * mark.width - field.x,
+    mark.y + mark.height / 2.0 - field.y,
+  )
   tab.pointer_down()
   tab.pointer_up()
 }
@@ -338,7 +346,7 @@ test "after a stray CR, deleting the marked line deletes the cut cue" {
   expect tab.has_text(css(".complaint"), "Line 4, 01:29:45:00.")
   expect tab.texts(css(`[data-line="4"] [class*=mark]`)) == ["01:29:45:00"]
 
-  click_after_mark(tab)
+  click_in_mark(tab, 1.0)
   press_each(tab, "home shift+down delete")
   expect downloaded(tab) == "01:10:00;18 One\nmore\n01:22:01;10 Two\n01:41:32;14 Four\n"
 }
@@ -367,7 +375,23 @@ test "mixed endings become LF after any kind of edit" {
 
 test "after a direction mark, a frame number is retyped where it's shown" {
   tab = with_file("\u{200e}01:20:00;00 01:20:02;45 Two, and more")
-  click_after_mark(tab)
+  click_in_mark(tab, 1.0)
   press_each(tab, "backspace backspace 1 5")
   expect downloaded(tab) == "\u{200e}01:19:58:24 01:20:01:09 Two, and more"
+}
+
+// Some of these have no width, some are drawn as a box, and some turn the line round.
+const unseen = "\u{feff}\u{200b}\u{200d}\u{ad}\u{e0041}\u{1}\u{c}\u{85}\u{2028}\u{200e}\u{200f}\u{61c}\u{202b}\u{202e}\u{2067}"
+
+test "whatever unseen characters a line has, an edit lands where it's shown, and they're kept" {
+  set_time_limit(120s)
+  tab = with_file("")
+  words = each("Two", "שתיים")
+  for character in unseen.chars {
+    before = "One\n{character}{character}01:20:00:00 {character}{words} "
+    open_file(tab, "{before}1:20:02:45 and {character}more")
+    click_in_mark(tab, 0.5)
+    tab.press("x")
+    expect tab.value("Caption file") == "{before}1:20:x02:45 and {character}more"
+  }
 }
