@@ -91,6 +91,8 @@ asks before you leave, and offers Undo when another file replaces it.
   aren't converted. Where the picture has fewer frames than the file, neighboring frames can land on
   the same one.
 - **A CR, an LF and a CRLF each end a line,** however they're mixed.
+- **An edit happens just where the page shows it.** An invisible character, such as a direction
+  mark, is outlined in red, takes only the room that it really has, and stays in the download.
 - **A duration follows its in and out.** If a line has just three timecodes, and the third, counted
   from `00:00:00:00`, is exactly the frames from the first on to the second, through midnight if
   need be, it's a duration. It becomes the frames between their corrected labels, counted the same

@@ -1,3 +1,6 @@
 .whole-file { --code-min-height: 6rem; --code-max-height: 15rem }
 header { display: flex; flex-wrap: wrap; gap: 0.5rem 2rem; align-items: start }
 header p { flex: 1 1 18rem }
+
+/* A badge holds its invisible character, and may take no more room than that does in the textarea. */
+.captions :global(.color-invisible) { margin: 0; padding: 0; border: 0; outline: 1px solid; font: inherit }

@@ -92,13 +92,15 @@ pub view WholeFile(trial: Trial) {
         <Icon name={icons.folder_open}/>"Open a file"
       </FileButton>
     </header>
-    <CodeField
-      aria-label="Caption file"
-      placeholder="01:10:00:00  Good evening."
-      value={edit @captions.text}
-      marks={marks(@flagged)}
-      on.input={@captions.packing.forget_mixed_ends()}
-    />
+    <div class="captions" on.mount={draw_as_edited(element)}>
+      <CodeField
+        aria-label="Caption file"
+        placeholder="01:10:00:00  Good evening."
+        value={edit @captions.text}
+        marks={marks(@flagged)}
+        on.input={@captions.packing.forget_mixed_ends()}
+      />
+    </div>
     match @retimed {
       :corrected(text, count) => {
         <Warning excerpts={@doubts} kind="doubt">
@@ -121,6 +123,23 @@ pub view WholeFile(trial: Trial) {
       }
     }
   </DropZone>
+}
+
+// CodeField draws its lines under a clear textarea, with a badge such as "U+200E" for an invisible
+// character. The textarea has the character itself, so the two would be out of step. Hiding the
+// badge isn't enough, since some of those characters have a width, and some turn their line round.
+fn draw_as_edited(field: HTMLElement) {
+  replace_badges(field)
+  MutationObserver(_ => replace_badges(field))
+    .observe(field, subtree: true, child_list: true, character_data: true)
+}
+
+fn replace_badges(field: HTMLElement) {
+  for badge in field.query_selector_all(".color-invisible") {
+    label = badge.first_child else continue
+    code = label.node_value?.strip_prefix("U+")?.parse_digits(16) else continue
+    label.node_value = "{Char.of(u32(code)) else panic("a badge names a character")}"
+  }
 }
 
 fn marks(excerpts: [Excerpt]) -> List<Mark> {
