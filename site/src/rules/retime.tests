@@ -456,3 +456,23 @@ test "a timecode straight after dur= refuses its file, even where it could be ch
   :refused([problem]) = retime(before + `00:00:02:00"`, film()) else panic("it has one problem")
   expect (problem.start, problem.written) == (before.size, "00:00:02:00") and not problem.is_cut()
 }
+
+test "a cue that's spoiled by any character, or has a one-digit hour, refuses its file" {
+  written =
+    each("01:30Ö10;00", "01:3à:30;00", "01:30：10:00", "1:30L20;00", "1:3x:30;00", "é1:30:10;00")
+  expect retime("01:10:00;00 One\n{written} Two", evening_news())
+    == :refused([Problem { line: 2, start: 0, written, refusal: :misshapen }])
+}
+
+test "further along its line, such a cue is in doubt" {
+  (first, written) = each(("01:10:00;00", "01:30Ö12:00"), ("1:10:00;00", "1:30:1x;00"))
+  expect retime("{first} {written}", evening_news()) == :corrected("01:09:59:12 {written}", 1)
+  expect doubts_in("{first} {written}") == [Excerpt { line: 1, start: first.size + 1, written }]
+}
+
+test "accents, a time of day and a one-digit hour aren't slips" {
+  file = "01:10:00;00 Ça commence à 20:30 ♪\n1:30:10;00 Two"
+  expect retime(file, evening_news())
+    == :corrected("01:09:59:12 Ça commence à 20:30 ♪\n01:30:08:06 Two", 2)
+  expect doubts_in(file).is_empty()
+}
