@@ -1,3 +1,4 @@
+import unicode
 import ./correction { Meeting }
 import ./entry { read_entry }
 import ./evidence { Clues, Evidence }
@@ -83,6 +84,9 @@ test "dialogue and headers aren't taken for mistyped timecodes" {
     "2027-01-08T12:30:15+01:00",
     `{"id":1234567,"x":100,"y":200}`,
     "9420 9420 9470 9470",
+    "10:30-1:45",
+    "10:30から11:45",
+    "Durée:12:30:15",
   )
   expect to_drop_frame("{words}\n01:00:00:00\t{words}")
     == :corrected("{words}\n01:00:00;00\t{words}", 1)
@@ -475,4 +479,75 @@ test "accents, a time of day and a one-digit hour aren't slips" {
   expect retime(file, evening_news())
     == :corrected("01:09:59:12 Ça commence à 20:30 ♪\n01:30:08:06 Two", 2)
   expect doubts_in(file).is_empty()
+}
+
+// What comes before a cue, where it isn't at the start of its line.
+const columns = [
+  "00:00:00:00 ", "7,00:00:00:00,", "IN00:00:00:00 OUT", "00:00:00:00 ♪", "0:00:00:00 end=\"",
+]
+
+// Types this in place of each of a cue's characters, and in front of each but the first.
+fn expect_slips_are_caught(cue: Str, typed: Str, is_letter: Bool, trial: Trial) {
+  for at in 0..cue.size {
+    for kept in if at == 0 { [1][..] } else { [at, at + 1][..] } {
+      slip = "{cue[..at]}{typed}{cue[kept..]}"
+      is_before_short_label = cue.size == 11 and kept == 1
+      if trial.place(slip) is not none or (is_before_short_label and not is_letter) { continue }
+
+      for start in ["", " ", "\u{200e}", "\u{feff}\t"] {
+        expect (start, slip, retime("00:00:00:00\n{start}{slip} Two", trial)) is (_, _, :refused(_))
+      }
+
+      for before in columns {
+        line = "{before}{slip} Two"
+        is_refused = retime(line, trial) is :refused(_)
+        expect (line, is_refused or not doubts_in(line).is_empty()) == (line, true)
+        if at == 0 and is_letter and not before.ends_with("OUT") {
+          expect (line, is_refused) == (line, true)
+        }
+      }
+    }
+  }
+}
+
+test "any cue that any character spoils refuses its file at a line's start, and is in doubt after" (
+  label: Label,
+  has_semicolon: Bool,
+  typed: Char,
+) {
+  // These make two lines of a cue, and README.md gives that limit.
+  if typed is '\r' | '\n' { return }
+  trial = trial_at(meeting("00:00:00:00", "00:00:00:00"), Explanation {
+    file: :fps_60,
+    picture: :fps_60,
+    transfer: :same_speed,
+  })
+
+  cue = each(
+    label.write(has_semicolon),
+    Label { ..label, hours: label.hours % 10 }.write(has_semicolon)[1..],
+  )
+  expect_slips_are_caught(cue, "{typed}", unicode.is_letter(typed), trial)
+}
+
+test "no key of these keyboards spoils a cue without a word" {
+  cue = each("01:30:10:00", "1:30:10;00")
+  for code in 32..127 {
+    typed = Char(u8(code))
+    expect_slips_are_caught(cue, "{typed}", unicode.is_letter(typed), evening_news())
+  }
+
+  // A digit of another script is no separator either.
+  for typed in "éàçÖÑěжΩשكภ字𐐀１٢".chars {
+    expect_slips_are_caught(cue, "{typed}", true, evening_news())
+  }
+
+  for typed in ["\t", "：", "§", "–", "\u{a0}", "\u{200b}", "😀", "❤\u{fe0f}"] {
+    expect_slips_are_caught(cue, typed, false, evening_news())
+  }
+}
+
+test "a symbol before a one-digit hour is a separator" {
+  symbol = each("!", "♪", "→", "：", "\u{200e}", "▶\u{fe0f}", "1 ")
+  expect retime("{symbol}1:30:10;00", evening_news()) == :corrected("{symbol}01:30:08:06", 1)
 }
