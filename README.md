@@ -103,16 +103,21 @@ asks before you leave, and offers Undo when another file replaces it.
 - **A mistyped timecode refuses its file.** Anywhere in a line, that's four or more numbers joined
   by marks (colons or semicolons) that aren't a valid label. It's also a *near miss*: seven or more
   digits with two or more marks, run together with any of `. , O o I l`, such as `01:30:10.00`,
-  `01:30:1000` or an SRT time among timecodes. A letter for the first digit, as in `l0:30:10:00`,
-  refuses it too. Any other character there can't be told from a separator before `0:30:10:00`.
+  `01:30:1000` or an SRT time among timecodes. A letter of any alphabet for the first digit, as in
+  `l0:30:10:00` or `é:30:10:00`, refuses it too, and so does a digit of another script.
 - **What's in doubt is taken for a cue only at the start of a line.** There `01:30:10`, `01301000`,
   `01.30.10.00` and a label that one keystroke has spoiled, even `10:30-11:45`, refuse the file.
-  Further along they may be dialogue, so they're left as they are, and marked under a warning.
+  That holds whatever the character, and whether the hour has one digit or two. Spaces, tabs and
+  invisible characters may come first. Further along they may be dialogue, so they're left as they
+  are, and marked under a warning.
 
 ## Its limits
 
 - **A doubtful time in the middle of a line only warns.** `01:30:10:00 01:30:12 Hello` can be
   downloaded with its second time unchanged, since that may be dialogue.
+- **Some slips leave what looks like a sound file.** A wrong digit may make another valid label. A
+  symbol or a space in a two-digit hour, as in `!0:30:10:00` or `1,0:30:10:00`, can't be told from a
+  separator before `0:30:10:00`. A cue that Enter has split, as `01:30` and `10:00`, is two lines.
 - **Any other duration can't be told from a cue,** and is moved as one, with no warning. That goes
   for one that's a frame out, comes before its out, has no out, or shares its line with a fourth
   timecode.
@@ -186,7 +191,8 @@ claims are in site/src/rules and site/src/words/working.stet.
   miss, or a letter from A to Z, in either case, for a label's first digit. No label is passed over.
   These parts are only tested:
   - Reading each timecode whole, so that `10:30:10:00` isn't taken for `0:30:10:00`.
-  - Catching any other mistyped cue. Some get through, and REVIEWS.md lists them.
+  - Catching any other mistyped cue, including a letter of another alphabet for the first digit, or
+    any letter for an hour's only digit.
   - Refusing a file that runs past the 12-hour point. It's proved that two cues are rightly judged
     to lie across it, going the shorter way round the clock, but not that each pair of neighbors is
     checked.
@@ -212,7 +218,8 @@ Beside those named above:
 rules/model.tests is a slow model that shares no numbers with the code. Generated broadcasts,
 segments, rankings, figures, files and times from the picture are compared with it, and a test
 follows the written working, line by line, to its answer. Others try every slip of one ASCII
-keystroke in a cue with a two-digit hour, at the start of a line and in other columns.
+keystroke, and drawn ones of any character, in cues with either kind of hour, at the start of a line
+and in other columns.
 
 ## The code
 

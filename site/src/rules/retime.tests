@@ -61,7 +61,7 @@ test "every mistyped timecode in a line is listed" {
 }
 
 test "no one slip gets a cue that starts its line passed over" {
-  for slip in slips_of(each("01:30:10:00", "10:59:07;29")) {
+  for slip in slips_of(each("01:30:10:00", "10:59:07;29", "1:30:10;00")) {
     // Some slips leave a valid label, which is then corrected like any other.
     expect (slip, to_drop_frame("01:00:10:00\n{slip}\tTwo")) is (_, :refused(_) | :corrected(_, 2))
   }

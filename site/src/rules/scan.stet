@@ -1,4 +1,5 @@
 // Finds the timecodes in a line of a caption file, and what was probably meant to be one.
+import unicode
 import ./entry { read_entry }
 import ./label { has_label_shape, is_mark, written_size }
 
@@ -90,21 +91,20 @@ fn joins_digits(line: [u8], at: Int) -> Bool {
 
 // A label's own bytes, and those that are most often typed for them.
 const label_like = ascii_set("0123456789:;.,OoIl")
-const blank = ascii_set(" \t")
 
 // Finds the mistyped timecodes in a gap between a line's real ones.
-pub fn mistyped_spans(line: [u8], gap: Span) -> List<Span> {
+pub fn mistyped_spans(line: Str, gap: Span) -> List<Span> {
   require gap.start <= gap.end <= line.size
   claim if result.is_empty() { has_no_near_miss(line, gap.start, gap.end) }
 
   claim if result.is_empty() { not ends_in_lettered_label(line, gap) }
 
-  // Away from the start of a line, just one other thing is suspected.
+  // Away from the start of a line, the only other thing that's suspected is a letter in the hour.
   claim if has_no_near_miss(line, gap.start, gap.end) and gap.start > 0 {
-    result.is_empty() == not ends_in_lettered_label(line, gap)
+    result.is_empty() == (not ends_in_lettered_label(line, gap) and lettered_hour(line, gap) is none)
   }
 
-  text = line[..gap.end]
+  text = line.bytes[..gap.end]
 
   // Most gaps have no mark at all, and needn't be read word by word.
   has_mark = text[gap.start..].any(byte => is_mark(byte))
@@ -131,7 +131,8 @@ pub fn mistyped_spans(line: [u8], gap: Span) -> List<Span> {
   }
 
   if lettered_label(line, gap) is some(span) { spans.push(span) }
-  if spans.is_empty() and gap.start == 0 and mistyped_opening(text) is some(span) { return [span] }
+  if spans.is_empty() and lettered_hour(line, gap) is some(span) { return [span] }
+  if spans.is_empty() and gap.start == 0 and mistyped_opening(line[..gap.end]) is some(span) { return [span] }
   spans
 }
 
@@ -151,34 +152,97 @@ spec fn is_near_miss(line: [u8], from: Int, to: Int) -> Bool {
     and line[from..to].count(byte => byte is ':' | ';') >= 2
 }
 
-// Whether the gap's last byte is a letter, and H:MM:SS:FF comes straight after it.
-pub spec fn ends_in_lettered_label(line: [u8], gap: Span) -> Bool {
-  gap.start < gap.end and has_label_at(line, gap.end) and line[gap.end - 1] is 'a'..='z' | 'A'..='Z'
+// Whether the gap ends in a letter, and H:MM:SS:FF comes straight after it.
+pub spec fn ends_in_lettered_label(line: Str, gap: Span) -> Bool {
+  gap.start < gap.end and has_label_at(line, gap.end) and letter_before(line, gap.end) is not none
 }
 
 // Finds a label whose first digit is a letter at the gap's end. The rest of l0:30:10:00 is a valid
 // label, but not the one that was meant.
-fn lettered_label(line: [u8], gap: Span) -> Span? {
+fn lettered_label(line: Str, gap: Span) -> Span? {
   end = gap.end + written_size - 1
-  if gap.start == gap.end or end > line.size or not is_letter(line[gap.end - 1]) { return none }
-  if has_label_shape(concat(["0", line[gap.end..end]])) {
-    Span { start: gap.end - 1, end }
-  } else {
-    none
+  if gap.start == gap.end or end > line.size { return none }
+  start = try letter_before(line, gap.end)
+  if has_label_shape(concat(["0", line.bytes[gap.end..end]])) { Span { start, end } } else { none }
+}
+
+// Finds a label whose only hour digit is a letter, as in l:30:10:00. A letter that ends a word, as in
+// Time:12:30:15, doesn't count.
+fn lettered_hour(line: Str, gap: Span) -> Span? {
+  claim if result is some(span) {
+    letter_before(line, span.end - 9) == span.start
+      and has_part_at(line, span.end - 9)
+      and has_part_at(line, span.end - 6)
+      and has_part_at(line, span.end - 3)
   }
+
+  for at in gap.start..gap.end {
+    if not is_mark(line[at]) or fitting(line.bytes[at..gap.end], after_hour) < after_hour.size { continue }
+    start = letter_before(line, at) else continue
+    if letter_before(line, start) is none and line.get(start - 1)?.is_digit() != true {
+      return Span { start, end: at + after_hour.size }
+    }
+  }
+
+  none
+}
+
+// Returns where the character before a place starts, if it's a letter of any alphabet. An accent
+// counts as one, and so does a digit of another script, since neither could be a separator.
+fn letter_before(line: Str, at: Size) -> Size? {
+  claim if 0 < at <= line.size and line[at - 1] < 128 {
+    (result is not none) == (line[at - 1] is 'a'..='z' | 'A'..='Z')
+  }
+
+  if at == 0 { return none }
+  if line[at - 1] < 128 { return if is_letter(line[at - 1]) { at - 1 } else { none } }
+  var before = line[..at]
+  last = try before.next_back()
+  if unicode.is_word_char(last) and not unicode.is_default_ignorable(last) { before.size } else { none }
+}
+
+// In a shape, 0 stands for any digit, and a colon for either mark.
+const label_shapes: [Str] = ["00:00:00:00", "0:00:00:00"]
+const after_hour = ":00:00:00"
+
+// Finds a label that starts here, and has one character wrong or one too many.
+fn spoiled_label(text: Str, start: Size) -> Span? {
+  for shape in label_shapes {
+    good = fitting(text[start..], shape)
+    var rest = text[start + good..]
+    if good == shape.size or rest.next_char() is none { continue }
+
+    // An accent is part of the character that it follows.
+    rest = unicode.split_prefix_where(rest, it => unicode.mark_category(it) is not none).1
+    for missing in [shape[good..], shape[good + 1..]] {
+      if fitting(rest, missing) == missing.size {
+        return Span { start, end: text.size - rest.size + missing.size }
+      }
+    }
+  }
+
+  none
+}
+
+// How many bytes at the start of the text follow the shape.
+fn fitting(text: [u8], shape: [u8]) -> Size {
+  for i, wanted in shape {
+    byte = text.get(i) else return i
+    if not (if wanted == '0' { byte.is_digit() } else { is_mark(byte) }) { return i }
+  }
+
+  shape.size
 }
 
 // A time of day, such as 12:30:15, may be something that's said.
 fn is_more_than_a_time(word: [u8]) -> Bool { marks_in(word) >= 2 and digits_in(word) >= 7 }
 
 // Finds what would be taken for a mistyped timecode at the start of a line, wherever it is.
-pub fn doubtful_spans(line: [u8]) -> List<Span> {
+pub fn doubtful_spans(line: Str) -> List<Span> {
   var spans = List<Span>(), at = 0
   for next in timecode_spans(line) + [Span { start: line.size, end: line.size }] {
     while at < next.start {
-      // This only looks a little way ahead, or a long row of numbers would be read over and over.
-      ahead = line[at..min(at + 2 * written_size, next.start)]
-      if starts_number(line, at) and mistyped_opening(ahead) is some(span) {
+      if doubtful_number(line, at, next.start) is some(span) {
         spans.push(Span { start: at + span.start, end: at + span.end })
         at += span.end
       } else {
@@ -192,14 +256,23 @@ pub fn doubtful_spans(line: [u8]) -> List<Span> {
   spans
 }
 
-// Digits that follow a letter don't count, since caption data is often written in hexadecimal.
-fn starts_number(line: [u8], at: Int) -> Bool {
-  line[at].is_digit() and (at == 0 or not (line[at - 1].is_digit() or is_letter(line[at - 1])))
+// Looks at any number that starts here, and measures what it finds from here.
+fn doubtful_number(line: Str, at: Size, gap_end: Size) -> Span? {
+  if not line[at].is_digit() or (at > 0 and line[at - 1].is_digit()) { return none }
+
+  // This only looks a little way ahead, or a long row of numbers would be read over and over.
+  ahead = line[at..gap_end].first_bytes(2 * written_size)
+
+  // It takes more to be suspected after a letter, since caption data is often in hexadecimal.
+  if at > 0 and is_letter(line[at - 1]) { spoiled_label(ahead, 0) } else { mistyped_opening(ahead) }
 }
 
 // The start of a line is where a cue belongs, so it takes less to be suspected there.
-fn mistyped_opening(text: [u8]) -> Span? {
-  start = text.skip(0, blank)
+fn mistyped_opening(line: Str) -> Span? {
+  start = unicode.split_prefix_where(line, it => it is ' ' | '\t' or unicode.is_default_ignorable(it)).0.size
+  if spoiled_label(line, start) is some(span) { return span }
+
+  text = line.bytes
   end = min(start + written_size, text.size)
   opening = text[start..end]
   has_one_slip = marks_in(opening) + digits_in(opening) >= written_size - 1

@@ -100,7 +100,7 @@ test "wherever a spoiled cue is in its line, it refuses the file or is pointed o
     "IN:01:30:10:00 OUT:CUE",
     `<p begin="CUE" end="01:30:10:00">♪</p>`,
   )
-  spoiled = slips_of("01:30:12:00") + ["01:30:12", "1:30:12", "01301200", "01.30.12.00"]
+  spoiled = slips_of("01:30:12:00") + slips_of("1:30:12:00") + ["01:30:12", "1:30:12", "01301200", "01.30.12.00"]
   lines = spoiled.map(cue => layout.replace("CUE", cue))
   passed_over = lines.filter(line => retime(line, news) is :corrected(_, 1))
 
