@@ -84,7 +84,9 @@ pub fn Counting.duration(self, start: Label, end: Label) -> Label? {
   claim (result is not none) == (@has(start) and @has(end))
 
   // Playing that many frames from the start reaches the end, on that day or the next.
-  claim if result is some(length) and @frame_of(start) is some(from) and @frame_of(end) is some(to) {
+  claim if result is some(length)
+      and @frame_of(start) is some(from)
+      and @frame_of(end) is some(to) {
     @frame_of(length) == if from <= to { to - from } else { to + @frames_per_day() - from }
   }
 

@@ -101,7 +101,8 @@ pub fn mistyped_spans(line: Str, gap: Span) -> List<Span> {
 
   // Away from the start of a line, the only other thing that's suspected is a letter in the hour.
   claim if has_no_near_miss(line, gap.start, gap.end) and gap.start > 0 {
-    result.is_empty() == (not ends_in_lettered_label(line, gap) and lettered_hour(line, gap) is none)
+    result.is_empty()
+      == (not ends_in_lettered_label(line, gap) and lettered_hour(line, gap) is none)
   }
 
   text = line.bytes[..gap.end]
@@ -132,7 +133,10 @@ pub fn mistyped_spans(line: Str, gap: Span) -> List<Span> {
 
   if lettered_label(line, gap) is some(span) { spans.push(span) }
   if spans.is_empty() and lettered_hour(line, gap) is some(span) { return [span] }
-  if spans.is_empty() and gap.start == 0 and mistyped_opening(line[..gap.end]) is some(span) { return [span] }
+  if spans.is_empty() and gap.start == 0 and mistyped_opening(line[..gap.end]) is some(span) {
+    return [span]
+  }
+
   spans
 }
 
@@ -166,8 +170,8 @@ fn lettered_label(line: Str, gap: Span) -> Span? {
   if has_label_shape(concat(["0", line.bytes[gap.end..end]])) { Span { start, end } } else { none }
 }
 
-// Finds a label whose only hour digit is a letter, as in l:30:10:00. A letter that ends a word, as in
-// Time:12:30:15, doesn't count.
+// Finds a label whose only hour digit is a letter, as in l:30:10:00. A letter that ends a word, as
+// in Time:12:30:15, doesn't count.
 fn lettered_hour(line: Str, gap: Span) -> Span? {
   claim if result is some(span) {
     letter_before(line, span.end - 9) == span.start
@@ -177,7 +181,10 @@ fn lettered_hour(line: Str, gap: Span) -> Span? {
   }
 
   for at in gap.start..gap.end {
-    if not is_mark(line[at]) or fitting(line.bytes[at..gap.end], after_hour) < after_hour.size { continue }
+    if not is_mark(line[at]) or fitting(line.bytes[at..gap.end], after_hour) < after_hour.size {
+      continue
+    }
+
     start = letter_before(line, at) else continue
     if letter_before(line, start) is none and line.get(start - 1)?.is_digit() != true {
       return Span { start, end: at + after_hour.size }
@@ -195,10 +202,17 @@ fn letter_before(line: Str, at: Size) -> Size? {
   }
 
   if at == 0 { return none }
-  if line[at - 1] < 128 { return if is_letter(line[at - 1]) { at - 1 } else { none } }
+  if line[at - 1] < 128 {
+    return if is_letter(line[at - 1]) { at - 1 } else { none }
+  }
+
   var before = line[..at]
   last = try before.next_back()
-  if unicode.is_word_char(last) and not unicode.is_default_ignorable(last) { before.size } else { none }
+  if unicode.is_word_char(last) and not unicode.is_default_ignorable(last) {
+    before.size
+  } else {
+    none
+  }
 }
 
 // In a shape, 0 stands for any digit, and a colon for either mark.
@@ -269,7 +283,10 @@ fn doubtful_number(line: Str, at: Size, gap_end: Size) -> Span? {
 
 // The start of a line is where a cue belongs, so it takes less to be suspected there.
 fn mistyped_opening(line: Str) -> Span? {
-  start = unicode.split_prefix_where(line, it => it is ' ' | '\t' or unicode.is_default_ignorable(it)).0.size
+  start = unicode.split_prefix_where(
+    line,
+    it => it is ' ' | '\t' or unicode.is_default_ignorable(it),
+  ).0.size
   if spoiled_label(line, start) is some(span) { return span }
 
   text = line.bytes
