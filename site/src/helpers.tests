@@ -27,6 +27,16 @@ pub fn enter_segment(tab: BrowserTab, number: Int, labels: Str) {
   }
 }
 
+pub fn press_each(tab: BrowserTab, keys: Str) {
+  for key in keys.words() { tab.press(key) }
+}
+
+// This goes by the keys, so that Ctrl+Z can undo it.
+pub fn clear(tab: BrowserTab, field: Str) {
+  tab.focus(field)
+  press_each(tab, "ctrl+a backspace")
+}
+
 pub fn open_episode() -> BrowserTab {
   tab = open_tab("/")
   tab.click("An episode with breaks")

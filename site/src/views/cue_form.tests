@@ -1,5 +1,5 @@
 import test_tabs { css, open_tab }
-import ../helpers { enter, enter_segment, enter_segments, open_episode }
+import ../helpers { clear, enter, enter_segment, enter_segments, open_episode }
 
 with test_tabs
 
@@ -161,4 +161,12 @@ test "with 20 segments, no more can be added" {
   expect tab.count(css(".segment")) == 20 and tab.count(css(".add-segment:disabled")) == 20
   tab.click("Remove segment 20")
   expect tab.count(css(".segment")) == 19 and tab.count(css(".add-segment:disabled")) == 0
+}
+
+test "Ctrl+Z doesn't put a removed segment's cue into the next one" {
+  tab = open_episode()
+  clear(tab, "Early cue of segment 2 in the file")
+  tab.click("Remove segment 2")
+  tab.press("ctrl+z")
+  expect tab.value("Early cue of segment 2 in the file") == "01:30:00:00"
 }

@@ -1,5 +1,5 @@
 import test_tabs { BrowserTab, css, open_tab }
-import ../helpers { enter, enter_segments }
+import ../helpers { clear, enter, enter_segments, press_each }
 import ../rules/explanation { Explanation }
 import ../rules/helpers as rule_helpers { meeting, seen, slips_of }
 import ../rules/model
@@ -100,7 +100,9 @@ test "wherever a spoiled cue is in its line, it refuses the file or is pointed o
     "IN:01:30:10:00 OUT:CUE",
     `<p begin="CUE" end="01:30:10:00">♪</p>`,
   )
-  spoiled = slips_of("01:30:12:00") + slips_of("1:30:12:00") + ["01:30:12", "1:30:12", "01301200", "01.30.12.00"]
+  spoiled = slips_of("01:30:12:00")
+    + slips_of("1:30:12:00")
+    + ["01:30:12", "1:30:12", "01301200", "01.30.12.00"]
   lines = spoiled.map(cue => layout.replace("CUE", cue))
   passed_over = lines.filter(line => retime(line, news) is :corrected(_, 1))
 
@@ -334,10 +336,6 @@ fn click_in_mark(tab: BrowserTab, along: F64) {
   tab.pointer_up()
 }
 
-fn press_each(tab: BrowserTab, keys: Str) {
-  for key in keys.words() { tab.press(key) }
-}
-
 test "after a stray CR, deleting the marked line deletes the cut cue" {
   tab = with_file(
     "01:10:00:00 One\rmore\r\n01:20:00:00 Two\r\n01:29:45:00 Cut\r\n01:40:00:00 Four\r\n"
@@ -394,4 +392,17 @@ test "whatever unseen characters a line has, an edit lands where it's shown, and
     tab.press("x")
     expect tab.value("Caption file") == "{before}1:20:x02:45 and {character}more"
   }
+}
+
+test "Ctrl+Z undoes an edit of this file, and doesn't bring in the last one" {
+  tab = with_file("01:10:00;00 Old\n")
+  clear(tab, "Caption file")
+  open_file(tab, "01:30:00;00 New\n")
+  tab.press("ctrl+z")
+  expect downloaded(tab) == "01:29:58:06 New\n"
+
+  tab.press_in("Caption file", "x")
+  expect tab.value("Caption file").has('x')
+  tab.press("ctrl+z")
+  expect tab.value("Caption file") == "01:30:00;00 New\n"
 }
