@@ -1,5 +1,6 @@
 import site
 import widgets/toasts
+import ./aim
 import ./desk
 import ./views/converter { Converter }
 import ./views/cue_form { CueForm }
@@ -13,7 +14,7 @@ import ./views/verdict { Verdict }
 const config = site.Config { base: "./" }
 
 view Page() {
-  <div class="page dark">
+  <div class="page dark" on.beforeinput={aim.keep_undo_at_focus(event.handle)}>
     <Masthead/>
     <main>
       <ExampleBar/>

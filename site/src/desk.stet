@@ -1,4 +1,5 @@
 // The page's state. Only what the captioner has typed or chosen is kept, and the rest follows.
+import page
 import router
 import widgets/toasts
 import ./examples { Example }
@@ -7,6 +8,13 @@ import ./rules/ranking { Finding, diagnose }
 import ./rules/sheet { Sheet, TypedSegment }
 
 var state = Job.read(router.url)
+
+// A field keeps its undo steps until its key changes. So each segment has a key of its own, and the
+// converter's fields get a new one whenever the page writes in them.
+pub var segment_keys = new_keys(@state.sheet)
+pub var converter_key = 0
+
+fn new_keys(form: Sheet) -> List<Text> { form.segments.map(_ => page.uuid()) }
 
 task keep_address {
   restart on @state
@@ -46,35 +54,52 @@ pub fn fill_in_segment(segment: Size, typed: TypedSegment) {
 pub fn add_segment_after(segment: Size) {
   var changed = copy @sheet
   changed.segments.insert(segment + 1, TypedSegment {})
+  @segment_keys.insert(segment + 1, page.uuid())
   fill_in(changed)
 }
 
 pub fn remove_segment(segment: Size) {
   var changed = copy @sheet
   _ = changed.segments.remove(segment)
+  _ = @segment_keys.remove(segment)
+
+  // The focus goes to the segment before, but a Ctrl+Z now wouldn't be meant for that one.
+  @segment_keys[segment - 1] = page.uuid()
   fill_in(changed)
 }
 
 pub action start_over(new_sheet: Sheet, new_cue: Text) {
   overlap if running
 
-  before = replace(edit @state, Job { sheet: new_sheet, cue: new_cue, place: 1 })
+  before = replace_job(Job { sheet: new_sheet, cue: new_cue, place: 1 })
   was_typed =
     before.sheet != Sheet {} and Example.all.all(example => example.sheet() != before.sheet)
   if was_typed and await toasts.show_with_button("Your cues were replaced.", "Undo") {
-    @state = before
+    _ = replace_job(before)
   }
+}
+
+// Returns the job that was there before.
+fn replace_job(take next: Job) -> Job {
+  @segment_keys = new_keys(next.sheet)
+  @converter_key += 1
+  replace(edit @state, next)
 }
 
 pub fn pick(place: Int) { @state.place = place }
 
 pub fn type_cue(text: Str) { @state.cue = text }
 
+pub fn put_cue(text: Str) {
+  @state.cue = text
+  @converter_key += 1
+}
+
 pub fn type_time(text: Str) { @state.time = text }
 
 pub fn step_cue(frames: Int) {
   if @chosen is some(chosen) and @placement is some(placed) {
     counting = chosen.trial.explanation.file.counting
-    @state.cue = counting.write(counting.label_of(counting.wrap(placed.file_frame + frames)))
+    put_cue(counting.write(counting.label_of(counting.wrap(placed.file_frame + frames))))
   }
 }

@@ -53,6 +53,7 @@ view OneCue(trial: Trial) {
       <label class="of-file">
         "In the file, at {trial.explanation.file.title}"
         <LabelField
+          key={desk.converter_key}
           name="cue"
           aria-label="Cue to convert"
           text={desk.cue}
@@ -159,6 +160,7 @@ view FromPicture(trial: Trial) {
       <label class="of-picture">
         "In the picture, at {trial.explanation.picture.title}"
         <LabelField
+          key={desk.converter_key}
           name="time"
           aria-label="Time in the picture"
           text={desk.time}

@@ -16,7 +16,7 @@ pub view CueForm() {
         " After a break or a cut, the early cue is the first one that follows it. Only one segment needs a late cue."
       }
     </p>
-    for i, typed in desk.sheet.segments key i {
+    for i, typed in desk.sheet.segments key desk.segment_keys[i] {
       <div class="segment">
         if desk.has_several { <SegmentHeading segment={i}/> }
         <PairFields

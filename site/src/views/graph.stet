@@ -15,7 +15,7 @@ pub view Graph(evidence: Evidence, trial: Trial) {
   fn move_cue(event: PointerEvent) {
     seconds =
       (event.x / event.width * F64(@plot.time.high)).round().to_int_clamped(0, @plot.time.high)
-    desk.type_cue(trial.explanation.file.counting.write(cue_after(seconds, evidence, trial)))
+    desk.put_cue(trial.explanation.file.counting.write(cue_after(seconds, evidence, trial)))
   }
 
   <figure class="graph">

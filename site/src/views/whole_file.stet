@@ -1,6 +1,7 @@
 // Applies the correction to a whole caption file.
 import browser
 import icons { Icon }
+import page
 import router
 import uploads { DropZone, FileButton }
 import extra/code_view { Code, CodeField, Mark }
@@ -16,8 +17,9 @@ import ../rules/retime {
 const max_megabytes = 20
 const max_problems_listed = 5
 
-// `on_disk` is the text as it was last opened or downloaded.
-data Captions { name: Text, packing: Packing, text: Text = "", on_disk: Text = "" }
+// `on_disk` is the text as it was last opened or downloaded. Each file that's opened has its own
+// `id`, and so its own field, since a field would keep its undo steps from one file to the next.
+data Captions { id: Text = "", name: Text, packing: Packing, text: Text = "", on_disk: Text = "" }
 
 // This isn't in the view, which goes away whenever one of the form's cues is half typed.
 var captions = Captions { name: "captions.txt", packing: Packing.plain() }
@@ -47,7 +49,15 @@ action replace_captions(file: Text, name: Text) {
 
   (text, packed_as) = unpack(file)
   was_unsaved = @has_unsaved_work
-  before = replace(edit @captions, Captions { name, packing: packed_as, text, on_disk: text })
+  if document.active_element?.id == "captions" { Window.focus("captions") }
+  before = replace(edit @captions, Captions {
+    id: page.uuid(),
+    name,
+    packing: packed_as,
+    text,
+    on_disk: text,
+  })
+
   if was_unsaved and await toasts.show_with_button("Your captions were replaced.", "Undo") {
     @captions = before
   }
@@ -94,6 +104,8 @@ pub view WholeFile(trial: Trial) {
     </header>
     <div class="captions" on.mount={draw_as_edited(element)}>
       <CodeField
+        key={@captions.id}
+        id="captions"
         aria-label="Caption file"
         placeholder="01:10:00:00  Good evening."
         value={edit @captions.text}

@@ -398,6 +398,7 @@ test "Ctrl+Z undoes an edit of this file, and doesn't bring in the last one" {
   tab = with_file("01:10:00;00 Old\n")
   clear(tab, "Caption file")
   open_file(tab, "01:30:00;00 New\n")
+  expect tab.is_focused("Caption file")
   tab.press("ctrl+z")
   expect downloaded(tab) == "01:29:58:06 New\n"
 
