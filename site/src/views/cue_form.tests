@@ -1,4 +1,4 @@
-import test_tabs { css, open_tab }
+import test_tabs { css, open_tab, wait }
 import ../helpers { clear, enter, enter_segment, enter_segments, open_episode }
 
 with test_tabs
@@ -169,4 +169,20 @@ test "Ctrl+Z doesn't put a removed segment's cue into the next one" {
   tab.click("Remove segment 2")
   tab.press("ctrl+z")
   expect tab.value("Early cue of segment 2 in the file") == "01:30:00:00"
+}
+
+test "a double-click on Remove takes one segment, and a later click takes another" {
+  tab = open_episode()
+  tab.point_at("Remove segment 2", 40.0, 12.0)
+  for _ in 0..2 {
+    tab.pointer_down()
+    tab.pointer_up()
+    wait(150ms)
+  }
+
+  tab.type("Cue to convert", "01:40:00:00")
+  expect tab.count(css(".segment")) == 2 and tab.texts(css("output")) == ["01:41:32;14"]
+  wait(2s)
+  tab.click("Remove segment 2")
+  expect tab.count(css(".segment")) == 1
 }
