@@ -1,5 +1,5 @@
-import test_tabs { BrowserTab, css }
-import ./helpers { clear, open_episode, press_each }
+import test_tabs { BrowserTab, css, wait }
+import ./helpers { clear, click_twice, open_episode, press_each }
 
 with test_tabs
 
@@ -91,4 +91,32 @@ test "Ctrl+Z doesn't run an old cue to convert into one that the page has put th
   tab.focus("Cue to convert")
   press_each(tab, "ctrl+z ctrl+z")
   expect tab.value("Cue to convert") == "01:31:00;06"
+}
+
+// Removing a segment moves the form, and may scroll it, so anything can come under the pointer.
+test "wherever Remove is in the window, a double-click on it does just what a click does" {
+  set_time_limit(120s)
+  (button, is_counted) = (each("Remove segment 2", "Remove segment 3"), each(true, false))
+  tab = open_episode()
+  tab.click(button)
+  expected = tab.address()
+
+  for height in [30.0, 400.0, 750.0] {
+    tab.reload()
+    tab.click("An episode with breaks")
+    tab.hover(button)
+    tab.scroll_by(button, 0.0, tab.bounding_box(button).y - height)
+    wait(1s)
+    tab.point_at(button, 40.0, 12.0)
+    if is_counted { tab.double_click(button) } else { click_twice(tab) }
+    expect (height, tab.address()) == (height, expected)
+  }
+}
+
+test "a double-click on a button that stays where it is still presses it twice" {
+  tab = open_episode()
+  tab.double_click("Next frame")
+  expect tab.value("Cue to convert") == "01:20:00:04"
+  tab.double_click("Add a segment after segment 1")
+  expect tab.count(css(".segment")) == 5
 }

@@ -1,5 +1,5 @@
 import test_tabs { css, open_tab, wait }
-import ../helpers { clear, enter, enter_segment, enter_segments, open_episode }
+import ../helpers { clear, click_twice, enter, enter_segment, enter_segments, open_episode }
 
 with test_tabs
 
@@ -174,12 +174,7 @@ test "Ctrl+Z doesn't put a removed segment's cue into the next one" {
 test "a double-click on Remove takes one segment, and a later click takes another" {
   tab = open_episode()
   tab.point_at("Remove segment 2", 40.0, 12.0)
-  for _ in 0..2 {
-    tab.pointer_down()
-    tab.pointer_up()
-    wait(150ms)
-  }
-
+  click_twice(tab)
   tab.type("Cue to convert", "01:40:00:00")
   expect tab.count(css(".segment")) == 2 and tab.texts(css("output")) == ["01:41:32;14"]
   wait(2s)
