@@ -96,6 +96,8 @@ asks before you leave, and offers Undo when another file replaces it.
 - **Ctrl+Z only undoes edits of the file or the segment that has the focus.** It goes back as far as
   the last edit of anything else. Opening a file starts its edits afresh, and an example starts all
   the segments'. So does Remove, for the segment before, where it leaves the focus.
+- **A double-click on Remove takes just one segment.** Another click there counts after half a
+  second.
 - **A duration follows its in and out.** If a line has just three timecodes, and the third, counted
   from `00:00:00:00`, is exactly the frames from the first on to the second, through midnight if
   need be, it's a duration. It becomes the frames between their corrected labels, counted the same

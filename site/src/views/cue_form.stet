@@ -1,5 +1,6 @@
 // The form for each segment's cues, and for what the segments share.
 import icons { Icon }
+import ../aim
 import ../desk
 import ../rules/entry { Entry }
 import ../rules/rate { Rate }
@@ -72,6 +73,16 @@ pub view CueForm() {
   </section>
 }
 
+var last_removal: PointerEvent? = none
+
+// This may put another segment's Remove under the pointer.
+fn remove(segment: Size, click: PointerEvent) {
+  if @last_removal is some(last) and aim.is_second_click(last, click) { return }
+  @last_removal = click
+  desk.remove_segment(segment)
+  Window.focus("file-early-{segment - 1}")
+}
+
 view SegmentHeading(segment: Size) {
   <header>
     <h2>"Segment {segment + 1}"</h2>
@@ -79,10 +90,7 @@ view SegmentHeading(segment: Size) {
       <button
         class="small ghost"
         aria-label="Remove segment {segment + 1}"
-        on.click={
-          desk.remove_segment(segment)
-          Window.focus("file-early-{segment - 1}")
-        }
+        on.click={remove(segment, event)}
       >
         <Icon name={icons.x}/>"Remove"
       </button>
