@@ -1,7 +1,7 @@
 // What a file has round its text. A text field would lose this, so it's put aside when the file is
 // opened, and put back in the download.
 
-const byte_order_mark = "\u{feff}"
+pub const byte_order_mark = "\u{feff}"
 
 table LineEnd | text: Str {
   lf          | "\n"

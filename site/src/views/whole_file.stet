@@ -7,7 +7,7 @@ import uploads { DropZone, FileButton }
 import extra/code_view { Code, CodeField, Mark }
 import widgets/toasts
 import ../rules/label { Label }
-import ../rules/packing { Packing, unpack }
+import ../rules/packing { Packing, byte_order_mark, unpack }
 import ../rules/ranking { Trial }
 import ../rules/retime {
   Excerpt, Problem, cues_before_zero, doubts_in, lines_across_segments, retime,
@@ -109,7 +109,7 @@ pub view WholeFile(trial: Trial) {
         aria-label="Caption file"
         placeholder="01:10:00:00  Good evening."
         value={edit @captions.text}
-        marks={marks(@flagged)}
+        marks={marks(@flagged, @captions.text)}
         on.input={@captions.packing.forget_mixed_ends()}
       />
     </div>
@@ -154,8 +154,14 @@ fn replace_badges(field: HTMLElement) {
   }
 }
 
-fn marks(excerpts: [Excerpt]) -> List<Mark> {
-  excerpts.map(it => Mark { line: it.line, start: it.start, end: it.start + it.written.size })
+// CodeField doesn't count a byte-order mark at the top, which is left by deleting the first of two
+// files that were joined.
+fn marks(excerpts: [Excerpt], text: Str) -> List<Mark> {
+  uncounted = text.size - text.trim_prefix(byte_order_mark).size
+  excerpts.map(it => {
+    start = if it.line == 1 { it.start - uncounted } else { it.start }
+    Mark { line: it.line, start, end: start + it.written.size }
+  })
 }
 
 view Corrected(text: Str, count: Int, trial: Trial) {

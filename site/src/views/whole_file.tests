@@ -407,3 +407,10 @@ test "Ctrl+Z undoes an edit of this file, and doesn't bring in the last one" {
   tab.press("ctrl+z")
   expect tab.value("Caption file") == "01:30:00;00 New\n"
 }
+
+test "a byte-order mark that's left at the top of the captions doesn't move a mark" {
+  tab = with_file("01:10:00;00 One\n\u{feff}01:20:02;45 Two")
+  tab.press_in("Caption file", "ctrl+home")
+  press_each(tab, "shift+end delete delete")
+  expect tab.value("Caption file") == "\u{feff}01:20:02;45 Two" and marked(tab) == ["01:20:02;45"]
+}
