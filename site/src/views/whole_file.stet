@@ -137,9 +137,9 @@ pub view WholeFile(trial: Trial) {
   </DropZone>
 }
 
-// CodeField draws its lines under a clear textarea, with a badge such as "U+200E" for an invisible
-// character. The textarea has the character itself, so the two would be out of step. Hiding the
-// badge isn't enough, since some of those characters have a width, and some turn their line round.
+// CodeField draws its marks on a copy of each line, under the textarea. The copy has a badge such
+// as "U+200E" for an invisible character, so the two would be out of step. Hiding the badge isn't
+// enough, since some of those characters have a width, and some turn their line round.
 fn draw_as_edited(field: HTMLElement) {
   replace_badges(field)
   MutationObserver(_ => replace_badges(field))
