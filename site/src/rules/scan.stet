@@ -221,6 +221,9 @@ const after_hour = ":00:00:00"
 
 // Finds a label that starts here, and has one character wrong or one too many.
 fn spoiled_label(text: Str, start: Size) -> Span? {
+  // Most numbers are caption data, with no mark in reach.
+  if marks_in(text.bytes[start..].first_items(2 * written_size)) < 2 { return none }
+
   for shape in label_shapes {
     good = fitting(text[start..], shape)
     var rest = text[start + good..]
