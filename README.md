@@ -129,6 +129,7 @@ asks before you leave, and offers Undo when another file replaces it.
 - **A single cue, or one after a 12-hour gap in a file, is taken to be within 12 hours of the first
   early cue.** One that's 13 hours after it is taken to be 11 hours before, and so is out by a day's
   drift, and by all that was added or cut.
+- **A very long line has no marks,** though what's wrong in it is still counted and listed.
 - **Columns that are separated by semicolons are refused.** `1;01:30:10:00;01:30:12:00` is read as
   one mistyped timecode.
 - **A cue from a cut scene goes unnoticed unless it would land after the next early cue.** The page
@@ -215,6 +216,7 @@ Beside those named above:
 - A file's warnings: doubtful times, lines that span segments, and cues that land before zero. So
   are counting its cut cues, keeping its line endings and byte-order mark, and guarding captions
   that have been edited.
+- Where an edit lands, what Ctrl+Z undoes, and what a double-click does, all in Chromium.
 - All that's drawn, including that the table lists every row that fits. Page tests read the figures
   back, and compare them with answers that were worked out separately.
 - That the rest of the page never crashes. An index or a sum that isn't proved safe is checked as
@@ -229,9 +231,12 @@ and in other columns.
 ## The code
 
 site/src/rules has the arithmetic, with no vars or views. site/src/words puts its results into
-sentences, desk.stet has the main state, and site/src/views draws it.
+sentences, desk.stet has the main state, and site/src/views draws it. aim.stet stops a Ctrl+Z or a
+second click from changing what it wasn't aimed at.
 
-The page uses Stet's look, data table, code view, tabs, toasts, uploads and icons. It leaves out
-three parts that might fit. The combobox has nothing to add to a select of ten rates. The diff view
+The page uses Stet's look, data table, code view, tabs, toasts, uploads and icons. whole_file.stet
+and its style sheet change how the code view's field draws invisible characters. The page leaves out
+four parts that might fit. The combobox has nothing to add to a select of ten rates. The diff view
 would mark every cue of a file as changed. Zoomable pans on a drag, and on the graph a drag chooses
-the cue.
+the cue. The undo history would keep a whole copy of a file for each step, where the browser's own
+keeps just the edit, and brings back the caret too.
