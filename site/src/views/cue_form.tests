@@ -150,6 +150,7 @@ test "a segment can be added after any other, and any but the first can be remov
 
   tab.click("Remove segment 2")
   expect tab.is_visible("Too close to call") and not tab.is_visible("Remove segment 1")
+  wait(1s)
   tab.click("Remove segment 2")
   expect tab.has_text(css(".story"), "only 30 s apart") and tab.is_focused("Early cue in the file")
 }
