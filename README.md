@@ -147,6 +147,13 @@ asks before you leave, and offers Undo when another file replaces it.
   rows on it, though the converter refuses it under those rows.
 - **An address still names its row by place.** If a later version ranks the rows differently, an
   old link can open on another row.
+- **Any change to the form goes back to row No. 1,** whichever row you had chosen.
+- **An example's picture rate counts as chosen,** even when you type cues with semicolons over it.
+- **An opening `00:00:00;00` in an evening program can go to the day before,** with no warning.
+- **A caption that's cleared on a later line, as in SCC, is held through a break,** with no warning.
+- **Nothing notices that a file has already been corrected,** so it can be corrected twice.
+- **A cue with other separators, such as `01-30-10-00`, is left as it is,** with no warning.
+- **Tab types two spaces in the captions,** where SCC needs a tab.
 
 ## What's proved
 
