@@ -1,5 +1,5 @@
-import test_tabs { BrowserTab, css, wait }
-import ./helpers { clear, click_twice, open_episode, press_each }
+import test_tabs { css, wait }
+import ./helpers { clear, click_twice, open_episode, open_file, press_each }
 
 with test_tabs
 
@@ -38,20 +38,15 @@ test "whatever happens to the segments, Ctrl+Z only undoes an edit in the one th
   }
 }
 
-fn open_captions(tab: BrowserTab, text: Str) {
-  tab.add_file("cues.txt", "text/plain", text.bytes)
-  tab.drop_files(css(".whole-file"), ["cues.txt"])
-}
-
 test "however captions are edited and then replaced, Ctrl+Z leaves the new ones alone" {
   set_time_limit(120s)
   tab = open_episode()
   tab.click("To a whole file")
-  open_captions(tab, "01:10:00:00 One\n01:11:00:00 Two")
+  open_file(tab, "01:10:00:00 One\n01:11:00:00 Two")
   tab.focus("Caption file")
   press_each(tab, each("ctrl+a x", "ctrl+end shift+home backspace"))
   edited_text = tab.value("Caption file")
-  open_captions(tab, "01:40:00:00 New")
+  open_file(tab, "01:40:00:00 New")
 
   // Undo replaces the captions too.
   is_undone = each(false, true)
@@ -70,7 +65,7 @@ test "Ctrl+Z in the captions leaves the form alone, and in the form it leaves th
   tab.click("To a whole file")
   tab.paste(edited, " ")
   address = tab.address()
-  open_captions(tab, "01:10:00:00 One")
+  open_file(tab, "01:10:00:00 One")
   tab.press_in("Caption file", "ctrl+z")
   expect tab.address() == address
 

@@ -1,4 +1,4 @@
-import test_tabs { BrowserTab, open_tab, wait }
+import test_tabs { BrowserTab, css, open_tab, wait }
 
 // `labels` are the early cue in the file and in the picture, and then the late one.
 pub fn enter(tab: BrowserTab, labels: Str, picture_rate: Str) {
@@ -50,4 +50,27 @@ pub fn open_episode() -> BrowserTab {
   tab = open_tab("/")
   tab.click("An episode with breaks")
   tab
+}
+
+// Opens the page on the evening news, with these captions under "To a whole file".
+pub fn with_file(contents: Str) -> BrowserTab {
+  tab = open_tab("/")
+  tab.click("To a whole file")
+  open_file(tab, contents)
+  tab
+}
+
+pub fn open_file(tab: BrowserTab, contents: [u8], name: Str = "news.scc") {
+  tab.add_file(name, "text/plain", contents)
+  tab.drop_files(css(".whole-file"), [name])
+}
+
+pub fn caption_marks() -> Text { css(".whole-file [class*=mark]") }
+
+pub fn marked(tab: BrowserTab) -> List<Text> { tab.texts(caption_marks()) }
+
+// Presses Download, and returns what that saves.
+pub fn downloaded(tab: BrowserTab) -> Text {
+  tab.click("Download")
+  tab.downloads().last()?.text() else panic("nothing was downloaded")
 }

@@ -4,7 +4,7 @@ import ./correction { Meeting }
 import ./explanation { Explanation }
 import ./label { Label }
 import ./model
-import ./ranking { Trial, trial_of }
+import ./ranking { Trial, rank, trial_of }
 
 pub fn at(text: Str) -> Label { Label.parse(text) else panic("not a label") }
 
@@ -29,8 +29,13 @@ pub fn seen(labels: Str, picture_rate: Rate?) -> Evidence {
   }
 }
 
+// The evening news, whose file counts in drop-frame and whose picture doesn't.
+pub const news = "01:00:48;02 01:00:48:02 01:58:10;27 01:58:07:11"
+
 // A break was added before segment 2, and a scene was cut before segment 3.
 pub const episode = "01:00:10:00 01:00:10;00 01:11:30:12 01:11:31;05, 01:12:00:00 01:14:00;26 01:28:45:20 01:30:47;19, 01:30:00:00 01:31:31;26"
+
+pub fn evening_news() -> Trial { rank(seen(news, :fps_29_97_ndf))[0] }
 
 pub fn pin_at(frames: (u32, u32), truth: Explanation) -> Meeting {
   Meeting {
@@ -85,4 +90,16 @@ pub fn slips_of(label: Str) -> List<Text> {
   }
 
   slips
+}
+
+// The numbers that a reader sees in a line, apart from any label.
+pub fn numbers_in(line: Str) -> List<Int> {
+  line
+    .replace("−", "-")
+    .replace(",", "")
+    .replace(")", "")
+    .replace("/", " ")
+    .split(' ')
+    .list()
+    .filter_map(word => word.to_int())
 }

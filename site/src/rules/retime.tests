@@ -3,7 +3,9 @@ import ./correction { Meeting }
 import ./entry { read_entry }
 import ./evidence { Clues, Evidence }
 import ./explanation { Explanation }
-import ./helpers { Edits, at, episode, meeting, pin_at, seen, slips_of, trial_among, trial_at }
+import ./helpers {
+  Edits, at, episode, evening_news, meeting, pin_at, seen, slips_of, trial_among, trial_at,
+}
 import ./model
 import ./ranking { rank, trial_of }
 import ./rate { Rate }
@@ -209,10 +211,6 @@ fn without_labels(text: [u8]) -> List<u8> { text.filter(byte => byte is not '0'.
 test "a file that runs on for more than 12 hours from the early cue isn't corrected" {
   expect to_drop_frame("12:59:59:00 One\n13:00:01:00 Two")
     == :out_of_reach(at("12:59:59:00"), at("13:00:01:00"))
-}
-
-fn evening_news() -> Trial {
-  rank(seen("01:00:48;02 01:00:48:02 01:58:10;27 01:58:07:11", :fps_29_97_ndf))[0]
 }
 
 test "a file that goes back over the 12-hour point isn't corrected either" {

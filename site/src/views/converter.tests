@@ -1,16 +1,14 @@
 import test_tabs { BrowserTab, css, open_tab }
 import ../helpers { enter, enter_segments, open_episode }
-import ../rules/helpers as rule_helpers { at }
+import ../rules/helpers as rule_helpers { at, news, numbers_in }
 import ../rules/model
 import ../rules/rate { Rate }
 
 with test_tabs
 
-const mix_up = "01:00:48;02 01:00:48:02 01:58:10;27 01:58:07:11"
-
 test "the working for a drop-frame cue takes off the skipped labels" {
   tab = open_tab("/")
-  enter(tab, mix_up, "29.97 NDF")
+  enter(tab, news, "29.97 NDF")
   tab.type("Cue to convert", "01:31:00;02")
   expect tab.texts(css("output")) == ["01:30:58:06"]
   expect tab.texts(css(".working p")) == [
@@ -43,7 +41,7 @@ test "the working shows an exact fraction, a cue before the early one, and midni
 
 test "a skipped label can't be typed, or stepped onto" {
   tab = open_tab("/")
-  enter(tab, mix_up, "29.97 NDF")
+  enter(tab, news, "29.97 NDF")
   tab.type("Cue to convert", "01:31:00:01")
   expect tab.texts(css(".complaint"))
     == ["Drop-frame skips this label: 01:30:59;29 is followed by 01:31:00;02."]
@@ -140,9 +138,7 @@ test "whichever row is in use, no row answers for a skipped label unless its rat
     expect (name, tab.texts(css("output")) != ["--:--:--:--"]) == (name, answered[row])
     if answered[row] {
       listed = tab.texts(css(".answers li")).filter(it => not it.starts_with("no such cue"))
-      places = listed.flat_map(
-        it => it.replace(",", "").split(' ').list().filter_map(word => word.to_int())
-      )
+      places = listed.flat_map(it => numbers_in(it))
       expect List.filled_by(names.size, i => places.has(i + 1)) == answered
     }
   }

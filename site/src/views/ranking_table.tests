@@ -1,13 +1,12 @@
 import test_tabs { css, open_tab }
 import ../helpers { enter, enter_segments, open_episode }
+import ../rules/helpers as rule_helpers { news }
 
 with test_tabs
 
-const mix_up = "01:00:48;02 01:00:48:02 01:58:10;27 01:58:07:11"
-
 test "the ranking says where each explanation puts the late cue" {
   tab = open_tab("/")
-  enter(tab, mix_up, "29.97 NDF")
+  enter(tab, news, "29.97 NDF")
   expect tab.texts(css(".name")) == [
     "No. 1 29.97 DF → 29.97 NDF, drop-frame mix-up",
     "No. 2 30 → 29.97 NDF, same speed",
@@ -56,7 +55,7 @@ test "giving both rates leaves only their explanations" {
 test "a choice stays in sight, until the cues change" {
   offset = "29.97 NDF → 29.97 NDF, a plain offset"
   tab = open_tab("/")
-  enter(tab, mix_up, "29.97 NDF")
+  enter(tab, news, "29.97 NDF")
   tab.click("Show all that were ruled out")
   expect tab.count(css(".name")) == 8
 

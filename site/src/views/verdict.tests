@@ -1,7 +1,7 @@
 import test_tabs { css, open_tab }
 import ../helpers { enter, enter_segments, open_episode }
 import ../rules/explanation { Explanation }
-import ../rules/helpers as rule_helpers { at, meeting }
+import ../rules/helpers as rule_helpers { at, meeting, news, numbers_in }
 import ../rules/label { Label }
 import ../rules/model
 
@@ -9,7 +9,7 @@ with test_tabs
 
 test "a drop-frame file on a non-drop picture starts on time and ends late" {
   tab = open_tab("/")
-  enter(tab, "01:00:48;02 01:00:48:02 01:58:10;27 01:58:07:11", "29.97 NDF")
+  enter(tab, news, "29.97 NDF")
   expect tab.texts(css(".headline")) == ["The file counts in drop-frame, and the picture doesn't."]
   expect tab.texts(css(".figure")) == ["on time", "3.604 s later", "3.537 s late"]
   expect tab.texts(css(".in-frames")) == ["0 frames", "108 frames", "106 frames"]
@@ -124,10 +124,6 @@ test "the formula, with its note, gives the model's answer all round the clock" 
     expect model.label_of((frame - file_anchor) * ratio + picture_anchor, truth.picture)
       == model.convert(cue, truth, meeting(early, "10:00:00:00"))
   }
-}
-
-fn numbers_in(text: Str) -> List<Int> {
-  text.replace(",", "").replace(")", "").split(' ').list().filter_map(word => word.to_int())
 }
 
 test "the headline has the number of explanations that the ranking marks as fitting" {

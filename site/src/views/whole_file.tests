@@ -1,22 +1,19 @@
 import test_tabs { BrowserTab, css, open_tab }
-import ../helpers { clear, enter, enter_segments, press_each }
+import ../helpers {
+  caption_marks, clear, downloaded, enter, enter_segments, marked, open_file, press_each, with_file,
+}
 import ../rules/explanation { Explanation }
-import ../rules/helpers as rule_helpers { meeting, seen, slips_of }
+import ../rules/helpers as rule_helpers { evening_news, meeting, slips_of }
 import ../rules/model
-import ../rules/ranking { rank }
 
 with test_tabs
 
 test "a dropped file is downloaded with its timecodes corrected" {
-  tab = open_tab("/")
-  tab.click("To a whole file")
-  tab.add_file("news.scc", "text/plain", "01:00:48;02\t9420\r\n\r\n01:58:10;27\t942c\r\n".bytes)
-  tab.drop_files(css(".whole-file"), ["news.scc"])
+  tab = with_file("01:00:48;02\t9420\r\n\r\n01:58:10;27\t942c\r\n")
   expect tab.has_text(css(".tally"), "2 timecodes, now at 29.97 NDF.")
 
-  tab.click("Download")
+  expect downloaded(tab) == "01:00:48:02\t9420\r\n\r\n01:58:07:11\t942c\r\n"
   expect tab.downloads()[0].name == "corrected-news.scc"
-  expect tab.downloads()[0].text() == "01:00:48:02\t9420\r\n\r\n01:58:07:11\t942c\r\n"
 }
 
 test "the file outlasts a half-typed cue, and follows the explanation in use" {
@@ -27,8 +24,7 @@ test "the file outlasts a half-typed cue, and follows the explanation in use" {
   tab.type("Late cue in the picture", "01:58:07:12")
   tab.click("30 → 29.97 NDF, same speed")
   expect tab.count(css(".converter .caveat")) == 1
-  tab.click("Download")
-  expect tab.downloads()[0].text() == "01:58:07:14 Good night."
+  expect downloaded(tab) == "01:58:07:14 Good night."
 }
 
 test "a file with a skipped label can't be downloaded until that's mended" {
@@ -61,8 +57,7 @@ test "a file of the wrong kind is turned away with a reason" {
   tab.type("Caption file", "00:00:01,500 --> 00:00:03,000")
   expect tab.has_text(css(".whole-file"), "There are no HH:MM:SS:FF timecodes here.")
 
-  tab.add_file("film.stl", "application/octet-stream", [0xff, 0xfe, 0x80])
-  tab.drop_files(css(".whole-file"), ["film.stl"])
+  open_file(tab, [0xff, 0xfe, 0x80], name: "film.stl")
   expect tab.is_visible("film.stl isn't UTF-8 text, so it wasn't opened.")
   expect tab.value("Caption file") == "00:00:01,500 --> 00:00:03,000"
 }
@@ -76,8 +71,7 @@ test "a file that's out of the early cue's reach is corrected once the advice is
   expect not tab.is_visible("Download")
 
   enter(tab, "01:58:10;27 01:58:07:11 02:58:10;27 02:58:03:23", "29.97 NDF")
-  tab.click("Download")
-  expect tab.downloads()[0].text() == "01:00:48:02\n13:00:03:24\n13:00:05:24"
+  expect downloaded(tab) == "01:00:48:02\n13:00:03:24\n13:00:05:24"
 }
 
 test "a mistyped out-cue isn't left behind without a word" {
@@ -92,7 +86,7 @@ test "a mistyped out-cue isn't left behind without a word" {
 
 test "wherever a spoiled cue is in its line, it refuses the file or is pointed out" {
   set_time_limit(120s)
-  news = rank(seen("01:00:48;02 01:00:48:02 01:58:10;27 01:58:07:11", :fps_29_97_ndf))[0]
+  news = evening_news()
   layout = each(
     "01:30:10:00 CUE One",
     "7,01:30:10:00,CUE,One",
@@ -112,18 +106,6 @@ test "wherever a spoiled cue is in its line, it refuses the file or is pointed o
 
   tab = with_file(passed_over.join("\n"))
   expect tab.has_text(css(".whole-file"), "Check {passed_over.size.with_commas()} times that")
-}
-
-fn with_file(contents: Str) -> BrowserTab {
-  tab = open_tab("/")
-  tab.click("To a whole file")
-  open_file(tab, contents)
-  tab
-}
-
-fn open_file(tab: BrowserTab, contents: Str) {
-  tab.add_file("news.scc", "text/plain", contents.bytes)
-  tab.drop_files(css(".whole-file"), ["news.scc"])
 }
 
 test "a Windows file that's mended in the page is still a Windows file" {
@@ -149,12 +131,10 @@ test "however a file is saved, its slips are found by line, and only its timecod
 test "captions that were typed can be brought back after a file replaces them" {
   tab = with_file("01:00:48;02 One\r\n")
   tab.type("Caption file", "01:00:48;02 Mended\n")
-  tab.add_file("other.txt", "text/plain", "01:58:10;27 Other\n".bytes)
-  tab.drop_files(css(".whole-file"), ["other.txt"])
+  open_file(tab, "01:58:10;27 Other\n", name: "other.txt")
   tab.click("Undo")
-  tab.click("Download")
+  expect downloaded(tab) == "01:00:48:02 Mended\r\n"
   expect tab.downloads()[0].name == "corrected-news.scc"
-  expect tab.downloads()[0].text() == "01:00:48:02 Mended\r\n"
 }
 
 type Stage = opened | edited | downloaded | edited_again | emptied
@@ -190,8 +170,7 @@ test "a skipped label with a semicolon refuses its file, until a rate that has i
   expect not tab.is_visible("Download")
 
   tab.type("Frame rate of the file", "29.97 NDF")
-  tab.click("Download")
-  expect tab.downloads()[0].text() == "01:30:01;24 One\n01:31:01;26 Two"
+  expect downloaded(tab) == "01:30:01;24 One\n01:31:01;26 Two"
 }
 
 test "cues that land before the picture's zero are pointed out, and are still downloaded" {
@@ -203,8 +182,7 @@ test "cues that land before the picture's zero are pointed out, and are still do
   ]
   expect tab.texts(css(".before-zero")) == ["Line 2, 00:00:00;00", "Line 3, 00:00:03;17"]
 
-  tab.click("Download")
-  expect tab.downloads()[0].text() == "23:59:46;12 A\n23:59:56;12 B\n23:59:59;29 C\n00:00:00;00 D"
+  expect downloaded(tab) == "23:59:46;12 A\n23:59:56;12 B\n23:59:59;29 C\n00:00:00;00 D"
 }
 
 test "a cue is warned of just when it crosses midnight backward in the picture alone" {
@@ -239,11 +217,8 @@ test "both warnings show together, and each cue is counted and marked, though fe
   [doubts, cues] = tab.texts(css(".whole-file .alert")) else panic("there should be two warnings")
   expect doubts.starts_with("Check 3 times that") and cues.starts_with("Check 6 cues that")
   expect tab.count(css(".doubt")) == 3 and tab.count(css(".before-zero")) == 5
-  expect tab.texts(css(".whole-file [class*=mark]")).join(" ")
-    == "00:00:00;00 00:00:02;00 12:30:15 ".repeat(3).trim()
+  expect marked(tab).join(" ") == "00:00:00;00 00:00:02;00 12:30:15 ".repeat(3).trim()
 }
-
-fn marked(tab: BrowserTab) -> List<Text> { tab.texts(css(".whole-file [class*=mark]")) }
 
 test "cut cues refuse a file, and once they're deleted, a line that spans segments only warns" {
   (one, three) = ("01:11:58:00 01:12:02:00 One", "01:40:00:00 01:40:02:12 Three")
@@ -259,8 +234,7 @@ test "cut cues refuse a file, and once they're deleted, a line that spans segmen
   expect tab.has_text(css(".whole-file .alert"), "Check 1 line that spans segments.")
   expect tab.texts(css(".spanning")) == ["Line 1, 01:11:58:00 01:12:02:00"]
   expect marked(tab) == ["01:11:58:00 01:12:02:00"]
-  tab.click("Download")
-  expect tab.downloads()[0].text() == "01:11:58;20 01:14:02;26 One\n01:41:32;14 01:41:34;29 Three"
+  expect downloaded(tab) == "01:11:58;20 01:14:02;26 One\n01:41:32;14 01:41:34;29 Three"
 }
 
 test "cut cues are counted and listed apart from mistyped ones, however many of those come first" {
@@ -292,13 +266,7 @@ test "a file that passes the 12-hour point is refused with two segments, and cor
   expect not tab.is_visible("Download")
 
   tab.click("Remove segment 2")
-  tab.click("Download")
-  expect tab.downloads()[0].text() == "21:59:00:00 One\n22:01:00:00 Two"
-}
-
-fn downloaded(tab: BrowserTab) -> Text {
-  tab.click("Download")
-  tab.downloads().last()?.text() else panic("nothing was downloaded")
+  expect downloaded(tab) == "21:59:00:00 One\n22:01:00:00 Two"
 }
 
 test "a duration follows its in and out, and is never warned of" {
@@ -325,8 +293,7 @@ test "a duration that has no out refuses its file, and is marked" {
 
 // Clicks where the page draws the only mark, so far along it from 0 to 1.
 fn click_in_mark(tab: BrowserTab, along: F64) {
-  (field, mark) =
-    (tab.bounding_box("Caption file"), tab.bounding_box(css(".whole-file [class*=mark]")))
+  (field, mark) = (tab.bounding_box("Caption file"), tab.bounding_box(caption_marks()))
   tab.point_at(
     "Caption file",
     mark.x + along * mark.width - field.x,

@@ -1,19 +1,8 @@
 import ../rules/correction { Meeting }
 import ../rules/explanation { all_explanations }
-import ../rules/helpers { Edits, pin_at, trial_among }
+import ../rules/helpers { Edits, numbers_in, pin_at, trial_among }
 import ../rules/model
 import ../rules/rate { Rate }
-
-// The numbers that a reader sees in a line, apart from any label.
-fn numbers_in(line: Str) -> List<Int> {
-  line
-    .replace("−", "-")
-    .replace(",", "")
-    .replace("/", " ")
-    .split(' ')
-    .list()
-    .filter_map(word => word.to_int())
-}
 
 // Each of these checks one step from its text alone, and returns what it hands to the next.
 fn check_count(lines: [Text], cue: Label) -> Int {
