@@ -27,6 +27,13 @@ pub fn enter_segment(tab: BrowserTab, number: Int, labels: Str) {
   }
 }
 
+// Returns the answer under "To any cue".
+pub fn converted(tab: BrowserTab, cue: Str) -> Text {
+  tab.type("Cue to convert", cue)
+  [answer] = tab.texts(css("output")) else panic("there should be one answer")
+  answer
+}
+
 pub fn press_each(tab: BrowserTab, keys: Str) {
   for key in keys.words() { tab.press(key) }
 }

@@ -269,6 +269,18 @@ test "a time's answer names its segment, and a skipped label is refused" {
     == [no_answer, "Drop-frame skips this label: 01:20:59;29 is followed by 01:21:00;02."]
 }
 
+test "under a guess of 60, an early cue is the only skipped label with a semicolon that's found" {
+  tab = open_tab("/")
+  enter(tab, "01:00:00:00 01:31:00;02 01:00:01:00 01:31:01;02", "Not sure: try them all")
+  tab.type("Frame rate of the file", "25")
+  tab.click("25 → 60, same speed")
+  expect find(tab, "01:31:00;02") == ["01:00:00:00"]
+  expect find(tab, "01:31:00;03") == [
+    no_answer,
+    "Drop-frame skips this label: 01:30:59;59 is followed by 01:31:00;04. If this isn't drop-frame, use colons.",
+  ]
+}
+
 test "the times on each side of a cut are 30 seconds apart in the file" {
   tab = open_episode()
   expect find(tab, "01:31:31;25") == ["01:29:29:23", "It's in segment 2."]

@@ -33,6 +33,15 @@ test "the ranking says where each explanation puts the late cue" {
   expect tab.count(css(".ranking .success")) == 2
 }
 
+test "the rates that lack one of the picture's labels are named" {
+  tab = open_tab("/")
+  enter(tab, "01:00:00:00 01:00:00:27 01:50:00:00 01:50:00:27", "Not sure: try them all")
+  tab.type("Frame rate of the file", "29.97 NDF")
+  expect tab.texts(css(".untried")) == [
+    "The picture has a label that doesn't exist at these rates, so they weren't tried: 23.976, 24, 25.",
+  ]
+}
+
 test "every explanation that fits is listed, however many there are" {
   tab = open_tab("/")
   enter(tab, "01:00:00:00 01:00:00:00 01:00:01:00 01:00:01:00", "Not sure: try them all")

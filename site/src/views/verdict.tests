@@ -1,5 +1,5 @@
 import test_tabs { css, open_tab }
-import ../helpers { enter, enter_segments, open_episode }
+import ../helpers { converted, enter, enter_segments, open_episode }
 import ../rules/explanation { Explanation }
 import ../rules/helpers as rule_helpers { at, meeting, news, numbers_in }
 import ../rules/label { Label }
@@ -43,6 +43,28 @@ test "a change of rate says whose timecode is slow" {
   expect tab.has_text(css(".story"), "the file's is 0.1% slow")
 }
 
+test "a change of rate says when it's the picture's timecode that's slow" {
+  tab = open_tab("/")
+  enter(tab, "10:00:00:00 01:00:00:00 10:50:03:00 01:50:00:00", "23.976")
+  tab.type("Frame rate of the file", "25")
+  expect tab.has_text(
+    css(".story"),
+    "The file's timecode keeps up with the clock, and the picture's is 0.1% slow.",
+  )
+  expect converted(tab, "10:25:00:00") == "01:24:58:12"
+}
+
+test "a change of rate between timecodes that keep pace only renumbers the frames" {
+  tab = open_tab("/")
+  enter(tab, "10:00:00:00 01:00:00;00 10:50:00:00 01:50:00;00", "29.97 DF")
+  tab.type("Frame rate of the file", "25")
+  expect tab.has_text(
+    css(".story"),
+    "Their timecodes keep pace, but the frames within each second have to be renumbered.",
+  )
+  expect converted(tab, "10:20:00:12") == "01:20:00;14"
+}
+
 test "a film that was sped up is named, with the twin that no cue could tell from it" {
   tab = open_tab("/")
   enter(tab, "01:00:31:04 10:00:29:23 02:41:17:20 11:37:14:18", "25")
@@ -52,6 +74,16 @@ test "a film that was sped up is named, with the twin that no cue could tell fro
   expect tab.has_text(css(".story"), "Same correction as 24 → 25, sped up 4.2%.")
   expect tab.texts(css(".figure"))
     == ["8 h 59 min 59 s early", "2 min 24 s later", "8 h 55 min 57 s early"]
+}
+
+test "a program that was slowed down is named, and its captions run early" {
+  tab = open_tab("/")
+  enter(tab, "10:00:00:00 01:00:00;00 10:48:00:00 01:50:03;00", "29.97 DF")
+  tab.type("Frame rate of the file", "25")
+  expect tab.texts(css(".headline"))
+    == ["The program was slowed down 4.1% on its way from 25 to 29.97 DF."]
+  expect tab.texts(css(".figure"))[1] == "2 min 34 s earlier"
+  expect converted(tab, "10:24:00:00") == "01:25:01;16"
 }
 
 test "when nothing fits, the nearest miss isn't passed off as the answer" {

@@ -51,6 +51,35 @@ test "a file with a mistyped timecode can't be downloaded, and the advice suits 
   expect not tab.is_visible("Download")
 }
 
+test "each kind of slip in a line is marked and listed once, in order" {
+  tab = with_file("01:10:00;00 One\n01:20:10;00 l:30:12;00 Two\n01:30:10.00 l1:30:12;00 Three")
+  expect tab.texts(css(".tally")) == ["Nothing was corrected. Mend 3 timecodes first."]
+  expect marked(tab) == ["l:30:12;00", "01:30:10.00", "l1:30:12;00"]
+  expect tab.texts(css(".complaint")) == [
+    "Line 2, l:30:12;00. Write it as HH:MM:SS:FF.",
+    "Line 3, 01:30:10.00. Write it as HH:MM:SS:FF.",
+    "Line 3, l1:30:12;00. Write it as HH:MM:SS:FF.",
+  ]
+}
+
+test "a cue with other separators is left as it is, with no mark or warning" {
+  tab = with_file("01:10:00;00 One\n01-30-10-00 Two")
+  expect downloaded(tab) == "01:09:59:12 One\n01-30-10-00 Two"
+  expect marked(tab).is_empty() and tab.count(css(".whole-file .alert")) == 0
+}
+
+test "only the first of two files is opened, and one that's over 20 MB doesn't replace it" {
+  set_time_limit(120s)
+  tab = open_tab("/")
+  tab.click("To a whole file")
+  tab.add_file("a.txt", "text/plain", "01:10:00;00 One")
+  tab.add_file("b.txt", "text/plain", "01:20:00;00 Two")
+  tab.drop_files(css(".whole-file"), ["a.txt", "b.txt"])
+  open_file(tab, List.filled(20_000_001, u8(0)), name: "film.mov")
+  expect tab.is_visible("film.mov is over 20 MB, so it wasn't opened.")
+  expect downloaded(tab) == "01:09:59:12 One" and tab.downloads()[0].name == "corrected-a.txt"
+}
+
 test "a file of the wrong kind is turned away with a reason" {
   tab = open_tab("/")
   tab.click("To a whole file")
@@ -269,6 +298,21 @@ test "a file that passes the 12-hour point is refused with two segments, and cor
   expect downloaded(tab) == "21:59:00:00 One\n22:01:00:00 Two"
 }
 
+test "a second segment limits a file to 12 hours, though nothing was added before it" {
+  tab = with_file("12:59:00:00 One\n13:01:00:00 Two")
+  enter_segments(
+    tab,
+    ["01:00:00:00 01:00:00:00 01:10:00:00 01:10:00:00", "01:12:00:00 01:12:00:00"],
+    "25",
+  )
+  tab.type("Frame rate of the file", "25")
+  expect tab.texts(css(".added")) == ["nothing"]
+  expect tab.texts(css(".whole-file .alert")) == [
+    "Nothing was corrected. A correction reaches 12 hours each way from the first early cue, and that runs out between 12:59:00:00 and 13:01:00:00. Correct the parts on each side of that separately.",
+  ]
+  expect not tab.is_visible("Download")
+}
+
 test "a duration follows its in and out, and is never warned of" {
   tab = with_file("01:20:00:02 01:20:02:04 00:00:02:02\n01:20:00:00 01:20:02:02 00:00:02:02")
   tab.click("An episode with breaks")
@@ -280,6 +324,16 @@ test "a duration follows its in and out, and is never warned of" {
   expect downloaded(tab) == "01:11:58;20 01:14:02;26 00:02:04;04"
   expect tab.count(css(".whole-file .alert")) == 1
   expect tab.texts(css(".spanning")) == ["Line 1, 01:11:58:00 01:12:02:00"]
+}
+
+test "if a duration's out was cut, only the out is listed" {
+  tab = with_file("01:29:29:00 01:29:31:00 00:00:02:00 One")
+  tab.click("An episode with breaks")
+  expect tab.texts(css(".tally")) == ["Nothing was corrected. Delete 1 cut cue."]
+  expect tab.texts(css(".complaint")) == [
+    "Line 1, 01:29:31:00. This cue was cut from the picture: it would land after segment 3's early cue.",
+  ]
+  expect marked(tab) == ["01:29:31:00"]
 }
 
 test "a duration that has no out refuses its file, and is marked" {
