@@ -1,7 +1,22 @@
-import test_tabs { css, wait }
-import ./helpers { clear, click_twice, open_episode, open_file, press_each }
+import test_tabs { BrowserTab, css, wait }
+import ./helpers { downloaded, open_episode, open_file, press_each, with_file }
 
 with test_tabs
+
+// This goes by the keys, so that Ctrl+Z can undo it.
+fn clear(tab: BrowserTab, field: Str) {
+  tab.focus(field)
+  press_each(tab, "ctrl+a backspace")
+}
+
+// The browser counts these as two single clicks, as it does when the mouse slips between them.
+fn click_twice(tab: BrowserTab) {
+  for _ in 0..2 {
+    tab.pointer_down()
+    tab.pointer_up()
+    wait(150ms)
+  }
+}
 
 const edited = "Late cue of segment 2 in the file"
 
@@ -36,6 +51,28 @@ test "whatever happens to the segments, Ctrl+Z only undoes an edit in the one th
     tab.press_in("Early cue of segment {number} in the picture", "ctrl+z")
     expect tab.value("Late cue of segment {number} in the file") == "01:28:45:20"
   }
+}
+
+test "Ctrl+Z doesn't put a removed segment's cue into the next one" {
+  tab = open_episode()
+  clear(tab, "Early cue of segment 2 in the file")
+  tab.click("Remove segment 2")
+  tab.press("ctrl+z")
+  expect tab.value("Early cue of segment 2 in the file") == "01:30:00:00"
+}
+
+test "Ctrl+Z undoes an edit of this file, and doesn't bring in the last one" {
+  tab = with_file("01:10:00;00 Old\n")
+  clear(tab, "Caption file")
+  open_file(tab, "01:30:00;00 New\n")
+  expect tab.is_focused("Caption file")
+  tab.press("ctrl+z")
+  expect downloaded(tab) == "01:29:58:06 New\n"
+
+  tab.press_in("Caption file", "x")
+  expect tab.value("Caption file").has('x')
+  tab.press("ctrl+z")
+  expect tab.value("Caption file") == "01:30:00;00 New\n"
 }
 
 test "however captions are edited and then replaced, Ctrl+Z leaves the new ones alone" {
@@ -86,6 +123,17 @@ test "Ctrl+Z doesn't run an old cue to convert into one that the page has put th
   tab.focus("Cue to convert")
   press_each(tab, "ctrl+z ctrl+z")
   expect tab.value("Cue to convert") == "01:31:00;06"
+}
+
+test "a double-click on Remove takes one segment, and a later click takes another" {
+  tab = open_episode()
+  tab.point_at("Remove segment 2", 40.0, 12.0)
+  click_twice(tab)
+  tab.type("Cue to convert", "01:40:00:00")
+  expect tab.count(css(".segment")) == 2 and tab.texts(css("output")) == ["01:41:32;14"]
+  wait(2s)
+  tab.click("Remove segment 2")
+  expect tab.count(css(".segment")) == 1
 }
 
 // Removing a segment moves the form, and may scroll it, so anything can come under the pointer.

@@ -1,4 +1,4 @@
-import test_tabs { BrowserTab, css, open_tab, wait }
+import test_tabs { BrowserTab, css, open_tab }
 
 // `labels` are the early cue in the file and in the picture, and then the late one.
 pub fn enter(tab: BrowserTab, labels: Str, picture_rate: Str) {
@@ -36,21 +36,6 @@ pub fn converted(tab: BrowserTab, cue: Str) -> Text {
 
 pub fn press_each(tab: BrowserTab, keys: Str) {
   for key in keys.words() { tab.press(key) }
-}
-
-// This goes by the keys, so that Ctrl+Z can undo it.
-pub fn clear(tab: BrowserTab, field: Str) {
-  tab.focus(field)
-  press_each(tab, "ctrl+a backspace")
-}
-
-// The browser counts these as two single clicks, as it does when the mouse slips between them.
-pub fn click_twice(tab: BrowserTab) {
-  for _ in 0..2 {
-    tab.pointer_down()
-    tab.pointer_up()
-    wait(150ms)
-  }
 }
 
 pub fn open_episode() -> BrowserTab {

@@ -1,5 +1,5 @@
 import test_tabs { css, open_tab, wait }
-import ../helpers { clear, click_twice, enter, enter_segment, enter_segments, open_episode }
+import ../helpers { enter, enter_segment, enter_segments, open_episode }
 
 with test_tabs
 
@@ -162,23 +162,4 @@ test "with 20 segments, no more can be added" {
   expect tab.count(css(".segment")) == 20 and tab.count(css(".add-segment:disabled")) == 20
   tab.click("Remove segment 20")
   expect tab.count(css(".segment")) == 19 and tab.count(css(".add-segment:disabled")) == 0
-}
-
-test "Ctrl+Z doesn't put a removed segment's cue into the next one" {
-  tab = open_episode()
-  clear(tab, "Early cue of segment 2 in the file")
-  tab.click("Remove segment 2")
-  tab.press("ctrl+z")
-  expect tab.value("Early cue of segment 2 in the file") == "01:30:00:00"
-}
-
-test "a double-click on Remove takes one segment, and a later click takes another" {
-  tab = open_episode()
-  tab.point_at("Remove segment 2", 40.0, 12.0)
-  click_twice(tab)
-  tab.type("Cue to convert", "01:40:00:00")
-  expect tab.count(css(".segment")) == 2 and tab.texts(css("output")) == ["01:41:32;14"]
-  wait(2s)
-  tab.click("Remove segment 2")
-  expect tab.count(css(".segment")) == 1
 }

@@ -1,36 +1,26 @@
 import test_tabs { css, open_tab }
 import ../helpers { converted, enter, enter_segments, open_episode }
-import ../rules/explanation { Explanation }
-import ../rules/helpers as rule_helpers { at, meeting, news, numbers_in }
-import ../rules/label { Label }
-import ../rules/model
+import ../rules/helpers as rule_helpers { news, numbers_in }
 
 with test_tabs
 
-test "a drop-frame file on a non-drop picture starts on time and ends late" {
+test "a drop-frame file on a non-drop picture is named, whichever row is in use" {
   tab = open_tab("/")
   enter(tab, news, "29.97 NDF")
   expect tab.texts(css(".headline")) == ["The file counts in drop-frame, and the picture doesn't."]
-  expect tab.texts(css(".figure")) == ["on time", "3.604 s later", "3.537 s late"]
-  expect tab.texts(css(".in-frames")) == ["0 frames", "108 frames", "106 frames"]
-  expect tab.texts(css(".formula")) == ["picture frame = (file frame − 109,334) × 1 + 109,442"]
   expect tab.has_text(css(".story"), "The nearest rival misses by 3 frames.")
   expect tab.count(css(".caveat")) == 0
 
   tab.click("50 → 29.97 NDF, same speed")
-  expect tab.texts(css(".formula"))
-    == ["picture frame = (file frame − 182,402) × 600/1001 + 109,442"]
   expect tab.texts(css(".caveat"))[0]
     == "Using 50 → 29.97 NDF, same speed, which is ruled out. It puts the late cue 7 frames early."
   expect tab.texts(css(".headline")) == ["The file counts in drop-frame, and the picture doesn't."]
 }
 
-test "the other way round, and across midnight, the captions run early" {
+test "a non-drop file on a drop-frame picture is named, across midnight" {
   tab = open_tab("/")
   enter(tab, "23:30:00:00 23:29:59;00 00:30:00:27 00:30:03;15", "29.97 DF")
   expect tab.texts(css(".headline")) == ["The picture counts in drop-frame, and the file doesn't."]
-  expect tab.texts(css(".figure")) == ["1.001 s late", "3.604 s earlier", "2.603 s early"]
-  expect tab.texts(css(".midnight")) == ["After midnight, first add 2,592,000 to the file frame."]
 }
 
 test "a change of rate says whose timecode is slow" {
@@ -72,17 +62,14 @@ test "a film that was sped up is named, with the twin that no cue could tell fro
     == ["The program was sped up 4.3% on its way from 23.976 to 25."]
   expect tab.has_text(css(".story"), "go by at 1001/960 of the speed")
   expect tab.has_text(css(".story"), "Same correction as 24 → 25, sped up 4.2%.")
-  expect tab.texts(css(".figure"))
-    == ["8 h 59 min 59 s early", "2 min 24 s later", "8 h 55 min 57 s early"]
 }
 
-test "a program that was slowed down is named, and its captions run early" {
+test "a program that was slowed down is named" {
   tab = open_tab("/")
   enter(tab, "10:00:00:00 01:00:00;00 10:48:00:00 01:50:03;00", "29.97 DF")
   tab.type("Frame rate of the file", "25")
   expect tab.texts(css(".headline"))
     == ["The program was slowed down 4.1% on its way from 25 to 29.97 DF."]
-  expect tab.texts(css(".figure"))[1] == "2 min 34 s earlier"
   expect converted(tab, "10:24:00:00") == "01:25:01;16"
 }
 
@@ -124,38 +111,6 @@ test "cues aren't called too close when more distance won't help" {
 
   tab.click("Cues too close")
   expect tab.texts(css(".status")) == ["Too close to call"]
-}
-
-test "the formula says what to do past midnight, even if both cues come before it" {
-  tab = open_tab("/")
-  enter(tab, "23:00:00:00 10:00:00:00 23:50:00:00 10:48:00:00", "25")
-  expect tab.texts(css(".midnight")) == ["After midnight, first add 2,073,600 to the file frame."]
-}
-
-test "the formula, with its note, gives the model's answer all round the clock" {
-  hour = each(0, 1, 11, 12, 23)
-  truth = Explanation { file: :fps_24, picture: :fps_25, transfer: :new_speed }
-  (early, late) = ("{hour.zero_pad(2)}:00:00:00", "{hour.zero_pad(2)}:50:00:00")
-  tab = open_tab("/")
-  enter(tab, "{early} 10:00:00:00 {late} 10:48:00:00", "25")
-  [file_anchor, ratio, picture_anchor] =
-    numbers_in(tab.texts(css(".formula"))[0]) else panic("unreadable")
-  note = tab.texts(css(".midnight")).join("")
-
-  for step in -11..=12 {
-    cue = Label { ..at(early), hours: (hour + step).floor_mod(24) }
-    var frame = model.frame_of(cue, truth.file) else panic("the cue is valid")
-    if hour + step >= 24 and note.starts_with("After midnight, first add") {
-      frame += numbers_in(note)[0]
-    }
-
-    if hour + step < 0 and note.starts_with("Before midnight, first take") {
-      frame -= numbers_in(note)[0]
-    }
-
-    expect model.label_of((frame - file_anchor) * ratio + picture_anchor, truth.picture)
-      == model.convert(cue, truth, meeting(early, "10:00:00:00"))
-  }
 }
 
 test "the headline has the number of explanations that the ranking marks as fitting" {

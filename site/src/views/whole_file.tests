@@ -1,6 +1,6 @@
 import test_tabs { BrowserTab, css, open_tab }
 import ../helpers {
-  caption_marks, clear, downloaded, enter, enter_segments, marked, open_file, press_each, with_file,
+  caption_marks, downloaded, enter, enter_segments, marked, open_file, press_each, with_file,
 }
 import ../rules/explanation { Explanation }
 import ../rules/helpers as rule_helpers { evening_news, meeting, slips_of }
@@ -413,20 +413,6 @@ test "whatever unseen characters a line has, an edit lands where it's shown, and
     tab.press("x")
     expect tab.value("Caption file") == "{before}1:20:x02:45 and {character}more"
   }
-}
-
-test "Ctrl+Z undoes an edit of this file, and doesn't bring in the last one" {
-  tab = with_file("01:10:00;00 Old\n")
-  clear(tab, "Caption file")
-  open_file(tab, "01:30:00;00 New\n")
-  expect tab.is_focused("Caption file")
-  tab.press("ctrl+z")
-  expect downloaded(tab) == "01:29:58:06 New\n"
-
-  tab.press_in("Caption file", "x")
-  expect tab.value("Caption file").has('x')
-  tab.press("ctrl+z")
-  expect tab.value("Caption file") == "01:30:00;00 New\n"
 }
 
 test "a byte-order mark that's left at the top of the captions doesn't move a mark" {
