@@ -5,6 +5,7 @@ import ./explanation { Explanation }
 import ./label { Label }
 import ./model
 import ./ranking { Trial, rank, trial_of }
+import ./retime { Retimed, retime }
 
 pub fn at(text: Str) -> Label { Label.parse(text) else panic("not a label") }
 
@@ -36,6 +37,12 @@ pub const news = "01:00:48;02 01:00:48:02 01:58:10;27 01:58:07:11"
 pub const episode = "01:00:10:00 01:00:10;00 01:11:30:12 01:11:31;05, 01:12:00:00 01:14:00;26 01:28:45:20 01:30:47;19, 01:30:00:00 01:31:31;26"
 
 pub fn evening_news() -> Trial { rank(seen(news, :fps_29_97_ndf))[0] }
+
+pub fn non_drop_file() -> Trial {
+  rank(seen("01:00:00:00 01:00:00;00 02:00:00:27 02:00:04;15", :fps_29_97_df))[0]
+}
+
+pub fn to_drop_frame(file: Str) -> Retimed { retime(file, non_drop_file()) }
 
 pub fn pin_at(frames: (u32, u32), truth: Explanation) -> Meeting {
   Meeting {

@@ -2,10 +2,8 @@
 import ./entry { Entry, Refusal }
 import ./label { Label }
 import ./ranking { Trial }
-import ./scan {
-  Span, doubtful_spans, ends_in_lettered_label, has_label_at, has_no_near_miss, mistyped_spans,
-  timecode_spans,
-}
+import ./scan { Span, has_label_at, timecode_spans }
+import ./slips { doubtful_spans, ends_in_lettered_label, has_no_near_miss, mistyped_spans }
 import ./timeline { Placement }
 
 // A part of the file to point out. Lines count from 1, and `start` is where in its line it begins.

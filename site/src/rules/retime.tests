@@ -1,20 +1,13 @@
-import unicode
 import ./correction { Meeting }
 import ./entry { read_entry }
 import ./evidence { Clues, Evidence }
 import ./explanation { Explanation }
 import ./helpers {
-  Edits, at, episode, evening_news, meeting, pin_at, seen, slips_of, trial_among, trial_at,
+  Edits, at, episode, evening_news, meeting, pin_at, seen, to_drop_frame, trial_among, trial_at,
 }
 import ./model
 import ./ranking { rank, trial_of }
 import ./rate { Rate }
-
-fn non_drop_file() -> Trial {
-  rank(seen("01:00:00:00 01:00:00;00 02:00:00:27 02:00:04;15", :fps_29_97_df))[0]
-}
-
-fn to_drop_frame(file: Str) -> Retimed { retime(file, non_drop_file()) }
 
 test "only the timecodes change" {
   before = "Scenarist_SCC V1.0\r\n\r\n01:01:00:00\t9420 94ae\r\nIN:1:00:10:00,02:00:00:00: ♪ at 12:30:15 ♪\n"
@@ -29,72 +22,6 @@ test "one bad label refuses the whole file" {
   ])
 }
 
-test "a mistyped timecode refuses the whole file, wherever in its line it is" {
-  written = each(
-    "01:30:10.00",
-    "01:30:1000",
-    "0130:10:00",
-    "01.30:10;00",
-    "1:30:10.00",
-    "01:30::10:00",
-    "01:3O:10:00",
-    "01:30:l0:00",
-    "01:30:10,500",
-  )
-  before = each("", "é ", "01:20:00:00,", "OUT:")
-  expect to_drop_frame("01:00:10:00 One\n{before}{written}{each("", ", 01:40:00:00 Two")}")
-    == :refused([Problem { line: 2, start: before.size, written, refusal: :misshapen }])
-}
-
-test "what's in doubt is a cue at the start of a line, and is only pointed out elsewhere" {
-  written = each("01:30:10", "1:30:10", "01301000", "01.30.10.00", "10:30-11:45", "01:30:10 00")
-  expect to_drop_frame("01:00:00:00\n{each(" ", "\t")}{written}{each(" ", ",")}Two")
-    == :refused([Problem { line: 2, start: 1, written, refusal: :misshapen }])
-  expect to_drop_frame("01:00:00:00 {written}\nAt {written}")
-    == :corrected("01:00:00;00 {written}\nAt {written}", 1)
-  expect doubts_in("01:00:00:00\né {written}, or so") == [Excerpt { line: 2, start: 3, written }]
-}
-
-test "every mistyped timecode in a line is listed" {
-  expect to_drop_frame("01:00:10:00\n01:30:10.00 01:30:1200") == :refused([
-    Problem { line: 2, start: 0, written: "01:30:10.00", refusal: :misshapen },
-    Problem { line: 2, start: 12, written: "01:30:1200", refusal: :misshapen },
-  ])
-}
-
-test "no one slip gets a cue that starts its line passed over" {
-  for slip in slips_of(each("01:30:10:00", "10:59:07;29", "1:30:10;00")) {
-    // Some slips leave a valid label, which is then corrected like any other.
-    expect (slip, to_drop_frame("01:00:10:00\n{slip}\tTwo")) is (_, :refused(_) | :corrected(_, 2))
-  }
-}
-
-test "dialogue and headers aren't taken for mistyped timecodes" {
-  words = each(
-    "3:00, 4:00, whenever.",
-    "10:30, 11:45 or noon",
-    "10,000,000 people",
-    "192.168.1.1",
-    "08.01.2027",
-    "68547758",
-    "23456789: ; ",
-    "68.54.77.58",
-    "1:1,000,000",
-    "::::::::::::",
-    "Creation Time=12:30:15",
-    "2027-01-08 12:30:15",
-    "2027-01-08T12:30:15+01:00",
-    `{"id":1234567,"x":100,"y":200}`,
-    "9420 9420 9470 9470",
-    "10:30-1:45",
-    "10:30から11:45",
-    "Durée:12:30:15",
-  )
-  expect to_drop_frame("{words}\n01:00:00:00\t{words}")
-    == :corrected("{words}\n01:00:00;00\t{words}", 1)
-}
-
-expect doubts_in("01:00:00:00\t9420 9470 T52S52F01301200Z at 3:00, 4:00 or 10:30").is_empty()
 expect to_drop_frame("WEBVTT\n\n00:00:01.500 --> 00:00:03.000\nHello") == :no_timecodes
 expect to_drop_frame("1\n00:00:01,500 --> 00:00:03,000\nHello") == :no_timecodes
 
@@ -245,35 +172,6 @@ test "however long a broadcast is, each cue lands where it's played, or the file
 test "a correction with no drift reaches all round the clock" {
   offset = rank(seen("01:00:00:00 01:00:02:00 02:00:00:24 02:00:02:24", :fps_25))[0]
   expect retime("12:59:59:00 13:00:01:00", offset) == :corrected("13:00:01:00 13:00:03:00", 2)
-}
-
-test "a letter that's typed for the first digit doesn't leave a shorter label" {
-  expect to_drop_frame("l0:30:10:00 One")
-    == :refused([Problem { line: 1, start: 0, written: "l0:30:10:00", refusal: :misshapen }])
-}
-
-test "a letter for the first digit is found when its label ends the file" {
-  expect retime("01:30:10;00 l1:30:12;00", evening_news())
-    == :refused([Problem { line: 1, start: 12, written: "l1:30:12;00", refusal: :misshapen }])
-}
-
-test "a letter for the first digit refuses the file, whatever is on either side of its label" {
-  (before, after) =
-    (each("", " ", "01:20:00:00,", "OUT:"), each("", "\n", "\r\n", " ", ",01:40:00:00"))
-  written = "{each("l", "O", "a", "Z")}1:30:12:00"
-  expect to_drop_frame("01:00:10:00\n{before}{written}{after}")
-    == :refused([Problem { line: 2, start: before.size, written, refusal: :misshapen }])
-}
-
-test "no letter that's typed into a cue gets it read as another cue" {
-  (label, before) = (each("10:59:07:29", "23:00:00:00"), each("", "01:20:00:00,"))
-  moved = non_drop_file().place(label)?.moved else panic("the cue is valid")
-  meant = moved.label.write(true)
-  for slip in slips_of(label).filter(it => it.lower_ascii() != it.upper_ascii()) {
-    if to_drop_frame("{before}{slip} Two") is :corrected(text, _) {
-      expect text.contains(meant) or not doubts_in(text).is_empty()
-    }
-  }
 }
 
 test "a label near a skip refuses its file just when it should, under any rate and any marks" {
@@ -457,95 +355,4 @@ test "a timecode straight after dur= refuses its file, even where it could be ch
   before = each("", `begin="01:30:10:00" `, `begin="01:30:10:00" end="01:30:12:00" `) + `dur="`
   :refused([problem]) = retime(before + `00:00:02:00"`, film()) else panic("it has one problem")
   expect (problem.start, problem.written) == (before.size, "00:00:02:00") and not problem.is_cut()
-}
-
-test "a cue that's spoiled by any character, or has a one-digit hour, refuses its file" {
-  written =
-    each("01:30Ö10;00", "01:3à:30;00", "01:30：10:00", "1:30L20;00", "1:3x:30;00", "é1:30:10;00")
-  expect retime("01:10:00;00 One\n{written} Two", evening_news())
-    == :refused([Problem { line: 2, start: 0, written, refusal: :misshapen }])
-}
-
-test "further along its line, such a cue is in doubt" {
-  (first, written) = each(("01:10:00;00", "01:30Ö12:00"), ("1:10:00;00", "1:30:1x;00"))
-  expect retime("{first} {written}", evening_news()) == :corrected("01:09:59:12 {written}", 1)
-  expect doubts_in("{first} {written}") == [Excerpt { line: 1, start: first.size + 1, written }]
-}
-
-test "accents, a time of day and a one-digit hour aren't slips" {
-  file = "01:10:00;00 Ça commence à 20:30 ♪\n1:30:10;00 Two"
-  expect retime(file, evening_news())
-    == :corrected("01:09:59:12 Ça commence à 20:30 ♪\n01:30:08:06 Two", 2)
-  expect doubts_in(file).is_empty()
-}
-
-// What comes before a cue, where it isn't at the start of its line.
-const columns = [
-  "00:00:00:00 ", "7,00:00:00:00,", "IN00:00:00:00 OUT", "00:00:00:00 ♪", "0:00:00:00 end=\"",
-]
-
-// Types this in place of each of a cue's characters, and in front of each but the first.
-fn expect_slips_are_caught(cue: Str, typed: Str, is_letter: Bool, trial: Trial) {
-  for at in 0..cue.size {
-    for kept in if at == 0 { [1][..] } else { [at, at + 1][..] } {
-      slip = "{cue[..at]}{typed}{cue[kept..]}"
-      is_before_short_label = cue.size == 11 and kept == 1
-      if trial.place(slip) is not none or (is_before_short_label and not is_letter) { continue }
-
-      for start in ["", " ", "\u{200e}", "\u{feff}\t"] {
-        expect (start, slip, retime("00:00:00:00\n{start}{slip} Two", trial)) is (_, _, :refused(_))
-      }
-
-      for before in columns {
-        line = "{before}{slip} Two"
-        is_refused = retime(line, trial) is :refused(_)
-        expect (line, is_refused or not doubts_in(line).is_empty()) == (line, true)
-        if at == 0 and is_letter and not before.ends_with("OUT") {
-          expect (line, is_refused) == (line, true)
-        }
-      }
-    }
-  }
-}
-
-test "any cue that any character spoils refuses its file at a line's start, and is in doubt after" (
-  label: Label,
-  has_semicolon: Bool,
-  typed: Char,
-) {
-  // These make two lines of a cue, and README.md gives that limit.
-  if typed is '\r' | '\n' { return }
-  trial = trial_at(meeting("00:00:00:00", "00:00:00:00"), Explanation {
-    file: :fps_60,
-    picture: :fps_60,
-    transfer: :same_speed,
-  })
-
-  cue = each(
-    label.write(has_semicolon),
-    Label { ..label, hours: label.hours % 10 }.write(has_semicolon)[1..],
-  )
-  expect_slips_are_caught(cue, "{typed}", unicode.is_letter(typed), trial)
-}
-
-test "no key of these keyboards spoils a cue without a word" {
-  cue = each("01:30:10:00", "1:30:10;00")
-  for code in 32..127 {
-    typed = Char(u8(code))
-    expect_slips_are_caught(cue, "{typed}", unicode.is_letter(typed), evening_news())
-  }
-
-  // A digit of another script is no separator either.
-  for typed in "éàçÖÑěжΩשكภ字𐐀１٢".chars {
-    expect_slips_are_caught(cue, "{typed}", true, evening_news())
-  }
-
-  for typed in ["\t", "：", "§", "–", "\u{a0}", "\u{200b}", "😀", "❤\u{fe0f}"] {
-    expect_slips_are_caught(cue, typed, false, evening_news())
-  }
-}
-
-test "a symbol before a one-digit hour is a separator" {
-  symbol = each("!", "♪", "→", "：", "\u{200e}", "▶\u{fe0f}", "1 ")
-  expect retime("{symbol}1:30:10;00", evening_news()) == :corrected("{symbol}01:30:08:06", 1)
 }
