@@ -83,19 +83,29 @@ pub fn trial_among(pins: [Meeting], truth: Explanation) -> Trial {
 
 pub fn trial_at(pin: Meeting, truth: Explanation) -> Trial { trial_among([pin], truth) }
 
-// Each way to drop a character, swap two, or type a wrong or an extra one.
+// A label with something typed in place of the character at `at`, or else in front of it.
+pub data Slip { text: Text, at: Size, is_extra: Bool }
+
+pub fn slips_typing(typed: Str, label: Str) -> List<Slip> {
+  var slips = List<Slip>()
+  for at in 0..label.size {
+    slips.push(Slip { text: "{label[..at]}{typed}{label[at + 1..]}", at, is_extra: false })
+    slips.push(Slip { text: "{label[..at]}{typed}{label[at..]}", at, is_extra: true })
+  }
+
+  slips
+}
+
+// Each way to drop a character, swap two, or type a wrong or an extra one from ASCII.
 pub fn slips_of(label: Str) -> List<Text> {
   var slips = List<Text>()
   for at in 0..label.size {
     (before, here, after) = (label[..at], label[at..at + 1], label[at + 1..])
     slips.push("{before}{after}")
     if not after.is_empty() { slips.push("{before}{after[..1]}{here}{after[1..]}") }
-    for code in 32..127 {
-      typed = Char(u8(code))
-      slips.append(["{before}{typed}{after}", "{before}{typed}{here}{after}"])
-    }
   }
 
+  for code in 32..127 { slips.append(slips_typing("{Char(u8(code))}", label).map(it => it.text)) }
   slips
 }
 

@@ -1,6 +1,8 @@
 import unicode
 import ./explanation { Explanation }
-import ./helpers { evening_news, meeting, non_drop_file, slips_of, to_drop_frame, trial_at }
+import ./helpers {
+  evening_news, meeting, non_drop_file, slips_of, slips_typing, to_drop_frame, trial_at,
+}
 import ./label { Label }
 import ./ranking { Trial }
 import ./retime { Excerpt, Problem, doubts_in, retime }
@@ -139,25 +141,26 @@ const columns = [
   "00:00:00:00 ", "7,00:00:00:00,", "IN00:00:00:00 OUT", "00:00:00:00 ♪", "0:00:00:00 end=\"",
 ]
 
-// Types this in place of each of a cue's characters, and in front of each but the first.
 fn expect_slips_are_caught(cue: Str, typed: Str, is_letter: Bool, trial: Trial) {
-  for at in 0..cue.size {
-    for kept in if at == 0 { [1][..] } else { [at, at + 1][..] } {
-      slip = "{cue[..at]}{typed}{cue[kept..]}"
-      is_before_short_label = cue.size == 11 and kept == 1
-      if trial.place(slip) is not none or (is_before_short_label and not is_letter) { continue }
+  for slip in slips_typing(typed, cue) {
+    // Whatever comes in front of a whole cue leaves that cue as it was.
+    if (slip.at == 0 and slip.is_extra) or trial.place(slip.text) is not none { continue }
 
-      for start in ["", " ", "\u{200e}", "\u{feff}\t"] {
-        expect (start, slip, retime("00:00:00:00\n{start}{slip} Two", trial)) is (_, _, :refused(_))
-      }
+    // A symbol before the hour's last digit looks like a separator, and README.md gives that limit.
+    is_before_short_label = cue.size == 11 and slip.at == if slip.is_extra { 1 } else { 0 }
+    if is_before_short_label and not is_letter { continue }
 
-      for before in columns {
-        line = "{before}{slip} Two"
-        is_refused = retime(line, trial) is :refused(_)
-        expect (line, is_refused or not doubts_in(line).is_empty()) == (line, true)
-        if at == 0 and is_letter and not before.ends_with("OUT") {
-          expect (line, is_refused) == (line, true)
-        }
+    for start in ["", " ", "\u{200e}", "\u{feff}\t"] {
+      line = "{start}{slip.text} Two"
+      expect (line, retime("00:00:00:00\n{line}", trial)) is (_, :refused(_))
+    }
+
+    for before in columns {
+      line = "{before}{slip.text} Two"
+      is_refused = retime(line, trial) is :refused(_)
+      expect (line, is_refused or not doubts_in(line).is_empty()) == (line, true)
+      if slip.at == 0 and is_letter and not before.ends_with("OUT") {
+        expect (line, is_refused) == (line, true)
       }
     }
   }
