@@ -1,4 +1,14 @@
-// Finds what was probably meant to be a timecode, and isn't one.
+// Finds the slips in a line of a caption file: what was probably meant to be a timecode, and isn't
+// one. Each kind of slip has one function.
+//
+//   Kind                   Example        At the start of a line   Further along
+//   near_misses            01:30:10.00    refuses the file         refuses the file
+//   lettered_label         l1:30:10:00    refuses the file         refuses the file
+//   lettered_hour          l:30:10:00     refuses the file         refuses the file
+//   spoiled_label          01:30L10:00    refuses the file         warns
+//   broken_near_miss       013:0-10:00    refuses the file         warns
+//   label_without_frames   01:30:10       refuses the file         warns
+//   label_without_marks    01301000       refuses the file         warns
 import unicode
 import ./entry { read_entry }
 import ./label { has_label_shape, is_mark, written_size }
@@ -7,7 +17,11 @@ import ./scan { Span, has_label_at, has_part_at, marks_in, timecode_spans }
 // A label's own bytes, and those that are most often typed for them.
 const label_like = ascii_set("0123456789:;.,OoIl")
 
-// Finds the mistyped timecodes in a gap between a line's real ones.
+// In a shape, 0 stands for any digit, and a colon for either mark.
+const label_shapes: [Str] = ["00:00:00:00", "0:00:00:00"]
+const after_hour = ":00:00:00"
+
+// Finds the slips that refuse a file, in a gap between a line's timecodes.
 pub fn mistyped_spans(line: Str, gap: Span) -> List<Span> {
   require gap.start <= gap.end <= line.size
   claim if result.is_empty() { has_no_near_miss(line, gap.start, gap.end) }
@@ -20,6 +34,76 @@ pub fn mistyped_spans(line: Str, gap: Span) -> List<Span> {
       == (not ends_in_lettered_label(line, gap) and lettered_hour(line, gap) is none)
   }
 
+  var spans = near_misses(line, gap)
+  if lettered_label(line, gap) is some(span) { spans.push(span) }
+  if not spans.is_empty() { return spans }
+
+  // One slip can be of several kinds: 01:30:10.00 is a near miss, and a spoiled label too. So that
+  // it's only listed once, each of the remaining kinds only counts if nothing has been found yet.
+  if lettered_hour(line, gap) is some(span) { return [span] }
+  if gap.start > 0 { return [] }
+
+  // The start of a line is where a cue belongs, so what's in doubt is taken for one there.
+  opening = line[..gap.end]
+  if doubtful_label(opening, indent_of(opening)) is some(span) { [span] } else { [] }
+}
+
+fn indent_of(line: Str) -> Size {
+  unicode.split_prefix_where(
+    line,
+    it => it is ' ' | '\t' or unicode.is_default_ignorable(it),
+  ).0.size
+}
+
+// Finds the slips that only warn, since they may be dialogue.
+pub fn doubtful_spans(line: Str) -> List<Span> {
+  var spans = List<Span>(), at = 0
+  for next in timecode_spans(line) + [Span { start: line.size, end: line.size }] {
+    while at < next.start {
+      if doubtful_number(line, at, next.start) is some(span) {
+        spans.push(Span { start: at + span.start, end: at + span.end })
+        at += span.end
+      } else {
+        at += 1
+      }
+    }
+
+    at = next.end
+  }
+
+  spans
+}
+
+// Looks at any number that starts here, and measures what it finds from here.
+fn doubtful_number(line: Str, at: Size, gap_end: Size) -> Span? {
+  if not line[at].is_digit() or (at > 0 and line[at - 1].is_digit()) { return none }
+
+  // This only looks a little way ahead, or a long row of numbers would be read over and over.
+  ahead = line[at..gap_end].first_bytes(2 * written_size)
+
+  // It takes more to be suspected after a letter, since caption data is often in hexadecimal.
+  if at > 0 and is_letter(line[at - 1]) {
+    spoiled_label(ahead, 0)
+  } else {
+    doubtful_label(ahead, 0)
+  }
+}
+
+// Finds a slip that starts here, of one of the four kinds that may also be dialogue.
+fn doubtful_label(text: Str, start: Size) -> Span? {
+  if spoiled_label(text, start) is some(span) { return span }
+  if broken_near_miss(text, start) is some(span) { return span }
+
+  word = Span { start, end: text.bytes.skip(start, label_like) }
+  if label_without_frames(text, word) is some(span) { return span }
+  label_without_marks(text, word)
+}
+
+// Finds each run of label-like bytes that's a near miss.
+fn near_misses(line: Str, gap: Span) -> List<Span> {
+  require gap.start <= gap.end <= line.size
+  claim result.is_empty() == has_no_near_miss(line, gap.start, gap.end)
+
   text = line.bytes[..gap.end]
 
   // Most gaps have no mark at all, and needn't be read word by word.
@@ -28,52 +112,44 @@ pub fn mistyped_spans(line: Str, gap: Span) -> List<Span> {
   while at < text.size {
     invariant if spans.is_empty() {
       every from in gap.start..at {
-        every to in from..=gap.end { not is_near_miss(line, from, to) }
+        every to in from..=gap.end { not has_near_miss_at(line, from, to) }
       }
     } else {
       not has_no_near_miss(line, gap.start, gap.end)
     }
 
     end = text.skip(at, label_like)
-    prove is_more_than_a_time(text[at..end]) == is_near_miss(line, at, end)
+    prove is_near_miss(text[at..end]) == has_near_miss_at(line, at, end)
     prove every from in at..=end {
       every to in from..=gap.end {
-        if is_near_miss(line, from, to) { to <= end and is_near_miss(line, at, end) }
+        if has_near_miss_at(line, from, to) { to <= end and has_near_miss_at(line, at, end) }
       }
     }
 
-    if is_more_than_a_time(text[at..end]) { spans.push(digits_within(text, at, end)) }
+    if is_near_miss(text[at..end]) { spans.push(digits_within(text, at, end)) }
     at = end + 1
-  }
-
-  if lettered_label(line, gap) is some(span) { spans.push(span) }
-  if spans.is_empty() and lettered_hour(line, gap) is some(span) { return [span] }
-  if spans.is_empty() and gap.start == 0 and mistyped_opening(line[..gap.end]) is some(span) {
-    return [span]
   }
 
   spans
 }
 
+// It takes seven digits, since a time of day, such as 12:30:15, may be something that's said.
+fn is_near_miss(word: [u8]) -> Bool { marks_in(word) >= 2 and digits_in(word) >= 7 }
+
 pub spec fn has_no_near_miss(line: [u8], start: Int, end: Int) -> Bool {
   every from in start..end {
-    every to in from..=end { not is_near_miss(line, from, to) }
+    every to in from..=end { not has_near_miss_at(line, from, to) }
   }
 }
 
 // Seven or more digits, with two or more marks and any commas, full stops or look-alike letters.
-spec fn is_near_miss(line: [u8], from: Int, to: Int) -> Bool {
+spec fn has_near_miss_at(line: [u8], from: Int, to: Int) -> Bool {
   0 <= from <= to <= line.size
     and (every i in from..to {
       line[i] is '0'..='9' | ':' | ';' | '.' | ',' | 'O' | 'o' | 'I' | 'l'
     })
     and line[from..to].count(byte => byte is '0'..='9') >= 7
     and line[from..to].count(byte => byte is ':' | ';') >= 2
-}
-
-// Whether the gap ends in a letter, and H:MM:SS:FF comes straight after it.
-pub spec fn ends_in_lettered_label(line: Str, gap: Span) -> Bool {
-  gap.start < gap.end and has_label_at(line, gap.end) and letter_before(line, gap.end) is not none
 }
 
 // Finds a label whose first digit is a letter at the gap's end. The rest of l0:30:10:00 is a valid
@@ -83,6 +159,11 @@ fn lettered_label(line: Str, gap: Span) -> Span? {
   if gap.start == gap.end or end > line.size { return none }
   start = try letter_before(line, gap.end)
   if has_label_shape(concat(["0", line.bytes[gap.end..end]])) { Span { start, end } } else { none }
+}
+
+// Whether the gap ends in a letter, and H:MM:SS:FF comes straight after it.
+pub spec fn ends_in_lettered_label(line: Str, gap: Span) -> Bool {
+  gap.start < gap.end and has_label_at(line, gap.end) and letter_before(line, gap.end) is not none
 }
 
 // Finds a label whose only hour digit is a letter, as in l:30:10:00. A letter that ends a word, as
@@ -130,10 +211,6 @@ fn letter_before(line: Str, at: Size) -> Size? {
   }
 }
 
-// In a shape, 0 stands for any digit, and a colon for either mark.
-const label_shapes: [Str] = ["00:00:00:00", "0:00:00:00"]
-const after_hour = ":00:00:00"
-
 // Finds a label that starts here, and has one character wrong or one too many.
 fn spoiled_label(text: Str, start: Size) -> Span? {
   // Most numbers are caption data, with no mark in reach.
@@ -166,71 +243,29 @@ fn fitting(text: [u8], shape: [u8]) -> Size {
   shape.size
 }
 
-// A time of day, such as 12:30:15, may be something that's said.
-fn is_more_than_a_time(word: [u8]) -> Bool { marks_in(word) >= 2 and digits_in(word) >= 7 }
-
-// Finds what would be taken for a mistyped timecode at the start of a line, wherever it is.
-pub fn doubtful_spans(line: Str) -> List<Span> {
-  var spans = List<Span>(), at = 0
-  for next in timecode_spans(line) + [Span { start: line.size, end: line.size }] {
-    while at < next.start {
-      if doubtful_number(line, at, next.start) is some(span) {
-        spans.push(Span { start: at + span.start, end: at + span.end })
-        at += span.end
-      } else {
-        at += 1
-      }
-    }
-
-    at = next.end
-  }
-
-  spans
-}
-
-// Looks at any number that starts here, and measures what it finds from here.
-fn doubtful_number(line: Str, at: Size, gap_end: Size) -> Span? {
-  if not line[at].is_digit() or (at > 0 and line[at - 1].is_digit()) { return none }
-
-  // This only looks a little way ahead, or a long row of numbers would be read over and over.
-  ahead = line[at..gap_end].first_bytes(2 * written_size)
-
-  // It takes more to be suspected after a letter, since caption data is often in hexadecimal.
-  if at > 0 and is_letter(line[at - 1]) { spoiled_label(ahead, 0) } else { mistyped_opening(ahead) }
-}
-
-// The start of a line is where a cue belongs, so it takes less to be suspected there.
-fn mistyped_opening(line: Str) -> Span? {
-  start = unicode.split_prefix_where(
-    line,
-    it => it is ' ' | '\t' or unicode.is_default_ignorable(it),
-  ).0.size
-  if spoiled_label(line, start) is some(span) { return span }
-
-  text = line.bytes
+// Finds a near miss that starts here, is as long as a label, and may have one byte of any kind.
+fn broken_near_miss(text: [u8], start: Size) -> Span? {
   end = min(start + written_size, text.size)
-  opening = text[start..end]
-  has_one_slip = marks_in(opening) + digits_in(opening) >= written_size - 1
-  if has_one_slip and digits_in(opening) > 0 {
-    span = digits_within(text, start, end)
-    if is_more_than_a_time(text[span.start..span.end]) { return span }
-  }
-
-  word = text[start..text.skip(start, label_like)]
-  lacks_frames = marks_in(word) >= 2 and digits_in(word) >= 5
-  if lacks_frames { return digits_within(text, start, start + word.size) }
-
-  column = word.cut(',').0
-  if is_label_without_marks(column) {
-    digits_within(text, start, start + column.size)
-  } else {
-    none
-  }
+  digits = digits_in(text[start..end])
+  if digits == 0 or digits + marks_in(text[start..end]) < written_size - 1 { return none }
+  span = digits_within(text, start, end)
+  if is_near_miss(text[span.start..span.end]) { span } else { none }
 }
 
-// That's 01301000 or 01.30.10.00, but not a number such as 68547758, which no label could be.
-fn is_label_without_marks(word: [u8]) -> Bool {
-  digits_in(word) == 8 and read_entry(word.utf8_lossy().replace(".", ":"), none) is :accepted(_)
+// Finds hours, minutes and seconds alone, in a run of label-like bytes.
+fn label_without_frames(text: [u8], word: Span) -> Span? {
+  written = text[word.start..word.end]
+  if marks_in(written) < 2 or digits_in(written) < 5 { return none }
+  digits_within(text, word.start, word.end)
+}
+
+// Finds 01301000 or 01.30.10.00 in a run of label-like bytes, up to any comma that ends its column.
+// A number such as 68547758, which no label could be, doesn't count.
+fn label_without_marks(text: [u8], word: Span) -> Span? {
+  column = text[word.start..word.end].cut(',').0
+  if digits_in(column) != 8 { return none }
+  if read_entry(column.utf8_lossy().replace(".", ":"), none) is :refused(_) { return none }
+  digits_within(text, word.start, word.start + column.size)
 }
 
 // Narrows a part of the text to run from its first digit to its last.

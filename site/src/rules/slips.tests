@@ -7,6 +7,33 @@ import ./label { Label }
 import ./ranking { Trial }
 import ./retime { Excerpt, Problem, doubts_in, retime }
 
+// This is the table at the top of slips.stet.
+table Kind             | example: Str  | only_warns: Bool {
+  near_miss            | "01:30:10.00" | false
+  lettered_label       | "l1:30:10:00" | false
+  lettered_hour        | "l:30:10:00"  | false
+  spoiled_label        | "01:30L10:00" | true
+  broken_near_miss     | "013:0-10:00" | true
+  label_without_frames | "01:30:10"    | true
+  label_without_marks  | "01301000"    | true
+}
+
+test "each kind of slip refuses its file at the start of a line, and some only warn further along" {
+  kind = each(Kind.all)
+  written = kind.example
+  expect to_drop_frame("01:00:00:00\n{written} Two")
+    == :refused([Problem { line: 2, start: 0, written, refusal: :misshapen }])
+
+  further = "01:00:00:00 {written} Two"
+  if kind.only_warns {
+    expect to_drop_frame(further) == :corrected("01:00:00;00 {written} Two", 1)
+    expect doubts_in(further) == [Excerpt { line: 1, start: 12, written }]
+  } else {
+    expect to_drop_frame(further)
+      == :refused([Problem { line: 1, start: 12, written, refusal: :misshapen }])
+  }
+}
+
 // Slips that refuse their file wherever they are.
 
 test "a mistyped timecode refuses the whole file, wherever in its line it is" {
