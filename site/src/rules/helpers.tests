@@ -105,7 +105,10 @@ pub fn slips_of(label: Str) -> List<Text> {
     if not after.is_empty() { slips.push("{before}{after[..1]}{here}{after[1..]}") }
   }
 
-  for code in 32..127 { slips.append(slips_typing("{Char(u8(code))}", label).map(it => it.text)) }
+  for code in 32..127 {
+    slips.append(slips_typing("{Char(u8(code))}", label).map(it => it.text))
+  }
+
   slips
 }
 

@@ -30,19 +30,26 @@ pub fn Label.clock(self) -> Text {
   "{@hours.zero_pad(2)}:{@minutes.zero_pad(2)}:{@seconds.zero_pad(2)}"
 }
 
-pub const written_size = 11
+// How a label is written. In a shape, 0 stands for any digit, and a colon for either mark. A full
+// stop isn't a mark, since 00:00:01.50 is more likely to be a second and a half than frame 50.
+pub const full_shape: Str = "00:00:00:00"
+pub const short_shape: Str = full_shape[1..]
+pub const shape_after_hour: Str = full_shape[2..]
 
-// Whether the text is four pairs of digits with a colon or a semicolon between them. A full stop
-// doesn't count, since 00:00:01.50 is more likely to be a second and a half than frame 50.
 pub fn has_label_shape(text: [u8]) -> Bool {
-  text.size == written_size
-    and is_pair(text, 0)
-    and is_pair(text, 3)
-    and is_pair(text, 6)
-    and is_pair(text, 9)
-    and is_mark(text[2])
-    and is_mark(text[5])
-    and is_mark(text[8])
+  text.size == full_shape.size and starts_with_shape(text, full_shape)
+}
+
+pub fn starts_with_shape(text: [u8], shape: [u8]) -> Bool { fitting(text, shape) == shape.size }
+
+// How many bytes at the start of the text follow the shape.
+pub fn fitting(text: [u8], shape: [u8]) -> Size {
+  for i, wanted in shape {
+    byte = text.get(i) else return i
+    if not (if wanted == '0' { byte.is_digit() } else { is_mark(byte) }) { return i }
+  }
+
+  shape.size
 }
 
 pub fn Label.parse(text: [u8]) -> Label? {
@@ -56,8 +63,6 @@ pub fn Label.parse(text: [u8]) -> Label? {
 }
 
 pub fn is_mark(byte: u8) -> Bool { byte is ':' | ';' }
-
-fn is_pair(text: [u8], at: Int) -> Bool { text[at].is_digit() and text[at + 1].is_digit() }
 
 fn pair(text: [u8], at: Int) -> Int { Int(text[at] - '0') * 10 + Int(text[at + 1] - '0') }
 

@@ -11,15 +11,14 @@
 //   label_without_marks    01301000       refuses the file         warns
 import unicode
 import ./entry { read_entry }
-import ./label { has_label_shape, is_mark, written_size }
+import ./label { fitting, full_shape, is_mark, shape_after_hour, short_shape, starts_with_shape }
 import ./scan { Span, has_label_at, has_part_at, marks_in, timecode_spans }
 
 // A label's own bytes, and those that are most often typed for them.
 const label_like = ascii_set("0123456789:;.,OoIl")
 
-// In a shape, 0 stands for any digit, and a colon for either mark.
-const label_shapes: [Str] = ["00:00:00:00", "0:00:00:00"]
-const after_hour = ":00:00:00"
+// How many bytes a slip is looked for in, from where it starts.
+const reach = 2 * full_shape.size
 
 // Finds the slips that refuse a file, in a gap between a line's timecodes.
 pub fn mistyped_spans(line: Str, gap: Span) -> List<Span> {
@@ -79,7 +78,7 @@ fn doubtful_number(line: Str, at: Size, gap_end: Size) -> Span? {
   if not line[at].is_digit() or (at > 0 and line[at - 1].is_digit()) { return none }
 
   // This only looks a little way ahead, or a long row of numbers would be read over and over.
-  ahead = line[at..gap_end].first_bytes(2 * written_size)
+  ahead = line[at..gap_end].first_bytes(reach)
 
   // It takes more to be suspected after a letter, since caption data is often in hexadecimal.
   if at > 0 and is_letter(line[at - 1]) {
@@ -155,10 +154,12 @@ spec fn has_near_miss_at(line: [u8], from: Int, to: Int) -> Bool {
 // Finds a label whose first digit is a letter at the gap's end. The rest of l0:30:10:00 is a valid
 // label, but not the one that was meant.
 fn lettered_label(line: Str, gap: Span) -> Span? {
-  end = gap.end + written_size - 1
-  if gap.start == gap.end or end > line.size { return none }
+  claim (result is not none) == ends_in_lettered_label(line, gap)
+
+  if gap.start >= gap.end { return none }
   start = try letter_before(line, gap.end)
-  if has_label_shape(concat(["0", line.bytes[gap.end..end]])) { Span { start, end } } else { none }
+  if not starts_with_shape(line.bytes[gap.end..], short_shape) { return none }
+  Span { start, end: gap.end + short_shape.size }
 }
 
 // Whether the gap ends in a letter, and H:MM:SS:FF comes straight after it.
@@ -177,13 +178,13 @@ fn lettered_hour(line: Str, gap: Span) -> Span? {
   }
 
   for at in gap.start..gap.end {
-    if not is_mark(line[at]) or fitting(line.bytes[at..gap.end], after_hour) < after_hour.size {
+    if not is_mark(line[at]) or not starts_with_shape(line.bytes[at..gap.end], shape_after_hour) {
       continue
     }
 
     start = letter_before(line, at) else continue
     if letter_before(line, start) is none and line.get(start - 1)?.is_digit() != true {
-      return Span { start, end: at + after_hour.size }
+      return Span { start, end: at + shape_after_hour.size }
     }
   }
 
@@ -214,9 +215,9 @@ fn letter_before(line: Str, at: Size) -> Size? {
 // Finds a label that starts here, and has one character wrong or one too many.
 fn spoiled_label(text: Str, start: Size) -> Span? {
   // Most numbers are caption data, with no mark in reach.
-  if marks_in(text.bytes[start..].first_items(2 * written_size)) < 2 { return none }
+  if marks_in(text.bytes[start..].first_items(reach)) < 2 { return none }
 
-  for shape in label_shapes {
+  for shape in [full_shape, short_shape] {
     good = fitting(text[start..], shape)
     var rest = text[start + good..]
     if good == shape.size or rest.next_char() is none { continue }
@@ -224,7 +225,7 @@ fn spoiled_label(text: Str, start: Size) -> Span? {
     // An accent is part of the character that it follows.
     rest = unicode.split_prefix_where(rest, it => unicode.mark_category(it) is not none).1
     for missing in [shape[good..], shape[good + 1..]] {
-      if fitting(rest, missing) == missing.size {
+      if starts_with_shape(rest, missing) {
         return Span { start, end: text.size - rest.size + missing.size }
       }
     }
@@ -233,21 +234,11 @@ fn spoiled_label(text: Str, start: Size) -> Span? {
   none
 }
 
-// How many bytes at the start of the text follow the shape.
-fn fitting(text: [u8], shape: [u8]) -> Size {
-  for i, wanted in shape {
-    byte = text.get(i) else return i
-    if not (if wanted == '0' { byte.is_digit() } else { is_mark(byte) }) { return i }
-  }
-
-  shape.size
-}
-
 // Finds a near miss that starts here, is as long as a label, and may have one byte of any kind.
 fn broken_near_miss(text: [u8], start: Size) -> Span? {
-  end = min(start + written_size, text.size)
+  end = min(start + full_shape.size, text.size)
   digits = digits_in(text[start..end])
-  if digits == 0 or digits + marks_in(text[start..end]) < written_size - 1 { return none }
+  if digits == 0 or digits + marks_in(text[start..end]) < full_shape.size - 1 { return none }
   span = digits_within(text, start, end)
   if is_near_miss(text[span.start..span.end]) { span } else { none }
 }
