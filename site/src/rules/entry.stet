@@ -11,10 +11,6 @@ pub type Refusal =
   | out_of_sequence
   | no_such_frame(Rate)
   | skipped(label: Label, counting: Counting, is_guessed: Bool)
-  // The cue is in this segment of the file, and has no place in the picture.
-  | cut(segment: Size)
-  // A file gives it as a caption's length, and not as a cue.
-  | duration
 
 pub type Entry = accepted(Label) | refused(Refusal)
 
@@ -123,9 +119,6 @@ pub fn Refusal.message(self) -> Text {
       hint = if is_guessed { " If this isn't drop-frame, use colons." } else { "" }
       "Drop-frame skips this label: {describe_skip(label, counting)}.{hint}"
     }
-    :cut(segment) =>
-      "This cue was cut from the picture: it would land after segment {segment + 2}'s early cue."
-    :duration => "This is a duration, which can't be corrected. Give an end time instead."
   }
 }
 

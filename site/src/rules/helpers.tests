@@ -4,6 +4,7 @@ import ./correction { Meeting }
 import ./explanation { Explanation }
 import ./label { Label }
 import ./model
+import ./problem { Excerpt, Problem, Reason }
 import ./ranking { Trial, rank, trial_of }
 import ./retime { Retimed, retime }
 
@@ -43,6 +44,10 @@ pub fn non_drop_file() -> Trial {
 }
 
 pub fn to_drop_frame(file: Str) -> Retimed { retime(file, non_drop_file()) }
+
+pub fn problem_at(line: Size, start: Size, written: Str, reason: Reason) -> Problem {
+  Problem { excerpt: Excerpt { line, start, written }, reason }
+}
 
 pub fn pin_at(frames: (u32, u32), truth: Explanation) -> Meeting {
   Meeting {

@@ -3,7 +3,8 @@ import ./entry { read_entry }
 import ./evidence { Clues, Evidence }
 import ./explanation { Explanation }
 import ./helpers {
-  Edits, at, episode, evening_news, meeting, pin_at, seen, to_drop_frame, trial_among, trial_at,
+  Edits, at, episode, evening_news, meeting, pin_at, problem_at, seen, to_drop_frame, trial_among,
+  trial_at,
 }
 import ./model
 import ./ranking { rank, trial_of }
@@ -17,8 +18,8 @@ test "only the timecodes change" {
 
 test "one bad label refuses the whole file" {
   expect to_drop_frame("01:00:01:00 ok\né 01:00:02:30\n01:00:3:00") == :refused([
-    Problem { line: 2, start: 3, written: "01:00:02:30", refusal: :no_such_frame(:fps_29_97_ndf) },
-    Problem { line: 3, start: 0, written: "01:00:3:00", refusal: :misshapen },
+    problem_at(2, 3, "01:00:02:30", :invalid(:no_such_frame(:fps_29_97_ndf))),
+    problem_at(3, 0, "01:00:3:00", :mistyped),
   ])
 }
 
@@ -96,8 +97,8 @@ test "one bad cue among any good ones refuses the file, and is pointed out" (
     else panic("it should have just one problem")
 
   lines = before.split('\n').list()
-  expect (problem.line, problem.start) == (lines.size, lines[lines.size - 1].size)
-  expect problem.written == written
+  expect (problem.excerpt.line, problem.excerpt.start) == (lines.size, lines[lines.size - 1].size)
+  expect problem.excerpt.written == written
 }
 
 // These run together into labels, near misses and other things.
@@ -124,7 +125,7 @@ test "any jumble is either corrected or has its problems pointed out" (scraps: L
       expect without_labels(text) == without_labels(file)
       expect doubts_in(file).all(doubt => points_into(file, doubt))
     }
-    :refused(problems) => expect problems.all(problem => points_into(file, problem.excerpt()))
+    :refused(problems) => expect problems.all(problem => points_into(file, problem.excerpt))
   }
 }
 
@@ -215,8 +216,8 @@ fn with_breaks() -> Trial { rank(seen(episode, :fps_29_97_df))[0] }
 test "cut cues refuse their file, which is corrected once they're deleted" {
   (one, three) = ("01:11:58:00 01:12:02:00 One", "01:40:00:00 01:40:02:12 Three")
   expect retime("{one}\n01:29:45:00 01:29:48:00 Two\n{three}", with_breaks()) == :refused([
-    Problem { line: 2, start: 0, written: "01:29:45:00", refusal: :cut(1) },
-    Problem { line: 2, start: 12, written: "01:29:48:00", refusal: :cut(1) },
+    problem_at(2, 0, "01:29:45:00", :cut(1)),
+    problem_at(2, 12, "01:29:48:00", :cut(1)),
   ])
   expect retime("{one}\n{three}", with_breaks())
     == :corrected("01:11:58;20 01:14:02;26 One\n01:41:32;14 01:41:34;29 Three", 4)
@@ -252,7 +253,8 @@ test "in any segments, a file is refused for just the cues that the model cuts, 
   trial = trial_among(pins, truth)
   if not cut.is_empty() {
     :refused(problems) = retime(after_first_pin(cues, pins), trial) else panic("it wasn't refused")
-    expect problems.map(it => at(it.written)) == cut and problems.all(it => it.refusal is :cut(_))
+    expect problems.map(it => at(it.excerpt.written)) == cut
+      and problems.all(it => it.reason is :cut(_))
   }
 
   :corrected(text, _) = retime(after_first_pin(kept, pins), trial) else panic("it was refused")
@@ -319,7 +321,7 @@ test "in any segments, an in, an out and a third timecode become what the model 
   retimed = retime(line, trial)
   match retimed {
     :corrected(text, _) => expect labels_in(text) == model.convert_line(labels, truth, pins)
-    :refused(problems) => expect problems.map(it => at(it.written))
+    :refused(problems) => expect problems.map(it => at(it.excerpt.written))
       == cues.filter(cue => model.convert_among(cue, truth, pins) is none)
     else => {}
   }
@@ -354,5 +356,6 @@ test "a duration runs through midnight, and is never cut or beyond the 12-hour p
 test "a timecode straight after dur= refuses its file, even where it could be checked" {
   before = each("", `begin="01:30:10:00" `, `begin="01:30:10:00" end="01:30:12:00" `) + `dur="`
   :refused([problem]) = retime(before + `00:00:02:00"`, film()) else panic("it has one problem")
-  expect (problem.start, problem.written) == (before.size, "00:00:02:00") and not problem.is_cut()
+  expect (problem.excerpt.start, problem.excerpt.written) == (before.size, "00:00:02:00")
+    and not problem.is_cut()
 }

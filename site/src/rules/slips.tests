@@ -1,11 +1,12 @@
 import unicode
 import ./explanation { Explanation }
 import ./helpers {
-  evening_news, meeting, non_drop_file, slips_of, slips_typing, to_drop_frame, trial_at,
+  evening_news, meeting, non_drop_file, problem_at, slips_of, slips_typing, to_drop_frame, trial_at,
 }
 import ./label { Label }
+import ./problem { Excerpt }
 import ./ranking { Trial }
-import ./retime { Excerpt, Problem, doubts_in, retime }
+import ./retime { doubts_in, retime }
 
 // This is the table at the top of slips.stet.
 table Kind             | example: Str  | only_warns: Bool {
@@ -22,15 +23,14 @@ test "each kind of slip refuses its file at the start of a line, and some only w
   kind = each(Kind.all)
   written = kind.example
   expect to_drop_frame("01:00:00:00\n{written} Two")
-    == :refused([Problem { line: 2, start: 0, written, refusal: :misshapen }])
+    == :refused([problem_at(2, 0, written, :mistyped)])
 
   further = "01:00:00:00 {written} Two"
   if kind.only_warns {
     expect to_drop_frame(further) == :corrected("01:00:00;00 {written} Two", 1)
     expect doubts_in(further) == [Excerpt { line: 1, start: 12, written }]
   } else {
-    expect to_drop_frame(further)
-      == :refused([Problem { line: 1, start: 12, written, refusal: :misshapen }])
+    expect to_drop_frame(further) == :refused([problem_at(1, 12, written, :mistyped)])
   }
 }
 
@@ -50,24 +50,23 @@ test "a mistyped timecode refuses the whole file, wherever in its line it is" {
   )
   before = each("", "é ", "01:20:00:00,", "OUT:")
   expect to_drop_frame("01:00:10:00 One\n{before}{written}{each("", ", 01:40:00:00 Two")}")
-    == :refused([Problem { line: 2, start: before.size, written, refusal: :misshapen }])
+    == :refused([problem_at(2, before.size, written, :mistyped)])
 }
 
 test "every mistyped timecode in a line is listed" {
   expect to_drop_frame("01:00:10:00\n01:30:10.00 01:30:1200") == :refused([
-    Problem { line: 2, start: 0, written: "01:30:10.00", refusal: :misshapen },
-    Problem { line: 2, start: 12, written: "01:30:1200", refusal: :misshapen },
+    problem_at(2, 0, "01:30:10.00", :mistyped),
+    problem_at(2, 12, "01:30:1200", :mistyped),
   ])
 }
 
 test "a letter that's typed for the first digit doesn't leave a shorter label" {
-  expect to_drop_frame("l0:30:10:00 One")
-    == :refused([Problem { line: 1, start: 0, written: "l0:30:10:00", refusal: :misshapen }])
+  expect to_drop_frame("l0:30:10:00 One") == :refused([problem_at(1, 0, "l0:30:10:00", :mistyped)])
 }
 
 test "a letter for the first digit is found when its label ends the file" {
   expect retime("01:30:10;00 l1:30:12;00", evening_news())
-    == :refused([Problem { line: 1, start: 12, written: "l1:30:12;00", refusal: :misshapen }])
+    == :refused([problem_at(1, 12, "l1:30:12;00", :mistyped)])
 }
 
 test "a letter for the first digit refuses the file, whatever is on either side of its label" {
@@ -75,7 +74,7 @@ test "a letter for the first digit refuses the file, whatever is on either side 
     (each("", " ", "01:20:00:00,", "OUT:"), each("", "\n", "\r\n", " ", ",01:40:00:00"))
   written = "{each("l", "O", "a", "Z")}1:30:12:00"
   expect to_drop_frame("01:00:10:00\n{before}{written}{after}")
-    == :refused([Problem { line: 2, start: before.size, written, refusal: :misshapen }])
+    == :refused([problem_at(2, before.size, written, :mistyped)])
 }
 
 test "no letter that's typed into a cue gets it read as another cue" {
@@ -94,7 +93,7 @@ test "no letter that's typed into a cue gets it read as another cue" {
 test "what's in doubt is a cue at the start of a line, and is only pointed out elsewhere" {
   written = each("01:30:10", "1:30:10", "01301000", "01.30.10.00", "10:30-11:45", "01:30:10 00")
   expect to_drop_frame("01:00:00:00\n{each(" ", "\t")}{written}{each(" ", ",")}Two")
-    == :refused([Problem { line: 2, start: 1, written, refusal: :misshapen }])
+    == :refused([problem_at(2, 1, written, :mistyped)])
   expect to_drop_frame("01:00:00:00 {written}\nAt {written}")
     == :corrected("01:00:00;00 {written}\nAt {written}", 1)
   expect doubts_in("01:00:00:00\né {written}, or so") == [Excerpt { line: 2, start: 3, written }]
@@ -104,7 +103,7 @@ test "a cue that's spoiled by any character, or has a one-digit hour, refuses it
   written =
     each("01:30Ö10;00", "01:3à:30;00", "01:30：10:00", "1:30L20;00", "1:3x:30;00", "é1:30:10;00")
   expect retime("01:10:00;00 One\n{written} Two", evening_news())
-    == :refused([Problem { line: 2, start: 0, written, refusal: :misshapen }])
+    == :refused([problem_at(2, 0, written, :mistyped)])
 }
 
 test "further along its line, such a cue is in doubt" {

@@ -4,7 +4,7 @@ import widgets/tabs
 import ../desk
 import ../rules/answers { answers_for }
 import ../rules/correction { Conversion }
-import ../rules/entry { Refusal }
+import ../rules/problem { Reason }
 import ../rules/ranking { Trial }
 import ../words/working
 import ./cue_form { Complaint, LabelField }
@@ -110,7 +110,7 @@ view OneCue(trial: Trial) {
       if placed.moved is some(moved) {
         <Working trial={trial} moved={moved}/>
       } else {
-        <p class="cut alert warning" role="alert">{Refusal.cut(placed.segment).message()}</p>
+        <p class="cut alert warning" role="alert">{Reason.cut(placed.segment).message()}</p>
       }
       if desk.fitting.size > 1 { <AllAnswers cue={desk.cue}/> }
     }

@@ -8,10 +8,9 @@ import extra/code_view { Code, CodeField, Mark }
 import widgets/toasts
 import ../rules/label { Label }
 import ../rules/packing { Packing, byte_order_mark, unpack }
+import ../rules/problem { Excerpt, Problem }
 import ../rules/ranking { Trial }
-import ../rules/retime {
-  Excerpt, Problem, cues_before_zero, doubts_in, lines_across_segments, retime,
-}
+import ../rules/retime { cues_before_zero, doubts_in, lines_across_segments, retime }
 
 // No caption file is this large, but the video that's dropped by mistake is.
 const max_megabytes = 20
@@ -89,7 +88,7 @@ pub view WholeFile(trial: Trial) {
   }
 
   live flagged = match @retimed {
-    :refused(problems) => problems.map(problem => problem.excerpt())
+    :refused(problems) => problems.map(problem => problem.excerpt)
     else => (@doubts + @before_zero + @spanning).sorted_by(it => (it.line, it.start))
   }
 
@@ -197,7 +196,7 @@ view Problems(problems: [Problem]) {
 
 view Complaints(problems: [Problem]) {
   for i, problem in problems[..min(problems.size, max_problems_listed)] key i {
-    <p class="complaint">"Line {problem.line}, {problem.written}. {problem.message()}"</p>
+    <p class="complaint">"{cited(problem.excerpt)}. {problem.reason.message()}"</p>
   }
 }
 
@@ -207,10 +206,12 @@ view Warning(excerpts: [Excerpt], kind: Literal, children: view()) {
   <div role="alert">
     <p class="alert warning">children()</p>
     for i, excerpt in excerpts[..min(excerpts.size, max_problems_listed)] key i {
-      <p class={kind}>"Line {excerpt.line}, {excerpt.written}"</p>
+      <p class={kind}>{cited(excerpt)}</p>
     }
   </div>
 }
+
+fn cited(excerpt: Excerpt) -> Text { "Line {excerpt.line}, {excerpt.written}" }
 
 view OutOfReach(before: Label, after: Label, trial: Trial) {
   live counting = trial.explanation.file.counting

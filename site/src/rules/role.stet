@@ -1,0 +1,61 @@
+// Says what each of a line's timecodes stands for: a cue, a duration, or nothing that can be used.
+import ./problem { Reason }
+import ./ranking { Trial }
+import ./scan { Span, timecode_spans }
+import ./timeline { Placement }
+
+pub type Role =
+  | cue(Placement)
+  // It's the third of three timecodes, and gives the frames from the first to the second.
+  | duration(start: Placement, end: Placement)
+  | unusable(Reason)
+
+// `spans` are all of the line's timecodes.
+pub fn role_of(i: Size, spans: [Span], line: Str, trial: Trial) -> Role {
+  require i < spans.size
+
+  span = spans[i]
+  if line.bytes[..span.start].ends_with(`dur="`) { return :unusable(:lone_duration) }
+  if i == 2 and in_and_out(spans, line, trial) is some((start, end)) {
+    return :duration(start, end)
+  }
+
+  match trial.read_cue(line[span.start..span.end]) {
+    :accepted(cue) => :cue(trial.timeline.place(cue) else panic("the file's rate has the label"))
+    :refused(refusal) => :unusable(Reason.of(refusal))
+  }
+}
+
+// Returns the line's first two timecodes, if it has just one more, and that's their duration.
+fn in_and_out(spans: [Span], line: Str, trial: Trial) -> (Placement, Placement)? {
+  claim (result is not none) == is_in_out_and_duration(spans, line, trial)
+
+  [a, b, c] = spans else return none
+  start = try trial.place(line[a.start..a.end])
+  end = try trial.place(line[b.start..b.end])
+  length = try trial.place(line[c.start..c.end])
+  apart = trial.explanation.file.counting.wrap(end.file_frame - start.file_frame)
+  if length.file_frame == apart { (start, end) } else { none }
+}
+
+// Whether there are just three timecodes, and playing the third's frames from the first reaches the
+// second, on that day or the next.
+pub spec fn is_in_out_and_duration(spans: [Span], line: Str, trial: Trial) -> Bool {
+  [a, b, c] = spans else return false
+  start = trial.place(line[a.start..a.end])?.file_frame else return false
+  end = trial.place(line[b.start..b.end])?.file_frame else return false
+  length = trial.place(line[c.start..c.end])?.file_frame else return false
+  start + length == end or start + length == end + trial.explanation.file.counting.frames_per_day()
+}
+
+pub data PlacedCue { span: Span, placed: Placement }
+
+pub fn cues_in(line: Str, trial: Trial) -> List<PlacedCue> {
+  spans = timecode_spans(line)
+  var cues = List<PlacedCue>()
+  for i, span in spans {
+    if role_of(i, spans, line, trial) is :cue(placed) { cues.push(PlacedCue { span, placed }) }
+  }
+
+  cues
+}
