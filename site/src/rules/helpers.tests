@@ -1,12 +1,14 @@
 import ./evidence { Clues, Evidence, Segment, punctuation_in }
 import ./rate { Rate }
 import ./correction { Meeting }
+import ./entry { read_entry }
 import ./explanation { Explanation }
 import ./label { Label }
 import ./model
 import ./problem { Excerpt, Problem, Reason }
 import ./ranking { Trial, rank, trial_of }
 import ./retime { Retimed, retime }
+import ./scan { timecode_spans }
 
 pub fn at(text: Str) -> Label { Label.parse(text) else panic("not a label") }
 
@@ -87,6 +89,39 @@ pub fn trial_among(pins: [Meeting], truth: Explanation) -> Trial {
 }
 
 pub fn trial_at(pin: Meeting, truth: Explanation) -> Trial { trial_among([pin], truth) }
+
+// Returns a label within so many frames of one of the early cues.
+pub fn cue_among(pins: [Meeting], which: u8, step: i16, truth: Explanation) -> Label {
+  start =
+    model.frame_of(pins[Int(which) % pins.size].file, truth.file) else panic("a pin isn't valid")
+  model.label_of(start + step, truth.file)
+}
+
+// What may come after a cue in a generated file.
+pub table Filler | text: Str {
+  space          | " "
+  comma          | ","
+  arrow          | " --> "
+  new_line       | "\n"
+  scc            | "\t9420 94ae\r\n\r\n"
+  song           | ": ♪ é at 12:30:15 ♪\n"
+}
+
+pub data Cue { frame: u32, has_semicolon: Bool, is_short: Bool, filler: Filler }
+
+pub fn Cue.written(self, truth: Explanation) -> Text {
+  full = model.label_of(@frame, truth.file).write(@has_semicolon)
+  "{if @is_short { full.strip_prefix("0") else full } else { full }}{@filler.text}"
+}
+
+pub fn labels_in(line: Str) -> List<Label> {
+  timecode_spans(line).filter_map(span => read_entry(line[span.start..span.end], :fps_60).label())
+}
+
+pub fn points_into(file: Str, excerpt: Excerpt) -> Bool {
+  line = file.split('\n').list()[excerpt.line - 1]
+  not excerpt.written.is_empty() and line[excerpt.start..].starts_with(excerpt.written)
+}
 
 // A label with something typed in place of the character at `at`, or else in front of it.
 pub data Slip { text: Text, at: Size, is_extra: Bool }

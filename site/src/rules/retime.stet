@@ -4,7 +4,7 @@ import ./problem { Excerpt, Problem, Reason }
 import ./ranking { Trial }
 import ./role { cues_in, is_in_out_and_duration, role_of }
 import ./scan { Span, has_label_at, timecode_spans }
-import ./slips { doubtful_spans, ends_in_lettered_label, has_no_near_miss, mistyped_spans }
+import ./slips { ends_in_lettered_label, has_no_near_miss, mistyped_spans }
 
 // A file that was only partly corrected could go to air unnoticed, so it's all or nothing.
 pub type Retimed =
@@ -114,37 +114,6 @@ fn first_jump(file: Str, trial: Trial) -> (Label, Label)? {
   }
 
   none
-}
-
-// Finds what's left as it is, since it may be dialogue, though it may also be a mistyped cue.
-pub fn doubts_in(file: Str) -> List<Excerpt> { excerpts(file, line => doubtful_spans(line)) }
-
-pub fn cues_before_zero(file: Str, trial: Trial) -> List<Excerpt> {
-  excerpts(file, line => {
-    cues_in(line, trial)
-      .filter(cue => trial.timeline.lands_before_zero(cue.placed))
-      .map(it => it.span)
-  })
-}
-
-// Finds each line that would hold a caption through a break, and points out the first two of its
-// timecodes that are in different segments.
-pub fn lines_across_segments(file: Str, trial: Trial) -> List<Excerpt> {
-  if not trial.timeline.has_several() { return [] }
-  excerpts(file, line => {
-    cues = cues_in(line, trial)
-    at = cues.find_where(cue => cue.placed.segment != cues[0].placed.segment) else return []
-    [Span { start: cues[at - 1].span.start, end: cues[at].span.end }]
-  })
-}
-
-fn excerpts(file: Str, spans_in: fn(Str) -> List<Span>) -> List<Excerpt> {
-  var found = List<Excerpt>()
-  for i, line in file.split('\n').list() {
-    for span in spans_in(line) { found.push(Excerpt(i + 1, line, span)) }
-  }
-
-  found
 }
 
 // Whether each of the line's timecodes gets an answer, and there's no mistyped one round them.

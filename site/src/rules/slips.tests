@@ -6,7 +6,8 @@ import ./helpers {
 import ./label { Label }
 import ./problem { Excerpt }
 import ./ranking { Trial }
-import ./retime { doubts_in, retime }
+import ./retime { retime }
+import ./warnings { doubts_in }
 
 // This is the table at the top of slips.stet.
 table Kind             | example: Str  | only_warns: Bool {

@@ -10,11 +10,12 @@ import ../rules/label { Label }
 import ../rules/packing { Packing, byte_order_mark, unpack }
 import ../rules/problem { Excerpt, Problem }
 import ../rules/ranking { Trial }
-import ../rules/retime { cues_before_zero, doubts_in, lines_across_segments, retime }
+import ../rules/retime { retime }
+import ../rules/warnings { cues_before_zero, doubts_in, lines_across_segments }
 
 // No caption file is this large, but the video that's dropped by mistake is.
 const max_megabytes = 20
-const max_problems_listed = 5
+const max_listed = 5
 
 // `on_disk` is the text as it was last opened or downloaded. Each file that's opened has its own
 // `id`, and so its own field, since a field would keep its undo steps from one file to the next.
@@ -74,22 +75,22 @@ fn open_first(files: [File]) {
 pub view WholeFile(trial: Trial) {
   live retimed = retime(@captions.text, trial)
   live is_corrected = @retimed is :corrected(_, _)
-  live doubts: List<Excerpt> = if @is_corrected { doubts_in(@captions.text) } else { [] }
-  live before_zero: List<Excerpt> = if @is_corrected {
-    cues_before_zero(@captions.text, trial)
-  } else {
-    []
-  }
 
-  live spanning: List<Excerpt> = if @is_corrected {
-    lines_across_segments(@captions.text, trial)
+  // This has its own live value so that it isn't worked out again when another row is chosen.
+  live doubts = doubts_in(@captions.text)
+  live warnings: List<Warning> = if @is_corrected {
+    [
+      Warning { concern: :doubt, excerpts: @doubts },
+      Warning { concern: :before_zero, excerpts: cues_before_zero(@captions.text, trial) },
+      Warning { concern: :spanning, excerpts: lines_across_segments(@captions.text, trial) },
+    ]
   } else {
     []
   }
 
   live flagged = match @retimed {
     :refused(problems) => problems.map(problem => problem.excerpt)
-    else => (@doubts + @before_zero + @spanning).sorted_by(it => (it.line, it.start))
+    else => @warnings.flat_map(it => it.excerpts).sorted_by(it => (it.line, it.start))
   }
 
   <DropZone class="whole-file stack" on.files={open_first(value)}>
@@ -114,15 +115,9 @@ pub view WholeFile(trial: Trial) {
     </div>
     match @retimed {
       :corrected(text, count) => {
-        <Warning excerpts={@doubts} kind="doubt">
-          "Check {@doubts.size.with_noun("time", "times")} that went uncorrected. If one is a cue and not dialogue, write it as HH:MM:SS:FF."
-        </Warning>
-        <Warning excerpts={@before_zero} kind="before-zero">
-          "Check {@before_zero.size.with_noun("cue that lands", "cues that land")} before the picture's zero, on the day before. If the picture starts at 00:00:00, that puts the file out of order."
-        </Warning>
-        <Warning excerpts={@spanning} kind="spanning">
-          "Check {@spanning.size.with_noun("line that spans", "lines that span")} segments. A caption that starts in one and ends in another is held through the break."
-        </Warning>
+        for warning in @warnings {
+          if not warning.excerpts.is_empty() { <WarningList warning={warning}/> }
+        }
         <Corrected text={text} count={count} trial={trial}/>
       }
       :refused(problems) => <Problems problems={problems}/>
@@ -195,18 +190,33 @@ view Problems(problems: [Problem]) {
 }
 
 view Complaints(problems: [Problem]) {
-  for i, problem in problems[..min(problems.size, max_problems_listed)] key i {
+  for i, problem in problems.first_items(max_listed) key i {
     <p class="complaint">"{cited(problem.excerpt)}. {problem.reason.message()}"</p>
   }
 }
 
-view Warning(excerpts: [Excerpt], kind: Literal, children: view()) {
-  if excerpts.is_empty() { return }
+table Concern | class: Literal {
+  doubt       | "doubt"
+  before_zero | "before-zero"
+  spanning    | "spanning"
+}
 
+data Warning { key concern: Concern, excerpts: List<Excerpt> }
+
+fn Warning.advice(self) -> Text {
+  count = @excerpts.size
+  match @concern {
+    :doubt => "Check {count.with_noun("time", "times")} that went uncorrected. If one is a cue and not dialogue, write it as HH:MM:SS:FF."
+    :before_zero => "Check {count.with_noun("cue that lands", "cues that land")} before the picture's zero, on the day before. If the picture starts at 00:00:00, that puts the file out of order."
+    :spanning => "Check {count.with_noun("line that spans", "lines that span")} segments. A caption that starts in one and ends in another is held through the break."
+  }
+}
+
+view WarningList(warning: Warning) {
   <div role="alert">
-    <p class="alert warning">children()</p>
-    for i, excerpt in excerpts[..min(excerpts.size, max_problems_listed)] key i {
-      <p class={kind}>{cited(excerpt)}</p>
+    <p class="alert warning">{warning.advice()}</p>
+    for i, excerpt in warning.excerpts.first_items(max_listed) key i {
+      <p class={warning.concern.class}>{cited(excerpt)}</p>
     }
   </div>
 }
