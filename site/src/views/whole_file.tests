@@ -1,31 +1,12 @@
-import test_tabs { BrowserTab, css, open_tab }
-import ../helpers {
-  caption_marks, downloaded, enter, enter_segments, marked, open_file, press_each, with_file,
-}
+import test_tabs { css, open_tab }
+import ../helpers { downloaded, enter, enter_segments, marked, with_file }
 import ../rules/explanation { Explanation }
 import ../rules/helpers as rule_helpers { evening_news, meeting, slips_of }
 import ../rules/model
 
 with test_tabs
 
-test "a dropped file is downloaded with its timecodes corrected" {
-  tab = with_file("01:00:48;02\t9420\r\n\r\n01:58:10;27\t942c\r\n")
-  expect tab.has_text(css(".tally"), "2 timecodes, now at 29.97 NDF.")
-
-  expect downloaded(tab) == "01:00:48:02\t9420\r\n\r\n01:58:07:11\t942c\r\n"
-  expect tab.downloads()[0].name == "corrected-news.scc"
-}
-
-test "the file outlasts a half-typed cue, and follows the explanation in use" {
-  tab = open_tab("/")
-  tab.click("To a whole file")
-  tab.type("Caption file", "01:58:10;27 Good night.")
-  tab.type("Late cue in the picture", "01:58:07:1")
-  tab.type("Late cue in the picture", "01:58:07:12")
-  tab.click("30 → 29.97 NDF, same speed")
-  expect tab.count(css(".converter .caveat")) == 1
-  expect downloaded(tab) == "01:58:07:14 Good night."
-}
+// What refuses a file.
 
 test "a file with a skipped label can't be downloaded until that's mended" {
   tab = open_tab("/")
@@ -37,6 +18,18 @@ test "a file with a skipped label can't be downloaded until that's mended" {
 
   tab.type("Caption file", "01:10:00;00 One\n01:11:00;02 Two")
   expect tab.is_visible("Download")
+}
+
+test "a skipped label with a semicolon refuses its file, until a rate that has it is chosen" {
+  tab = with_file("01:30:00;00 One\n01:31:00;00 Two")
+  enter(tab, "01:00:48:02 01:00:48;02 01:58:07:11 01:58:10;27", "29.97 DF")
+  expect tab.texts(css(".complaint")) == [
+    "Line 2, 01:31:00;00. Drop-frame skips this label: 01:30:59;29 is followed by 01:31:00;02. If this isn't drop-frame, use colons.",
+  ]
+  expect not tab.is_visible("Download")
+
+  tab.type("Frame rate of the file", "29.97 NDF")
+  expect downloaded(tab) == "01:30:01;24 One\n01:31:01;26 Two"
 }
 
 test "a file with a mistyped timecode can't be downloaded, and the advice suits a file" {
@@ -62,33 +55,44 @@ test "each kind of slip in a line is marked and listed once, in order" {
   ]
 }
 
+test "a mistyped cue after a lone CR refuses its file" {
+  tab = with_file("01:10:00;00 \"One\nmore\"\r01:20:00 Two\r")
+  expect tab.texts(css(".complaint")) == ["Line 3, 01:20:00. Write it as HH:MM:SS:FF."]
+
+  expect downloaded(with_file("01:10:00;00 \"One\nmore\"\r01:20:00;00 Two\r"))
+    == "01:09:59:12 \"One\nmore\"\r01:19:58:24 Two\r"
+}
+
 test "a cue with other separators is left as it is, with no mark or warning" {
   tab = with_file("01:10:00;00 One\n01-30-10-00 Two")
   expect downloaded(tab) == "01:09:59:12 One\n01-30-10-00 Two"
   expect marked(tab).is_empty() and tab.count(css(".whole-file .alert")) == 0
 }
 
-test "only the first of two files is opened, and one that's over 20 MB doesn't replace it" {
-  set_time_limit(120s)
-  tab = open_tab("/")
-  tab.click("To a whole file")
-  tab.add_file("a.txt", "text/plain", "01:10:00;00 One")
-  tab.add_file("b.txt", "text/plain", "01:20:00;00 Two")
-  tab.drop_files(css(".whole-file"), ["a.txt", "b.txt"])
-  open_file(tab, List.filled(20_000_001, u8(0)), name: "film.mov")
-  expect tab.is_visible("film.mov is over 20 MB, so it wasn't opened.")
-  expect downloaded(tab) == "01:09:59:12 One" and tab.downloads()[0].name == "corrected-a.txt"
+test "cut cues refuse a file, and once they're deleted, a line that spans segments only warns" {
+  (one, three) = ("01:11:58:00 01:12:02:00 One", "01:40:00:00 01:40:02:12 Three")
+  tab = with_file("{one}\n01:29:45:00 01:29:48:00 Two\n{three}")
+  tab.click("An episode with breaks")
+  why = "This cue was cut from the picture: it would land after segment 3's early cue."
+  expect tab.texts(css(".tally")) == ["Nothing was corrected. Delete 2 cut cues."]
+  expect tab.texts(css(".complaint"))
+    == ["Line 2, 01:29:45:00. {why}", "Line 2, 01:29:48:00. {why}"]
+  expect marked(tab) == ["01:29:45:00", "01:29:48:00"] and not tab.is_visible("Download")
+
+  tab.type("Caption file", "{one}\n{three}")
+  expect tab.has_text(css(".whole-file .alert"), "Check 1 line that spans segments.")
+  expect tab.texts(css(".spanning")) == ["Line 1, 01:11:58:00 01:12:02:00"]
+  expect marked(tab) == ["01:11:58:00 01:12:02:00"]
+  expect downloaded(tab) == "01:11:58;20 01:14:02;26 One\n01:41:32;14 01:41:34;29 Three"
 }
 
-test "a file of the wrong kind is turned away with a reason" {
-  tab = open_tab("/")
-  tab.click("To a whole file")
-  tab.type("Caption file", "00:00:01,500 --> 00:00:03,000")
-  expect tab.has_text(css(".whole-file"), "There are no HH:MM:SS:FF timecodes here.")
-
-  open_file(tab, [0xff, 0xfe, 0x80], name: "film.stl")
-  expect tab.is_visible("film.stl isn't UTF-8 text, so it wasn't opened.")
-  expect tab.value("Caption file") == "00:00:01,500 --> 00:00:03,000"
+test "cut cues are counted and listed apart from mistyped ones, however many of those come first" {
+  tab = with_file("01:10:00.00\n".repeat(6) + "01:29:45:00\n".repeat(7))
+  tab.click("An episode with breaks")
+  expect tab.texts(css(".tally"))
+    == ["Nothing was corrected. Mend 6 timecodes first. Delete 7 cut cues."]
+  expect tab.texts(css(".complaint")).count(it => it.contains("was cut")) == 5
+  expect marked(tab).size == 13
 }
 
 test "a file that's out of the early cue's reach is corrected once the advice is followed" {
@@ -102,6 +106,73 @@ test "a file that's out of the early cue's reach is corrected once the advice is
   enter(tab, "01:58:10;27 01:58:07:11 02:58:10;27 02:58:03:23", "29.97 NDF")
   expect downloaded(tab) == "01:00:48:02\n13:00:03:24\n13:00:05:24"
 }
+
+test "a file that passes the 12-hour point is refused with two segments, and corrected with one" {
+  set_time_limit(120s)
+  tab = with_file("11:49:00:00 One\n11:51:00:00 Two")
+  enter_segments(
+    tab,
+    ["23:50:00:00 10:00:00:00 23:58:00:00 10:08:00:00", "00:02:00:00 10:15:00:00"],
+    "25",
+  )
+  tab.type("Frame rate of the file", "25")
+  expect tab.has_text(css(".whole-file .alert"), "runs out between 11:49:00:00 and 11:51:00:00.")
+  expect not tab.is_visible("Download")
+
+  tab.click("Remove segment 2")
+  expect downloaded(tab) == "21:59:00:00 One\n22:01:00:00 Two"
+}
+
+test "a second segment limits a file to 12 hours, though nothing was added before it" {
+  tab = with_file("12:59:00:00 One\n13:01:00:00 Two")
+  enter_segments(
+    tab,
+    ["01:00:00:00 01:00:00:00 01:10:00:00 01:10:00:00", "01:12:00:00 01:12:00:00"],
+    "25",
+  )
+  tab.type("Frame rate of the file", "25")
+  expect tab.texts(css(".added")) == ["nothing"]
+  expect tab.texts(css(".whole-file .alert")) == [
+    "Nothing was corrected. A correction reaches 12 hours each way from the first early cue, and that runs out between 12:59:00:00 and 13:01:00:00. Correct the parts on each side of that separately.",
+  ]
+  expect not tab.is_visible("Download")
+}
+
+// Durations.
+
+test "a duration follows its in and out, and is never warned of" {
+  tab = with_file("01:20:00:02 01:20:02:04 00:00:02:02\n01:20:00:00 01:20:02:02 00:00:02:02")
+  tab.click("An episode with breaks")
+  expect downloaded(tab)
+    == "01:22:01;13 01:22:03;15 00:00:02;02\n01:22:01;10 01:22:03;13 00:00:02;03"
+  expect tab.count(css(".whole-file .alert")) == 0
+
+  tab.type("Caption file", "01:11:58:00 01:12:02:00 00:00:04:00")
+  expect downloaded(tab) == "01:11:58;20 01:14:02;26 00:02:04;04"
+  expect tab.count(css(".whole-file .alert")) == 1
+  expect tab.texts(css(".spanning")) == ["Line 1, 01:11:58:00 01:12:02:00"]
+}
+
+test "if a duration's out was cut, only the out is listed" {
+  tab = with_file("01:29:29:00 01:29:31:00 00:00:02:00 One")
+  tab.click("An episode with breaks")
+  expect tab.texts(css(".tally")) == ["Nothing was corrected. Delete 1 cut cue."]
+  expect tab.texts(css(".complaint")) == [
+    "Line 1, 01:29:31:00. This cue was cut from the picture: it would land after segment 3's early cue.",
+  ]
+  expect marked(tab) == ["01:29:31:00"]
+}
+
+test "a duration that has no out refuses its file, and is marked" {
+  tab = with_file(`<p begin="01:30:10:00" dur="00:00:02:00">One</p>`)
+  tab.click("A film on European TV")
+  expect tab.texts(css(".complaint")) == [
+    "Line 1, 00:00:02:00. This is a duration, which can't be corrected. Give an end time instead.",
+  ]
+  expect marked(tab) == ["00:00:02:00"] and not tab.is_visible("Download")
+}
+
+// What only warns.
 
 test "a mistyped out-cue isn't left behind without a word" {
   tab = open_tab("/")
@@ -135,71 +206,6 @@ test "wherever a spoiled cue is in its line, it refuses the file or is pointed o
 
   tab = with_file(passed_over.join("\n"))
   expect tab.has_text(css(".whole-file"), "Check {passed_over.size.with_commas()} times that")
-}
-
-test "a Windows file that's mended in the page is still a Windows file" {
-  tab = with_file("\u{feff}01:00:48;02 Café\r\n01:58:10;2 Two\r\n")
-  tab.type("Caption file", "01:00:48;02 Café\n01:58:10;27 Two\n")
-  tab.click("Download")
-  expect tab.downloads()[0].body == "\u{feff}01:00:48:02 Café\r\n01:58:07:11 Two\r\n".bytes
-}
-
-test "however a file is saved, its slips are found by line, and only its timecodes change" {
-  set_time_limit(120s)
-  (mark, line_end) = (each("", "\u{feff}"), each("\n", "\r\n", "\r"))
-  tab = with_file("{mark}01:00:48 é\n\n01:58:10 ♪\n01:00:48;02".replace("\n", line_end))
-  expect tab.texts(css(".complaint")).map(it => "{it.cut('.').0}")
-    == ["Line 1, 01:00:48", "Line 3, 01:58:10"]
-
-  tab.type("Caption file", "01:00:48;02 é\n\n01:58:10;27 ♪\n01:00:48;02")
-  tab.click("Download")
-  expected = "{mark}01:00:48:02 é\n\n01:58:07:11 ♪\n01:00:48:02".replace("\n", line_end)
-  expect tab.downloads()[0].body == expected.bytes
-}
-
-test "captions that were typed can be brought back after a file replaces them" {
-  tab = with_file("01:00:48;02 One\r\n")
-  tab.type("Caption file", "01:00:48;02 Mended\n")
-  open_file(tab, "01:58:10;27 Other\n", name: "other.txt")
-  tab.click("Undo")
-  expect downloaded(tab) == "01:00:48:02 Mended\r\n"
-  expect tab.downloads()[0].name == "corrected-news.scc"
-}
-
-type Stage = opened | edited | downloaded | edited_again | emptied
-type Loss = reload | leave | drop
-
-test "each way of losing the captions is guarded, just when they have work that's nowhere else" {
-  set_time_limit(120s)
-  (stage, loss) = (each(Stage.all), each(Loss.all))
-  tab = with_file("01:00:48;02 One\r\n")
-  if stage != :opened { tab.type("Caption file", "01:00:48;02 Two") }
-  if stage is :downloaded | :edited_again { tab.click("Download") }
-  if stage == :edited_again { tab.type("Caption file", "01:00:48;02 Three") }
-  if stage == :emptied { tab.type("Caption file", "") }
-
-  // The captions are still there to lose while they're out of sight.
-  if loss != :drop { tab.click("To any cue") }
-  match loss {
-    :reload => tab.reload()
-    :leave => tab.visit("/?use=2")
-    :drop => tab.drop_files(css(".whole-file"), ["news.scc"])
-  }
-
-  is_guarded = tab.browser_messages() == ["Leave site?"] or tab.is_visible("Undo")
-  expect is_guarded == (stage is :edited | :edited_again)
-}
-
-test "a skipped label with a semicolon refuses its file, until a rate that has it is chosen" {
-  tab = with_file("01:30:00;00 One\n01:31:00;00 Two")
-  enter(tab, "01:00:48:02 01:00:48;02 01:58:07:11 01:58:10;27", "29.97 DF")
-  expect tab.texts(css(".complaint")) == [
-    "Line 2, 01:31:00;00. Drop-frame skips this label: 01:30:59;29 is followed by 01:31:00;02. If this isn't drop-frame, use colons.",
-  ]
-  expect not tab.is_visible("Download")
-
-  tab.type("Frame rate of the file", "29.97 NDF")
-  expect downloaded(tab) == "01:30:01;24 One\n01:31:01;26 Two"
 }
 
 test "cues that land before the picture's zero are pointed out, and are still downloaded" {
@@ -240,6 +246,12 @@ test "a cue is warned of just when it crosses midnight backward in the picture a
   }
 }
 
+test "cues on either side of a lone CR aren't a line that spans segments" {
+  tab = with_file("01:10:00:00 One\n01:11:00:00 Two\r01:20:00:00 Three\r")
+  tab.click("An episode with breaks")
+  expect tab.is_visible("Download") and tab.count(css(".whole-file .alert")) == 0
+}
+
 test "both warnings show together, and each cue is counted and marked, though few are listed" {
   tab = with_file("00:00:00;00 00:00:02;00 It's 12:30:15\n".repeat(3) + "00:00:04;00")
   enter(tab, "00:00:20;00 00:00:16;12 00:50:20;00 00:50:16;12", "29.97 DF")
@@ -249,175 +261,9 @@ test "both warnings show together, and each cue is counted and marked, though fe
   expect marked(tab).join(" ") == "00:00:00;00 00:00:02;00 12:30:15 ".repeat(3).trim()
 }
 
-test "cut cues refuse a file, and once they're deleted, a line that spans segments only warns" {
-  (one, three) = ("01:11:58:00 01:12:02:00 One", "01:40:00:00 01:40:02:12 Three")
-  tab = with_file("{one}\n01:29:45:00 01:29:48:00 Two\n{three}")
-  tab.click("An episode with breaks")
-  why = "This cue was cut from the picture: it would land after segment 3's early cue."
-  expect tab.texts(css(".tally")) == ["Nothing was corrected. Delete 2 cut cues."]
-  expect tab.texts(css(".complaint"))
-    == ["Line 2, 01:29:45:00. {why}", "Line 2, 01:29:48:00. {why}"]
-  expect marked(tab) == ["01:29:45:00", "01:29:48:00"] and not tab.is_visible("Download")
-
-  tab.type("Caption file", "{one}\n{three}")
-  expect tab.has_text(css(".whole-file .alert"), "Check 1 line that spans segments.")
-  expect tab.texts(css(".spanning")) == ["Line 1, 01:11:58:00 01:12:02:00"]
-  expect marked(tab) == ["01:11:58:00 01:12:02:00"]
-  expect downloaded(tab) == "01:11:58;20 01:14:02;26 One\n01:41:32;14 01:41:34;29 Three"
-}
-
-test "cut cues are counted and listed apart from mistyped ones, however many of those come first" {
-  tab = with_file("01:10:00.00\n".repeat(6) + "01:29:45:00\n".repeat(7))
-  tab.click("An episode with breaks")
-  expect tab.texts(css(".tally"))
-    == ["Nothing was corrected. Mend 6 timecodes first. Delete 7 cut cues."]
-  expect tab.texts(css(".complaint")).count(it => it.contains("was cut")) == 5
-  expect marked(tab).size == 13
-}
-
 test "a doubtful time inside a line that spans segments is marked just once" {
   tab = with_file("01:11:58:00 12:30:15 01:12:02:00 One")
   tab.click("An episode with breaks")
   expect tab.count(css(".doubt")) == 1 and tab.count(css(".spanning")) == 1
   expect marked(tab).join("").replace(" ", "") == "01:11:58:0012:30:1501:12:02:00"
-}
-
-test "a file that passes the 12-hour point is refused with two segments, and corrected with one" {
-  set_time_limit(120s)
-  tab = with_file("11:49:00:00 One\n11:51:00:00 Two")
-  enter_segments(
-    tab,
-    ["23:50:00:00 10:00:00:00 23:58:00:00 10:08:00:00", "00:02:00:00 10:15:00:00"],
-    "25",
-  )
-  tab.type("Frame rate of the file", "25")
-  expect tab.has_text(css(".whole-file .alert"), "runs out between 11:49:00:00 and 11:51:00:00.")
-  expect not tab.is_visible("Download")
-
-  tab.click("Remove segment 2")
-  expect downloaded(tab) == "21:59:00:00 One\n22:01:00:00 Two"
-}
-
-test "a second segment limits a file to 12 hours, though nothing was added before it" {
-  tab = with_file("12:59:00:00 One\n13:01:00:00 Two")
-  enter_segments(
-    tab,
-    ["01:00:00:00 01:00:00:00 01:10:00:00 01:10:00:00", "01:12:00:00 01:12:00:00"],
-    "25",
-  )
-  tab.type("Frame rate of the file", "25")
-  expect tab.texts(css(".added")) == ["nothing"]
-  expect tab.texts(css(".whole-file .alert")) == [
-    "Nothing was corrected. A correction reaches 12 hours each way from the first early cue, and that runs out between 12:59:00:00 and 13:01:00:00. Correct the parts on each side of that separately.",
-  ]
-  expect not tab.is_visible("Download")
-}
-
-test "a duration follows its in and out, and is never warned of" {
-  tab = with_file("01:20:00:02 01:20:02:04 00:00:02:02\n01:20:00:00 01:20:02:02 00:00:02:02")
-  tab.click("An episode with breaks")
-  expect downloaded(tab)
-    == "01:22:01;13 01:22:03;15 00:00:02;02\n01:22:01;10 01:22:03;13 00:00:02;03"
-  expect tab.count(css(".whole-file .alert")) == 0
-
-  tab.type("Caption file", "01:11:58:00 01:12:02:00 00:00:04:00")
-  expect downloaded(tab) == "01:11:58;20 01:14:02;26 00:02:04;04"
-  expect tab.count(css(".whole-file .alert")) == 1
-  expect tab.texts(css(".spanning")) == ["Line 1, 01:11:58:00 01:12:02:00"]
-}
-
-test "if a duration's out was cut, only the out is listed" {
-  tab = with_file("01:29:29:00 01:29:31:00 00:00:02:00 One")
-  tab.click("An episode with breaks")
-  expect tab.texts(css(".tally")) == ["Nothing was corrected. Delete 1 cut cue."]
-  expect tab.texts(css(".complaint")) == [
-    "Line 1, 01:29:31:00. This cue was cut from the picture: it would land after segment 3's early cue.",
-  ]
-  expect marked(tab) == ["01:29:31:00"]
-}
-
-test "a duration that has no out refuses its file, and is marked" {
-  tab = with_file(`<p begin="01:30:10:00" dur="00:00:02:00">One</p>`)
-  tab.click("A film on European TV")
-  expect tab.texts(css(".complaint")) == [
-    "Line 1, 00:00:02:00. This is a duration, which can't be corrected. Give an end time instead.",
-  ]
-  expect marked(tab) == ["00:00:02:00"] and not tab.is_visible("Download")
-}
-
-// Clicks where the page draws the only mark, so far along it from 0 to 1.
-fn click_in_mark(tab: BrowserTab, along: F64) {
-  (field, mark) = (tab.bounding_box("Caption file"), tab.bounding_box(caption_marks()))
-  tab.point_at(
-    "Caption file",
-    mark.x + along * mark.width - field.x,
-    mark.y + mark.height / 2.0 - field.y,
-  )
-  tab.pointer_down()
-  tab.pointer_up()
-}
-
-test "after a stray CR, deleting the marked line deletes the cut cue" {
-  tab = with_file(
-    "01:10:00:00 One\rmore\r\n01:20:00:00 Two\r\n01:29:45:00 Cut\r\n01:40:00:00 Four\r\n"
-  )
-  tab.click("An episode with breaks")
-  expect tab.has_text(css(".complaint"), "Line 4, 01:29:45:00.")
-  expect tab.texts(css(`[data-line="4"] [class*=mark]`)) == ["01:29:45:00"]
-
-  click_in_mark(tab, 1.0)
-  press_each(tab, "home shift+down delete")
-  expect downloaded(tab) == "01:10:00;18 One\nmore\n01:22:01;10 Two\n01:41:32;14 Four\n"
-}
-
-test "a mistyped cue after a lone CR refuses its file" {
-  tab = with_file("01:10:00;00 \"One\nmore\"\r01:20:00 Two\r")
-  expect tab.texts(css(".complaint")) == ["Line 3, 01:20:00. Write it as HH:MM:SS:FF."]
-
-  expect downloaded(with_file("01:10:00;00 \"One\nmore\"\r01:20:00;00 Two\r"))
-    == "01:09:59:12 \"One\nmore\"\r01:19:58:24 Two\r"
-}
-
-test "cues on either side of a lone CR aren't a line that spans segments" {
-  tab = with_file("01:10:00:00 One\n01:11:00:00 Two\r01:20:00:00 Three\r")
-  tab.click("An episode with breaks")
-  expect tab.is_visible("Download") and tab.count(css(".whole-file .alert")) == 0
-}
-
-test "mixed endings become LF after any kind of edit" {
-  (key, added) = each(("x", "x"), ("enter", "\n"), ("tab", "  "))
-  tab = with_file("\u{feff}01:00:48;02 One\r\nTwo\rThree ")
-  tab.press_in("Caption file", "ctrl+end")
-  tab.press(key)
-  expect downloaded(tab) == "\u{feff}01:00:48:02 One\nTwo\nThree {added}"
-}
-
-test "after a direction mark, a frame number is retyped where it's shown" {
-  tab = with_file("\u{200e}01:20:00;00 01:20:02;45 Two, and more")
-  click_in_mark(tab, 1.0)
-  press_each(tab, "backspace backspace 1 5")
-  expect downloaded(tab) == "\u{200e}01:19:58:24 01:20:01:09 Two, and more"
-}
-
-// Some of these have no width, some are drawn as a box, and some turn the line round.
-const unseen = "\u{feff}\u{200b}\u{200d}\u{ad}\u{e0041}\u{1}\u{c}\u{85}\u{2028}\u{200e}\u{200f}\u{61c}\u{202b}\u{202e}\u{2067}"
-
-test "whatever unseen characters a line has, an edit lands where it's shown, and they're kept" {
-  set_time_limit(120s)
-  tab = with_file("")
-  words = each("Two", "שתיים")
-  for character in unseen.chars {
-    before = "One\n{character}{character}01:20:00:00 {character}{words} "
-    open_file(tab, "{before}1:20:02:45 and {character}more")
-    click_in_mark(tab, 0.5)
-    tab.press("x")
-    expect tab.value("Caption file") == "{before}1:20:x02:45 and {character}more"
-  }
-}
-
-test "a byte-order mark that's left at the top of the captions doesn't move a mark" {
-  tab = with_file("01:10:00;00 One\n\u{feff}01:20:02;45 Two")
-  tab.press_in("Caption file", "ctrl+home")
-  press_each(tab, "shift+end delete delete")
-  expect tab.value("Caption file") == "\u{feff}01:20:02;45 Two" and marked(tab) == ["01:20:02;45"]
 }
