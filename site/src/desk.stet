@@ -1,7 +1,7 @@
 // The page's state. Only what the captioner has typed or chosen is kept, and the rest follows.
-import page
 import router
 import widgets/toasts
+import ./aim
 import ./examples { Example }
 import ./job { Job }
 import ./rules/ranking { Finding, diagnose }
@@ -9,12 +9,10 @@ import ./rules/sheet { Sheet, TypedSegment }
 
 var state = Job.read(router.url)
 
-// A field keeps its undo steps until its key changes. So each segment has a key of its own, and the
-// converter's fields get a new one whenever the page writes in them.
+// A field keeps its undo steps until its key changes. So each segment has a key of its own.
 pub var segment_keys = new_keys(@state.sheet)
-pub var converter_key = 0
 
-fn new_keys(form: Sheet) -> List<Text> { form.segments.map(_ => page.uuid()) }
+fn new_keys(form: Sheet) -> List<Text> { form.segments.map(_ => aim.new_key()) }
 
 task keep_address {
   restart on @state
@@ -54,7 +52,7 @@ pub fn fill_in_segment(segment: Size, typed: TypedSegment) {
 pub fn add_segment_after(segment: Size) {
   var changed = copy @sheet
   changed.segments.insert(segment + 1, TypedSegment {})
-  @segment_keys.insert(segment + 1, page.uuid())
+  @segment_keys.insert(segment + 1, aim.new_key())
   fill_in(changed)
 }
 
@@ -64,7 +62,7 @@ pub fn remove_segment(segment: Size) {
   _ = @segment_keys.remove(segment)
 
   // The focus goes to the segment before, but a Ctrl+Z now wouldn't be meant for that one.
-  @segment_keys[segment - 1] = page.uuid()
+  @segment_keys[segment - 1] = aim.new_key()
   fill_in(changed)
 }
 
@@ -82,7 +80,7 @@ pub action start_over(new_sheet: Sheet, new_cue: Text) {
 // Returns the job that was there before.
 fn replace_job(take next: Job) -> Job {
   @segment_keys = new_keys(next.sheet)
-  @converter_key += 1
+  aim.renew_converter_key()
   replace(edit @state, next)
 }
 
@@ -92,7 +90,7 @@ pub fn type_cue(text: Str) { @state.cue = text }
 
 pub fn put_cue(text: Str) {
   @state.cue = text
-  @converter_key += 1
+  aim.renew_converter_key()
 }
 
 pub fn type_time(text: Str) { @state.time = text }

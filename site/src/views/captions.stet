@@ -1,8 +1,8 @@
 // The captions that are being corrected: opening them, editing them and downloading them.
 import browser
-import page
 import router
 import widgets/toasts
+import ../aim
 import ../rules/packing { Packing, unpack }
 import ../rules/problem { Excerpt }
 import ./caption_field { CaptionField }
@@ -10,9 +10,15 @@ import ./caption_field { CaptionField }
 // No caption file is this large, but the video that's dropped by mistake is.
 const max_megabytes = 20
 
-// `on_disk` is the text as it was last opened or downloaded. Each file that's opened has its own
-// `id`, and so its own field, since a field would keep its undo steps from one file to the next.
-data Captions { id: Text = "", name: Text, packing: Packing, text: Text = "", on_disk: Text = "" }
+// `on_disk` is the text as it was last opened or downloaded. Each file that's opened has a new
+// `field_key`, so that Ctrl+Z can't bring in the last one's text.
+data Captions {
+  field_key: Text = "",
+  name: Text,
+  packing: Packing,
+  text: Text = "",
+  on_disk: Text = "",
+}
 
 // This isn't in a view, which would go away whenever one of the form's cues is half typed.
 var current = Captions { name: "captions.txt", packing: Packing.plain() }
@@ -49,12 +55,9 @@ action replace_captions(file: Text, name: Text) {
 
   (unpacked, packed_as) = unpack(file)
   was_unsaved = @has_unsaved_work
-
-  // The new id replaces the field, which would lose the focus. Window.focus waits until the page
-  // has been drawn, so it gives the focus to the new field.
-  if document.active_element?.id == "captions" { Window.focus("captions") }
+  aim.keep_focus_through_new_key("captions")
   before = replace(edit @current, Captions {
-    id: page.uuid(),
+    field_key: aim.new_key(),
     name,
     packing: packed_as,
     text: unpacked,
@@ -74,7 +77,7 @@ pub fn download(corrected: Str) {
 // This is here because only this file can tie a field to its var.
 pub view Editor(flagged: [Excerpt]) {
   <CaptionField
-    key={@current.id}
+    key={@current.field_key}
     id="captions"
     text={edit @current.text}
     flagged={flagged}

@@ -1,6 +1,7 @@
 // Converts any other cue, and shows the working, or finds a time from the picture in the file.
 import icons { Icon }
 import widgets/tabs
+import ../aim
 import ../desk
 import ../rules/answers { answers_for }
 import ../rules/correction { Conversion }
@@ -53,7 +54,7 @@ view OneCue(trial: Trial) {
       <label class="of-file">
         "In the file, at {trial.explanation.file.title}"
         <LabelField
-          key={desk.converter_key}
+          key={aim.converter_key}
           name="cue"
           aria-label="Cue to convert"
           text={desk.cue}
@@ -160,7 +161,7 @@ view FromPicture(trial: Trial) {
       <label class="of-picture">
         "In the picture, at {trial.explanation.picture.title}"
         <LabelField
-          key={desk.converter_key}
+          key={aim.converter_key}
           name="time"
           aria-label="Time in the picture"
           text={desk.time}

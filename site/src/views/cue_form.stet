@@ -18,7 +18,7 @@ pub view CueForm() {
       }
     </p>
     for i, typed in desk.sheet.segments key desk.segment_keys[i] {
-      <div class="segment">
+      <div class="segment {aim.undo_scope}">
         if desk.has_several { <SegmentHeading segment={i}/> }
         <PairFields
           side="file"
@@ -73,12 +73,8 @@ pub view CueForm() {
   </section>
 }
 
-var last_removal: PointerEvent? = none
-
-// This may put another segment's Remove under the pointer.
 fn remove(segment: Size, click: PointerEvent) {
-  if @last_removal is some(last) and aim.is_second_click(last, click) { return }
-  @last_removal = click
+  if not aim.accept_removal(click) { return }
   desk.remove_segment(segment)
   Window.focus("file-early-{segment - 1}")
 }

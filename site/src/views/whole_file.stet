@@ -2,6 +2,7 @@
 import icons { Icon }
 import uploads { DropZone, FileButton }
 import extra/code_view { Code }
+import ../aim
 import ../rules/label { Label }
 import ../rules/problem { Excerpt, Problem }
 import ../rules/ranking { Trial }
@@ -32,7 +33,7 @@ pub view WholeFile(trial: Trial) {
     else => @warnings.flat_map(it => it.excerpts).sorted_by(it => (it.line, it.start))
   }
 
-  <DropZone class="whole-file stack" on.files={captions.open_first(value)}>
+  <DropZone class="whole-file stack {aim.undo_scope}" on.files={captions.open_first(value)}>
     <header>
       <p class="muted">
         "Paste or drop any text with HH:MM:SS:FF timecodes, such as an SCC file or a cue list. Only the timecodes change, and the file never leaves your browser."
