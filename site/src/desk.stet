@@ -1,29 +1,30 @@
-// The page's state. Only what the captioner has typed or chosen is kept, and the rest follows.
+// The page's state: the job that the captioner has typed and chosen, and what follows from it.
 import router
 import widgets/toasts
 import ./aim
 import ./examples { Example }
+import ./form { Form }
 import ./job { Job }
 import ./rules/ranking { Finding, diagnose }
 import ./rules/sheet { Sheet, TypedSegment }
 
-var state = Job.read(router.url)
+pub var form = Form(job_in_address().sheet)
+pub var cue = job_in_address().cue
+pub var time = job_in_address().time
+var place = job_in_address().place
 
-// A field keeps its undo steps until its key changes. So each segment has a key of its own.
-pub var segment_keys = new_keys(@state.sheet)
+pub live sheet = @form.sheet()
+live job = Job { sheet: @sheet, cue: @cue, time: @time, place: @place }
 
-fn new_keys(form: Sheet) -> List<Text> { form.segments.map(_ => aim.new_key()) }
+fn job_in_address() -> Job { Job.read(router.url) }
 
 task keep_address {
-  restart on @state
+  restart on @job
 
-  if Job.read(router.url) != @state { router.replace(@state.address()) }
+  if job_in_address() != @job { router.replace(@job.address()) }
 }
 
-pub live sheet = @state.sheet
 pub live has_several = @sheet.segments.size > 1
-pub live cue = @state.cue
-pub live time = @state.time
 pub live evidence = @sheet.evidence()
 
 pub live findings: List<Finding> = if @evidence is some(evidence) { diagnose(evidence) } else { [] }
@@ -31,69 +32,64 @@ pub live findings: List<Finding> = if @evidence is some(evidence) { diagnose(evi
 pub live fitting = @findings.filter(finding => finding.trial.fits)
 
 // The explanation that the page works with is the best one, unless the captioner picks another.
-pub live chosen =
-  @findings.get(if 1 <= @state.place <= @findings.size { @state.place - 1 } else { 0 })
+pub live chosen = @findings.get(if 1 <= @place <= @findings.size { @place - 1 } else { 0 })
 
 pub live placement = @chosen?.trial.place(@cue)
 pub live conversion = @placement?.moved
 
 // A choice that was made on the old evidence mustn't hide what the new evidence says.
-pub fn fill_in(changed: Sheet) {
-  @state.sheet = changed
-  @state.place = 1
+pub fn fill_in(changed: Form) {
+  @form = changed
+  @place = 1
 }
 
 pub fn fill_in_segment(segment: Size, typed: TypedSegment) {
-  var changed = copy @sheet
-  changed.segments[segment] = typed
+  var changed = copy @form
+  changed.segments[segment].typed = typed
   fill_in(changed)
 }
 
 pub fn add_segment_after(segment: Size) {
-  var changed = copy @sheet
-  changed.segments.insert(segment + 1, TypedSegment {})
-  @segment_keys.insert(segment + 1, aim.new_key())
+  var changed = copy @form
+  changed.add_segment_after(segment)
   fill_in(changed)
 }
 
 pub fn remove_segment(segment: Size) {
-  var changed = copy @sheet
-  _ = changed.segments.remove(segment)
-  _ = @segment_keys.remove(segment)
-
-  // The focus goes to the segment before, but a Ctrl+Z now wouldn't be meant for that one.
-  @segment_keys[segment - 1] = aim.new_key()
+  var changed = copy @form
+  changed.remove_segment(segment)
   fill_in(changed)
 }
 
 pub action start_over(new_sheet: Sheet, new_cue: Text) {
   overlap if running
 
-  before = replace_job(Job { sheet: new_sheet, cue: new_cue, place: 1 })
+  before = copy @job
+  start(Job { sheet: new_sheet, cue: new_cue, place: 1 })
   was_typed =
     before.sheet != Sheet {} and Example.all.all(example => example.sheet() != before.sheet)
   if was_typed and await toasts.show_with_button("Your cues were replaced.", "Undo") {
-    _ = replace_job(before)
+    start(before)
   }
 }
 
-// Returns the job that was there before.
-fn replace_job(take next: Job) -> Job {
-  @segment_keys = new_keys(next.sheet)
-  aim.renew_converter_key()
-  replace(edit @state, next)
+fn start(next: Job) {
+  @form = Form(next.sheet)
+  put_cue(next.cue)
+  @time = next.time
+  @place = next.place
 }
 
-pub fn pick(place: Int) { @state.place = place }
+pub fn pick(place: Int) { @place = place }
 
-pub fn type_cue(text: Str) { @state.cue = text }
+pub fn type_cue(text: Str) { @cue = text }
 
 pub fn put_cue(text: Str) {
-  @state.cue = text
+  @cue = text
   aim.renew_converter_key()
 }
 
-pub fn type_time(text: Str) { @state.time = text }
+pub fn type_time(text: Str) { @time = text }
 
 pub fn step_cue(frames: Int) {
   if @chosen is some(chosen) and @placement is some(placed) {

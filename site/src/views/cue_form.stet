@@ -2,9 +2,10 @@
 import icons { Icon }
 import ../aim
 import ../desk
+import ../form { Form }
 import ../rules/entry { Entry }
 import ../rules/rate { Rate }
-import ../rules/sheet { Pair, Sheet, Tolerance, TypedSegment, max_segments }
+import ../rules/sheet { Pair, Tolerance, TypedSegment, max_segments }
 
 pub view CueForm() {
   live file_entries = desk.sheet.file().entries()
@@ -17,7 +18,8 @@ pub view CueForm() {
         " After a break or a cut, the early cue is the first one that follows it. Only one segment needs a late cue."
       }
     </p>
-    for i, typed in desk.sheet.segments key desk.segment_keys[i] {
+    for i, segment in desk.form.segments {
+      typed = segment.typed
       <div class="segment {aim.undo_scope}">
         if desk.has_several { <SegmentHeading segment={i}/> }
         <PairFields
@@ -49,18 +51,18 @@ pub view CueForm() {
     <RateField
       side="file"
       rate={desk.sheet.file_rate}
-      on.change={desk.fill_in(Sheet { ..desk.sheet, file_rate: value })}
+      on.change={desk.fill_in(Form { ..desk.form, file_rate: value })}
     />
     <RateField
       side="picture"
       rate={desk.sheet.picture_rate}
-      on.change={desk.fill_in(Sheet { ..desk.sheet, picture_rate: value })}
+      on.change={desk.fill_in(Form { ..desk.form, picture_rate: value })}
     />
     <label>
       "Allow a miss of"
       <select
         value={desk.sheet.tolerance}
-        on.change={desk.fill_in(Sheet { ..desk.sheet, tolerance: value })}
+        on.change={desk.fill_in(Form { ..desk.form, tolerance: value })}
       >
         for tolerance in Tolerance.all {
           <option value={tolerance.name}>{tolerance.title}</option>
