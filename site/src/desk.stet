@@ -5,6 +5,7 @@ import ./aim
 import ./examples { Example }
 import ./form { Form }
 import ./job { Job }
+import ./rules/lookup { place_cue }
 import ./rules/ranking { Finding, diagnose }
 import ./rules/sheet { Sheet, TypedSegment }
 
@@ -34,7 +35,7 @@ pub live fitting = @findings.filter(finding => finding.trial.fits)
 // The explanation that the page works with is the best one, unless the captioner picks another.
 pub live chosen = @findings.get(if 1 <= @place <= @findings.size { @place - 1 } else { 0 })
 
-pub live placement = @chosen?.trial.place(@cue)
+pub live placement = if @chosen is some(chosen) { place_cue(@cue, chosen.trial) } else { none }
 pub live conversion = @placement?.moved
 
 // A choice that was made on the old evidence mustn't hide what the new evidence says.

@@ -1,5 +1,7 @@
 // Where the explanations that fit would put one cue.
-import ./ranking { Finding, Trial }
+import ./lookup { place_cue }
+import ./ranking { Finding }
+import ./trial { Trial }
 
 pub type Landing = at(Text) | cut | no_such_cue
 
@@ -16,7 +18,7 @@ pub fn answers_for(cue: Str, findings: [Finding]) -> List<Answer> {
 }
 
 fn landing_of(cue: Str, trial: Trial) -> Landing {
-  placed = trial.place(cue) else return :no_such_cue
+  placed = place_cue(cue, trial) else return :no_such_cue
   moved = placed.moved else return :cut
   :at(trial.explanation.picture.counting.write(moved.label))
 }

@@ -1,14 +1,15 @@
-import ./evidence { Clues, Evidence, Segment, punctuation_in }
-import ./rate { Rate }
 import ./correction { Meeting }
 import ./entry { read_entry }
+import ./evidence { Clues, Evidence, Segment, punctuation_in }
 import ./explanation { Explanation }
 import ./label { Label }
 import ./model
 import ./problem { Excerpt, Problem, Reason }
-import ./ranking { Trial, rank, trial_of }
+import ./ranking { rank }
+import ./rate { Rate }
 import ./retime { Retimed, retime }
 import ./scan { timecode_spans }
+import ./trial { Trial, trial_of }
 
 pub fn at(text: Str) -> Label { Label.parse(text) else panic("not a label") }
 

@@ -2,8 +2,8 @@
 import ./drift { drift_per_hour }
 import ./evidence { Evidence }
 import ./explanation { Explanation, all_explanations }
-import ./ranking { Trial }
 import ./rate { Rate }
+import ./trial { Trial }
 
 // Paces are either all but equal, or else differ by 0.1% or more, which is over 3 seconds an hour.
 const least_real_gap = 1000

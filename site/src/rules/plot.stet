@@ -4,7 +4,8 @@ import ./drift { drift_between }
 import ./evidence { Evidence, seconds_between }
 import ./label { Label, seconds_per_day }
 import ./pace { is_same_pace }
-import ./ranking { Finding, Trial }
+import ./ranking { Finding }
+import ./trial { Trial }
 
 // With this many, the step that drop-frame makes each minute shows on a graph of an hour or two.
 const samples = 240

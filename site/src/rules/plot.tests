@@ -1,7 +1,7 @@
 import ./evidence { Clues, Segment, is_after }
-import ./helpers { Edits, trial_among }
-import ./ranking { trial_of }
 import ./explanation { Explanation }
+import ./helpers { Edits, trial_among }
+import ./trial { trial_of }
 
 test "the chosen line starts at zero, and stays on the graph with both cues" (
   cues: (Meeting, Meeting),

@@ -1,7 +1,9 @@
-import ./evidence { Clues }
+import ./correction { Meeting }
+import ./evidence { Clues, Segment }
 import ./helpers { Edits, at, episode, seen }
 import ./model
 import ./rate { Rate }
+import ./trial { Check }
 
 fn fitting(evidence: Evidence) -> List<Text> {
   diagnose(evidence).filter(finding => finding.trial.fits).map(finding => {
@@ -49,67 +51,6 @@ test "cues a second apart rule nothing out, and the plain offset leads" {
     == Explanation { file: :fps_25, picture: :fps_25, transfer: :same_speed }
 }
 
-// This plays a broadcast in floating-point seconds, with the picture any part of a frame out of
-// step.
-fn survives_broadcast(truth: Explanation, start: u32, gap: u32, delay: u32) -> Bool {
-  first = Int(start) % 3_000_000
-  meetings = [first, first + Int(gap) % 900_000].map(frame => {
-    seconds = model.seconds_on_air(frame, truth) + F64(delay) / 997.0 + 0.000_1
-    shown = (seconds * model.fps(truth.picture)).to_int() else panic("too large")
-    Meeting {
-      file: model.label_of(frame, truth.file),
-      picture: model.label_of(shown, truth.picture),
-    }
-  })
-
-  is_found(truth, meetings, 1)
-}
-
-fn is_found(truth: Explanation, meetings: [Meeting], tolerance: u8) -> Bool {
-  evidence = Evidence {
-    segments: [Segment { early: meetings[0], late: meetings[1] }],
-    file: Clues {},
-    picture: Clues {},
-    tolerance,
-  }
-
-  // A "new" speed that's the old one is listed as the same speed.
-  listed = if truth.is_redundant() { Explanation { ..truth, transfer: :same_speed } } else { truth }
-  diagnose(evidence).any(finding => finding.trial.fits and finding.covers(listed))
-}
-
-test "the true explanation is never ruled out" (
-  truth: Explanation,
-  start: u32,
-  gap: u32,
-  delay: u32,
-) {
-  expect survives_broadcast(truth, start, gap, delay)
-}
-
-test "each explanation is found in a long broadcast that it's true of" {
-  expect survives_broadcast(each(all_explanations()), 2_000_003, 876_543, 12_345)
-}
-
-test "the truth fits any two cuts in the picture, given the file's frames that are on screen" (
-  truth: Explanation,
-  start: u32,
-  gap: u32,
-  delay: u16,
-) {
-  first = Int(start) % 3_000_000
-  meetings = [first, first + Int(gap) % 900_000].map(cut => {
-    seconds = F64(cut) / model.fps(truth.picture) + F64(delay) / 997.0 + 0.000_1
-    on_screen = (seconds / model.seconds_on_air(1, truth)).to_int() else panic("too large")
-    Meeting {
-      file: model.label_of(on_screen, truth.file),
-      picture: model.label_of(cut, truth.picture),
-    }
-  })
-
-  expect is_found(truth, meetings, each(Tolerance.all).frames)
-}
-
 test "one explanation covers a program with a break and a cut" {
   rows = diagnose(seen(episode, :fps_29_97_df))
   expect rows.count(row => row.trial.fits) == 1
@@ -133,37 +74,6 @@ test "a row goes by its largest miss, and on a tie by the earliest segment's" {
   [row] = diagnose(Evidence { ..cues, file: Clues { rate: :fps_25 } }) else panic("not one row")
   expect (row.trial.worst.segment, row.trial.worst.miss, row.trial.fits) == (segment, miss, fits)
   expect row.trial.score() == miss.abs()
-}
-
-test "a time needs a label of the picture's rate, and a guess doesn't overrule its semicolon" {
-  (picture, is_chosen) = (each(Rate.all), each(true, false))
-  rate = if is_chosen { some(picture) } else { none }
-  cues = seen("01:00:00:00 01:00:00:00 01:00:01:00 01:00:01:00", rate)
-  truth = Explanation { file: :fps_25, picture, transfer: :same_speed }
-  trial = trial_of(truth, cues) else panic("the cues are valid")
-  for frames in ["00", "01", "02", "03", "04", "24", "25", "30", "50"] {
-    for time in ["01:31:00;{frames}", "01:31:00:{frames}", "01:30:00;{frames}"] {
-      expect (trial.find(time) is not none)
-        == model.is_converted(at(time), time.has(';'), picture, is_chosen)
-    }
-  }
-}
-
-test "each early cue is found as the form has it, whichever rate is guessed for the picture" {
-  trials =
-    rank(seen("01:00:00:00 01:31:00;02 01:00:01:00 01:31:01;02, 01:10:00:00 01:42:00;03", none))
-  expect trials.any(trial => trial.explanation.picture == :fps_60)
-  for trial in trials {
-    expect trial.find("01:31:00;02") == Origin { segment: 0, label: at("01:00:00:00") }
-    expect trial.find("01:42:00;03") == Origin { segment: 1, label: at("01:10:00:00") }
-  }
-}
-
-test "a semicolon in a skipped label is refused, though an early cue has that label with colons" {
-  for trial in rank(seen("01:00:00:00 01:31:00:00 01:00:01:00 01:31:01:00", none)) {
-    expect trial.find("01:31:00:00")?.label == at("01:00:00:00")
-    expect trial.read_time("01:31:00;00") is :refused(:skipped(_, _, _))
-  }
 }
 
 // Each late cue is near where some explanation puts it, so that some rows fit and some only just

@@ -1,10 +1,11 @@
 // Corrects every timecode in a caption file, and leaves the rest of its text as it is.
 import ./label { Label }
+import ./lookup { place_cue }
 import ./problem { Excerpt, Problem, Reason }
-import ./ranking { Trial }
 import ./role { cues_in, is_in_out_and_duration, role_of }
 import ./scan { Span, has_label_at, timecode_spans }
 import ./slips { ends_in_lettered_label, has_no_near_miss, mistyped_spans }
+import ./trial { Trial }
 
 // A file that was only partly corrected could go to air unnoticed, so it's all or nothing.
 pub type Retimed =
@@ -159,7 +160,7 @@ spec fn answer(i: Int, spans: [Span], line: Str, trial: Trial) -> Label? {
 }
 
 spec fn alone(span: Span, line: Str, trial: Trial) -> Label? {
-  trial.place(line[span.start..span.end])?.moved?.label
+  place_cue(line[span.start..span.end], trial)?.moved?.label
 }
 
 // The last gap comes before the end of the line.

@@ -7,8 +7,9 @@ import ./helpers {
   to_drop_frame, trial_among, trial_at,
 }
 import ./model
-import ./ranking { rank, trial_of }
+import ./ranking { rank }
 import ./rate { Rate }
+import ./trial { trial_of }
 import ./warnings { doubts_in }
 
 test "only the timecodes change" {

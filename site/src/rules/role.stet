@@ -1,8 +1,9 @@
 // Says what each of a line's timecodes stands for: a cue, a duration, or nothing that can be used.
+import ./lookup { place_cue, read_cue }
 import ./problem { Reason }
-import ./ranking { Trial }
 import ./scan { Span, timecode_spans }
 import ./timeline { Placement }
+import ./trial { Trial }
 
 pub type Role =
   | cue(Placement)
@@ -20,7 +21,7 @@ pub fn role_of(i: Size, spans: [Span], line: Str, trial: Trial) -> Role {
     return :duration(start, end)
   }
 
-  match trial.read_cue(line[span.start..span.end]) {
+  match read_cue(line[span.start..span.end], trial) {
     :accepted(cue) => :cue(trial.timeline.place(cue) else panic("the file's rate has the label"))
     :refused(refusal) => :unusable(Reason.of(refusal))
   }
@@ -31,9 +32,9 @@ fn in_and_out(spans: [Span], line: Str, trial: Trial) -> (Placement, Placement)?
   claim (result is not none) == is_in_out_and_duration(spans, line, trial)
 
   [a, b, c] = spans else return none
-  start = try trial.place(line[a.start..a.end])
-  end = try trial.place(line[b.start..b.end])
-  length = try trial.place(line[c.start..c.end])
+  start = try place_cue(line[a.start..a.end], trial)
+  end = try place_cue(line[b.start..b.end], trial)
+  length = try place_cue(line[c.start..c.end], trial)
   apart = trial.explanation.file.counting.wrap(end.file_frame - start.file_frame)
   if length.file_frame == apart { (start, end) } else { none }
 }
@@ -42,9 +43,9 @@ fn in_and_out(spans: [Span], line: Str, trial: Trial) -> (Placement, Placement)?
 // second, on that day or the next.
 pub spec fn is_in_out_and_duration(spans: [Span], line: Str, trial: Trial) -> Bool {
   [a, b, c] = spans else return false
-  start = trial.place(line[a.start..a.end])?.file_frame else return false
-  end = trial.place(line[b.start..b.end])?.file_frame else return false
-  length = trial.place(line[c.start..c.end])?.file_frame else return false
+  start = place_cue(line[a.start..a.end], trial)?.file_frame else return false
+  end = place_cue(line[b.start..b.end], trial)?.file_frame else return false
+  length = place_cue(line[c.start..c.end], trial)?.file_frame else return false
   start + length == end or start + length == end + trial.explanation.file.counting.frames_per_day()
 }
 

@@ -4,9 +4,10 @@ import ./helpers {
   evening_news, meeting, non_drop_file, problem_at, slips_of, slips_typing, to_drop_frame, trial_at,
 }
 import ./label { Label }
+import ./lookup { place_cue }
 import ./problem { Excerpt }
-import ./ranking { Trial }
 import ./retime { retime }
+import ./trial { Trial }
 import ./warnings { doubts_in }
 
 // This is the table at the top of slips.stet.
@@ -80,7 +81,7 @@ test "a letter for the first digit refuses the file, whatever is on either side 
 
 test "no letter that's typed into a cue gets it read as another cue" {
   (label, before) = (each("10:59:07:29", "23:00:00:00"), each("", "01:20:00:00,"))
-  moved = non_drop_file().place(label)?.moved else panic("the cue is valid")
+  moved = place_cue(label, non_drop_file())?.moved else panic("the cue is valid")
   meant = moved.label.write(true)
   for slip in slips_of(label).filter(it => it.lower_ascii() != it.upper_ascii()) {
     if to_drop_frame("{before}{slip} Two") is :corrected(text, _) {
@@ -171,7 +172,7 @@ const columns = [
 fn expect_slips_are_caught(cue: Str, typed: Str, is_letter: Bool, trial: Trial) {
   for slip in slips_typing(typed, cue) {
     // Whatever comes in front of a whole cue leaves that cue as it was.
-    if (slip.at == 0 and slip.is_extra) or trial.place(slip.text) is not none { continue }
+    if (slip.at == 0 and slip.is_extra) or place_cue(slip.text, trial) is not none { continue }
 
     // A symbol before the hour's last digit looks like a separator, and README.md gives that limit.
     is_before_short_label = cue.size == 11 and slip.at == if slip.is_extra { 1 } else { 0 }

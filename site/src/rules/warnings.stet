@@ -1,9 +1,9 @@
 // Finds what's worth checking in a file that can be corrected. None of it stops the download.
 import ./problem { Excerpt }
-import ./ranking { Trial }
 import ./role { cues_in }
 import ./scan { Span }
 import ./slips { doubtful_spans }
+import ./trial { Trial }
 
 // Finds what's left as it is, since it may be dialogue, though it may also be a mistyped cue.
 pub fn doubts_in(file: Str) -> List<Excerpt> { excerpts(file, line => doubtful_spans(line)) }

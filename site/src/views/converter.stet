@@ -5,8 +5,9 @@ import ../aim
 import ../desk
 import ../rules/answers { answers_for }
 import ../rules/correction { Conversion }
+import ../rules/lookup { find_time, read_cue, read_time }
 import ../rules/problem { Reason }
-import ../rules/ranking { Trial }
+import ../rules/trial { Trial }
 import ../words/working
 import ./cue_form { Complaint, LabelField }
 import ./film_strip { FilmStrip }
@@ -46,7 +47,7 @@ pub view Converter(trial: Trial) {
 
 view OneCue(trial: Trial) {
   live picture = trial.explanation.picture
-  live entry = trial.read_cue(desk.cue)
+  live entry = read_cue(desk.cue, trial)
   live answer = desk.conversion.map(moved => @picture.counting.write(moved.label))
 
   <div class="stack">
@@ -152,8 +153,8 @@ view AllAnswers(cue: Str) {
 
 view FromPicture(trial: Trial) {
   live file = trial.explanation.file
-  live entry = trial.read_time(desk.time)
-  live origin = trial.find(desk.time)
+  live entry = read_time(desk.time, trial)
+  live origin = find_time(desk.time, trial)
   live answer = @origin?.label.map(label => @file.counting.write(label))
 
   <div class="stack">

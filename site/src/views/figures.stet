@@ -4,8 +4,8 @@ import extra/data_table { Query, column }
 import ../rules/correction { Correction, Meeting }
 import ../rules/drift { drift_per_hour, lateness }
 import ../rules/evidence { Evidence }
-import ../rules/ranking { Trial }
 import ../rules/sheet { max_segments }
+import ../rules/trial { Trial }
 import ../words/amounts
 import ./verdict { Caveat }
 

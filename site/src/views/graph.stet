@@ -3,8 +3,8 @@
 import ../desk
 import ../rules/evidence { Evidence }
 import ../rules/plot { Curve, Plot, Point, cue_after, seconds_to }
-import ../rules/ranking { Trial }
 import ../rules/timeline { Placement }
+import ../rules/trial { Trial }
 
 pub view Graph(evidence: Evidence, trial: Trial) {
   var is_dragging = false

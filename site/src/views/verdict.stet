@@ -2,7 +2,8 @@
 import ../desk
 import ../rules/evidence { Evidence }
 import ../rules/pace { all_share_a_pace }
-import ../rules/ranking { Finding, Trial }
+import ../rules/ranking { Finding }
+import ../rules/trial { Trial }
 import ../words/amounts
 import ../words/explanations
 import ./cue_form { AddSegment }

@@ -5,8 +5,8 @@ import extra/code_view { Code }
 import ../aim
 import ../rules/label { Label }
 import ../rules/problem { Excerpt, Problem }
-import ../rules/ranking { Trial }
 import ../rules/retime { retime }
+import ../rules/trial { Trial }
 import ../rules/warnings { cues_before_zero, doubts_in, lines_across_segments }
 import ./captions
 

@@ -4,8 +4,8 @@ import ../rules/explanation { Explanation }
 import ../rules/fraction { Fraction }
 import ../rules/label { Label }
 import ../rules/pace { any_share_a_pace, minutes_to_separate }
-import ../rules/ranking { Trial }
 import ../rules/rate { Rate }
+import ../rules/trial { Trial }
 import ./amounts
 
 pub fn rates(explanation: Explanation) -> Text {

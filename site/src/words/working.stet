@@ -6,7 +6,7 @@ import ../rules/counting { Counting, skipping_minutes }
 import ../rules/explanation { Explanation, half_a_day_scales_to_under_a_day }
 import ../rules/fraction { Fraction, Frames }
 import ../rules/label { Label }
-import ../rules/ranking { Trial }
+import ../rules/trial { Trial }
 
 pub data Step { title: Text, lines: List<Text> }
 
