@@ -1,4 +1,9 @@
 // Reads a label that someone has typed, or says why it's refused.
+//
+// All that a semicolon decides is decided here. A rate that the captioner has chosen overrules it.
+// Otherwise it's taken at its word, and refuses a label that drop-frame skips. That's frames 00 and
+// 01 anywhere. Frames 02 and 03 are only skipped at 59.94, so they take some sign of that rate:
+// another cue's frames in `read_in_form`, or the row's rate in `read_under_row`.
 import ./counting { Counting, label_comes_back_unchanged }
 import ./label { Label, has_label_shape }
 import ./rate { Rate }
@@ -19,12 +24,8 @@ pub fn Entry.label(self) -> Label? {
   label
 }
 
-pub fn has_semicolon(text: Str) -> Bool { text.has(';') }
-
 pub fn is_left_blank(text: Str) -> Bool { text.trim().is_empty() }
 
-// If the rate isn't known, a semicolon is taken at its word, and the label has to be one that
-// drop-frame counting uses.
 pub fn read_entry(text: Str, rate: Rate?) -> Entry {
   // It accepts the label that was typed and no other, and only refuses one that it has to.
   claim every label: Label {
@@ -36,7 +37,7 @@ pub fn read_entry(text: Str, rate: Rate?) -> Entry {
     if rate is some(known) {
       known.counting.has(label)
     } else {
-      not (has_semicolon(text) and Counting.by_30_drop.is_skipped(label))
+      not (text.has(';') and Counting.by_30_drop.is_skipped(label))
     }
   }
 
@@ -45,22 +46,48 @@ pub fn read_entry(text: Str, rate: Rate?) -> Entry {
   if not has_label_shape(written) { return :refused(:misshapen) }
   label = Label.parse(written) else return :refused(:too_large)
 
-  if rate is some(known) {
-    if known.counting.is_skipped(label) { return :refused(:skipped(label, known.counting, false)) }
-    if not known.counting.has(label) { return :refused(:no_such_frame(known)) }
-  } else if has_semicolon(text) and Counting.by_30_drop.is_skipped(label) {
-    return :refused(:skipped(label, :by_30_drop, true))
-  }
-
+  known = rate else return heed_semicolon(:accepted(label), text, :by_30_drop)
+  if known.counting.is_skipped(label) { return :refused(:skipped(label, known.counting, false)) }
+  if not known.counting.has(label) { return :refused(:no_such_frame(known)) }
   :accepted(label)
 }
 
-// Reads a label at a rate that's only a guess, and so doesn't overrule a semicolon.
-pub fn read_at_guessed_rate(text: Str, rate: Rate) -> Entry {
+// Reads one of the form's cues. `side` is all that's been typed for the file, or for the picture.
+pub fn read_in_form(text: Str, rate: Rate?, side: [Text]) -> Entry {
   entry = read_entry(text, rate)
-  label = entry.label() else return entry
-  dropping: Counting = if rate.counting.base == 60 { :by_60_drop } else { :by_30_drop }
-  if has_semicolon(text) and dropping.is_skipped(label) {
+  if rate is not none { return entry }
+  at_59_94 = heed_semicolon(entry, text, :by_60_drop)
+  if at_59_94 != entry and side.any(other => counts_past_30(other)) { at_59_94 } else { entry }
+}
+
+fn counts_past_30(text: Str) -> Bool {
+  read_entry(text, none) is :accepted(label) and label.frames >= Counting.by_30_drop.base
+}
+
+// Reads a label at the rate of a row of the ranking, which is only a guess unless it was chosen.
+pub fn read_under_row(text: Str, rate: Rate, is_chosen: Bool) -> Entry {
+  entry = read_entry(text, rate)
+  if is_chosen { return entry }
+  heed_semicolon(entry, text, if rate.counting.base == 60 { :by_60_drop } else { :by_30_drop })
+}
+
+// The form can take an early cue such as 01:31:00;02, which a guess of 59.94 or 60 would refuse. A
+// time from the picture is read as any label is, except that it may always be an early cue.
+pub fn read_time_under_row(
+  text: Str,
+  rate: Rate,
+  is_chosen: Bool,
+  is_early_cue: fn(Label) -> Bool,
+) -> Entry {
+  if not is_chosen and read_entry(text, none) is :accepted(time) and is_early_cue(time) {
+    return :accepted(time)
+  }
+
+  read_under_row(text, rate, is_chosen)
+}
+
+fn heed_semicolon(entry: Entry, text: Str, dropping: Counting) -> Entry {
+  if entry is :accepted(label) and text.has(';') and dropping.is_skipped(label) {
     return :refused(:skipped(label, dropping, true))
   }
 

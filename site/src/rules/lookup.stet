@@ -1,5 +1,5 @@
 // Looks up a cue from the file, or a time from the picture, under one row of the ranking.
-import ./entry { Entry, read_at_guessed_rate, read_entry, spells }
+import ./entry { Entry, read_entry, read_time_under_row, read_under_row, spells }
 import ./evidence { Evidence }
 import ./explanation { Explanation }
 import ./label { Label }
@@ -20,8 +20,7 @@ pub fn read_cue(text: Str, trial: Trial) -> Entry {
         and (trial.is_file_rate_chosen or not (text.has(';') and is_skipped)))
   }
 
-  file = trial.explanation.file
-  if trial.is_file_rate_chosen { read_entry(text, file) } else { read_at_guessed_rate(text, file) }
+  read_under_row(text, trial.explanation.file, trial.is_file_rate_chosen)
 }
 
 pub fn place_cue(text: Str, trial: Trial) -> Placement? {
@@ -51,15 +50,9 @@ pub fn read_time(text: Str, trial: Trial) -> Entry {
         and (trial.is_picture_rate_chosen or not (text.has(';') and is_skipped)))
   }
 
-  picture = trial.explanation.picture
-  if trial.is_picture_rate_chosen { return read_entry(text, picture) }
-
-  // The form can take an early cue such as 01:31:00;02, which a guess of 59.94 or 60 would refuse.
-  if read_entry(text, none) is :accepted(time) and trial.timeline.has_early_cue_at(time) {
-    return :accepted(time)
-  }
-
-  read_at_guessed_rate(text, picture)
+  read_time_under_row(text, trial.explanation.picture, trial.is_picture_rate_chosen, time => {
+    trial.timeline.has_early_cue_at(time)
+  })
 }
 
 pub fn find_time(text: Str, trial: Trial) -> Origin? {

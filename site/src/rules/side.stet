@@ -1,6 +1,5 @@
 // All that has been typed about the file, or about the picture, and which of it is accepted.
-import ./counting { Counting }
-import ./entry { Entry, has_semicolon, is_left_blank, read_entry }
+import ./entry { Entry, is_left_blank, read_entry, read_in_form }
 import ./evidence { Clues, is_after, punctuation_in }
 import ./label { Label }
 import ./rate { Rate }
@@ -44,7 +43,6 @@ pub fn Side.entries(self) -> List<Entry> {
   })
 }
 
-// With no rate, a semicolon means 29.97 DF, unless another cue's frames show that it's 59.94 DF.
 fn Side.read(self, text: Str) -> Entry {
   claim if read_entry(text, @rate) is :accepted(label) {
     if @rate is not none or @suits_all(text, label) {
@@ -56,18 +54,7 @@ fn Side.read(self, text: Str) -> Entry {
     result == read_entry(text, @rate)
   }
 
-  entry = read_entry(text, @rate)
-  if @rate is not none or not has_semicolon(text) { return entry }
-  label = entry.label() else return entry
-  if Counting.by_60_drop.is_skipped(label) and @texts.any(other => counts_past_30(other)) {
-    return :refused(:skipped(label, :by_60_drop, true))
-  }
-
-  entry
-}
-
-fn counts_past_30(text: Str) -> Bool {
-  read_entry(text, none) is :accepted(label) and label.frames >= Counting.by_30_drop.base
+  read_in_form(text, @rate, @texts)
 }
 
 // A cue is only compared with the first and with the one before it, so that one slip doesn't bring
