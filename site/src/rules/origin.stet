@@ -20,7 +20,7 @@ pub fn origin_of(time: Label, timeline: Timeline) -> Origin? {
 
   (file, picture) = (timeline.scaling.from, timeline.scaling.to)
   played = picture.distance(timeline.corrections[0].picture_anchor, try picture.frame_of(time))
-  segment = segment_on_air(played, timeline)
+  segment = timeline.segment_at(:picture, played)
   picture_distance = played - timeline.picture_start(segment)
   proof if segment + 1 < timeline.corrections.size { starts_differ_by_distance(timeline, segment) }
   if is_in_break(picture_distance, segment, timeline) { return Origin { segment, label: none } }
@@ -28,20 +28,6 @@ pub fn origin_of(time: Label, timeline: Timeline) -> Origin? {
   file_distance = timeline.scaling.ratio.inverse().scale(picture_distance)
   file_frame = file.wrap(timeline.corrections[segment].file_anchor + file_distance)
   Origin { segment, label: file.label_of(file_frame) }
-}
-
-// `played` is how many of the picture's frames have gone by since the first early cue.
-fn segment_on_air(played: Int, timeline: Timeline) -> Size {
-  claim result < timeline.corrections.size
-  claim every i in 1..timeline.corrections.size {
-    (i <= result) == (timeline.picture_start(i) <= played)
-  }
-
-  for segment in reverse 1..timeline.corrections.size {
-    if timeline.picture_start(segment) <= played { return segment }
-  }
-
-  0
 }
 
 // A break starts where the segment would put the next early cue. But if the file has more frames
@@ -94,7 +80,7 @@ pub proof fn each_early_cue_is_found_exactly(scaling: Scaling, pins: [Meeting], 
   timeline = Timeline.pinned(scaling, pins) else return
   own = timeline.corrections[at]
   prove Correction.pinned(scaling, pins[at]) == own
-  prove segment_on_air(timeline.picture_start(at), timeline) == at
+  prove timeline.segment_at(:picture, timeline.picture_start(at)) == at
   prove not is_in_break(0, at, timeline)
   prove scaling.ratio.inverse().scale(0) == 0
   counting.label_comes_back_unchanged(scaling.from, pins[at].file)
@@ -119,7 +105,7 @@ pub proof fn time_of_a_cue_has_an_answer(timeline: Timeline, cue: Label) {
   counting.short_step_is_its_distance(to, timeline.corrections[0].picture_anchor, played)
   if segment + 1 < timeline.corrections.size and played == timeline.picture_start(segment + 1) {
     // It lands on the next early cue, which has an answer of its own.
-    prove segment_on_air(played, timeline) == segment + 1
+    prove timeline.segment_at(:picture, played) == segment + 1
     prove not is_in_break(0, segment + 1, timeline)
     return
   }

@@ -71,6 +71,12 @@ pub fn Timeline.picture_start(self, segment: Size) -> Int {
   @scaling.to.distance(@corrections[0].picture_anchor, @corrections[segment].picture_anchor)
 }
 
+pub type Medium = file | picture
+
+fn Timeline.start(self, medium: Medium, segment: Size) -> Int {
+  if medium == :file { @file_start(segment) } else { @picture_start(segment) }
+}
+
 // What becomes of a cue. `elapsed` is how many of the file's frames it comes after the first early
 // cue, and `moved` is none if it was cut from the picture.
 pub data Placement { cue: Label, file_frame: Int, elapsed: Int, segment: Size, moved: Conversion? }
@@ -81,7 +87,7 @@ pub fn Timeline.place(self, cue: Label) -> Placement? {
 
   file_frame = try @scaling.from.frame_of(cue)
   elapsed = @scaling.from.distance(@corrections[0].file_anchor, file_frame)
-  segment = @segment_at(elapsed)
+  segment = @segment_at(:file, elapsed)
   moved = try @corrections[segment].convert(cue)
   proof if segment + 1 < @corrections.size { starts_differ_by_distance(self, segment) }
   is_cut = segment + 1 < @corrections.size
@@ -112,12 +118,14 @@ pub fn Timeline.lands_before_zero(self, placed: Placement) -> Bool {
   placed.segment == 0 and placed.moved is some(moved) and @corrections[0].lands_before_zero(moved)
 }
 
-fn Timeline.segment_at(self, elapsed: Int) -> Size {
+// Finds the last segment that starts at or before a frame, or else the first. `frames` counts from
+// the first early cue.
+pub fn Timeline.segment_at(self, medium: Medium, frames: Int) -> Size {
   claim result < @corrections.size
-  claim every i in 1..@corrections.size { (i <= result) == (@file_start(i) <= elapsed) }
+  claim every i in 1..@corrections.size { (i <= result) == (@start(medium, i) <= frames) }
 
   for segment in reverse 1..@corrections.size {
-    if @file_start(segment) <= elapsed { return segment }
+    if @start(medium, segment) <= frames { return segment }
   }
 
   0
