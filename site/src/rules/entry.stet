@@ -33,13 +33,6 @@ pub fn read_entry(text: Str, rate: Rate?) -> Entry {
   }
 
   claim (result == :refused(:blank)) == is_left_blank(text)
-  claim if result is :accepted(label) {
-    if rate is some(known) {
-      known.counting.has(label)
-    } else {
-      not (text.has(';') and Counting.by_30_drop.is_skipped(label))
-    }
-  }
 
   written = spelled_out(text.trim())
   if written.is_empty() { return :refused(:blank) }

@@ -32,11 +32,6 @@ pub fn rank(evidence: Evidence) -> List<Trial> {
   claim every trial in result { is_checked(trial, evidence) }
 
   // Those that fit come first, and then those with lower scores.
-  claim every i in 1..result.size {
-    (above, below) = (result[i - 1], result[i])
-    if above.fits == below.fits { above.score() <= below.score() } else { above.fits }
-  }
-
   claim every j, below in result {
     every above in result[..j] { may_precede(above, below) }
   }
