@@ -5,7 +5,7 @@
 // 01 anywhere. Frames 02 and 03 are only skipped at 59.94, so they take some sign of that rate:
 // another cue's frames in `read_in_form`, or the row's rate in `read_under_row`.
 import ./counting { Counting, label_comes_back_unchanged }
-import ./label { Label, has_label_shape }
+import ./label { Label, has_label_shape, short_shape, starts_with_shape }
 import ./rate { Rate }
 
 pub type Refusal =
@@ -36,8 +36,8 @@ pub fn read_entry(text: Str, rate: Rate?) -> Entry {
 
   written = spelled_out(text.trim())
   if written.is_empty() { return :refused(:blank) }
-  if not has_label_shape(written) { return :refused(:misshapen) }
-  label = Label.parse(written) else return :refused(:too_large)
+  label = Label.parse(written)
+    else return :refused(if has_label_shape(written) { :too_large } else { :misshapen })
 
   known = rate else return heed_semicolon(:accepted(label), text, :by_30_drop)
   if known.counting.is_skipped(label) { return :refused(:skipped(label, known.counting, false)) }
@@ -123,7 +123,11 @@ fn spelled_out(text: Str) -> Text {
     return "{text[0..2]}:{text[2..4]}:{text[4..6]}:{text[6..8]}"
   }
 
-  if has_label_shape("0{text}") { "0{text}" } else { text }
+  if text.size == short_shape.size and starts_with_shape(text, short_shape) {
+    "0{text}"
+  } else {
+    text
+  }
 }
 
 pub fn Refusal.message(self) -> Text {

@@ -5,6 +5,7 @@ import ./problem { Excerpt, Problem, Reason }
 import ./role { cues_in, is_in_out_and_duration, role_of }
 import ./scan { Span, has_label_at, timecode_spans }
 import ./slips { ends_in_lettered_label, has_no_near_miss, mistyped_spans }
+import ./timeline { Placement }
 import ./trial { Trial }
 
 // A file that was only partly corrected could go to air unnoticed, so it's all or nothing.
@@ -108,10 +109,15 @@ fn corrected(i: Size, spans: [Span], line: Str, trial: Trial) -> Outcome {
 
 // Returns the first two neighboring cues that the correction would tear apart.
 fn first_jump(file: Str, trial: Trial) -> (Label, Label)? {
-  cues = file.split('\n').list().flat_map(line => cues_in(line, trial))
-  for i in 1..cues.size {
-    (before, after) = (cues[i - 1].placed, cues[i].placed)
-    if trial.timeline.jumps_between(before, after) { return (before.cue, after.cue) }
+  var previous: Placement? = none
+  for line in file.split('\n') {
+    for cue in cues_in(line, trial) {
+      if previous is some(before) and trial.timeline.jumps_between(before, cue.placed) {
+        return (before.cue, cue.placed.cue)
+      }
+
+      previous = cue.placed
+    }
   }
 
   none
