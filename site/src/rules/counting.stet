@@ -99,6 +99,15 @@ pub proof fn label_comes_back_unchanged(counting: Counting, label: Label) {
   claim if counting.frame_of(label) is some(frame) { counting.label_of(frame) == label }
 }
 
+// The way forward from one frame to another passes midnight once at most.
+pub proof fn way_forward(counting: Counting, from: Int, to: Int) {
+  spec day = counting.frames_per_day()
+
+  require 0 <= from < day and 0 <= to < day
+
+  claim counting.wrap(to - from) == if from <= to { to - from } else { to + day - from }
+}
+
 pub proof fn no_way_is_shorter(counting: Counting, from: Int, to: Int) {
   claim counting.distance(counting.wrap(from), counting.wrap(to)).abs() <= (to - from).abs()
 }

@@ -1,4 +1,5 @@
 // Says what each of a line's timecodes stands for: a cue, a duration, or nothing that can be used.
+import ./counting
 import ./lookup { place_cue, read_cue }
 import ./problem { Reason }
 import ./scan { Span, timecode_spans }
@@ -35,8 +36,13 @@ fn in_and_out(spans: [Span], line: Str, trial: Trial) -> (Placement, Placement)?
   start = try place_cue(line[a.start..a.end], trial)
   end = try place_cue(line[b.start..b.end], trial)
   length = try place_cue(line[c.start..c.end], trial)
-  apart = trial.explanation.file.counting.wrap(end.file_frame - start.file_frame)
-  if length.file_frame == apart { (start, end) } else { none }
+  file = trial.explanation.file.counting
+  proof counting.way_forward(file, start.file_frame, end.file_frame)
+  if length.file_frame == file.wrap(end.file_frame - start.file_frame) {
+    (start, end)
+  } else {
+    none
+  }
 }
 
 // Whether there are just three timecodes, and playing the third's frames from the first reaches the

@@ -121,6 +121,7 @@ pub fn Timeline.lands_before_zero(self, placed: Placement) -> Bool {
 // Finds the last segment that starts at or before a frame, or else the first. `frames` counts from
 // the first early cue.
 pub fn Timeline.segment_at(self, medium: Medium, frames: Int) -> Size {
+  claim never panics
   claim result < @corrections.size
   claim every i in 1..@corrections.size { (i <= result) == (@start(medium, i) <= frames) }
 
