@@ -1,7 +1,24 @@
 import test_tabs { css, open_blank_tab, open_tab }
-import ./helpers { enter }
+import ./helpers { downloaded, enter }
 
 with test_tabs
+
+test "the example in README.md runs as it's shown" {
+  tab = open_tab("/")
+  tab.click("Enter your own cues")
+  enter(tab, "10:00:00:00 01:00:00;00 10:48:00:00 01:50:03;00", "29.97 DF")
+  tab.type("Frame rate of the file", "25")
+  expect tab.is_visible("The program was slowed down 4.1% on its way from 25 to 29.97 DF.")
+
+  tab.click("To a whole file")
+  tab.paste(
+    "Caption file",
+    "10:00:00:00 Good evening.\n10:24:00:00 We're halfway there.\n10:48:00:00 Good night.",
+  )
+  expect downloaded(tab)
+    == "01:00:00;00 Good evening.\n01:25:01;16 We're halfway there.\n01:50:03;00 Good night."
+  expect tab.downloads()[0].name == "corrected-captions.txt"
+}
 
 test "the page fits a phone, and a tap on the graph moves the cue" {
   tab = open_blank_tab()
