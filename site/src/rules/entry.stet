@@ -1,9 +1,9 @@
 // Reads a label that someone has typed, or says why it's refused.
 //
-// All that a semicolon decides is decided here. A rate that the captioner has chosen overrules it.
-// Otherwise it's taken at its word, and refuses a label that drop-frame skips. That's frames 00 and
-// 01 anywhere. Frames 02 and 03 are only skipped at 59.94, so they take some sign of that rate:
-// another cue's frames in `read_in_form`, or the row's rate in `read_under_row`.
+// Only this file decides when a semicolon refuses a label. A rate that the captioner has chosen
+// overrules it. Otherwise it's taken at its word, and refuses a label that drop-frame skips. Frames
+// 00 and 01 always count. Only 59.94 skips 02 and 03, so those take some sign of that rate: another
+// cue's frames in `read_in_form`, or the row's rate in `read_under_row`.
 import ./counting { Counting, label_comes_back_unchanged }
 import ./label { Label, has_label_shape, short_shape, starts_with_shape }
 import ./rate { Rate }

@@ -39,6 +39,7 @@ pub fn mistyped_spans(line: Str, gap: Span) -> List<Span> {
 
   // One slip can be of several kinds: 01:30:10.00 is a near miss, and a spoiled label too. So that
   // it's only listed once, each of the remaining kinds only counts if nothing has been found yet.
+  // The two above can't overlap, since a lettered label starts at the gap's last character.
   if lettered_hour(line, gap) is some(span) { return [span] }
   if gap.start > 0 { return [] }
 
