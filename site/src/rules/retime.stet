@@ -32,12 +32,14 @@ pub fn retime(file: Str, trial: Trial) -> Retimed {
   written = file.split('\n').list()
   lines = List.filled_by(written.size, i => retime_line(i + 1, written[i], trial))
   count = lines.sum(line => line.count)
+  prove every i, line in lines { line.problems.is_empty() == is_sound(originals[i], trial) }
 
   // This comes first, so that an SRT file isn't taken for one that's full of slips.
   if count == 0 { return :no_timecodes }
 
   var problems = List<Problem>()
   for line in lines { problems.extend(line.problems) }
+  prove problems.is_empty() == is_all_sound
   if not problems.is_empty() { return :refused(problems) }
   if first_jump(file, trial) is some((before, after)) { return :out_of_reach(before, after) }
   :corrected(lines.map(line => line.text).join("\n"), count)
